@@ -1,0 +1,138 @@
+// What one animal eats. Shares are whole tenths of a percent, so that they can total exactly 100%.
+
+pub const whole = 1000
+
+pub type Share = Int where 0 <= it <= whole
+
+// There's a share for every group in the bay, in the bay's order. It's 0 for one that isn't eaten.
+pub type Diet { pub readonly shares: List<Int> }
+  claim @shares.sum() == 1000
+  claim every share in @shares { 0 <= share <= 1000 }
+
+pub fn Diet.of(shares: [Int]) -> Diet? {
+  claim if result is some(diet) { diet.shares == shares }
+
+  if shares.any(share => share < 0 or share > whole) or shares.sum() != whole { return none }
+  Diet { shares }
+}
+
+// Returns a diet of one food, in a bay of `size` groups.
+pub fn Diet.only(food: Size, size: Size) -> Diet {
+  require food < size
+  claim result.shares.size == size and result.shares[food] == whole
+
+  var shares = List.filled(size, 0)
+  shares[food] = whole
+  Diet { shares }
+}
+
+// Returns a diet in the proportions of `weights`, or none if they're all 0.
+pub fn Diet.in_proportion(weights: [Int]) -> Diet? {
+  require every weight in weights { weight >= 0 }
+  claim if result is some(diet) { diet.shares.size == weights.size }
+
+  Diet { shares: try divide(whole, weights) }
+}
+
+pub fn Diet.eats(self, food: Size) -> Bool { @shares[food] > 0 }
+
+pub fn Diet.foods(self) -> List<Size> {
+  var foods = List<Size>()
+  for food, share in @shares {
+    if share > 0 { foods.push(food) }
+  }
+
+  foods
+}
+
+// Returns the same diet, for a bay that has gained a group.
+pub fn Diet.extended(self) -> Diet {
+  claim result.shares == @shares + [0]
+
+  var shares = @shares
+  shares.push(0)
+  Diet { shares }
+}
+
+// Gives one food a new share. The `pinned` foods keep theirs, and the rest make up the difference
+// in proportion. Returns none if they can't do that without dropping out of the diet.
+pub fn Diet.with_share(self, food: Size, share: Share, pinned: [Size] = []) -> Diet? {
+  require food < @shares.size
+  claim if result is some(diet) {
+    diet.shares.size == @shares.size and diet.shares[food] == share
+  }
+
+  claim if result is some(diet) {
+    every other in 0..@shares.size {
+      other == food
+        or (diet.eats(other) == @eats(other)
+          and (not pinned.has(other) or diet.shares[other] == @shares[other]))
+    }
+  }
+
+  size = @shares.size
+  fixed = List.filled_by(size, at => if at == food {
+    share
+  } else if pinned.has(at) {
+    @shares[at]
+  } else {
+    0
+  })
+
+  loose = List.filled_by(size, at => if at == food or pinned.has(at) { 0 } else { @shares[at] })
+  Diet { shares: add_each(fixed, try divide(whole - fixed.sum(), loose)) }
+}
+
+fn add_each(a: [Int], b: [Int]) -> List<Int> {
+  require a.size == b.size
+  claim result.size == a.size and result.sum() == a.sum() + b.sum()
+  claim every at in 0..a.size { result[at] == a[at] + b[at] }
+
+  var sums = List<Int>()
+  for at in 0..a.size {
+    invariant sums.sum() == a[..at].sum() + b[..at].sum()
+
+    sums.push(a[at] + b[at])
+  }
+
+  sums
+}
+
+// Divides `total` in proportion to `weights`. A weight above 0 gets at least 1, so that rounding
+// never rubs out an arrow.
+fn divide(total: Int, weights: [Int]) -> List<Int>? {
+  require every weight in weights { weight >= 0 }
+  claim if result is some(parts) { parts.size == weights.size and parts.sum() == total }
+  claim if result is some(parts) {
+    every at in 0..weights.size {
+      0 <= parts[at] <= total and (parts[at] > 0) == (weights[at] > 0)
+    }
+  }
+
+  var takers = weights.count(weight => weight > 0)
+  if total < takers or (takers == 0 and total > 0) { return none }
+
+  var parts = List<Int>(), left = total
+  for at, weight in weights {
+    invariant parts.size == at and parts.sum() + left == total
+    invariant takers == weights[at..].count(it => it > 0)
+    invariant takers <= left <= total and (takers > 0 or left == 0)
+    invariant every done in 0..at {
+      0 <= parts[done] <= total and (parts[done] > 0) == (weights[done] > 0)
+    }
+
+    if weight == 0 {
+      parts.push(0)
+      continue
+    }
+
+    takers -= 1
+    weight_left = weights[at..].sum()
+    nearest = (weight * left + weight_left / 2) / weight_left
+    part = if takers == 0 { left } else { nearest.clamp(1, left - takers) }
+    parts.push(part)
+    left -= part
+  }
+
+  parts
+}

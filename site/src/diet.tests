@@ -1,0 +1,37 @@
+fn diet(shares: [Int]) -> Diet { Diet.of(shares) else panic("those shares total 100%") }
+
+test "a diet has to total 100%" {
+  expect Diet.of([500, 499]) is none
+  expect Diet.of([1100, -100]) is none
+  expect Diet.of([]) is none
+  expect diet([400, 0, 600]).foods() == [0, 2]
+}
+
+test "the other foods make up the difference in proportion" {
+  expect diet([500, 300, 0, 200]).with_share(0, 750)?.shares == [750, 150, 0, 100]
+  expect diet([500, 300, 0, 200]).with_share(0, 0)?.shares == [0, 600, 0, 400]
+  expect diet([500, 300, 0, 200]).with_share(2, 100)?.shares == [450, 270, 100, 180]
+}
+
+test "thirds still total 100%" {
+  expect Diet.in_proportion([1, 1, 1])?.shares == [333, 334, 333]
+  expect Diet.in_proportion([0, 0]) is none
+}
+
+test "a pinned food keeps its share" {
+  expect diet([500, 300, 200]).with_share(1, 450, pinned: [0])?.shares == [500, 450, 50]
+  expect diet([500, 300, 200]).with_share(1, 500, pinned: [0]) is none
+  expect diet([500, 300, 200]).with_share(1, 100, pinned: [0, 2]) is none
+}
+
+test "a small share isn't rounded away" {
+  expect diet([500, 499, 1]).with_share(0, 998)?.shares == [998, 1, 1]
+  expect diet([500, 499, 1]).with_share(0, 999) is none
+}
+
+test "an only food stays at 100%" { expect Diet.only(1, 3).with_share(1, each(0, 999)) is none }
+
+test "setting a share to what it is changes nothing" (weights: List<Share>) {
+  before = Diet.in_proportion(weights.map(weight => Int(weight))) else return
+  for food, share in before.shares { expect before.with_share(food, share) == before }
+}
