@@ -1,0 +1,204 @@
+// Who eats whom, and the trophic levels that follow. A group is known by its position in the bay.
+import big { Integer }
+import graph
+import ./diet { Diet, whole }
+import ./equations { Equation, dot, solve }
+
+// A plant has no diet. Each level is an exact fraction, and they all have one denominator. Since a
+// Web can't be built without its levels, no change can leave an eater without one.
+pub type Web { pub readonly diets: List<Diet?>, numerators: List<Integer>, denominator: Integer }
+  claim @numerators.size == @diets.size and @denominator.value() > 0
+  claim every found in @diets {
+    if found is some(diet) { diet.shares.size == @diets.size }
+  }
+  // A plant's level is 1.
+  claim every group, found in @diets {
+    if found is none { @numerators[group].value() == @denominator.value() }
+  }
+  // An eater's level, less 1, is the weighted average of its food's.
+  claim every group, found in @diets {
+    if found is some(diet) {
+      (@numerators[group].value() - @denominator.value()) * diet.shares.sum()
+        == weighted_sum(diet.shares, @numerators, @diets.size)
+    }
+  }
+
+spec fn weighted_sum(shares: [Int], levels: [Integer], count: Int) -> Int {
+  require count <= shares.size, count <= levels.size
+  decreases count
+
+  if count <= 0 { return 0 }
+  weighted_sum(shares, levels, count - 1) + shares[count - 1] * levels[count - 1].value()
+}
+
+pub fn Web.empty() -> Web {
+  Web { diets: [], numerators: [], denominator: Integer.from_int(1) }
+}
+
+// Returns none if some eater's food never leads back to a plant, since then it has no level.
+pub fn Web.of(diets: [Diet?]) -> Web? {
+  require every found in diets {
+    if found is some(diet) { diet.shares.size == diets.size }
+  }
+
+  claim if result is some(web) { web.diets == diets }
+
+  rows =
+    List.filled_by(diets.size, group => level_equation(group, shares_of(diets[group], diets.size)))
+  answer = try solve(rows)
+  prove every group in 0..diets.size {
+    whole * (answer[group + 1].value() - answer[0].value())
+      == weighted_sum(shares_of(diets[group], diets.size), answer[1..], diets.size)
+  } by {
+    dot_of_level_equation(
+      rows[group],
+      group,
+      shares_of(diets[group], diets.size),
+      answer,
+      diets.size,
+    )
+  }
+
+  proof nothing_eaten(shares_of(none, diets.size), answer[1..], diets.size)
+  Web { diets, numerators: answer[1..], denominator: answer[0] }
+}
+
+// Returns the nearest float to the group's exact level.
+pub fn Web.level(self, group: Size) -> F64 {
+  @numerators[group].divide_to_float(@denominator) else panic("no level is too large for a float")
+}
+
+pub fn Web.levels(self) -> List<F64> { List.filled_by(@diets.size, group => @level(group)) }
+
+// Returns how much of the eater's diet is this food, in tenths of a percent.
+pub fn Web.share(self, eater: Size, food: Size) -> Int {
+  if @diets[eater] is some(diet) { diet.shares[food] } else { 0 }
+}
+
+// Adds a group at the end, which eats only `food`, or is a plant if that's none.
+pub fn Web.extended(self, food: Size?) -> Web {
+  require (food else -1) < @diets.size
+  claim result.diets.size == @diets.size + 1
+  claim (result.diets[@diets.size] is none) == (food is none)
+  claim every group, diet in @diets { (result.diets[group] is none) == (diet is none) }
+
+  var diets = @diets.map(found => found.map(diet => diet.extended()))
+  diets.push(food.map(only => Diet.only(only, @diets.size + 1)))
+  Web.of(diets) else panic("the new group's food leads back to a plant")
+}
+
+// Returns the groups whose food would still lead back to a plant if this one were gone.
+pub fn Web.survivors(self, gone: Size) -> List<Size> {
+  others = List<Size>.filled_by(@diets.size, group => group).filter(group => group != gone)
+  plants = others.filter(group => @diets[group] is none)
+  fed = graph.reachable(plants, food => others.filter(eater => @share(eater, food) > 0))
+  others.filter(group => fed.has(group))
+}
+
+// Returns the web of just these groups. What an eater loses is spread over the food that it has
+// left.
+pub fn Web.keeping(self, kept: [Size]) -> Web? {
+  claim if result is some(web) {
+    web.diets.size == kept.size
+      and every at, group in kept { (web.diets[at] is none) == (@diets[group] is none) }
+  }
+
+  var diets = List<Diet?>()
+  for group in kept {
+    if @diets[group] is some(diet) {
+      diets.push(try Diet.in_proportion(kept.map(food => diet.shares[food])))
+    } else {
+      diets.push(none)
+    }
+  }
+
+  Web.of(diets)
+}
+
+fn shares_of(found: Diet?, size: Size) -> List<Int> {
+  if found is some(diet) { diet.shares } else { List.filled(size, 0) }
+}
+
+// The group's level, less 1, less each share of a food's level, is 0.
+fn level_equation(group: Size, shares: [Int]) -> Equation {
+  claim is_level_equation(result, group, shares)
+
+  List.filled_by(
+    shares.size + 1,
+    at => Integer.from_int(
+      if at == 0 {
+        -whole
+      } else if at == group + 1 {
+        whole - shares[group]
+      } else {
+        -shares[at - 1]
+      }
+    ),
+  )
+}
+
+spec fn is_level_equation(equation: [Integer], group: Int, shares: [Int]) -> Bool {
+  equation.size == shares.size + 1
+    and equation[0].value() == -whole
+    and every food, share in shares {
+      equation[food + 1].value() == (if food == group { whole } else { 0 }) - share
+    }
+}
+
+proof fn dot_of_level_equation(
+  equation: [Integer],
+  group: Size,
+  shares: [Int],
+  answer: [Integer],
+  count: Size,
+) {
+  require is_level_equation(equation, group, shares), answer.size == equation.size
+  require group < shares.size, count <= shares.size
+  decreases count
+  claim dot(equation, answer, count + 1)
+    == (if group < count { whole * answer[group + 1].value() } else { 0 })
+      - whole * answer[0].value()
+      - weighted_sum(shares, answer[1..], count)
+
+  if count > 0 {
+    dot_of_level_equation(equation, group, shares, answer, count - 1)
+  }
+}
+
+proof fn nothing_eaten(shares: [Int], levels: [Integer], count: Size) {
+  require count <= shares.size, count <= levels.size, every share in shares { share == 0 }
+  claim weighted_sum(shares, levels, count) == 0
+}
+
+// However the loops run, no animal is ever placed below a grazer.
+pub proof fn eaters_are_above_plants(web: Web, eater: Size) {
+  require eater < web.diets.size, web.diets[eater] is not none
+  claim web.numerators[eater].value() >= 2 * web.denominator.value()
+
+  // An eater is above the lowest of its foods, so the lowest group of all has to be a plant.
+  size = web.diets.size
+  bottom = lowest(web.numerators, size)
+  least = web.numerators[bottom].value()
+  if web.diets[bottom] is some(diet) { weighted_at_least(diet.shares, web.numerators, least, size) }
+  if web.diets[eater] is some(diet) { weighted_at_least(diet.shares, web.numerators, least, size) }
+}
+
+spec fn lowest(levels: [Integer], count: Int) -> Int {
+  require 1 <= count <= levels.size
+  decreases count
+  claim 0 <= result < count
+    and every at in 0..count { levels[result].value() <= levels[at].value() }
+
+  if count == 1 { return 0 }
+  earlier = lowest(levels, count - 1)
+  if levels[count - 1].value() < levels[earlier].value() { count - 1 } else { earlier }
+}
+
+proof fn weighted_at_least(shares: [Int], levels: [Integer], least: Int, count: Size) {
+  require count <= shares.size, count <= levels.size
+  require every at in 0..count { shares[at] >= 0 and levels[at].value() >= least }
+  decreases count
+  claim weighted_sum(shares, levels, count) >= shares[..count].sum() * least
+
+  if count > 0 { weighted_at_least(shares, levels, least, count - 1) }
+}

@@ -1,0 +1,63 @@
+import ./diet { Share }
+
+// A row of zeros is a plant.
+fn web_of(rows: [List<Int>]) -> Web? { Web.of(rows.map(row => Diet.in_proportion(row))) }
+
+test "each step of a chain is one level" {
+  expect web_of([[0, 0, 0], [1, 0, 0], [0, 1, 0]])?.levels() == [1.0, 2.0, 3.0]
+  expect web_of([[0, 1, 0], [0, 0, 1], [0, 0, 0]])?.levels() == [3.0, 2.0, 1.0]
+}
+
+test "a mixed diet is weighted by its shares" {
+  expect web_of([[0, 0, 0], [1, 0, 0], [25, 75, 0]])?.level(2) == 2.75
+}
+
+test "an animal that eats its own kind counts its own level" {
+  // L = 1 + 0.8 × 1 + 0.2 × L, so L = 2.25.
+  expect web_of([[0, 0], [80, 20]])?.level(1) == 2.25
+  expect web_of([[0, 0], [1, 999]])?.level(1) == 1001.0
+}
+
+test "two animals may eat each other" {
+  // A = 1 + (1 + B) / 2 and B = 1 + A.
+  expect web_of([[0, 0, 0], [1, 0, 1], [0, 1, 0]])?.levels() == [1.0, 4.0, 5.0]
+}
+
+test "a loop that no plant feeds has no levels" {
+  expect web_of([[0, 0], [0, 1]]) is none
+  expect web_of([[0, 0, 0], [0, 0, 1], [0, 1, 0]]) is none
+}
+
+test "losing a group starves those that depend on it alone" {
+  web = web_of([[0, 0, 0, 0], [1, 0, 0, 0], [0, 1, 1, 0], [3, 4, 2, 1]]) else panic("it has levels")
+  expect web.survivors(0).is_empty()
+  expect web.survivors(1) == [0, 3]
+  expect web.keeping([0, 3])?.share(1, 0) == 750
+}
+
+type Position = Int where 0 <= it < 6
+
+test "a web has levels just when all its food leads back to plants" (
+  links: List<(Position, Position, Share)>,
+) {
+  var rows = List.filled(6, List.filled(6, 0))
+  for (eater, food, share) in links { rows[eater][food] = share }
+
+  var is_fed = rows.map(row => row.sum() == 0)
+  for _ in 0..6 {
+    for (eater, food, _) in links {
+      if rows[eater][food] > 0 and is_fed[food] { is_fed[eater] = true }
+    }
+  }
+
+  found = web_of(rows)
+  expect (found is not none) == is_fed.all(it => it)
+  web = found else return
+  for group in 0..6 {
+    average =
+      List.filled_by(6, food => F64(web.share(group, food)) * web.level(food)).sum() / 1000.0
+    expect (web.level(group) / (1.0 + average)).is_near(1.0, 1e-12)
+    expect web.diets[group] is none or web.level(group) >= 2.0
+    expect web.keeping(web.survivors(group)) is not none
+  }
+}
