@@ -1,0 +1,173 @@
+// A whole bay, and every change that can be made to one.
+import ./diet { Diet, Share, whole }
+import ./groups { Across, Amount, Catch, Fleet, Group, Kind, Name, Node, Rate, Weight }
+import ./web { Web }
+
+pub type Refusal = name_taken(Text) | plant_eats(Text) | needs_food(Text) | no_room | no_plant(Text)
+
+pub Refusal is Shown {
+  fn text(self) -> LogLine {
+    match self {
+      :name_taken(name) => "There's already a box called {name}."
+      :plant_eats(name) => "{name} is plant life, which doesn't eat."
+      :needs_food(name) => "The diet of {name} has to total 100%. Add another food first."
+      :no_room => "That leaves nothing for the other foods. Remove any that aren't eaten."
+      :no_plant(name) => "The food of {name} would no longer lead back to plant life."
+    }
+  }
+}
+
+pub type Bay {
+  pub name: Name,
+  pub readonly groups: List<Group>,
+  pub readonly web: Web,
+  pub readonly fleets: List<Fleet>,
+}
+  claim @web.diets.size == @groups.size
+  // Every animal has a diet, and no plant has.
+  claim every at, group in @groups { group.kind.is_plant() == (@web.diets[at] is none) }
+  claim every fleet in @fleets { fleet.catches.size == @groups.size }
+
+pub fn Bay.new(name: Name) -> Bay { Bay { name, groups: [], web: Web.empty(), fleets: [] } }
+
+// Returns none if the parts don't fit together.
+pub fn Bay.of(name: Name, members: [Group], web: Web, fleets: [Fleet]) -> Bay? {
+  if web.diets.size != members.size or fleets.any(fleet => fleet.catches.size != members.size) {
+    return none
+  }
+
+  for at, group in members {
+    if group.kind.is_plant() != (web.diets[at] is none) { return none }
+  }
+
+  bay = Bay { name, groups: members, web, fleets }
+  if Set.of(bay.names()).size == bay.names().size { bay } else { none }
+}
+
+pub fn Bay.nodes(self) -> List<Node> {
+  List.filled_by(@groups.size, at => Node.group(at))
+    + List.filled_by(@fleets.size, at => Node.fleet(at))
+}
+
+pub fn Bay.name_of(self, node: Node) -> Name {
+  match node {
+    :group(at) => @groups[at].name
+    :fleet(at) => @fleets[at].name
+  }
+}
+
+fn Bay.names(self) -> List<Name> { @nodes().map(node => @name_of(node)) }
+
+fn Bay.unused_name(self, stem: Str) -> Name {
+  var name: Text = stem, number = 1
+  while @names().any(taken => taken == name) {
+    number += 1
+    name = "{stem} {number}"
+  }
+
+  name
+}
+
+// An animal arrives with its first food, so that it never lacks a diet or a level.
+pub fn Bay.add_group(edit self, kind: Kind, food: Size?, across: Across) {
+  name = @unused_name(kind.label)
+  if kind.is_plant() and food is not none { fail Refusal.plant_eats(name) }
+  if not kind.is_plant() and food is none { fail Refusal.needs_food(name) }
+
+  @web = @web.extended(food)
+  @groups.push(Group {
+    name,
+    kind,
+    weight: kind.weight,
+    growth: kind.growth,
+    appetite: kind.appetite,
+    across,
+  })
+
+  for edit fleet in @fleets { fleet.catches.push(none) }
+}
+
+pub fn Bay.add_fleet(edit self, across: Across) {
+  name = @unused_name("Fishing fleet")
+  @fleets.push(Fleet { name, catches: List.filled(@groups.size, none), across })
+}
+
+// A group takes with it any that would starve without it.
+pub fn Bay.remove(edit self, node: Node) {
+  match node {
+    :fleet(at) => _ = @fleets.remove(at)
+    :group(gone) => {
+      kept = @web.survivors(gone)
+      @web = @web.keeping(kept) else panic("the survivors' food leads back to plants")
+      @groups = kept.map(at => copy @groups[at])
+      @fleets = @fleets.map(fleet => Fleet { ..fleet, catches: kept.map(at => fleet.catches[at]) })
+    }
+  }
+}
+
+pub fn Bay.rename(edit self, node: Node, name: Name) {
+  if name != @name_of(node) and @names().has(name) { fail Refusal.name_taken(name) }
+  match node {
+    :group(at) => @groups[at].name = name
+    :fleet(at) => @fleets[at].name = name
+  }
+}
+
+pub fn Bay.move_to(edit self, node: Node, across: Across) {
+  match node {
+    :group(at) => @groups[at].across = across
+    :fleet(at) => @fleets[at].across = across
+  }
+}
+
+pub fn Bay.set_weight(edit self, group: Size, weight: Weight) { @groups[group].weight = weight }
+pub fn Bay.set_growth(edit self, group: Size, growth: Rate) { @groups[group].growth = growth }
+
+pub fn Bay.set_appetite(edit self, group: Size, appetite: Rate) {
+  @groups[group].appetite = appetite
+}
+
+pub fn Bay.set_catch(edit self, fleet: Size, group: Size, tons: Catch?) {
+  @fleets[fleet].catches[group] = tons
+}
+
+// A share of 0 takes the food out of the diet. If the pins leave no way to total 100%, they give
+// way one at a time, from the first.
+pub fn Bay.set_share(edit self, eater: Size, food: Size, share: Share, pinned: [Size] = []) {
+  require eater < @groups.size, food < @groups.size
+  claim if fails { identical(self, old self) } else { @web.share(eater, food) == share }
+  claim every other, diet in old @web.diets { other == eater or @web.diets[other] == diet }
+
+  name = @groups[eater].name
+  before = @web.diets[eater] else fail Refusal.plant_eats(name)
+  if before.shares[food] == whole and share < whole { fail Refusal.needs_food(name) }
+
+  var diets = copy @web.diets
+  diets[eater] = reshared(before, food, share, pinned) else fail Refusal.no_room
+  @web = Web.of(diets) else fail Refusal.no_plant(name)
+}
+
+fn reshared(before: Diet, food: Size, share: Share, pinned: [Size]) -> Diet? {
+  for released in 0..=pinned.size {
+    if before.with_share(food, share, pinned: pinned[released..]) is some(after) { return after }
+  }
+
+  none
+}
+
+pub fn Bay.is_joined(self, food: Size, taker: Node) -> Bool {
+  match taker {
+    :group(eater) => @web.share(eater, food) > 0
+    :fleet(at) => @fleets[at].catches[food] is not none
+  }
+}
+
+// Draws an arrow, which starts as a tenth of the eater's diet, or as a catch of a tenth of the
+// food's living weight. One that's already there is left as it is.
+pub fn Bay.join(edit self, food: Size, taker: Node, pinned: [Size] = []) {
+  if @is_joined(food, taker) { return }
+  match taker {
+    :group(eater) => @set_share(eater, food, whole / 10, pinned: pinned)
+    :fleet(at) => @set_catch(at, food, Amount.units(@groups[food].weight.units / 10))
+  }
+}

@@ -1,0 +1,61 @@
+// Phytoplankton feed zooplankton, which feed small fish, which a fleet catches.
+fn chain() -> Bay {
+  var bay = Bay("Chain")
+  bay.add_group(:phytoplankton, none, 0)
+  bay.add_fleet(0)
+  bay.add_group(:zooplankton, 0, 0)
+  bay.add_group(:small_fish, 1, 0)
+  bay.join(2, :fleet(0))
+  bay
+}
+
+test "a new arrow takes a tenth of the diet, and drawing it again changes nothing" {
+  var bay = chain()
+  bay.join(0, :group(2))
+  expect bay.web.levels() == [1.0, 2.0, 2.9]
+  bay.set_share(2, 0, 400)
+  bay.join(0, :group(2))
+  expect bay.web.share(2, 0) == 400
+}
+
+test "changes that would break a rule are refused" {
+  var bay = chain()
+  expect bay.join(1, :group(0)) fails Refusal.plant_eats("Phytoplankton")
+  expect bay.set_share(2, 1, 0) fails Refusal.needs_food("Small fish")
+  expect bay.add_group(:seals, none, 0) fails Refusal.needs_food("Seals")
+  expect bay.rename(:fleet(0), "Small fish") fails Refusal.name_taken("Small fish")
+  expect bay == chain()
+
+  bay.join(2, :group(2))
+  expect bay.set_share(2, 1, 0) fails Refusal.no_plant("Small fish")
+  expect bay.set_share(2, 2, 1000) fails Refusal.no_room
+}
+
+test "the first pin gives way when it has to" {
+  var bay = chain()
+  bay.join(0, :group(2))
+  bay.join(2, :group(2))
+  bay.set_share(2, 0, 500, pinned: [1, 2])
+  expect bay.web.diets[2]?.shares == [500, 400, 100]
+}
+
+test "a second group of a kind gets a name of its own" {
+  var bay = chain()
+  bay.add_group(:small_fish, 1, 0)
+  expect bay.groups[3].name == "Small fish 2"
+}
+
+test "diets and catches stay with their groups when another is removed" {
+  var bay = chain()
+  bay.join(0, :group(2))
+  bay.remove(:group(1))
+  expect bay.names() == ["Phytoplankton", "Small fish", "Fishing fleet"]
+  expect bay.web.diets[1]?.shares == [1000, 0]
+  expect bay.fleets[0].catches[0] is none and bay.fleets[0].tons(1) == 20
+}
+
+test "a group that would starve goes with its food" {
+  var bay = chain()
+  bay.remove(:group(1))
+  expect bay.names() == ["Phytoplankton", "Fishing fleet"]
+}

@@ -1,0 +1,49 @@
+// The things that a bay is drawn from: groups of living things, and the fleets that fish them.
+
+// Figures are exact decimals, so that a budget which just balances isn't tipped over by rounding.
+pub type Amount = Decimal(3)
+pub type Weight = Amount where 0.001 <= it <= 1_000_000_000, "Enter from 0.001 to a billion tons."
+pub type Catch = Amount where 0 <= it <= 1_000_000_000, "Enter from 0 to a billion tons."
+pub type Rate = Amount where 0.001 <= it <= 10_000, "Enter a rate from 0.001 to 10,000."
+pub type Name = Text where not it.is_blank() and it.size <= 120, "Enter a short name."
+
+// How far from the chart's left edge a box would like its middle to be. Its level sets its height.
+pub type Across = Int where 0 <= it <= 10_000
+
+// The figures are only a starting point for a new group.
+pub table Kind  | label: Str      | weight: Weight | growth: Rate | appetite: Rate {
+  phytoplankton | "Phytoplankton" | 2000           | 60           | 1
+  seaweed       | "Seaweed"       | 1000           | 4            | 1
+  zooplankton   | "Zooplankton"   | 500            | 20           | 80
+  krill         | "Krill"         | 200            | 5            | 20
+  shellfish     | "Shellfish"     | 500            | 1.5          | 10
+  jellyfish     | "Jellyfish"     | 50             | 3            | 12
+  crabs         | "Crabs"         | 50             | 1.5          | 6
+  small_fish    | "Small fish"    | 200            | 1.2          | 8
+  squid         | "Squid"         | 10             | 3            | 12
+  large_fish    | "Large fish"    | 30             | 0.8          | 3.2
+  birds         | "Seabirds"      | 0.5            | 0.1          | 60
+  seals         | "Seals"         | 1              | 0.1          | 15
+  whales        | "Whales"        | 30             | 0.04         | 5
+}
+
+pub fn Kind.is_plant(self) -> Bool { self is :phytoplankton | :seaweed }
+
+// Growth and appetite are the tons produced and eaten in a year, for each ton of living weight. A
+// plant has no diet, so its appetite counts for nothing.
+pub data Group {
+  name: Name,
+  kind: Kind,
+  weight: Weight,
+  growth: Rate,
+  appetite: Rate,
+  across: Across,
+}
+
+// There's an entry for every group in the bay, with the tons a year, or none if it isn't fished.
+pub data Fleet { name: Name, catches: List<Catch?>, across: Across }
+
+pub fn Fleet.tons(self, group: Size) -> Catch { @catches[group] else 0 }
+
+// A box on the chart, by its position among the bay's groups or fleets.
+pub type Node = group(Size) | fleet(Size)
