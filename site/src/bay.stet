@@ -3,11 +3,21 @@ import ./diet { Diet, Share, whole }
 import ./groups { Across, Amount, Catch, Fleet, Group, Kind, Name, Node, Rate, Weight }
 import ./web { Web }
 
-pub type Refusal = name_taken(Text) | plant_eats(Text) | needs_food(Text) | no_room | no_plant(Text)
+// Past this, the chart is too crowded to read, and solving a tangled web takes a noticeable time.
+pub const max_boxes = 40
+
+pub type Refusal =
+  | full
+  | name_taken(Text)
+  | plant_eats(Text)
+  | needs_food(Text)
+  | no_room
+  | no_plant(Text)
 
 pub Refusal is Shown {
   fn text(self) -> LogLine {
     match self {
+      :full => "A bay has room for {max_boxes} boxes. Remove one first."
       :name_taken(name) => "There's already a box called {name}."
       :plant_eats(name) => "{name} is plant life, which doesn't eat."
       :needs_food(name) => "The diet of {name} has to total 100%. Add another food first."
@@ -70,6 +80,7 @@ fn Bay.unused_name(self, stem: Str) -> Name {
 
 // An animal arrives with its first food, so that it never lacks a diet or a level.
 pub fn Bay.add_group(edit self, kind: Kind, food: Size?, across: Across) {
+  if @nodes().size >= max_boxes { fail Refusal.full }
   name = @unused_name(kind.label)
   if kind.is_plant() and food is not none { fail Refusal.plant_eats(name) }
   if not kind.is_plant() and food is none { fail Refusal.needs_food(name) }
@@ -88,6 +99,7 @@ pub fn Bay.add_group(edit self, kind: Kind, food: Size?, across: Across) {
 }
 
 pub fn Bay.add_fleet(edit self, across: Across) {
+  if @nodes().size >= max_boxes { fail Refusal.full }
   name = @unused_name("Fishing fleet")
   @fleets.push(Fleet { name, catches: List.filled(@groups.size, none), across })
 }

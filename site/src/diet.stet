@@ -4,6 +4,9 @@ pub const whole = 1000
 
 pub type Share = Int where 0 <= it <= whole
 
+// A share as a person writes it. Its units are a Share.
+pub type Percent = Decimal(1) where 0 <= it <= 100, "Enter from 0 to 100%."
+
 // There's a share for every group in the bay, in the bay's order. It's 0 for one that isn't eaten.
 pub type Diet { pub readonly shares: List<Int> }
   claim @shares.sum() == 1000

@@ -1,0 +1,45 @@
+import ./bay { Refusal }
+import ./examples { Example }
+
+test "a bay reads back as it was saved" (example: Example) {
+  expect from_text(to_text(example.load())) == example.load()
+}
+
+fn edited(from: Str, to: Str) -> Text { Example.textbook_chain.file.replace(from, to) }
+
+test "a file that breaks a rule is refused, with the reason" {
+  expect from_text(edited(`"Anchovies": 100`, `"Anchovies": 99.9`)) fails BadFile {
+    reason: "The diet of Tuna doesn't total 100%.",
+  }
+
+  expect from_text(edited(`"Anchovies": 100`, `"Tuna": 100`)) fails BadFile {
+    reason: "Some animal's food never leads back to plant life.",
+  }
+
+  expect from_text(edited(`"Tuna": 5`, `"Sharks": 5`)) fails BadFile {
+    reason: "It has no group called Sharks.",
+  }
+
+  expect from_text(edited("Seiners", "Tuna")) fails BadFile {
+    reason: "Two of its boxes have the same name.",
+  }
+
+  expect from_text(edited("large_fish", "seaweed")) fails BadFile {
+    reason: "Tuna is plant life, but has a diet.",
+  }
+
+  expect from_text(edited(`"appetite": 5,`, "")) fails BadFile {
+    reason: "Tuna needs an appetite and a diet.",
+  }
+
+  expect from_text(edited("2000", "-1")) fails BadFile { .. }
+  expect from_text("hello") fails BadFile { .. }
+}
+
+test "the fullest bay that can be drawn can be opened again" {
+  var bay = Example.textbook_chain.load()
+  while bay.nodes().size < max_boxes { bay.add_group(:krill, 0, 0) }
+
+  expect bay.add_fleet(0) fails Refusal.full
+  expect from_text(to_text(bay)) == bay
+}
