@@ -2,12 +2,12 @@
   "name": "Herring Bay",
   "groups": [
     {"name": "Phytoplankton", "kind": "phytoplankton", "weight": 2000, "growth": 60, "across": 380},
-    {"name": "Kelp", "kind": "seaweed", "weight": 1500, "growth": 4, "across": 800},
-    {"name": "Zooplankton", "kind": "zooplankton", "weight": 900, "growth": 20, "appetite": 80, "across": 160,
+    {"name": "Kelp", "kind": "seaweed", "weight": 1500, "growth": 4, "across": 830},
+    {"name": "Zooplankton", "kind": "zooplankton", "weight": 900, "growth": 20, "appetite": 80, "across": 150,
      "diet": {"Phytoplankton": 95, "Zooplankton": 5}},
-    {"name": "Krill", "kind": "krill", "weight": 400, "growth": 5, "appetite": 20, "across": 420,
+    {"name": "Krill", "kind": "krill", "weight": 400, "growth": 5, "appetite": 20, "across": 470,
      "diet": {"Phytoplankton": 70, "Zooplankton": 30}},
-    {"name": "Mussels", "kind": "shellfish", "weight": 1200, "growth": 1.5, "appetite": 10, "across": 650,
+    {"name": "Mussels", "kind": "shellfish", "weight": 1200, "growth": 1.5, "appetite": 10, "across": 690,
      "diet": {"Phytoplankton": 90, "Kelp": 10}},
     {"name": "Herring", "kind": "small_fish", "weight": 800, "growth": 1.2, "appetite": 8, "across": 200,
      "diet": {"Zooplankton": 80, "Krill": 20}},

@@ -1,0 +1,42 @@
+import ./examples { Example }
+
+// The textbook chain, with each group straight above its food.
+fn tower() -> Bay {
+  var bay = Example.textbook_chain.load()
+  for group in 0..4 { bay.move_to(:group(group), 300) }
+
+  bay
+}
+
+fn arrow_in(bay: Bay, food: Size, eater: Size) -> Arrow {
+  route(bay, Layout.of(bay))
+      .first_where(it => it.link.food == food and it.link.taker == :group(eater))
+    else panic("they're joined")
+}
+
+test "an arrow runs from the edge of the food to the edge of its eater" {
+  arrow = arrow_in(tower(), 0, 1)
+  expect arrow.line.starts_with("M300.0 620.9") and arrow.head.starts_with("M300.0 516.1")
+  expect arrow.link.label == "100%"
+}
+
+test "an arrow goes round a box that's in its way" {
+  var bay = tower()
+  bay.join(0, :group(2))
+  expect (arrow_in(bay, 0, 2).label_at.x - 300.0).abs() > F64(box_width / 2)
+}
+
+test "the arrows of two groups that eat each other are on opposite sides" {
+  var bay = tower()
+  bay.join(2, :group(1))
+  expect arrow_in(bay, 1, 2).label_at.x > 310.0 and arrow_in(bay, 2, 1).label_at.x < 290.0
+}
+
+test "no label in an example is hidden" (example: Example) {
+  chart = Layout.of(example.load())
+  labels = route(example.load(), chart).map(arrow => arrow.label_at)
+  for at, label in labels {
+    expect not labels[..at].any(other => labels_touch(label, other))
+    expect not chart.spots.any(spot => label.is_in_box(Point.of(spot), margin: 10.0))
+  }
+}

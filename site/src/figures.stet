@@ -1,0 +1,37 @@
+// How numbers are written for people.
+import ./diet { Percent }
+import ./groups { Amount }
+
+// Writes a worked-out figure to three significant digits, or to the nearest whole if that's finer.
+pub fn rounded(number: F64) -> Text {
+  if number < 0.0 { return "−{rounded(-number)}" }
+  if number == 0.0 { return "0" }
+
+  exponent = number.log10().floor().to_int_clamped(-90, 400)
+  if exponent >= 15 {
+    return "{(number / 10.0.powi(exponent)).to_fixed(2)}e{exponent}"
+  }
+
+  tidy(number.to_fixed(max(2 - exponent, 0)))
+}
+
+// Writes a figure that someone entered, with all of its digits.
+pub fn exact(amount: Amount) -> Text { tidy(amount.text()) }
+
+pub fn share(tenths: Int) -> Text { "{tidy(Percent.units(tenths).text())}%" }
+
+// Adds commas, and drops the zeros that end a fraction.
+fn tidy(decimal: Str) -> Text {
+  (digits, fraction) = decimal.cut('.')
+  var places = fraction else ""
+  while places.strip_suffix("0") is some(shorter) { places = shorter }
+
+  whole = (digits.to_int() else panic("a decimal begins with digits")).with_commas()
+  if places.is_empty() { whole } else { "{whole}.{places}" }
+}
+
+expect [0.0, 0.000_123_4, 2.5, 99.96, 1234.5678, -40.0, 3.21e20].map(rounded)
+  == ["0", "0.000123", "2.5", "100", "1,235", "−40", "3.21e20"]
+
+expect exact(12_000.250) == "12,000.25"
+expect share(1000) == "100%" and share(5) == "0.5%"
