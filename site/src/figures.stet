@@ -1,4 +1,5 @@
 // How numbers are written for people.
+import ./budget { Budget }
 import ./diet { Percent }
 import ./groups { Amount }
 
@@ -20,6 +21,17 @@ pub fn exact(amount: Amount) -> Text { tidy(amount.text()) }
 
 pub fn share(tenths: Int) -> Text { "{tidy(Percent.units(tenths).text())}%" }
 
+// Writes the part of production that's taken. Only a budget that balances exactly reads "100%".
+pub fn used(budget: Budget) -> Text {
+  percent = (budget.used() * 100.0).round()
+  if percent == 100.0 and budget.spare() != 0 {
+    return if budget.is_overdrawn() { ">100%" } else { "<100%" }
+  }
+
+  if percent == 0.0 and budget.used() > 0.0 { return "<1%" }
+  if percent > 999.0 { ">999%" } else { "{rounded(percent)}%" }
+}
+
 // Adds commas, and drops the zeros that end a fraction.
 fn tidy(decimal: Str) -> Text {
   (digits, fraction) = decimal.cut('.')
@@ -35,3 +47,9 @@ expect [0.0, 0.000_123_4, 2.5, 99.96, 1234.5678, -40.0, 3.21e20].map(rounded)
 
 expect exact(12_000.250) == "12,000.25"
 expect share(1000) == "100%" and share(5) == "0.5%"
+
+expect [0, 1, 500, 999, 1000, 1001, 50_000].map(predation => used(Budget {
+  production: 1000,
+  predation,
+  caught: 0,
+})) == ["0%", "<1%", "50%", "<100%", "100%", ">100%", ">999%"]

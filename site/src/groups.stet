@@ -45,5 +45,7 @@ pub data Fleet { name: Name, catches: List<Catch?>, across: Across }
 
 pub fn Fleet.tons(self, group: Size) -> Catch { @catches[group] else 0 }
 
+pub fn Fleet.total(self) -> Amount { Amount.units(@catches.sum(tons => tons?.units else 0)) }
+
 // A box on the chart, by its position among the bay's groups or fleets.
 pub type Node = group(Size) | fleet(Size)
