@@ -9,3 +9,19 @@
   --plankton: light-dark(#3d9a47, #7fd482);
   --overdrawn: light-dark(#c92f1a, #ff8a75);
 }
+
+body { background: light-dark(#f3f6f5, #0a141b); }
+.picture { flex: none; }
+
+/* These are shared by the inspector's panels. */
+.inspector {
+  section { display: grid; grid-template-columns: minmax(0, 1fr); gap: 8px; padding-top: 14px; border-top: 1px solid var(--border); }
+  h2, p, ul, dl { margin: 0; }
+  h2 { display: flex; align-items: center; justify-content: space-between; gap: 8px; font-size: 1.1rem; }
+  ul { display: grid; grid-template-columns: minmax(0, 1fr); gap: 6px; padding: 0; list-style: none; }
+  li { margin: 0; overflow-wrap: anywhere; }
+  input { width: 100%; min-width: 0; }
+  .badge { font-family: var(--font-sans); }
+  .title { padding-inline: 6px; font: 700 1.4rem var(--font-heading); }
+  .title:not(:hover, :focus) { border-color: transparent; background: none; box-shadow: none; }
+}

@@ -1,8 +1,17 @@
+import widgets/toasts { ToastList }
+import widgets/tooltips { Tooltips }
 import ./chart { Chart }
+import ./inspector { Inspector }
+import ./toolbar { Toolbar }
 
 view Page() {
-  <main>
-    <h1>"Marine Food Web Budget"</h1>
-    <Chart/>
-  </main>
+  <div class="app">
+    <Toolbar/>
+    <main>
+      <Chart/>
+      <Inspector/>
+    </main>
+    <ToastList/>
+    <Tooltips/>
+  </div>
 }

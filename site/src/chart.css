@@ -1,5 +1,8 @@
-.chart { position: relative; border-radius: 16px; overflow: hidden; background: #061e2f; }
-#web { display: block; width: 100%; user-select: none; }
+.chart { position: relative; height: 85vw; border-radius: 16px; overflow: hidden; }
+@media screen and (width >= 900px) { .chart { height: 100%; } }
+
+#web { display: block; width: 100%; overflow: visible; user-select: none; }
+.floor { fill: #061e2f; }
 .sky { fill: light-dark(#d9eef3, #1b3345); }
 
 .mark line { stroke: #ffffff30; stroke-dasharray: 2 6; }
@@ -14,3 +17,18 @@
 .label rect { fill: #082a40; stroke: currentColor; stroke-opacity: 0.6; }
 .label text { fill: white; font-size: 12.5px; font-weight: 600; text-anchor: middle; }
 .label.catch text { fill: currentColor; }
+.label, .box { cursor: pointer; }
+.faded { opacity: 0.2; }
+
+.box { outline: none; }
+.ring { fill: none; stroke-width: 3; }
+.box:hover .ring { stroke: #ffffff60; }
+.box[aria-pressed="true"] .ring { stroke: #3fe0c5; }
+.box:focus-visible .ring { stroke: #ffc45c; }
+
+/* Morsels drift along the selected box's arrows, the way that the food goes. */
+.morsels { fill: none; stroke-linecap: round; stroke-dasharray: 0 26; }
+@keyframes drift { to { stroke-dashoffset: -26; } }
+@media (prefers-reduced-motion: no-preference) {
+  .morsels { stroke: white; animation: drift 0.9s linear infinite; }
+}

@@ -2,39 +2,35 @@
 import extra/zoomable { Zoomable }
 import ./arrows { Arrow, route }
 import ./boxes { FleetFace, GroupFace }
-import ./layout { surface }
+import ./groups { Node }
+import ./layout { box_height, box_width, surface }
 import ./session
+
+// The sea runs on this far past the chart's edges, to fill a frame of any shape.
+const overhang = 2200
 
 pub view Chart() {
   live routed = route(session.bay, session.chart)
 
-  <section class="chart" aria-label="Food web">
-    <Zoomable label="Chart of the food web">
+  <div class="chart">
+    <Zoomable label="Chart of the food web" fills={true}>
       <svg
         id="web"
         viewBox="0 0 {session.chart.width} {session.chart.height}"
         role="group"
         aria-label="Groups by trophic level"
       >
-        <Sea/>
+        <g role="presentation" on.click={session.select(none)}><Sea/></g>
         for arrow in @routed key (arrow.link.food, arrow.link.taker) { <Shaft arrow={arrow}/> }
         for arrow in @routed key (arrow.link.food, arrow.link.taker) { <Label arrow={arrow}/> }
-        for node in session.bay.nodes() key node {
-          spot = session.chart.spot(node)
-          <g class="node" transform="translate({spot.x} {spot.y})">
-            match node {
-              :group(at) => <GroupFace at={at}/>
-              :fleet(at) => <FleetFace at={at}/>
-            }
-          </g>
-        }
+        for node in session.bay.nodes() key node { <Box node={node}/> }
       </svg>
     </Zoomable>
-  </section>
+  </div>
 }
 
 view Sea() {
-  live width = session.chart.width
+  live width = session.chart.width + 2 * overhang
   live height = session.chart.height
 
   <defs>
@@ -43,42 +39,83 @@ view Sea() {
       <stop offset="1" stop-color="#082a40"/>
     </linearGradient>
   </defs>
-  <rect class="sky" width={@width} height={surface + 10}/>
+  <rect class="sky" x={-overhang} y={-overhang} width={@width} height={overhang + surface + 10}/>
   <path
-    d="M0 {surface} q20 -8 40 0{" t40 0".repeat(@width / 40)} V{@height} H0Z"
+    d="M{-overhang} {surface} q20 -8 40 0{" t40 0".repeat(@width / 40)} V{@height} H{-overhang}Z"
     fill="url(#depth)"
   />
   <path
-    d="M0 {@height - 14} q110 -16 220 0{" t220 0".repeat(@width / 220)} V{@height} H0Z"
-    fill="#061e2f"
+    class="floor"
+    d="M{-overhang} {@height - 14} q110 -16 220 0{" t220 0".repeat(@width / 220)} v{overhang} H{-overhang}Z"
   />
   for mark in session.chart.marks {
     <g class="mark" transform="translate(0 {mark.y})">
-      <line x1="48" x2={@width}/>
+      <line x1="48" x2={session.chart.width}/>
       <text x="26" y="-12" class="word">"LEVEL"</text>
       <text x="26" y="9">{mark.level}</text>
     </g>
   }
 }
 
+view Box(node: Node) {
+  spot = session.chart.spot(node)
+
+  <g class="node" transform="translate({spot.x} {spot.y})">
+    <g
+      class="box"
+      role="button"
+      tabindex="0"
+      aria-label="Select {session.bay.name_of(node)}"
+      aria-pressed={session.selected == node}
+      on.click={session.select(node)}
+      on.keydown.enter={session.select(node)}
+      on.keydown.space.prevent={session.select(node)}
+    >
+      <rect
+        class="ring"
+        x={-box_width / 2 - 5}
+        y={-box_height / 2 - 5}
+        width={box_width + 10}
+        height={box_height + 10}
+        rx="19"
+      />
+      match node {
+        :group(at) => <GroupFace at={at}/>
+        :fleet(at) => <FleetFace at={at}/>
+      }
+    </g>
+  </g>
+}
+
 view Shaft(arrow: Arrow) {
-  <g class="arrow" class.catch={arrow.link.taker is :fleet(_)}>
+  <g class="arrow" class.catch={arrow.link.taker is :fleet(_)} class.faded={is_faded(arrow)}>
     <path class="line" d={arrow.line} stroke-width={arrow.link.thickness}/>
     <path class="head" d={arrow.head}/>
+    if session.selected is not none and not is_faded(arrow) {
+      <path class="morsels" d={arrow.line} stroke-width={arrow.link.thickness + 3.0}/>
+    }
   </g>
 }
 
 view Label(arrow: Arrow) {
-  live width = 14 + 7 * arrow.link.label.size
+  link = arrow.link
+  width = 14 + 7 * link.label.size
 
   <g
     class="label"
-    class.catch={arrow.link.taker is :fleet(_)}
+    class.catch={link.taker is :fleet(_)}
+    class.faded={is_faded(arrow)}
     transform="translate({arrow.label_at.svg()})"
     role="img"
-    aria-label="{session.bay.groups[arrow.link.food].name} to {session.bay.name_of(arrow.link.taker)}: {arrow.link.label}"
+    aria-label="{session.bay.groups[link.food].name} to {session.bay.name_of(link.taker)}: {link.label}"
   >
-    <rect x={-@width / 2} y="-10" width={@width} height="20" rx="10"/>
-    <text y="4.5">{arrow.link.label}</text>
+    <g role="presentation" on.click={session.select(link.taker)}>
+      <rect x={-width / 2} y="-10" width={width} height="20" rx="10"/>
+      <text y="4.5">{link.label}</text>
+    </g>
   </g>
+}
+
+fn is_faded(arrow: Arrow) -> Bool {
+  session.selected is some(node) and not arrow.link.touches(node)
 }

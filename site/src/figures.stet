@@ -19,6 +19,20 @@ pub fn rounded(number: F64) -> Text {
 // Writes a figure that someone entered, with all of its digits.
 pub fn exact(amount: Amount) -> Text { tidy(amount.text()) }
 
+// Reads a figure as `exact` writes it. A comma has to mark thousands, so "0,800" isn't taken
+// for 800.
+pub fn read_exact(typed: Str) -> Amount? {
+  (digits, fraction) = typed.trim().cut('.')
+  whole = if digits.is_empty() and (fraction else "") != "" {
+    0
+  } else {
+    try digits.replace(",", "").parse_digits(10)
+  }
+
+  if digits.has(',') and digits != whole.with_commas() { return none }
+  Amount.read("{whole}.{fraction else "0"}")
+}
+
 pub fn share(tenths: Int) -> Text { "{tidy(Percent.units(tenths).text())}%" }
 
 // Writes the part of production that's taken. Only a budget that balances exactly reads "100%".
@@ -53,3 +67,6 @@ expect [0, 1, 500, 999, 1000, 1001, 50_000].map(predation => used(Budget {
   predation,
   caught: 0,
 })) == ["0%", "<1%", "50%", "<100%", "100%", ">100%", ">999%"]
+
+expect read_exact(" 12,000.25 ") == 12_000.25 and read_exact(".5") == 0.5
+expect read_exact(each("", ".", "0,800", "1,5", "-1", "1e3", "0.0001", "lots")) is none

@@ -1,10 +1,14 @@
 // The things that a bay is drawn from: groups of living things, and the fleets that fish them.
 
+pub const least_amount: Amount = 0.001
+pub const most_tons: Amount = 1_000_000_000
+pub const most_rate: Amount = 10_000
+
 // Figures are exact decimals, so that a budget which just balances isn't tipped over by rounding.
 pub type Amount = Decimal(3)
-pub type Weight = Amount where 0.001 <= it <= 1_000_000_000, "Enter from 0.001 to a billion tons."
-pub type Catch = Amount where 0 <= it <= 1_000_000_000, "Enter from 0 to a billion tons."
-pub type Rate = Amount where 0.001 <= it <= 10_000, "Enter a rate from 0.001 to 10,000."
+pub type Weight = Amount where least_amount <= it <= most_tons
+pub type Catch = Amount where 0 <= it <= most_tons
+pub type Rate = Amount where least_amount <= it <= most_rate
 pub type Name = Text where not it.is_blank() and it.size <= 120, "Enter a short name."
 
 // How far from the chart's left edge a box would like its middle to be. Its level sets its height.

@@ -12,7 +12,7 @@ const leftmost = 140      // This leaves room for the scale of levels.
 const right_margin = 130  // This leaves room for a cannibal's loop.
 const fleet_y = 50
 const top_y = 160
-const floor_depth = 66
+const floor_depth = 84  // This leaves room for the zoom buttons.
 
 // The middle of a box.
 pub data Spot { x: Int, y: Int }

@@ -29,5 +29,5 @@ test "a level of a thousand still fits" {
   var bay = Example.textbook_chain.load()
   bay.set_share(3, 3, 999)
   chart = Layout.of(bay)
-  expect chart.marks.size == 10 and chart.height == 1206
+  expect chart.marks.size == 10 and chart.height == 1224
 }

@@ -1,0 +1,23 @@
+import test_tabs { BrowserTab, css, open_tab }
+
+// Opens the page, and selects a box of the first example.
+pub fn open_at(name: Str) -> BrowserTab {
+  tab = open_tab("/")
+  tab.click("Select {name}")
+  tab
+}
+
+// Returns the figures that are written on a box.
+pub fn box_figures(tab: BrowserTab, name: Str) -> List<Text> {
+  tab.texts(css("[aria-label='Select {name}'] .detail"))
+}
+
+// Returns the labels of the arrows that point at a box.
+pub fn arrows_to(tab: BrowserTab, name: Str) -> List<Text> {
+  tab.texts(css("#web [aria-label*=' to {name}:']"))
+}
+
+pub fn enter(tab: BrowserTab, field: Str, text: Str) {
+  tab.type(field, text)
+  tab.press("enter")
+}

@@ -1,0 +1,25 @@
+// The bar along the top of the page.
+import icons
+import ./controls { IconButton }
+import ./pictures { Picture }
+import ./session
+
+pub view Toolbar() {
+  <header>
+    <h1><Picture kind={:small_fish}/>"Marine Food Web Budget"</h1>
+    <div class="row">
+      <IconButton
+        icon={icons.undo_2}
+        label="Undo"
+        disabled={not session.can_undo}
+        on.click={session.undo()}
+      />
+      <IconButton
+        icon={icons.redo_2}
+        label="Redo"
+        disabled={not session.can_redo}
+        on.click={session.redo()}
+      />
+    </div>
+  </header>
+}
