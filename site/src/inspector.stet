@@ -1,7 +1,9 @@
 // The panel beside the chart, which is about the selected box, or else the whole bay.
 import icons
+import ./budget_panel { BudgetPanel }
 import ./controls { AmountField, IconButton }
 import ./groups { Amount, Kind, Node, most_rate, most_tons }
+import ./overview { Overview }
 import ./pictures { Picture }
 import ./session
 
@@ -10,7 +12,7 @@ pub view Inspector() {
     match session.selected {
       some(:group(at)) => <GroupPanel at={at}/>
       some(:fleet(at)) => <Title node={:fleet(at)} kind={none}/>
-      none => <p>"Select a box to see its figures."</p>
+      none => <Overview/>
     }
   </aside>
 }
@@ -18,6 +20,7 @@ pub view Inspector() {
 view GroupPanel(at: Size) {
   <Title node={:group(at)} kind={session.bay.groups[at].kind}/>
   <Figures at={at}/>
+  <BudgetPanel at={at}/>
 }
 
 view Title(node: Node, kind: Kind?) {
