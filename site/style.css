@@ -21,6 +21,12 @@ body { background: light-dark(#f3f6f5, #0a141b); }
   ul { display: grid; grid-template-columns: minmax(0, 1fr); gap: 6px; padding: 0; list-style: none; }
   li { margin: 0; overflow-wrap: anywhere; }
   input { width: 100%; min-width: 0; }
+  .working { padding: 8px 10px; border-radius: 8px; background: var(--muted); }
+  .working span { white-space: nowrap; }
+  .portion { display: flex; align-items: center; gap: 2px; }
+  .portion > :first-child { display: grid; flex: 1; min-width: 0; margin-right: 8px; }
+  .portion .input { flex: none; width: var(--field-width, 5.2rem); }
+  .portion [aria-pressed="true"] svg { fill: currentColor; }
   .badge { font-family: var(--font-sans); }
   .title { padding-inline: 6px; font: 700 1.4rem var(--font-heading); }
   .title:not(:hover, :focus) { border-color: transparent; background: none; box-shadow: none; }

@@ -66,13 +66,16 @@ view Remedies(at: Size) {
   <div class="remedies">
     for fleet, boats in session.bay.fleets key fleet {
       if catch_allowed(session.bay, fleet, at) is some(allowed) {
-        <button class="small" on.click={session.change(bay => bay.set_catch(fleet, at, allowed))}>
+        <button
+          class="small"
+          on.click={session.change(work => work.bay.set_catch(fleet, at, allowed))}
+        >
           "Cut the catch of {boats.name} to {exact(allowed)} t"
         </button>
       }
     }
     if weight_needed(session.bay, at) is some(needed) {
-      <button class="small" on.click={session.change(bay => bay.set_weight(at, needed))}>
+      <button class="small" on.click={session.change(work => work.bay.set_weight(at, needed))}>
         "Raise the living weight to {exact(needed)} t"
       </button>
     } else {

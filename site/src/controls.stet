@@ -1,8 +1,10 @@
 // Small controls that several panels share.
 import icons { Icon }
+import widgets/menus { Menu, MenuItem }
 import widgets/toasts
 import ./figures { exact, read_exact }
-import ./groups { Amount, least_amount }
+import ./groups { Amount, Node, least_amount }
+import ./session
 
 pub view IconButton(icon: icons.Drawing, label: Str, ...button) {
   <button type="button" class="ghost icon" aria-label={label} data-tip={label} ...>
@@ -39,4 +41,37 @@ pub view AmountField(
     value={exact(amount)}
     on.change={enter(value)}
   />
+}
+
+// `on.slide` should call `session.try_out`. However the drag ends, it's kept as one step of Undo.
+pub view Slider(label: Str, position: Int, least: Int, most: Int, on.slide: Int, ...input) {
+  <input
+    type="range"
+    aria-label={label}
+    min={least}
+    max={most}
+    value={position.clamp(least, most)}
+    on.input={on.slide(value)}
+    on.change={session.keep_trial()}
+    on.pointerup={session.keep_trial()}
+    on.pointercancel={session.keep_trial()}
+    on.blur={session.keep_trial()}
+    ...
+  />
+}
+
+// Offers each group that has no arrow to `taker` yet.
+pub view JoinMenu(title: Str, taker: Node) {
+  live unjoined = List<Size>
+    .filled_by(session.bay.groups.size, food => food)
+    .filter(food => not session.bay.is_joined(food, taker))
+
+  <Menu class="small" disabled={@unjoined.is_empty()}>
+    view label() { <Icon name={icons.plus}/> {title} }
+    for food in @unjoined {
+      <MenuItem on.click={session.change(work => work.join(food, taker))}>
+        if taker == :group(food) { "Its own kind" } else { {session.bay.groups[food].name} }
+      </MenuItem>
+    }
+  </Menu>
 }

@@ -2,6 +2,7 @@
 import icons
 import ./budget_panel { BudgetPanel }
 import ./controls { AmountField, IconButton }
+import ./diet_panel { DietPanel }
 import ./groups { Amount, Kind, Node, most_rate, most_tons }
 import ./overview { Overview }
 import ./pictures { Picture }
@@ -18,8 +19,18 @@ pub view Inspector() {
 }
 
 view GroupPanel(at: Size) {
-  <Title node={:group(at)} kind={session.bay.groups[at].kind}/>
+  group = session.bay.groups[at]
+
+  <Title node={:group(at)} kind={group.kind}/>
   <Figures at={at}/>
+  if group.kind.is_plant() {
+    <p class="working"><b>"Level 1."</b>" Plant life makes its own food."</p>
+  } else if group.growth > group.appetite {
+    <p class="alert warning">
+      "This grows more than it eats, which no animal can. Check the two rates."
+    </p>
+  }
+  if session.bay.web.diets[at] is some(diet) { <DietPanel eater={at} diet={diet}/> }
   <BudgetPanel at={at}/>
 }
 
@@ -30,7 +41,7 @@ view Title(node: Node, kind: Kind?) {
       class="title"
       aria-label="Name"
       value={session.bay.name_of(node)}
-      on.change={session.change(bay => bay.rename(node, value.trim()))}
+      on.change={session.change(work => work.bay.rename(node, value.trim()))}
     />
     <IconButton icon={icons.x} label="Back to the whole bay" on.click={session.select(none)}/>
   </header>
@@ -45,14 +56,14 @@ view Figures(at: Size) {
       hint="tons"
       amount={group.weight}
       most={most_tons}
-      on.enter={session.change(bay => bay.set_weight(at, value))}
+      on.enter={session.change(work => work.bay.set_weight(at, value))}
     />
     <Figure
       label="Growth rate"
       hint="× weight a year"
       amount={group.growth}
       most={most_rate}
-      on.enter={session.change(bay => bay.set_growth(at, value))}
+      on.enter={session.change(work => work.bay.set_growth(at, value))}
     />
     if not group.kind.is_plant() {
       <Figure
@@ -60,7 +71,7 @@ view Figures(at: Size) {
         hint="× weight a year"
         amount={group.appetite}
         most={most_rate}
-        on.enter={session.change(bay => bay.set_appetite(at, value))}
+        on.enter={session.change(work => work.bay.set_appetite(at, value))}
       />
     }
   </div>

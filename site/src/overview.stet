@@ -12,7 +12,7 @@ pub view Overview() {
     class="title"
     aria-label="Name of the bay"
     value={session.bay.name}
-    on.change={session.change(bay => bay.name = value.trim())}
+    on.change={session.change(work => work.bay.name = value.trim())}
   />
   <section aria-label="Balance">
     if @overdrawn == 0 {

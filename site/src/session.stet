@@ -1,46 +1,67 @@
 // The bay that's on the page, and the figures that follow from it.
 import extra/undo { History }
 import widgets/toasts
-import ./bay { Bay, Refusal }
+import ./bay { Refusal }
 import ./budget { Budget }
 import ./examples { Example }
 import ./groups { Node }
 import ./layout { Layout }
+import ./work { Work }
 
-// A box is known by its position, which only means something in one version of the bay. So Undo
-// brings back the selection along with the bay.
-type Step { bay: Bay, selected: Node? = none }
+var kept = Work { bay: Example.herring_bay.load() }
+var history = History<Work>.new(max_steps: 200)
 
-var now = Step { bay: Example.herring_bay.load() }
-var history = History<Step>.new(max_steps: 200)
+// What a drag would do if it ended now.
+var trial: Work? = none
 
-pub live bay = @now.bay
-pub live selected = @now.selected
+live shown = @trial else @kept
+
+pub live bay = @shown.bay
+pub live selected = @shown.selected
+pub live pinned = @shown.pinned
 pub live levels = @bay.web.levels()
 pub live budgets = List.filled_by(@bay.groups.size, group => Budget.of(@bay, group))
 pub live chart = Layout.of(@bay)
 pub live can_undo = @history.can_undo()
 pub live can_redo = @history.can_redo()
 
-pub fn select(node: Node?) { @now.selected = node }
+pub fn select(node: Node?) { change(work => work.select(node)) }
 
-// Makes a change as one step of Undo. If the bay refuses it, this says why and returns false.
-pub fn change(make_change: fn(edit Bay) fails Refusal) -> ignorable Bool {
-  var changed = @now.bay
+// Makes a change as one step of Undo. If the bay refuses it, this says why.
+pub fn change(make_change: fn(edit Work) fails Refusal) {
+  @trial = none
+  var changed = @kept
   make_change(edit changed) catch refusal {
     toasts.show("{refusal}", kind: :warning)
-    return false
+    return
   }
 
-  take_step(Step { bay: changed, selected: @now.selected })
-  true
+  keep(changed)
 }
 
-pub fn undo() { @history.undo(edit @now) }
+// Shows a change without keeping it. Each try starts afresh, so a slider that's pushed to its end
+// and brought back leaves the other shares as they were.
+pub fn try_out(make_change: fn(edit Work) fails Refusal) {
+  var changed = @kept
+  make_change(edit changed) catch _ { return }
+  @trial = changed
+}
 
-pub fn redo() { @history.redo(edit @now) }
+pub fn keep_trial() {
+  if @trial.take() is some(tried) { keep(tried) }
+}
 
-fn take_step(take next: Step) {
-  if next.bay != @now.bay { @history.record(@now) }
-  @now = next
+pub fn undo() {
+  @trial = none
+  @history.undo(edit @kept)
+}
+
+pub fn redo() {
+  @trial = none
+  @history.redo(edit @kept)
+}
+
+fn keep(take next: Work) {
+  if next.bay != @kept.bay { @history.record(@kept) }
+  @kept = next
 }

@@ -1,0 +1,69 @@
+// An eater's diet, and the working that leads from it to the eater's level.
+import icons
+import ./controls { AmountField, IconButton, JoinMenu, Slider }
+import ./diet { Diet, whole }
+import ./figures
+import ./groups { Amount }
+import ./session
+
+pub view DietPanel(eater: Size, diet: Diet) {
+  <section aria-label="Diet">
+    <h2>"Diet" <JoinMenu title="Add a food" taker={:group(eater)}/></h2>
+    <ul>
+      for food in diet.foods() {
+        <Portion eater={eater} food={food} share={diet.shares[food]}/>
+      }
+    </ul>
+    <small class="muted">
+      "The total is always 100%. A share that you set is pinned, and the others make up the difference."
+    </small>
+    <p class="working">
+      <b>"Level {session.levels[eater].to_fixed(2)}"</b>
+      " = 1"
+      for food in diet.foods() {
+        " + "
+        <span>"{figures.share(diet.shares[food])} × {session.levels[food].to_fixed(2)}"</span>
+      }
+    </p>
+  </section>
+}
+
+view Portion(eater: Size, food: Size, share: Int) {
+  name = session.bay.groups[food].name
+
+  <li class="portion">
+    <span>
+      {name}
+      <Slider
+        label="Slide the share of {name}"
+        position={(share + 5) / 10}
+        least={1}
+        most={99}
+        disabled={share == whole}
+        on.slide={session.try_out(work => work.set_share(eater, food, value * 10))}
+      />
+    </span>
+    <span class="input">
+      <AmountField
+        label="Share of {name}"
+        amount={Amount.units(share * 100)}
+        least={0}
+        most={100}
+        unit={0.1}
+        on.enter={session.change(work => work.set_share(eater, food, value.units / 100))}
+      />
+      "%"
+    </span>
+    <IconButton
+      icon={icons.pin}
+      label="Pin {name}"
+      aria-pressed={session.pinned.has(food)}
+      on.click={session.change(work => work.toggle_pin(food))}
+    />
+    <IconButton
+      icon={icons.x}
+      label="Stop eating {name}"
+      on.click={session.change(work => work.set_share(eater, food, 0))}
+    />
+  </li>
+}
