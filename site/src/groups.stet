@@ -11,6 +11,8 @@ pub type Catch = Amount where 0 <= it <= most_tons
 pub type Rate = Amount where least_amount <= it <= most_rate
 pub type Name = Text where not it.is_blank() and it.size <= 120, "Enter a short name."
 
+pub fn to_float(amount: Amount) -> F64 { F64(amount.units) / 1000.0 }
+
 // How far from the chart's left edge a box would like its middle to be. Its level sets its height.
 pub type Across = Int where 0 <= it <= 10_000
 

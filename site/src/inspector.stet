@@ -3,6 +3,7 @@ import icons
 import ./budget_panel { BudgetPanel }
 import ./controls { AmountField, IconButton }
 import ./diet_panel { DietPanel }
+import ./fleet_panel { FleetPanel }
 import ./groups { Amount, Kind, Node, most_rate, most_tons }
 import ./overview { Overview }
 import ./pictures { Picture }
@@ -12,7 +13,10 @@ pub view Inspector() {
   <aside class="inspector" id="inspector" aria-label="Details" tabindex="-1" key={session.selected}>
     match session.selected {
       some(:group(at)) => <GroupPanel at={at}/>
-      some(:fleet(at)) => <Title node={:fleet(at)} kind={none}/>
+      some(:fleet(at)) => {
+        <Title node={:fleet(at)} kind={none}/>
+        <FleetPanel at={at}/>
+      }
       none => <Overview/>
     }
   </aside>

@@ -6,6 +6,7 @@ import ./budget { Budget }
 import ./examples { Example }
 import ./groups { Node }
 import ./layout { Layout }
+import ./support { Support }
 import ./work { Work }
 
 var kept = Work { bay: Example.herring_bay.load() }
@@ -21,6 +22,7 @@ pub live selected = @shown.selected
 pub live pinned = @shown.pinned
 pub live levels = @bay.web.levels()
 pub live budgets = List.filled_by(@bay.groups.size, group => Budget.of(@bay, group))
+pub live supports = List.filled_by(@bay.groups.size, group => Support.of(@bay, group))
 pub live chart = Layout.of(@bay)
 pub live can_undo = @history.can_undo()
 pub live can_redo = @history.can_redo()

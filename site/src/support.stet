@@ -3,15 +3,45 @@
 import graph
 import ./bay { Bay }
 import ./diet { whole }
-import ./groups { Kind }
+import ./groups { Fleet, Kind, to_float }
 
 // A loop that gives back less than this part of what it takes is treated as giving back nothing.
 const least_yield = 1e-12
 
-// Returns the tons of each group's production that lie behind one ton taken from `group`. That's
-// none if a loop beneath it eats as much as it grows, since then no amount of plankton would be
-// enough.
-pub fn behind_a_ton(bay: Bay, group: Size) -> List<F64>? {
+// What lies behind one ton. `tons` has each group's production, and the others add up the plants'.
+pub data Support { tons: List<F64>, plankton: F64, seaweed: F64 }
+
+// Returns none if a loop beneath the group eats as much as it grows, since then no amount of
+// plankton would be enough.
+pub fn Support.of(bay: Bay, group: Size) -> Support? {
+  tons = try behind_a_ton(bay, group)
+  Support {
+    tons,
+    plankton: tons_of(bay, tons, :phytoplankton),
+    seaweed: tons_of(bay, tons, :seaweed),
+  }
+}
+
+// Returns the plankton behind a fleet's whole catch, given each group's support.
+pub fn plankton_for(fleet: Fleet, supports: [Support?]) -> F64? {
+  var total = 0.0
+  for group, support in supports {
+    if fleet.tons(group) > 0 {
+      total += to_float(fleet.tons(group)) * (try support).plankton
+    }
+  }
+
+  total
+}
+
+// Returns none if the fleet lands nothing.
+pub fn mean_level(fleet: Fleet, levels: [F64]) -> F64? {
+  if fleet.total() == 0 { return none }
+  List.filled_by(levels.size, group => to_float(fleet.tons(group)) * levels[group]).sum()
+    / to_float(fleet.total())
+}
+
+fn behind_a_ton(bay: Bay, group: Size) -> List<F64>? {
   beneath = graph.reachable([group], eater => bay.web.diets[eater]?.foods() else [])
 
   // Each group produces what's taken from it, plus what its eaters need for their own production.
@@ -28,7 +58,7 @@ pub fn behind_a_ton(bay: Bay, group: Size) -> List<F64>? {
 }
 
 // Adds up the tons that belong to one kind of group.
-pub fn tons_of(bay: Bay, tons: [F64], kind: Kind) -> F64 {
+fn tons_of(bay: Bay, tons: [F64], kind: Kind) -> F64 {
   var total = 0.0
   for at, group in bay.groups {
     if group.kind == kind { total += tons[at] }

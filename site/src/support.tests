@@ -21,8 +21,8 @@ test "seaweed isn't counted as plankton" {
   var bay = chain()
   bay.add_group(:seaweed, none, 0)
   bay.set_share(2, 3, 250)
-  tons = behind_a_ton(bay, 2) else panic("there's no loop")
-  expect (tons_of(bay, tons, :phytoplankton), tons_of(bay, tons, :seaweed)) == (12.0, 1.0)
+  found = Support.of(bay, 2) else panic("there's no loop")
+  expect (found.plankton, found.seaweed) == (12.0, 1.0)
 }
 
 test "cannibals have to grow what they eat of each other" {

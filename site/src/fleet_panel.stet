@@ -1,0 +1,79 @@
+// What a fleet catches, and what that costs the bay.
+import icons
+import ./budget { tons }
+import ./controls { AmountField, IconButton, JoinMenu, Slider }
+import ./figures { exact, rounded }
+import ./groups { Amount, Catch, most_tons, to_float }
+import ./session
+import ./support { mean_level, plankton_for }
+
+pub view FleetPanel(at: Size) {
+  fleet = session.bay.fleets[at]
+
+  <section aria-label="Catch">
+    <h2>"Yearly catch" <JoinMenu title="Add a catch" taker={:fleet(at)}/></h2>
+    <ul style.--field-width="7rem">
+      for group, found in fleet.catches key group {
+        if found is some(caught) { <Haul fleet={at} group={group} caught={caught}/> }
+      }
+    </ul>
+    if mean_level(fleet, session.levels) is some(level) {
+      plankton = plankton_for(fleet, session.supports)
+      <dl class="totals">
+        <dt>"Landed"</dt>
+        <dd>"{exact(fleet.total())} t"</dd>
+        <dt>"Mean level of the catch"</dt>
+        <dd>{level.to_fixed(2)}</dd>
+        <dt>"Plankton behind all of it"</dt>
+        <dd>
+          if plankton is some(total) { "{rounded(total)} t" } else { "No amount is enough" }
+        </dd>
+      </dl>
+    } else {
+      <p class="muted">"This fleet lands nothing yet."</p>
+    }
+  </section>
+}
+
+// The slider runs from none of the group's production to all of it.
+view Haul(fleet: Size, group: Size, caught: Catch) {
+  name = session.bay.groups[group].name
+  account = session.budgets[group]
+  produced = tons(account.production)
+
+  <li class="portion">
+    <span>
+      <span>
+        "{name} " if account.is_overdrawn() { <small class="danger">"overdrawn"</small> }
+      </span>
+      <Slider
+        label="Slide the catch of {name}"
+        position={(100.0 * to_float(caught) / produced).round().to_int_clamped()}
+        least={0}
+        most={100}
+        on.slide={session.try_out(
+          work => work.bay.set_catch(fleet, group, percent_of(produced, value))
+        )}
+      />
+    </span>
+    <span class="input">
+      <AmountField
+        label="Catch of {name}"
+        amount={caught}
+        least={0}
+        most={most_tons}
+        on.enter={session.change(work => work.bay.set_catch(fleet, group, value))}
+      />
+      "t"
+    </span>
+    <IconButton
+      icon={icons.x}
+      label="Stop catching {name}"
+      on.click={session.change(work => work.bay.set_catch(fleet, group, none))}
+    />
+  </li>
+}
+
+fn percent_of(produced: F64, percent: Int) -> Catch {
+  min(Amount.units((produced * F64(percent) * 10.0).round().to_int_clamped()), most_tons)
+}
