@@ -54,6 +54,8 @@ pub fn Bay.of(name: Name, members: [Group], web: Web, fleets: [Fleet]) -> Bay? {
   if Set.of(bay.names()).size == bay.names().size { bay } else { none }
 }
 
+pub fn Bay.positions(self) -> List<Size> { List<Size>.filled_by(@groups.size, at => at) }
+
 pub fn Bay.nodes(self) -> List<Node> {
   List.filled_by(@groups.size, at => Node.group(at))
     + List.filled_by(@fleets.size, at => Node.fleet(at))

@@ -62,9 +62,7 @@ pub view Slider(label: Str, position: Int, least: Int, most: Int, on.slide: Int,
 
 // Offers each group that has no arrow to `taker` yet.
 pub view JoinMenu(title: Str, taker: Node) {
-  live unjoined = List<Size>
-    .filled_by(session.bay.groups.size, food => food)
-    .filter(food => not session.bay.is_joined(food, taker))
+  live unjoined = session.bay.positions().filter(food => not session.bay.is_joined(food, taker))
 
   <Menu class="small" disabled={@unjoined.is_empty()}>
     view label() { <Icon name={icons.plus}/> {title} }

@@ -52,7 +52,7 @@ view Portion(eater: Size, food: Size, share: Int) {
         unit={0.1}
         on.enter={session.change(work => work.set_share(eater, food, value.units / 100))}
       />
-      "%"
+      <span>"%"</span>
     </span>
     <IconButton
       icon={icons.pin}

@@ -64,7 +64,7 @@ view Haul(fleet: Size, group: Size, caught: Catch) {
         most={most_tons}
         on.enter={session.change(work => work.bay.set_catch(fleet, group, value))}
       />
-      "t"
+      <span>"t"</span>
     </span>
     <IconButton
       icon={icons.x}

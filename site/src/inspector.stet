@@ -7,6 +7,7 @@ import ./fleet_panel { FleetPanel }
 import ./groups { Amount, Kind, Node, most_rate, most_tons }
 import ./overview { Overview }
 import ./pictures { Picture }
+import ./pyramid { PyramidPanel }
 import ./session
 
 pub view Inspector() {
@@ -36,6 +37,7 @@ view GroupPanel(at: Size) {
   }
   if session.bay.web.diets[at] is some(diet) { <DietPanel eater={at} diet={diet}/> }
   <BudgetPanel at={at}/>
+  if not group.kind.is_plant() { <PyramidPanel at={at}/> }
 }
 
 view Title(node: Node, kind: Kind?) {

@@ -5,6 +5,8 @@ import ./figures { rounded }
 import ./pictures { Picture }
 import ./session
 
+const most_dots = 260.0
+
 pub view Overview() {
   live overdrawn = session.budgets.count(it => it.is_overdrawn())
 
@@ -25,6 +27,7 @@ pub view Overview() {
       }
     }
   </section>
+  <Catches/>
 }
 
 view Overdraft(at: Size, account: Budget) {
@@ -44,4 +47,52 @@ view Overdraft(at: Size, account: Budget) {
       </small>
     </span>
   </button>
+}
+
+view Catches() {
+  live fished = session.bay.positions()
+    .filter(group => session.bay.fleets.any(fleet => fleet.catches[group] is not none))
+    .sorted_by(group => -session.levels[group])
+  live tons_per_dot =
+    dot_size(@fished.filter_map(group => session.supports[group]?.plankton).max() else 0.0)
+
+  <section aria-label="Plankton behind each catch">
+    <h2>"Plankton behind a ton of catch"</h2>
+    <div>
+      for group in @fished { <Cost at={group} tons_per_dot={@tons_per_dot}/> }
+    </div>
+    <small class="muted">
+      if @fished.is_empty() {
+        "Nothing is fished yet. Add a fleet, and give it a catch."
+      } else {
+        "Each dot is {rounded(@tons_per_dot)} t of plant plankton, traced down every path of the web."
+      }
+    </small>
+  </section>
+}
+
+view Cost(at: Size, tons_per_dot: F64) {
+  group = session.bay.groups[at]
+
+  <button class="plain tile cost" on.click={session.select(:group(at))}>
+    <Picture kind={group.kind}/>
+    <span>
+      if session.supports[at] is some(behind) {
+        <b>"1 t of {group.name} " <em>"{rounded(behind.plankton)} t"</em></b>
+        <span class="dots">
+          for dot in 0..(behind.plankton / tons_per_dot).round().to_int_clamped() { <i></i> }
+        </span>
+      } else {
+        <b>"1 t of {group.name} " <span class="danger">"No amount is enough"</span></b>
+      }
+    </span>
+  </button>
+}
+
+// Returns the power of ten that keeps the longest run of dots to a few lines.
+fn dot_size(most_tons: F64) -> F64 {
+  var size = 1.0
+  while most_tons / size > most_dots { size *= 10.0 }
+
+  size
 }

@@ -1,0 +1,40 @@
+// The production that lies behind one ton of an animal, stacked by level.
+import ./figures { rounded }
+import ./session
+import ./support { Support }
+
+pub view PyramidPanel(at: Size) {
+  <section aria-label="Behind one ton">
+    <h2>"Behind one ton"</h2>
+    if session.supports[at] is some(behind) {
+      <p class="summary">
+        "A ton of {session.bay.groups[at].name} rests on "
+        <b>"{rounded(behind.plankton)} t of plant plankton"</b>
+        if behind.seaweed > 0.0 { " and {rounded(behind.seaweed)} t of seaweed" }
+        "."
+      </p>
+      <Pyramid behind={behind}/>
+    } else {
+      <p class="alert warning">
+        "No amount of plankton is enough. In this group or beneath it, animals eat as much of their own kind, or of each other, as they grow."
+      </p>
+    }
+  </section>
+}
+
+view Pyramid(behind: Support) {
+  widest = behind.tons.max() else return
+  tiers = session.bay.positions()
+    .filter(group => behind.tons[group] > 0.0)
+    .sorted_by(group => -session.levels[group])
+
+  <ul class="pyramid">
+    for group in tiers {
+      <li class.plant={session.bay.groups[group].kind.is_plant()}>
+        <span>"{session.bay.groups[group].name} "</span>
+        <i style.width="{100.0 * behind.tons[group] / widest}%"></i>
+        <span>"{rounded(behind.tons[group])} t"</span>
+      </li>
+    }
+  </ul>
+}
