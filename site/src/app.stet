@@ -1,3 +1,4 @@
+import widgets/dialog { ConfirmDialog }
 import widgets/toasts { ToastList }
 import widgets/tooltips { Tooltips }
 import ./chart { Chart }
@@ -11,6 +12,7 @@ view Page() {
       <Chart/>
       <Inspector/>
     </main>
+    <ConfirmDialog/>
     <ToastList/>
     <Tooltips/>
   </div>

@@ -1,5 +1,5 @@
 // The panel beside the chart, which is about the selected box, or else the whole bay.
-import icons
+import icons { Icon }
 import ./budget_panel { BudgetPanel }
 import ./controls { AmountField, IconButton }
 import ./diet_panel { DietPanel }
@@ -8,6 +8,7 @@ import ./groups { Amount, Kind, Node, most_rate, most_tons }
 import ./overview { Overview }
 import ./pictures { Picture }
 import ./pyramid { PyramidPanel }
+import ./removing
 import ./session
 
 pub view Inspector() {
@@ -19,6 +20,15 @@ pub view Inspector() {
         <FleetPanel at={at}/>
       }
       none => <Overview/>
+    }
+    if session.selected is some(node) {
+      <button
+        class="ghost danger"
+        aria-label="Remove {session.bay.name_of(node)}"
+        on.click={removing.remove_selected()}
+      >
+        <Icon name={icons.trash_2}/>"Remove"
+      </button>
     }
   </aside>
 }

@@ -8,6 +8,7 @@ pub const surface = 84
 
 const least_width = 960
 const gap = 14
+const enough_room = 260.0
 const leftmost = 140      // This leaves room for the scale of levels.
 const right_margin = 130  // This leaves room for a cannibal's loop.
 const fleet_y = 50
@@ -50,6 +51,20 @@ pub fn Layout.spot(self, node: Node) -> Spot {
 // Returns the nearest place to `x` at which a box is wholly on the chart.
 pub fn Layout.within(self, x: Int) -> Across {
   x.clamp(leftmost, min(@width - right_margin, 10_000))
+}
+
+// Returns a place for this box that's well clear of the others, and as near the middle as that
+// allows.
+pub fn Layout.roomiest(self, node: Node) -> Across {
+  own = @spot(node)
+  others = @spots.filter(spot => spot != own)
+  choices = List.filled_by(@width / 30, at => @within(at * 30))
+  best = choices.max_by(x => {
+    room = others.map(spot => F64(spot.x - x).hypot(F64(spot.y - own.y))).min() else enough_room
+    min(room, enough_room) - 0.1 * F64((x - @width / 2).abs())
+  })
+
+  best else panic("a chart is never that narrow")
 }
 
 // The height of the water, and the level at the top of it.

@@ -1,10 +1,13 @@
 // The bar along the top of the page.
-import icons
+import icons { Icon }
+import ./adding { AddDialog }
 import ./controls { IconButton }
 import ./pictures { Picture }
 import ./session
 
 pub view Toolbar() {
+  var is_adding = false
+
   <header>
     <h1><Picture kind={:small_fish}/>"Marine Food Web Budget"</h1>
     <div class="row">
@@ -20,6 +23,8 @@ pub view Toolbar() {
         disabled={not session.can_redo}
         on.click={session.redo()}
       />
+      <button class="primary" on.click={@is_adding = true}><Icon name={icons.plus}/>"Add"</button>
     </div>
   </header>
+  if @is_adding { <AddDialog on.close={@is_adding = false}/> }
 }

@@ -3,7 +3,8 @@
 // together.
 import ./bay { Bay }
 import ./diet { Share }
-import ./groups { Node }
+import ./groups { Kind, Node }
+import ./layout { Layout }
 import ./web { Web }
 
 // `pinned` has the foods of the selected eater that keep their shares while others change, oldest
@@ -34,6 +35,26 @@ pub fn Work.join(edit self, food: Size, taker: Node) {
   before = copy @bay.web
   @bay.join(food, taker, pinned: @pinned)
   if taker is :group(eater) { @unpin_changed(eater, before) }
+}
+
+pub fn Work.add_group(edit self, kind: Kind, food: Size?) {
+  @bay.add_group(kind, food, 0)
+  @settle(:group(@bay.groups.size - 1))
+}
+
+pub fn Work.add_fleet(edit self) {
+  @bay.add_fleet(0)
+  @settle(:fleet(@bay.fleets.size - 1))
+}
+
+pub fn Work.remove(edit self, node: Node) {
+  @select(none)
+  @bay.remove(node)
+}
+
+fn Work.settle(edit self, newcomer: Node) {
+  @bay.move_to(newcomer, Layout.of(@bay).roomiest(newcomer))
+  @select(newcomer)
 }
 
 fn Work.unpin_changed(edit self, eater: Size, before: Web) {
