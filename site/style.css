@@ -11,6 +11,7 @@
 }
 
 body { background: light-dark(#f3f6f5, #0a141b); }
+.toasts { --toasts-inset: auto auto 1.75rem 1.75rem; }
 .picture { flex: none; }
 
 /* These are shared by the inspector's panels. */

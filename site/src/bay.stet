@@ -14,16 +14,14 @@ pub type Refusal =
   | no_room
   | no_plant(Text)
 
-pub Refusal is Shown {
-  fn text(self) -> LogLine {
-    match self {
-      :full => "A bay has room for {max_boxes} boxes. Remove one first."
-      :name_taken(name) => "There's already a box called {name}."
-      :plant_eats(name) => "{name} is plant life, which doesn't eat."
-      :needs_food(name) => "The diet of {name} has to total 100%. Add another food first."
-      :no_room => "That leaves nothing for the other foods. Remove any that aren't eaten."
-      :no_plant(name) => "The food of {name} would no longer lead back to plant life."
-    }
+pub fn Refusal.explanation(self) -> Text {
+  match self {
+    :full => "A bay has room for {max_boxes} boxes. Remove one first."
+    :name_taken(name) => "There's already a box called {name}."
+    :plant_eats(name) => "{name} is plant life, which doesn't eat."
+    :needs_food(name) => "The diet of {name} has to total 100%. Add another food first."
+    :no_room => "That leaves nothing for the other foods. Remove any that aren't eaten."
+    :no_plant(name) => "The food of {name} would no longer lead back to plant life."
   }
 }
 

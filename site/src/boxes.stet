@@ -1,14 +1,71 @@
-// What's written on a box of the chart. Each is drawn round the point (0, 0).
+// A box on the chart. Its parts are drawn round the point (0, 0).
+import ./dragging
 import ./figures
-import ./groups { Kind }
+import ./groups { Kind, Node }
 import ./layout { box_height, box_width }
 import ./pictures { Picture }
 import ./session
 
+pub const knob_x = -34
+
 const text_left = -31
 const text_width = 104
 
-pub view GroupFace(at: Size) {
+pub view NodeBox(node: Node) {
+  spot = session.chart.spot(node)
+
+  <g class="node" transform="translate({spot.x} {spot.y})">
+    <g
+      class="box"
+      role="button"
+      tabindex="0"
+      aria-label="Select {session.bay.name_of(node)}"
+      aria-pressed={session.selected == node}
+      class.target={dragging.target == node}
+      on.pointerdown={dragging.press_box(node, event)}
+      on.pointermove={dragging.move(event)}
+      on.click={dragging.click_box(node)}
+      on.keydown.enter={dragging.click_box(node)}
+      on.keydown.space.prevent={dragging.click_box(node)}
+    >
+      <rect
+        class="ring"
+        x={-box_width / 2 - 5}
+        y={-box_height / 2 - 5}
+        width={box_width + 10}
+        height={box_height + 10}
+        rx="19"
+      />
+      match node {
+        :group(at) => <GroupFace at={at}/>
+        :fleet(at) => <FleetFace at={at}/>
+      }
+    </g>
+    if node is :group(food) { <Knob food={food}/> }
+  </g>
+}
+
+view Knob(food: Size) {
+  <g
+    class="knob"
+    transform="translate({knob_x} {-box_height / 2})"
+    role="button"
+    tabindex="0"
+    aria-label="Draw an arrow from {session.bay.groups[food].name}"
+    aria-pressed={dragging.source == food}
+    data-tip="Drag to whatever eats or catches this"
+    on.pointerdown={dragging.press_knob(food, event)}
+    on.pointermove={dragging.move(event)}
+    on.keydown.enter={dragging.choose_taker(food)}
+    on.keydown.space.prevent={dragging.choose_taker(food)}
+  >
+    <circle r="15" fill="transparent"/>
+    <circle class="dot" r="8"/>
+    <path d="M0 4V-4M-3.5 -0.5L0 -4L3.5 -0.5"/>
+  </g>
+}
+
+view GroupFace(at: Size) {
   group = session.bay.groups.get(at) else return
   budget = session.budgets[at]
 
@@ -32,7 +89,7 @@ pub view GroupFace(at: Size) {
   </g>
 }
 
-pub view FleetFace(at: Size) {
+view FleetFace(at: Size) {
   fleet = session.bay.fleets.get(at) else return
 
   <Card name={fleet.name} kind={none}/>

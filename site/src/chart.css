@@ -1,7 +1,7 @@
 .chart { position: relative; height: 85vw; border-radius: 16px; overflow: hidden; }
 @media screen and (width >= 900px) { .chart { height: 100%; } }
 
-#web { display: block; width: 100%; overflow: visible; user-select: none; }
+#web { display: block; width: 100%; overflow: visible; user-select: none; touch-action: none; }
 .floor { fill: #061e2f; }
 .sky { fill: light-dark(#d9eef3, #1b3345); }
 
@@ -17,14 +17,22 @@
 .label rect { fill: #082a40; stroke: currentColor; stroke-opacity: 0.6; }
 .label text { fill: white; font-size: 12.5px; font-weight: 600; text-anchor: middle; }
 .label.catch text { fill: currentColor; }
-.label, .box { cursor: pointer; }
+.label { cursor: pointer; }
 .faded { opacity: 0.2; }
 
-.box { outline: none; }
-.ring { fill: none; stroke-width: 3; }
-.box:hover .ring { stroke: #ffffff60; }
-.box[aria-pressed="true"] .ring { stroke: #3fe0c5; }
-.box:focus-visible .ring { stroke: #ffc45c; }
+.thread { stroke: #3fe0c5; stroke-width: 3; stroke-dasharray: 2 7; stroke-linecap: round; pointer-events: none; }
+.prompt {
+  position: absolute;
+  inset: auto 130px 12px 12px;
+  width: fit-content;
+  margin: 0;
+  padding: 6px 14px;
+  border-radius: 16px;
+  background: #3fe0c5;
+  color: #082a40;
+  font-weight: 600;
+  pointer-events: none;
+}
 
 /* Morsels drift along the selected box's arrows, the way that the food goes. */
 .morsels { fill: none; stroke-linecap: round; stroke-dasharray: 0 26; }

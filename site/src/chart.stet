@@ -1,9 +1,9 @@
 // The food web, drawn as a slice through the sea.
 import extra/zoomable { Zoomable }
 import ./arrows { Arrow, route }
-import ./boxes { FleetFace, GroupFace }
-import ./groups { Node }
-import ./layout { box_height, box_width, surface }
+import ./boxes { NodeBox, knob_x }
+import ./dragging
+import ./layout { box_height, surface }
 import ./session
 
 // The sea runs on this far past the chart's edges, to fill a frame of any shape.
@@ -19,13 +19,21 @@ pub view Chart() {
         viewBox="0 0 {session.chart.width} {session.chart.height}"
         role="group"
         aria-label="Groups by trophic level"
+        on.pointerup={dragging.release()}
+        on.pointercancel={dragging.cancel()}
       >
-        <g role="presentation" on.click={session.select(none)}><Sea/></g>
+        <g role="presentation" on.click={dragging.back_out()}><Sea/></g>
         for arrow in @routed key (arrow.link.food, arrow.link.taker) { <Shaft arrow={arrow}/> }
         for arrow in @routed key (arrow.link.food, arrow.link.taker) { <Label arrow={arrow}/> }
-        for node in session.bay.nodes() key node { <Box node={node}/> }
+        for node in session.bay.nodes() key node { <NodeBox node={node}/> }
+        <Thread/>
       </svg>
     </Zoomable>
+    if dragging.source is some(food) {
+      <p class="prompt" role="status">
+        "Who eats or catches {session.bay.groups[food].name}? Choose a box."
+      </p>
+    }
   </div>
 }
 
@@ -39,6 +47,7 @@ view Sea() {
       <stop offset="1" stop-color="#082a40"/>
     </linearGradient>
   </defs>
+  <rect id="extent" width={session.chart.width} height={@height} fill="none"/>
   <rect class="sky" x={-overhang} y={-overhang} width={@width} height={overhang + surface + 10}/>
   <path
     d="M{-overhang} {surface} q20 -8 40 0{" t40 0".repeat(@width / 40)} V{@height} H{-overhang}Z"
@@ -57,34 +66,12 @@ view Sea() {
   }
 }
 
-view Box(node: Node) {
-  spot = session.chart.spot(node)
-
-  <g class="node" transform="translate({spot.x} {spot.y})">
-    <g
-      class="box"
-      role="button"
-      tabindex="0"
-      aria-label="Select {session.bay.name_of(node)}"
-      aria-pressed={session.selected == node}
-      on.click={session.select(node)}
-      on.keydown.enter={session.select(node)}
-      on.keydown.space.prevent={session.select(node)}
-    >
-      <rect
-        class="ring"
-        x={-box_width / 2 - 5}
-        y={-box_height / 2 - 5}
-        width={box_width + 10}
-        height={box_height + 10}
-        rx="19"
-      />
-      match node {
-        :group(at) => <GroupFace at={at}/>
-        :fleet(at) => <FleetFace at={at}/>
-      }
-    </g>
-  </g>
+// The arrow that's being drawn.
+view Thread() {
+  if dragging.source is some(food) and dragging.reached is some(tip) {
+    from = session.chart.spot(:group(food))
+    <path class="thread" d="M{from.x + knob_x} {from.y - box_height / 2} L{tip.svg()}"/>
+  }
 }
 
 view Shaft(arrow: Arrow) {

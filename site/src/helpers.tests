@@ -1,9 +1,10 @@
 import test_tabs { BrowserTab, css, open_tab }
 
-// Opens the page, and selects a box of the first example.
+// Opens the page, and selects a box of the first example. A key does that without measuring
+// the chart, so the test needs no real browser.
 pub fn open_at(name: Str) -> BrowserTab {
   tab = open_tab("/")
-  tab.click("Select {name}")
+  tab.press_in("Select {name}", "enter")
   tab
 }
 

@@ -15,6 +15,9 @@ var history = History<Work>.new(max_steps: 200)
 // What a drag would do if it ended now.
 var trial: Work? = none
 
+// This goes up whenever the bay is changed for good.
+pub var version = 0
+
 live shown = @trial else @kept
 
 pub live bay = @shown.bay
@@ -34,7 +37,7 @@ pub fn change(make_change: fn(edit Work) fails Refusal) {
   @trial = none
   var changed = @kept
   make_change(edit changed) catch refusal {
-    toasts.show("{refusal}", kind: :warning)
+    toasts.show(refusal.explanation(), kind: :warning)
     return
   }
 
@@ -53,17 +56,25 @@ pub fn keep_trial() {
   if @trial.take() is some(tried) { keep(tried) }
 }
 
+pub fn drop_trial() { @trial = none }
+
 pub fn undo() {
-  @trial = none
-  @history.undo(edit @kept)
+  if @history.undo(edit @kept) { note_change() }
 }
 
 pub fn redo() {
-  @trial = none
-  @history.redo(edit @kept)
+  if @history.redo(edit @kept) { note_change() }
 }
 
 fn keep(take next: Work) {
-  if next.bay != @kept.bay { @history.record(@kept) }
-  @kept = next
+  before = replace(edit @kept, next)
+  if before.bay == @kept.bay { return }
+
+  @history.record(before)
+  note_change()
+}
+
+fn note_change() {
+  @trial = none
+  @version += 1
 }

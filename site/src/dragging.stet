@@ -1,0 +1,129 @@
+// What the pointer is doing on the chart: sliding a box sideways, or drawing an arrow from a food.
+import page
+import ./geometry { Point }
+import ./groups { Node }
+import ./session
+
+// A press that moves less than this many pixels is a click. A knob allows more, since a slip from
+// there onto its own box would make the group a cannibal.
+const box_slack = 5.0
+const knob_slack = 16.0
+
+type Gesture =
+  | sliding(Slide)
+  | drawing(food: Size, pressed: Point, tip: Point?)
+  | choosing(food: Size)  // A knob was clicked, so the next box that's clicked takes the food.
+
+// The chart may be rescaled as a box moves, so the slide keeps the scale that it began with.
+type Slide { node: Node, pressed_x: F64, start_x: Int, scale: F64, has_moved: Bool = false }
+
+var begun: Gesture? = none
+var begun_in = 0
+
+// A gesture ends if the bay changes under it, as by Undo, since its positions are then out of date.
+live gesture = if @begun_in == session.version { @begun } else { none }
+
+// The food whose arrow is being drawn, and the place on the chart that the arrow has reached.
+pub live source: Size? = match @gesture {
+  some(:drawing(food, _, _)) | some(:choosing(food)) => food
+  else => none
+}
+
+pub live reached: Point? = if @gesture is some(:drawing(_, _, tip)) { tip } else { none }
+pub live target = if @reached is some(tip) { box_at(tip) } else { none }
+
+pub fn press_box(node: Node, event: PointerEvent) {
+  event.stop_propagation()
+  if event.button != 0 or @source is not none { return }
+  scale = chart_scale() else return
+  begin(:sliding(Slide {
+    node,
+    pressed_x: event.client_x,
+    start_x: session.chart.spot(node).x,
+    scale,
+  }))
+}
+
+pub fn press_knob(food: Size, event: PointerEvent) {
+  event.stop_propagation()
+  if event.button == 0 { begin(:drawing(food, on_screen(event), none)) }
+}
+
+pub fn choose_taker(food: Size) { begin(:choosing(food)) }
+
+pub fn click_box(node: Node) {
+  food = @source else return session.select(node)
+  join(food, node)
+}
+
+pub fn move(event: PointerEvent) {
+  match copy @gesture {
+    some(:sliding(slide)) => slide_to(slide, event.client_x)
+    some(:drawing(food, pressed, tip)) => if tip is not none
+        or pressed.distance(on_screen(event)) > knob_slack {
+      @begun = Gesture.drawing(food, pressed, on_chart(event))
+    }
+    else => {}
+  }
+}
+
+pub fn release() {
+  match copy @gesture {
+    some(:sliding(_)) => {
+      @begun = none
+      session.keep_trial()
+    }
+    some(:drawing(food, _, none)) => choose_taker(food)
+    some(:drawing(food, _, _)) => if copy @target is some(taker) {
+      join(food, taker)
+    } else {
+      cancel()
+    }
+    else => {}
+  }
+}
+
+pub fn cancel() {
+  @begun = none
+  session.drop_trial()
+}
+
+// Cancels the gesture if there is one, and otherwise clears the selection.
+pub fn back_out() {
+  if @gesture is none { session.select(none) } else { cancel() }
+}
+
+fn begin(gesture: Gesture) {
+  @begun = gesture
+  @begun_in = session.version
+}
+
+fn join(food: Size, taker: Node) {
+  @begun = none
+  session.change(work => work.join(food, taker))
+}
+
+fn slide_to(slide: Slide, pointer_x: F64) {
+  travel = pointer_x - slide.pressed_x
+  if not slide.has_moved and travel.abs() < box_slack { return }
+
+  @begun = Gesture.sliding(Slide { ..slide, has_moved: true })
+  across = session.chart.within(slide.start_x + (travel * slide.scale).round().to_int_clamped())
+  session.try_out(work => work.bay.move_to(slide.node, across))
+}
+
+fn box_at(point: Point) -> Node? {
+  session.bay.nodes()
+    .first_where(node => point.is_in_box(Point.of(session.chart.spot(node)), margin: 6.0))
+}
+
+fn on_screen(event: PointerEvent) -> Point { Point { x: event.client_x, y: event.client_y } }
+
+// The chart is fitted to its frame and may be zoomed, so these measure a rectangle that's drawn on
+// it.
+fn chart_scale() -> F64? { F64(session.chart.width) / (try page.rect("#extent")).width }
+
+fn on_chart(event: PointerEvent) -> Point? {
+  (extent, scale) = (try page.rect("#extent"), try chart_scale())
+  Point { x: (event.client_x - extent.x) * scale, y: (event.client_y - extent.y) * scale }
+}

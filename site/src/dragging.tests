@@ -1,0 +1,69 @@
+import test_tabs { BrowserTab, css, open_tab }
+import ./helpers { arrows_to, open_at }
+
+with test_tabs
+
+test "dragging a knob to an eater, a fleet or its own box draws an arrow" {
+  tab = open_tab("/")
+  tab.drag("Draw an arrow from Crabs", "Select Seals")
+  expect arrows_to(tab, "Seals") == ["63%", "10%", "27%"] and tab.value("Name") == "Seals"
+  tab.drag("Draw an arrow from Kelp", "Select Inshore boats")
+  expect arrows_to(tab, "Inshore boats") == ["150 t", "400 t", "40 t"]
+  tab.drag("Draw an arrow from Herring", "Select Herring")
+  expect arrows_to(tab, "Herring") == ["72%", "18%", "10%"]
+}
+
+test "an arrow that ends on a plant, in open water or where one already is changes nothing" {
+  tab = open_tab("/")
+  tab.drag("Draw an arrow from Crabs", "Select Phytoplankton")
+  expect tab.is_visible("Phytoplankton is plant life, which doesn't eat.")
+  tab.drag("Draw an arrow from Crabs", css(".mark text", text: "3"))
+  tab.drag("Draw an arrow from Crabs", "Select Cod")
+  expect tab.is_disabled("Undo") and tab.count(css(".prompt")) == 0
+}
+
+test "an arrow can be drawn with two clicks, or with the keyboard" {
+  tab = open_tab("/")
+  tab.click("Draw an arrow from Crabs")
+  expect tab.has_text(css(".prompt"), "Who eats or catches Crabs?")
+  tab.click("Select Seals")
+  tab.press_in("Draw an arrow from Krill", "enter")
+  tab.press_in("Select Seals", "enter")
+  expect arrows_to(tab, "Seals") == ["10%", "56.7%", "9%", "24.3%"]
+}
+
+test "an arrow is dropped if its food is removed" {
+  tab = open_at("Seals")
+  tab.press_in("Draw an arrow from Seals", "enter")
+  tab.click("Remove Seals")
+  tab.press_in("Select Cod", "enter")
+  expect arrows_to(tab, "Cod").size == 4 and tab.value("Name") == "Cod"
+}
+
+// Holds a box, and moves the pointer to the right and down. Returns how far the box has moved.
+fn pull(tab: BrowserTab, box: Str) -> (F64, F64) {
+  before = tab.bounding_box(box)
+  tab.point_at(box, 20.0, 30.0)
+  tab.pointer_down()
+  tab.point_at(box, 120.0, 70.0)
+  (tab.bounding_box(box).x - before.x, tab.bounding_box(box).y - before.y)
+}
+
+test "a box follows the pointer sideways at any zoom, and keeps its level" {
+  tab = open_tab("/")
+  if each(false, true) { tab.click("Zoom in") }
+  (across, down) = pull(tab, "Select Krill")
+  expect (across - 100.0).abs() < 2.0 and down == 0.0
+  tab.pointer_up()
+  tab.click("Undo")
+  expect tab.is_disabled("Undo")
+}
+
+test "Escape puts a box back, and letting go then does nothing" {
+  tab = open_tab("/")
+  before = tab.bounding_box("Select Seals").x
+  _ = pull(tab, "Select Seals")
+  tab.press("escape")
+  tab.pointer_up()
+  expect tab.bounding_box("Select Seals").x == before and tab.is_disabled("Undo")
+}
