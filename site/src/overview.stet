@@ -16,8 +16,16 @@ pub view Overview() {
     value={session.bay.name}
     on.change={session.change(work => work.bay.name = value.trim())}
   />
+  if session.is_save_unreadable {
+    <p class="alert warning">
+      "The bay that this browser had saved couldn't be read, so here is an example."
+    </p>
+  }
   <section aria-label="Balance">
-    if @overdrawn == 0 {
+    if session.bay.groups.is_empty() {
+      <h2>"The bay is empty"</h2>
+      <p class="muted">"Press Add, and begin with phytoplankton. Then add something to eat it."</p>
+    } else if @overdrawn == 0 {
       <h2 class="success">"No group is overdrawn"</h2>
       <p class="muted">"Each produces at least as much in a year as is eaten and fished."</p>
     } else {

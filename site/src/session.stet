@@ -1,15 +1,24 @@
 // The bay that's on the page, and the figures that follow from it.
+import storage
 import extra/undo { History }
 import widgets/toasts
-import ./bay { Refusal }
+import ./bay { Bay, Refusal }
 import ./budget { Budget }
 import ./examples { Example }
 import ./groups { Node }
 import ./layout { Layout }
+import ./saved { SavedBay }
 import ./support { Support }
 import ./work { Work }
 
-var kept = Work { bay: Example.herring_bay.load() }
+live stored = storage.slot(
+  "bay",
+  SavedBay.of(Example.herring_bay.load()),
+  from_text: read_stored,
+  on.outside_change: follow_other_tab(),
+)
+
+var kept = Work { bay: load_checked(@stored.value) }
 var history = History<Work>.new(max_steps: 200)
 
 // What a drag would do if it ended now.
@@ -27,6 +36,7 @@ pub live levels = @bay.web.levels()
 pub live budgets = List.filled_by(@bay.groups.size, group => Budget.of(@bay, group))
 pub live supports = List.filled_by(@bay.groups.size, group => Support.of(@bay, group))
 pub live chart = Layout.of(@bay)
+pub live is_save_unreadable = @stored.is_unreadable
 pub live can_undo = @history.can_undo()
 pub live can_redo = @history.can_redo()
 
@@ -75,6 +85,23 @@ fn keep(take next: Work) {
 }
 
 fn note_change() {
+  @stored.set(SavedBay.of(@kept.bay))
   @trial = none
   @version += 1
+}
+
+// Undo is cleared, since it would otherwise erase the other tab's work.
+fn follow_other_tab() {
+  @kept = Work { bay: load_checked(@stored.value) }
+  @history.clear()
+  @trial = none
+  @version += 1
+}
+
+fn read_stored(text: Str) -> SavedBay? {
+  SavedBay.of(saved.from_text(text) catch _ { return none })
+}
+
+fn load_checked(found: SavedBay) -> Bay {
+  found.load() catch _ { panic("read_stored lets through only bays that load") }
 }

@@ -1,6 +1,7 @@
 // The bar along the top of the page.
 import icons { Icon }
 import ./adding { AddDialog }
+import ./bay_menu { BayMenu }
 import ./controls { IconButton }
 import ./pictures { Picture }
 import ./session
@@ -23,6 +24,7 @@ pub view Toolbar() {
         disabled={not session.can_redo}
         on.click={session.redo()}
       />
+      <BayMenu/>
       <button class="primary" on.click={@is_adding = true}><Icon name={icons.plus}/>"Add"</button>
     </div>
   </header>

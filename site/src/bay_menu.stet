@@ -1,0 +1,61 @@
+// The controls that start, open and save bays.
+import browser
+import icons { Icon }
+import uploads { FileButton }
+import widgets/menus { Menu, MenuItem }
+import widgets/toasts
+import ./bay { Bay }
+import ./controls { IconButton }
+import ./examples { Example }
+import ./saved
+import ./session
+import ./work { Work }
+
+// The fullest bay takes a fraction of this.
+const most_file_bytes = 1_000_000
+
+pub view BayMenu() {
+  <Menu class="ghost">
+    view label() { "New" <Icon name={icons.chevron_down}/> }
+    <MenuItem on.click={open(Bay("My bay"))}>"Start an empty bay"</MenuItem>
+    for example in Example.all {
+      <MenuItem on.click={open(example.load())}>"Example: {example.label}"</MenuItem>
+    }
+  </Menu>
+  <FileButton
+    class="ghost icon"
+    aria-label="Open a file"
+    data-tip="Open a file"
+    accept=".json"
+    multiple={false}
+    on.files={for file in value { open_file(file) }}
+  >
+    <Icon name={icons.folder_open}/>
+  </FileButton>
+  <IconButton icon={icons.download} label="Save to a file" on.click={save_file()}/>
+}
+
+pub fn save_file() {
+  Files.download(File([saved.to_text(session.bay)], "{session.bay.name}.json"))
+}
+
+fn open(bay: Bay) {
+  if bay == session.bay { return }
+  session.change(work => work = Work { bay })
+  toasts.show("Opened {bay.name}. Undo brings back the bay that you had.")
+}
+
+action open_file(file: File) {
+  queue if running
+
+  text = if Files.size(file) <= most_file_bytes { await Files.read_text(file) } else { none }
+  bay = saved.from_text(text else return complain("It isn't a saved bay.")) catch problem {
+    return complain(problem.reason)
+  }
+
+  open(bay)
+}
+
+fn complain(reason: Str) {
+  toasts.show("That file couldn't be opened. {reason}", kind: :error, duration: 12s)
+}

@@ -1,0 +1,34 @@
+import test_tabs { css, open_tab }
+import ./helpers { box_figures, enter, open_at }
+
+with test_tabs
+
+test "a change outlasts a reload, and so does undoing one" {
+  tab = open_at("Cod")
+  enter(tab, "Growth rate", "1.2")
+  enter(tab, "Growth rate", "2.4")
+  tab.click("Undo")
+  tab.reload()
+  expect box_figures(tab, "Cod")[1] == "80% used"
+}
+
+test "two tabs share the bay, and neither can undo the other's work" {
+  first = open_at("Seals")
+  second = open_at("Cod")
+  enter(first, "Appetite", "5")
+  expect box_figures(second, "Cod")[1] == "90% used"
+
+  second.press_in("Select Seals", "enter")
+  second.click("Remove Seals")
+  expect box_figures(first, "Cod")[1] == "75% used" and first.is_disabled("Undo")
+}
+
+test "a damaged save is reported and set aside" {
+  tab = open_tab("/")
+  damaged = Example.textbook_chain.file.replace(`"Anchovies": 100`, `"Anchovies": 50`)
+  tab.store(:local, "bay", damaged)
+  tab.reload()
+  expect tab.has_text(css(".alert"), "couldn't be read")
+  enter(tab, "Name of the bay", "Fresh start")
+  expect tab.stored(:local, "bay.unread") == damaged and tab.count(css(".alert")) == 0
+}
