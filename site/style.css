@@ -32,3 +32,19 @@ body { background: light-dark(#f3f6f5, #0a141b); }
   .title { padding-inline: 6px; font: 700 1.4rem var(--font-heading); }
   .title:not(:hover, :focus) { border-color: transparent; background: none; box-shadow: none; }
 }
+
+/* A table, under a line that explains it. */
+.sheet {
+  display: grid;
+  grid-template: auto minmax(0, auto) / minmax(0, 1fr);
+  align-content: start;
+  gap: 12px;
+  height: 100%;
+  padding: 16px;
+  border: 1px solid var(--border);
+  border-radius: 16px;
+  background: var(--card);
+
+  header { display: flex; flex-wrap: wrap; align-items: center; justify-content: space-between; gap: 8px; }
+  p { margin: 0; }
+}

@@ -73,3 +73,7 @@ pub view JoinMenu(title: Str, taker: Node) {
     }
   </Menu>
 }
+
+pub view GroupLink(at: Size, name: Str) {
+  <button class="link" on.click={session.select(:group(at))}>{name}</button>
+}

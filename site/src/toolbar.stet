@@ -6,11 +6,12 @@ import ./controls { IconButton }
 import ./pictures { Picture }
 import ./session
 
-pub view Toolbar() {
+pub view Toolbar(children: view()) {
   var is_adding = false
 
   <header>
     <h1><Picture kind={:small_fish}/>"Marine Food Web Budget"</h1>
+    children()
     <div class="row">
       <IconButton
         icon={icons.undo_2}

@@ -1,0 +1,119 @@
+// Every group's budget side by side, to sort or to take to a spreadsheet.
+import browser
+import csv
+import fields
+import icons { Icon }
+import extra/data_table { Table, column }
+import ./budget { tons }
+import ./budget_panel { Verdict }
+import ./controls { GroupLink }
+import ./figures { rounded }
+import ./groups { Amount, to_float }
+import ./session
+
+data Row {
+  at: Size,
+  name: Text,
+  level: F64,
+  weight: Amount,
+  produced: F64,
+  eaten: F64,
+  caught: F64,
+  used: F64,
+  is_overdrawn: Bool,
+  plankton: F64?,
+}
+
+Row is fields.Fields
+
+live rows = session.bay.positions().map(at => row_of(at))
+
+pub view BudgetTable() {
+  live columns = [
+    column("name", "Group"), column("level", "Level"), column("weight", "Weight"),
+    column("produced", "Produced"), column("eaten", "Eaten"), column("caught", "Caught"),
+    column("used", "Used"), column("is_overdrawn", "Verdict"), column("plankton", "Plankton a ton"),
+  ]
+  live table =
+    data_table.table(@rows, row => row.name, @columns, default_sort: "-level", is_paged: false)
+
+  <div class="sheet">
+    <header>
+      <p class="muted">
+        "Living weight is in tons. What's produced, eaten and caught is in tons a year."
+      </p>
+      <button class="small" on.click={download()}><Icon name={icons.sheet}/>"Download CSV"</button>
+    </header>
+    <Table
+      table={@table}
+      label="Budgets"
+      empty="There are no groups yet."
+      cards={false}
+      class="pin-first"
+    >
+      view cell(row, field) { <Cell row={row} field={field}/> }
+    </Table>
+  </div>
+}
+
+view Cell(row: Row, field: Str) {
+  account = session.budgets.get(row.at) else return
+
+  match field {
+    "name" => <GroupLink at={row.at} name={row.name}/>
+    "level" => "{row.level.to_fixed(2)}"
+    "weight" => "{figures.exact(row.weight)}"
+    "produced" => "{rounded(row.produced)}"
+    "eaten" => "{rounded(row.eaten)}"
+    "caught" => "{rounded(row.caught)}"
+    "used" => "{figures.used(account)}"
+    "is_overdrawn" => <Verdict budget={account}/>
+    else => "{row.plankton.map(rounded) else "No amount is enough"}"
+  }
+}
+
+fn row_of(at: Size) -> Row {
+  account = session.budgets[at]
+  Row {
+    at,
+    name: session.bay.groups[at].name,
+    level: session.levels[at],
+    weight: session.bay.groups[at].weight,
+    produced: tons(account.production),
+    eaten: tons(account.predation),
+    caught: tons(account.caught),
+    used: account.used(),
+    is_overdrawn: account.is_overdrawn(),
+    plankton: session.supports[at]?.plankton,
+  }
+}
+
+fn download() {
+  var writer = csv.Writer.for_people(',')
+  writer.write_row([
+    "Group",
+    "Level",
+    "Living weight (t)",
+    "Produced (t/yr)",
+    "Eaten (t/yr)",
+    "Caught (t/yr)",
+    "Part used",
+    "Overdrawn",
+    "Plankton per ton (t)",
+  ])
+  for row in @rows {
+    writer.write_cell(row.name)
+    for number in [row.level, to_float(row.weight), row.produced, row.eaten, row.caught, row.used] {
+      writer.write_cell(plain(number))
+    }
+
+    writer.write_cell(if row.is_overdrawn { "yes" } else { "no" })
+    writer.write_cell(row.plankton.map(plain) else "")
+    writer.end_row()
+  }
+
+  // The byte-order mark tells Excel that the text is UTF-8.
+  Files.download(File(["\u{feff}{writer.take_text()}"], "{session.bay.name}.csv"))
+}
+
+fn plain(number: F64) -> Text { number.round_to(9).without_exponent() }
