@@ -5,8 +5,8 @@ import widgets/tooltips { Tooltips }
 import ./budget_table { BudgetTable }
 import ./chart { Chart }
 import ./diet_table { DietTable }
-import ./dragging
 import ./inspector { Inspector }
+import ./keys
 import ./toolbar { Toolbar }
 
 table Display | label: Str {
@@ -18,7 +18,7 @@ table Display | label: Str {
 view Page() {
   var display = Display.chart
 
-  <div class="app" on.keydown.escape={dragging.back_out()}>
+  <div class="app" on.keydown={keys.press(event)}>
     <Toolbar>
       <Tabs
         id="display"

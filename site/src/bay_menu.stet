@@ -35,7 +35,7 @@ pub view BayMenu() {
   <IconButton icon={icons.download} label="Save to a file" on.click={save_file()}/>
 }
 
-pub fn save_file() {
+fn save_file() {
   Files.download(File([saved.to_text(session.bay)], "{session.bay.name}.json"))
 }
 

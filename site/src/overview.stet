@@ -36,6 +36,10 @@ pub view Overview() {
     }
   </section>
   <Catches/>
+  <p class="working">
+    <b>"Click a box"</b>" to change its figures. "
+    <b>"Drag its green knob"</b>" to whatever eats or catches it."
+  </p>
 }
 
 view Overdraft(at: Size, account: Budget) {

@@ -1,0 +1,39 @@
+// How to use the page, and the sums that it does.
+import icons
+import widgets/dialog { Dialog }
+import widgets/shortcuts
+import ./controls { IconButton }
+import ./keys
+
+pub view HelpDialog(on.close) {
+  <Dialog class="help" aria-label="How it works" on.close={on.close()}>
+    <header>
+      <h2>"How it works"</h2>
+      <IconButton icon={icons.x} label="Close" on.click={on.close()}/>
+    </header>
+    <p>
+      "Arrows run from food to eater, and show that food's share of the diet. Dashed ones are catches, in tons a year. "
+      "To draw one, drag a box's green knob to another box, or back onto its own. Drag a box sideways to tidy up."
+    </p>
+    <h3>"Trophic level"</h3>
+    <p class="formula">"level = 1 + the sum of (diet share × that food's level)"</p>
+    <p>
+      "Plant life is level 1. An animal that eats its own kind is on both sides of this, so all the levels are solved together. "
+      "Fleets float above the scale."
+    </p>
+    <h3>"Overdrawn"</h3>
+    <p class="formula">"eaten + caught > living weight × growth rate"</p>
+    <p>
+      "Each eater takes its living weight × appetite × diet share. Textbooks call living weight B, growth rate P/B, appetite Q/B, "
+      "and the part of production that's used the ecotrophic efficiency."
+    </p>
+    <h3>"Plankton behind a ton"</h3>
+    <p class="formula">"food for a ton of growth = appetite ÷ growth rate"</p>
+    <p>
+      "That food is split by the diet, and followed down every path and round every loop until it reaches plant life. "
+      "It counts the phytoplankton that's eaten on the way, and not what sinks uneaten. Seaweed is counted apart."
+    </p>
+    <h3>"Keys"</h3>
+    <shortcuts.Sheet commands={keys.commands}/>
+  </Dialog>
+}
