@@ -34,6 +34,15 @@ test "the page fits a phone" {
   }
 }
 
+test "no column of a table is cut off on a laptop" {
+  tab = open_tab("/")
+  tab.resize(1366, 768)
+  for display in ["Budgets", "Diets"] {
+    tab.click(role(:tab, display))
+    expect tab.bounding_box(css("table")).width < tab.bounding_box(css(".sheet")).width
+  }
+}
+
 test "no run of clicks and typing breaks the page, or what it saves" {
   set_time_limit(120s)
   tab = open_at(each("Cod", "Kelp", "Trawlers"))

@@ -3,7 +3,7 @@ import browser
 import csv
 import fields
 import icons { Icon }
-import extra/data_table { Table, column }
+import extra/data_table { Footer, Table, column }
 import ./budget { tons }
 import ./budget_panel { Verdict }
 import ./controls { GroupLink }
@@ -34,8 +34,7 @@ pub view BudgetTable() {
     column("produced", "Produced"), column("eaten", "Eaten"), column("caught", "Caught"),
     column("used", "Used"), column("is_overdrawn", "Verdict"), column("plankton", "Plankton a ton"),
   ]
-  live table =
-    data_table.table(@rows, row => row.name, @columns, default_sort: "-level", is_paged: false)
+  live table = data_table.table(@rows, row => row.name, @columns, default_sort: "-level")
 
   <div class="sheet">
     <header>
@@ -53,6 +52,7 @@ pub view BudgetTable() {
     >
       view cell(row, field) { <Cell row={row} field={field}/> }
     </Table>
+    if @table.page_count > 1 { <Footer table={@table}/> }
   </div>
 }
 

@@ -1,6 +1,6 @@
 // Every diet side by side, as a textbook prints them.
 import fields
-import extra/data_table { Table, column }
+import extra/data_table { Footer, Table, column }
 import ./controls { GroupLink }
 import ./figures
 import ./session
@@ -18,7 +18,7 @@ pub view DietTable() {
       food => column("{food}", session.bay.groups[food].name, numeric: true, has_data: false)
     )
     + [column("total", "Total", numeric: true, has_data: false)]
-  live table = data_table.table(@rows, row => row.name, @columns, is_paged: false)
+  live table = data_table.table(@rows, row => row.name, @columns)
 
   <div class="sheet">
     <header>
@@ -33,6 +33,7 @@ pub view DietTable() {
     >
       view cell(row, field) { <Cell row={row} field={field}/> }
     </Table>
+    if @table.page_count > 1 { <Footer table={@table}/> }
   </div>
 }
 
