@@ -71,7 +71,7 @@ view GroupFace(at: Size) {
 
   <g class.overdrawn={budget.is_overdrawn()}>
     <Card name={group.name} kind={group.kind}/>
-    <text class="detail level" x={text_left} y="8">{session.levels[at].to_fixed(2)}</text>
+    <text class="detail level" x={text_left} y="8">{figures.level(session.levels[at])}</text>
     <text class="detail used" x={text_left + text_width} y="8">"{figures.used(budget)} used"</text>
     <rect class="track" x={text_left} y="14" width={text_width} height="5" rx="2.5"/>
     <rect

@@ -1,7 +1,7 @@
 // What each group produces in a year, against what's eaten and fished from it.
 import ./bay { Bay }
 import ./diet { whole }
-import ./groups { Amount, Catch, Weight }
+import ./groups { Amount, Catch, Weight, most_tons }
 
 // Billionths of a ton a year. A weight, a rate and a share each count thousandths, so their product
 // is a whole number of these, and nothing in a budget is ever rounded.
@@ -43,6 +43,11 @@ pub fn Budget.is_overdrawn(self) -> Bool { @spare() < 0 }
 
 // The part of production that's taken, which ecologists call the ecotrophic efficiency.
 pub fn Budget.used(self) -> F64 { F64(@predation + @caught) / F64(@production) }
+
+// It's rounded down, so that a catch of 100% is never more than is produced.
+pub fn Budget.part_of_production(self, percent: Int) -> Catch {
+  min(Amount.units(Int(@production * percent / (100 * flow_per_catch_unit))), most_tons)
+}
 
 // Returns the least living weight at which the group isn't overdrawn, if there is one. More weight
 // also means more cannibals, so only the growth that they leave counts.

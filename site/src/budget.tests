@@ -55,3 +55,7 @@ test "the largest figures fit" {
   bay.set_appetite(1, 10_000)
   expect tons(Budget.of(bay, 0).predation) == 8e12
 }
+
+test "a catch of all the production doesn't exceed it" {
+  expect Budget { production: 1_900_000, predation: 0, caught: 0 }.part_of_production(100) == 0.001
+}

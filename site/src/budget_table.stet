@@ -61,7 +61,7 @@ view Cell(row: Row, field: Str) {
 
   match field {
     "name" => <GroupLink at={row.at} name={row.name}/>
-    "level" => "{row.level.to_fixed(2)}"
+    "level" => "{figures.level(row.level)}"
     "weight" => "{figures.exact(row.weight)}"
     "produced" => "{rounded(row.produced)}"
     "eaten" => "{rounded(row.eaten)}"

@@ -18,11 +18,11 @@ pub view DietPanel(eater: Size, diet: Diet) {
       "The total is always 100%. A share that you set is pinned, and the others make up the difference."
     </small>
     <p class="working">
-      <b>"Level {session.levels[eater].to_fixed(2)}"</b>
+      <b>"Level {figures.level(session.levels[eater])}"</b>
       " = 1"
       for food in diet.foods() {
         " + "
-        <span>"{figures.share(diet.shares[food])} × {session.levels[food].to_fixed(2)}"</span>
+        <span>"{figures.share(diet.shares[food])} × {figures.level(session.levels[food])}"</span>
       }
     </p>
   </section>

@@ -3,6 +3,10 @@ import ./budget { Budget }
 import ./diet { Percent }
 import ./groups { Amount }
 
+// The float nearest to 3.045 is just below it. This lifts such a half, so that it rounds up as it
+// would on paper.
+const nudge = 1.000_000_000_000_001
+
 // Writes a worked-out figure to three significant digits, or to the nearest whole if that's finer.
 pub fn rounded(number: F64) -> Text {
   if number < 0.0 { return "−{rounded(-number)}" }
@@ -13,7 +17,7 @@ pub fn rounded(number: F64) -> Text {
     return "{(number / 10.0.powi(exponent)).to_fixed(2)}e{exponent}"
   }
 
-  tidy(number.to_fixed(max(2 - exponent, 0)))
+  tidy((number * nudge).to_fixed(max(2 - exponent, 0)))
 }
 
 // Writes a figure that someone entered, with all of its digits.
@@ -31,6 +35,10 @@ pub fn read_exact(typed: Str) -> Amount? {
 
   if digits.has(',') and digits != whole.with_commas() { return none }
   Amount.read("{whole}.{fraction else "0"}")
+}
+
+pub fn level(number: F64) -> Text {
+  if number < 1000.0 { (number * nudge).to_fixed(2) } else { rounded(number) }
 }
 
 pub fn share(tenths: Int) -> Text { "{tidy(Percent.units(tenths).text())}%" }
@@ -70,3 +78,4 @@ expect [0, 1, 500, 999, 1000, 1001, 50_000].map(predation => used(Budget {
 
 expect read_exact(" 12,000.25 ") == 12_000.25 and read_exact(".5") == 0.5
 expect read_exact(each("", ".", "0,800", "1,5", "-1", "1e3", "0.0001", "lots")) is none
+expect [2.0, 3.045, 1001.0].map(level) == ["2.00", "3.05", "1,001"] and rounded(1.005) == "1.01"

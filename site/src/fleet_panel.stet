@@ -23,7 +23,7 @@ pub view FleetPanel(at: Size) {
         <dt>"Landed"</dt>
         <dd>"{exact(fleet.total())} t"</dd>
         <dt>"Mean level of the catch"</dt>
-        <dd>{level.to_fixed(2)}</dd>
+        <dd>{figures.level(level)}</dd>
         <dt>"Plankton behind all of it"</dt>
         <dd>
           if plankton is some(total) { "{rounded(total)} t" } else { "No amount is enough" }
@@ -52,7 +52,7 @@ view Haul(fleet: Size, group: Size, caught: Catch) {
         least={0}
         most={100}
         on.slide={session.try_out(
-          work => work.bay.set_catch(fleet, group, percent_of(produced, value))
+          work => work.bay.set_catch(fleet, group, account.part_of_production(value))
         )}
       />
     </span>
@@ -72,8 +72,4 @@ view Haul(fleet: Size, group: Size, caught: Catch) {
       on.click={session.change(work => work.bay.set_catch(fleet, group, none))}
     />
   </li>
-}
-
-fn percent_of(produced: F64, percent: Int) -> Catch {
-  min(Amount.units((produced * F64(percent) * 10.0).round().to_int_clamped()), most_tons)
 }
