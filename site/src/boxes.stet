@@ -107,14 +107,29 @@ view Card(name: Str, kind: Kind?) {
   />
   <Picture kind={kind} x="-76" y="-20"/>
 
-  // A long name is squeezed a little, and then cut short.
-  <text
-    class="name"
-    x={text_left}
-    y="-7"
-    textLength={if name.char_count() > 13 { some(text_width) } else { none }}
-    lengthAdjust="spacingAndGlyphs"
-  >
-    if name.char_count() > 19 { "{name.first_bytes(17)}…" } else { {name} }
+  <Name name={name}/>
+}
+
+// A long name is squeezed a little, and then cut short.
+view Name(name: Str) {
+  shown = if name.char_count() > 19 { "{name.first_bytes(17)}…" } else { "{name}" }
+  squeezed: Int? = if likely_width(shown) > text_width { text_width } else { none }
+
+  <text class="name" x={text_left} y="-7" textLength={squeezed} lengthAdjust="spacingAndGlyphs">
+    {shown}
   </text>
+}
+
+fn likely_width(text: Str) -> Int {
+  var width = 0
+  for letter in text.chars {
+    width += match letter {
+      ' ' | 'f' | 'i' | 'j' | 'l' | 'r' | 't' => 5
+      'm' | 'w' => 12
+      'a'..='z' | '0'..='9' => 8
+      else => 10
+    }
+  }
+
+  width
 }

@@ -1,4 +1,4 @@
-import test_tabs { BrowserTab, css, open_tab }
+import test_tabs { BrowserTab, css, open_blank_tab, open_tab }
 import ./helpers { arrows_to, open_at }
 
 with test_tabs
@@ -66,4 +66,29 @@ test "Escape puts a box back, and letting go then does nothing" {
   tab.press("escape")
   tab.pointer_up()
   expect tab.bounding_box("Select Seals").x == before and tab.is_disabled("Undo")
+}
+
+test "a finger can draw an arrow, and a touch that's cancelled draws none" {
+  tab = open_blank_tab()
+  tab.add_touch_screen()
+  tab.visit("/")
+  for is_cancelled in [true, false] {
+    tab.finger_down("Draw an arrow from Crabs", 12.0, 12.0)
+    tab.finger_move("Select Seals", 60.0, 30.0)
+    expect tab.count(css(".target")) == 1
+    if is_cancelled { tab.cancel_touch() } else { tab.finger_up() }
+    expect arrows_to(tab, "Seals").size == (if is_cancelled { 2 } else { 3 })
+  }
+
+  tab.type("Appetite", "5")
+  tab.tap("Select Cod")
+  expect tab.value("Name") == "Cod" and tab.texts(css(".ledger li"))[2] == "Eaten by Seals 27 t"
+}
+
+test "a click on an arrow's label selects its eater, and one on the water keeps what was typed" {
+  tab = open_tab("/")
+  tab.click(css("[aria-label^='Cod to Seals'] text"))
+  tab.type("Appetite", "5")
+  tab.click(css(".mark text", text: "3"))
+  expect tab.is_visible("No group is overdrawn")
 }

@@ -26,7 +26,7 @@ pub data Layout { spots: List<Spot>, group_count: Size, marks: List<Mark>, width
 
 pub fn Layout.of(bay: Bay) -> Layout {
   levels = bay.web.levels()
-  scale = Scale.reaching(levels.max() else 1.0)
+  scale = Scale.reaching(levels.max() else 1.0, levels.size)
   spots = spread(
     List.filled_by(levels.size, at => Spot { x: bay.groups[at].across, y: scale.y_of(levels[at]) })
       + bay.fleets.map(fleet => Spot { x: fleet.across, y: fleet_y })
@@ -70,10 +70,12 @@ pub fn Layout.roomiest(self, node: Node) -> Across {
 // The height of the water, and the level at the top of it.
 type Scale { top_level: F64, height: F64 }
 
-fn Scale.reaching(level: F64) -> Scale {
+fn Scale.reaching(level: F64, group_count: Size) -> Scale {
   // Rounding up keeps the scale still while a slider moves a level a little.
   top_level = max((level * 2.0).ceil() / 2.0, 4.0)
-  Scale { top_level, height: ((top_level - 1.0) * 140.0).clamp(490.0, 980.0) }
+  room_for_levels = ((top_level - 1.0) * 140.0).clamp(490.0, 980.0)
+  room_for_groups = F64(group_count) * 36.0
+  Scale { top_level, height: max(room_for_levels, room_for_groups) }
 }
 
 fn Scale.y_of(self, level: F64) -> Int {
