@@ -2,6 +2,7 @@
 import browser
 import icons { Icon }
 import uploads { FileButton }
+import widgets/dialog
 import widgets/menus { Menu, MenuItem }
 import widgets/toasts
 import ./bay { Bay }
@@ -39,10 +40,24 @@ fn save_file() {
   Files.download(File([saved.to_text(session.bay)], "{session.bay.name}.json"))
 }
 
-fn open(bay: Bay) {
+// The browser keeps one bay, and Undo doesn't outlast the page, so this asks before it replaces
+// work.
+action open(bay: Bay) {
+  queue if running
+
   if bay == session.bay { return }
+  is_own_work =
+    not session.bay.nodes().is_empty() and Example.all.all(example => example.load() != session.bay)
+  if is_own_work {
+    is_sure = await dialog.confirm(
+      "Replace {session.bay.name}?",
+      detail: "Undo can bring it back until you leave this page. To keep it for longer, save it to a file first.",
+      accept: "Replace",
+    )
+    if not is_sure { return }
+  }
+
   session.change(work => work = Work { bay })
-  toasts.show("Opened {bay.name}. Undo brings back the bay that you had.")
 }
 
 action open_file(file: File) {

@@ -27,11 +27,16 @@ test "a student draws a bay from nothing" {
   expect tab.texts(css(".cost b")) == ["1 t of Small fish 6.67 t"]
 }
 
-test "Undo brings back a bay that an example replaced" {
+test "an example replaces someone's work only if they agree, and Undo brings it back" {
   tab = open_at("Seals")
   enter(tab, "Name", "Otters")
-  tab.click("New")
-  tab.click("Example: Textbook chain")
+  for answer in ["Cancel", "Replace"] {
+    expect tab.value("Name") == "Otters"
+    tab.click("New")
+    tab.click("Example: Textbook chain")
+    tab.click(answer)
+  }
+
   expect tab.texts(css(".cost b")) == ["1 t of Tuna 1,000 t", "1 t of Anchovies 100 t"]
   expect tab.count(css(".dots i")) == 110 and tab.has_text(css("aside"), "Each dot is 10 t")
   tab.click("Undo")
