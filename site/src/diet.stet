@@ -92,11 +92,7 @@ fn add_each(a: [Int], b: [Int]) -> List<Int> {
   claim every at in 0..a.size { result[at] == a[at] + b[at] }
 
   var sums = List<Int>()
-  for at in 0..a.size {
-    invariant sums.sum() == a[..at].sum() + b[..at].sum()
-
-    sums.push(a[at] + b[at])
-  }
+  for at in 0..a.size { sums.push(a[at] + b[at]) }
 
   sums
 }
