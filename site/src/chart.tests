@@ -19,3 +19,14 @@ test "each arrow carries its share or its catch" {
   expect tab.texts(css("[aria-label*=' to Cod:']")) == ["25%", "50%", "20%", "5%"]
   expect tab.texts(css("[aria-label^='Cod to']")) == ["5%", "30%", "110 t"]
 }
+
+test "boxes are drawn at their levels, and their gauges to scale" {
+  tab = open_tab("/")
+  heights = tab.bounding_boxes(css("#web .track")).map(box => box.y)
+  (kelp, mussels, seals) = (heights[1], heights[4], heights[8])
+  expect (1.0 + (kelp - seals) / (kelp - mussels)).round_to(2) == 4.34 and seals < kelp
+
+  full = tab.bounding_boxes(css("#web .track"))[0].width
+  expect tab.bounding_boxes(css("#web .taken"))[..8].map(box => (box.width / full).round_to(2))
+    == [0.71, 0.25, 0.62, 0.74, 0.69, 0.9, 0.87, 1.0]
+}

@@ -57,3 +57,10 @@ test "Undo goes back to the box that was changed, and Redo repeats the change" {
   tab.click("Redo")
   expect box_figures(tab, "Cod") == ["3.88", "80% used"]
 }
+
+test "an animal that grows more than it eats gets a warning" {
+  tab = open_at("Cod")
+  expect tab.count(css(".alert")) == 0
+  enter(tab, "Growth rate", "4")
+  expect tab.has_text(css(".alert"), "This grows more than it eats")
+}

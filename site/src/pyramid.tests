@@ -31,3 +31,9 @@ test "a catch that no plankton could support says so, and the others keep their 
     "1 t of Mussels 6 t",
   ]
 }
+
+test "the pyramid's tiers are drawn to scale" {
+  tiers = open_at("Crabs").bounding_boxes(css(".pyramid i"))
+  expect tiers.map(tier => (21.0 * tier.width / tiers[2].width).round_to(2))
+    == [1.25, 3.5, 21.0, 3.58]
+}
