@@ -58,3 +58,11 @@ test "a slide shows as it goes, keeps the proportions, and is one step of Undo" 
   tab.click("Undo")
   expect arrows_to(tab, "Crabs") == ["25%", "70%", "5%"] and tab.is_disabled("Undo")
 }
+
+test "one eater's pins aren't carried to the next" {
+  tab = open_at("Seals")
+  tab.click("Pin Herring")
+  expect tab.attribute("Pin Herring", "aria-pressed") == "true"
+  tab.press_in("Select Cod", "enter")
+  expect tab.attribute("Pin Herring", "aria-pressed") == "false"
+}
