@@ -18,7 +18,7 @@
 .label text { fill: white; font-size: 12.5px; font-weight: 600; text-anchor: middle; }
 .label.catch text { fill: currentColor; }
 .label { cursor: pointer; }
-.faded { opacity: 0.2; }
+.faded { opacity: 0.35; }
 
 .thread { stroke: #3fe0c5; stroke-width: 3; stroke-dasharray: 2 7; stroke-linecap: round; pointer-events: none; }
 .prompt {
