@@ -1,7 +1,17 @@
-import test_tabs { css, role }
+import test_tabs { BrowserTab, css, role }
 import ./helpers { arrows_to, box_figures, enter, open_at }
 
 with test_tabs
+
+const cod_foods: List<Text> = ["Krill", "Herring", "Crabs", "Cod"]
+
+fn shares(tab: BrowserTab, foods: [Text]) -> List<Text> {
+  foods.map(food => tab.value("Share of {food}"))
+}
+
+fn pinned(tab: BrowserTab, foods: [Text]) -> List<Text> {
+  foods.filter(food => tab.attribute(role(:button, "Pin {food}"), "aria-pressed") == "true")
+}
 
 test "the working shows how a level comes from the diet" {
   expect open_at("Crabs").texts(css(".working"))
@@ -65,4 +75,56 @@ test "one eater's pins aren't carried to the next" {
   expect tab.attribute("Pin Herring", "aria-pressed") == "true"
   tab.press_in("Select Cod", "enter")
   expect tab.attribute("Pin Herring", "aria-pressed") == "false"
+}
+
+test "a diet from a book is kept, though a new food's field already shows its figure" {
+  tab = open_at("Seals")
+  enter(tab, "Share of Herring", "40")
+  enter(tab, "Share of Cod", "30")
+  for (food, share) in [("Crabs", "10"), ("Krill", "20")] {
+    tab.click("Add a food")
+    tab.click(role(:menuitem, food))
+    enter(tab, "Share of {food}", share)
+  }
+
+  expect shares(tab, ["Herring", "Cod", "Crabs", "Krill"]) == ["40", "30", "10", "20"]
+  expect box_figures(tab, "Seals")[0] == "4.15"
+}
+
+test "a diet that's typed over another is kept, though its first share is the same" {
+  tab = open_at("Cod")
+  for at, share in ["25", "25", "30", "20"] { enter(tab, "Share of {cod_foods[at]}", share) }
+
+  expect shares(tab, cod_foods) == ["25", "25", "30", "20"]
+  expect box_figures(tab, "Cod")[0] == "3.99"
+}
+
+test "entering the share that's shown pins it, and adds no step to Undo" {
+  tab = open_at("Cod")
+  (is_typed, key) = each((true, "tab"), (true, "enter"), (false, "enter"), (false, "shift+enter"))
+  if is_typed { tab.type("Share of Krill", "25") }
+  tab.press_in("Share of Krill", key)
+  expect pinned(tab, cod_foods) == ["Krill"] and tab.is_disabled("Undo")
+  enter(tab, "Share of Herring", "25")
+  expect shares(tab, cod_foods) == ["25", "25", "40", "10"]
+}
+
+test "passing through a field pins nothing, and nor does an entry that's refused" {
+  tab = open_at("Cod")
+  tab.press_in("Share of Krill", "tab")
+  enter(tab, "Share of Crabs", "lots")
+  expect tab.is_visible("Share of Crabs has to be from 0 to 100, in steps of 0.1.")
+  expect pinned(tab, cod_foods).is_empty()
+  enter(tab, "Share of Herring", "25")
+  expect shares(tab, cod_foods) == ["37.5", "25", "30", "7.5"]
+}
+
+test "a pinned share that's entered again has the newest pin" {
+  tab = open_at("Cod")
+  for at, share in ["25", "50", "20", "5"] { enter(tab, "Share of {cod_foods[at]}", share) }
+
+  enter(tab, "Share of Krill", "25")
+  expect pinned(tab, cod_foods) == cod_foods
+  enter(tab, "Share of Cod", "15")
+  expect shares(tab, cod_foods) == ["25", "40", "20", "15"]
 }
