@@ -128,3 +128,110 @@ test "a pinned share that's entered again has the newest pin" {
   enter(tab, "Share of Cod", "15")
   expect shares(tab, cod_foods) == ["25", "40", "20", "15"]
 }
+
+// The rest of this file draws things to do to the Cod's diet. Shares are in tenths of a percent.
+type Percent = Decimal(1)
+type Food = Int where 0 <= it < 4
+type Tenths = Int where 1 <= it <= 1000
+type Figure = shown | other(Tenths)
+type Ending = enter | tab
+data Entry { food: Food, figure: Figure, ending: Ending }
+
+type Step =
+  | type_share(Entry)
+  | type_nonsense(Food, Ending)
+  | only_press(Food, Ending)
+  | toggle_pin(Food)
+
+type Steps = List<Step> where it.size <= 8
+
+fn cod_diet(tab: BrowserTab) -> List<Int> {
+  shares(tab, cod_foods).map(text => (Percent.read(text) else panic("{text} isn't a share")).units)
+}
+
+fn type_in(tab: BrowserTab, food: Food, text: Str, ending: Ending) {
+  tab.type("Share of {cod_foods[food]}", text)
+  tab.press(ending.name)
+}
+
+// Checks what entering a share did to a diet, and returns the pins that it should now have.
+fn check_entry(before: [Int], after: [Int], pins: [Food], food: Food, share: Int) -> List<Food> {
+  var held = pins.filter(pin => pin != food)
+  loop {
+    // Each unpinned food has to be left at least 0.1%.
+    unpinned = before.size - 1 - held.size
+    left = 1000 - share - held.sum(pin => before[pin])
+    if (unpinned == 0 and left == 0) or 0 < unpinned <= left { break }
+    if held.is_empty() {
+      expect after == before
+      return pins
+    }
+
+    _ = held.remove(0)
+  }
+
+  expect after[food] == share and after.sum() == 1000
+  expect held.all(pin => after[pin] == before[pin])
+  expect share != before[food] or after == before
+  pins.filter(pin => pin != food and after[pin] == before[pin]) + [food]
+}
+
+// Takes the steps on a page that has just been opened, and checks it after each one.
+fn take_steps(tab: BrowserTab, steps: [Step]) {
+  var pins = List<Food>(), has_changed = false
+  for step in steps {
+    before = cod_diet(tab)
+    match step {
+      :type_share(entry) => {
+        share = if entry.figure is :other(tenths) { tenths } else { before[entry.food] }
+        type_in(tab, entry.food, Percent.units(share).text(), entry.ending)
+        pins = check_entry(before, cod_diet(tab), pins, entry.food, share)
+      }
+      :type_nonsense(food, ending) => type_in(tab, food, "lots", ending)
+      :only_press(food, ending) => {
+        tab.press_in("Share of {cod_foods[food]}", ending.name)
+        if ending == :enter {
+          pins = check_entry(before, cod_diet(tab), pins, food, before[food])
+        }
+      }
+      :toggle_pin(food) => {
+        tab.click(role(:button, "Pin {cod_foods[food]}"))
+        if pins.has(food) { pins.retain(pin => pin != food) } else { pins.push(food) }
+      }
+    }
+
+    if cod_diet(tab) != before {
+      expect step is :type_share(_)
+      has_changed = true
+    }
+
+    expect pinned(tab, cod_foods) == pins.sorted().map(pin => copy cod_foods[pin])
+    expect tab.is_enabled("Undo") == has_changed
+  }
+}
+
+test "every entry pins its share, which then moves only when it has to" (steps: Steps) {
+  set_time_limit(120s)
+  take_steps(open_at("Cod"), steps)
+}
+
+// Here an entry's `food` only decides when its turn comes.
+test "a whole diet that's entered in any order is kept" (earlier: Steps, book: [Entry; 4]) {
+  set_time_limit(120s)
+  tab = open_at("Cod")
+  take_steps(tab, earlier)
+
+  var entered = List.filled(4, 0)
+  for turn, food in [0, 1, 2, 3].sorted_by(at => book[at].food) {
+    most = 1000 - entered.sum() - (3 - turn)
+    entered[food] = match book[food].figure {
+      _ if turn == 3 => most
+      :shown => min(cod_diet(tab)[food], most)
+      :other(tenths) => 1 + (tenths - 1) % most
+    }
+
+    type_in(tab, food, Percent.units(entered[food]).text(), book[food].ending)
+  }
+
+  expect cod_diet(tab) == entered
+}
