@@ -16,7 +16,10 @@ only in Chromium.
 
 - **Click a box** to enter its living weight, growth rate, appetite and diet, or a fleet's catches.
   A share that you set is pinned, and the others make up the difference. If they can't, the oldest
-  pin gives way.
+  pin gives way, and that share is no longer pinned.
+- **Enter a share** by pressing Enter in its field, or by typing there and then leaving. It becomes
+  the newest pin, even if it's the figure that was shown, which adds no step to Undo. Passing through
+  a field pins nothing, and nor does an entry that's refused.
 - **Drag a box's green knob** to whatever eats or catches it, which may be its own kind. Or click the
   knob and then the box. Drag a box sideways to tidy the chart.
 - **Add** brings in a plant, an animal or a fleet. **New** has an empty bay and three examples, whose
@@ -42,6 +45,8 @@ These are only tested.
 
 - That a change to a diet is refused only when it has to be, and that the other shares keep their
   proportions.
+- That every entry pins its share, that a pin gives way only when it has to, and that a whole diet
+  that's entered in any order comes out as it was entered.
 - The plankton behind a ton and a fleet's totals, which are worked out in floating point.
 - The weight or catch that's suggested to balance a budget.
 - Turning an exact level into a printed figure and a height on the chart.
@@ -52,6 +57,8 @@ These are only tested.
 - **No eater is ever without a level.** An animal is added with its first food, and a diet that would
   no longer lead back to plant life is refused. Removing a group also removes those that would starve,
   once you've agreed.
+- **Pins last while you work on one diet.** Selecting another box clears them, and Undo brings back
+  the pins that there were before the step.
 - **"Plankton" means phytoplankton,** since zooplankton are themselves traced back to it. Seaweed is
   counted apart. The figure follows appetite ÷ growth rate down every path and round every loop, and
   leaves out production that nothing takes. So it isn't Ecopath's figure, which divides by ecotrophic

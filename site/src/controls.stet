@@ -12,7 +12,9 @@ pub view IconButton(icon: icons.Drawing, label: Str, ...button) {
   </button>
 }
 
-// A field for an exact figure. An entry that's out of range is turned down, and never rounded.
+// A field for an exact figure, which is entered by pressing Enter, or by typing and then leaving.
+// That counts even if it's the figure that was shown, for which the browser sends no `change`.
+// An entry that's out of range is turned down, and never rounded.
 pub view AmountField(
   label: Str,
   amount: Amount,
@@ -21,7 +23,12 @@ pub view AmountField(
   unit: Amount = least_amount,
   on.enter: Amount,
 ) {
+  // `on.beforeinput` sets this, since a field with an `on.input` isn't left until after a press
+  // on the chart. Its entry would then cancel the drag that the press began.
+  var is_typing = false
+
   fn enter(typed: Str) {
+    @is_typing = false
     if read_exact(typed) is some(entered)
         and least <= entered <= most
         and entered.units % unit.units == 0 {
@@ -39,7 +46,15 @@ pub view AmountField(
     inputmode="decimal"
     autocomplete="off"
     value={exact(amount)}
+    on.beforeinput={@is_typing = true}
     on.change={enter(value)}
+    on.blur={if @is_typing { enter(value) }}
+    on.keydown={
+      if event.key == "Enter" and value == exact(amount) {
+        event.prevent_default()  // Otherwise the key itself would count as typing.
+        enter(value)
+      }
+    }
   />
 }
 

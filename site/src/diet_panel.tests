@@ -9,8 +9,8 @@ fn shares(tab: BrowserTab, foods: [Text]) -> List<Text> {
   foods.map(food => tab.value("Share of {food}"))
 }
 
-fn pinned(tab: BrowserTab, foods: [Text]) -> List<Text> {
-  foods.filter(food => tab.attribute(role(:button, "Pin {food}"), "aria-pressed") == "true")
+fn pinned(tab: BrowserTab) -> List<Text> {
+  tab.texts(css(".portion:has([aria-pressed=true]) > :first-child"))
 }
 
 test "the working shows how a level comes from the diet" {
@@ -104,7 +104,7 @@ test "entering the share that's shown pins it, and adds no step to Undo" {
   (is_typed, key) = each((true, "tab"), (true, "enter"), (false, "enter"), (false, "shift+enter"))
   if is_typed { tab.type("Share of Krill", "25") }
   tab.press_in("Share of Krill", key)
-  expect pinned(tab, cod_foods) == ["Krill"] and tab.is_disabled("Undo")
+  expect pinned(tab) == ["Krill"] and tab.is_disabled("Undo")
   enter(tab, "Share of Herring", "25")
   expect shares(tab, cod_foods) == ["25", "25", "40", "10"]
 }
@@ -114,7 +114,7 @@ test "passing through a field pins nothing, and nor does an entry that's refused
   tab.press_in("Share of Krill", "tab")
   enter(tab, "Share of Crabs", "lots")
   expect tab.is_visible("Share of Crabs has to be from 0 to 100, in steps of 0.1.")
-  expect pinned(tab, cod_foods).is_empty()
+  expect pinned(tab).is_empty()
   enter(tab, "Share of Herring", "25")
   expect shares(tab, cod_foods) == ["37.5", "25", "30", "7.5"]
 }
@@ -124,9 +124,17 @@ test "a pinned share that's entered again has the newest pin" {
   for at, share in ["25", "50", "20", "5"] { enter(tab, "Share of {cod_foods[at]}", share) }
 
   enter(tab, "Share of Krill", "25")
-  expect pinned(tab, cod_foods) == cod_foods
+  expect pinned(tab) == cod_foods
   enter(tab, "Share of Cod", "15")
   expect shares(tab, cod_foods) == ["25", "40", "20", "15"]
+}
+
+test "a share that's left by dragging a knob is entered first, and the arrow is still drawn" {
+  tab = open_at("Cod")
+  (typed, kept) = each(("25", "25"), ("30", "30"), ("lots", "22.5"))
+  tab.type("Share of Krill", typed)
+  tab.drag("Draw an arrow from Mussels", "Select Cod")
+  expect shares(tab, ["Krill", "Mussels"]) == [kept, "10"]
 }
 
 // The rest of this file draws things to do to the Cod's diet. Shares are in tenths of a percent.
@@ -146,7 +154,8 @@ type Step =
 type Steps = List<Step> where it.size <= 8
 
 fn cod_diet(tab: BrowserTab) -> List<Int> {
-  shares(tab, cod_foods).map(text => (Percent.read(text) else panic("{text} isn't a share")).units)
+  arrows_to(tab, "Cod")
+    .map(label => (Percent.read(label.cut('%').0) else panic("it's a share")).units)
 }
 
 fn type_in(tab: BrowserTab, food: Food, text: Str, ending: Ending) {
@@ -205,7 +214,7 @@ fn take_steps(tab: BrowserTab, steps: [Step]) {
       has_changed = true
     }
 
-    expect pinned(tab, cod_foods) == pins.sorted().map(pin => copy cod_foods[pin])
+    expect pinned(tab) == pins.sorted().map(pin => copy cod_foods[pin])
     expect tab.is_enabled("Undo") == has_changed
   }
 }
