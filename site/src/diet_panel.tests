@@ -219,13 +219,11 @@ fn take_steps(tab: BrowserTab, steps: [Step]) {
   }
 }
 
-test "every entry pins its share, which then moves only when it has to" (steps: Steps) {
-  set_time_limit(120s)
-  take_steps(open_at("Cod"), steps)
-}
-
-// Here an entry's `food` only decides when its turn comes.
-test "a whole diet that's entered in any order is kept" (earlier: Steps, book: [Entry; 4]) {
+// In `book`, an entry's `food` only decides when its turn comes.
+test "entries are pinned, and a whole diet in any order is kept" (
+  earlier: Steps,
+  book: [Entry; 4],
+) {
   set_time_limit(120s)
   tab = open_at("Cod")
   take_steps(tab, earlier)
