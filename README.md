@@ -39,14 +39,17 @@ These are proved, for every bay that the page can hold. The files are in site/sr
 | A plant's level is 1. An eater's is exactly one more than the weighted average of its food's, through any loops, and is never below 2. | web.stet, equations.stet |
 | A group is overdrawn when predation and catch together exceed its production, and only then. Nothing is rounded on the way. | budget.stet |
 | Setting a share gives that food just that share and leaves the other diets alone, or else is refused and changes nothing. | bay.stet |
+| Setting a share moves no other pinned share if the unpinned ones can make up the difference, keeping at least 0.1% each. | bay.stet, diet.stet |
+| A share that's set above 0 becomes the newest pin. | work.stet |
 | Spreading the boxes out keeps each at its height, and leaves none covering another. | layout.stet |
 
 These are only tested.
 
 - That a change to a diet is refused only when it has to be, and that the other shares keep their
   proportions.
-- That every entry pins its share, that a pin gives way only when it has to, and that a whole diet
-  that's entered in any order comes out as it was entered.
+- That each entry in a field sets its share, that pins are kept from one entry to the next, and that
+  the oldest is the one to give way.
+- That a whole diet that's entered in any order comes out as it was entered.
 - The plankton behind a ton and a fleet's totals, which are worked out in floating point.
 - The weight or catch that's suggested to balance a budget.
 - Turning an exact level into a printed figure and a height on the chart.

@@ -150,6 +150,13 @@ pub fn Bay.set_share(edit self, eater: Size, food: Size, share: Share, pinned: [
   claim if fails { identical(self, old self) } else { @web.share(eater, food) == share }
   claim every other, diet in old @web.diets { other == eater or @web.diets[other] == diet }
 
+  // A pinned share moves only when the unpinned ones can't make up the difference.
+  claim if old @web.diets[eater] is some(diet) and diet.can_make_up(food, share, pinned) {
+    every other in 0..@groups.size {
+      other == food or not pinned.has(other) or @web.share(eater, other) == diet.shares[other]
+    }
+  }
+
   name = @groups[eater].name
   before = @web.diets[eater] else fail Refusal.plant_eats(name)
   if before.shares[food] == whole and share < whole { fail Refusal.needs_food(name) }

@@ -57,10 +57,20 @@ pub fn Diet.extended(self) -> Diet {
   Diet { shares }
 }
 
+// Whether the unpinned foods can make up the difference when one food is given this share. Each of
+// them has to be left at least 0.1%.
+pub spec fn Diet.can_make_up(self, food: Size, share: Int, pinned: [Size]) -> Bool {
+  groups = range_list(0, @shares.size)
+  held = groups.sum(at => if at == food { share } else if pinned.has(at) { @shares[at] } else { 0 })
+  unpinned = groups.count(at => at != food and not pinned.has(at) and @shares[at] > 0)
+  if unpinned == 0 { held == whole } else { held + unpinned <= whole }
+}
+
 // Gives one food a new share. The `pinned` foods keep theirs, and the rest make up the difference
 // in proportion. Returns none if they can't do that without dropping out of the diet.
 pub fn Diet.with_share(self, food: Size, share: Share, pinned: [Size] = []) -> Diet? {
   require food < @shares.size
+  claim (result is not none) == @can_make_up(food, share, pinned)
   claim if result is some(diet) {
     diet.shares.size == @shares.size and diet.shares[food] == share
   }
@@ -83,6 +93,8 @@ pub fn Diet.with_share(self, food: Size, share: Share, pinned: [Size] = []) -> D
   })
 
   loose = List.filled_by(size, at => if at == food or pinned.has(at) { 0 } else { @shares[at] })
+  prove loose.count(weight => weight > 0)
+    == range_list(0, size).count(at => at != food and not pinned.has(at) and @shares[at] > 0)
   Diet { shares: add_each(fixed, try divide(whole - fixed.sum(), loose)) }
 }
 
@@ -101,6 +113,8 @@ fn add_each(a: [Int], b: [Int]) -> List<Int> {
 // never rubs out an arrow.
 fn divide(total: Int, weights: [Int]) -> List<Int>? {
   require every weight in weights { weight >= 0 }
+  spec least = weights.count(weight => weight > 0)
+  claim (result is not none) == (if least == 0 { total == 0 } else { total >= least })
   claim if result is some(parts) { parts.size == weights.size and parts.sum() == total }
   claim if result is some(parts) {
     every at in 0..weights.size {

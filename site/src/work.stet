@@ -22,6 +22,8 @@ pub fn Work.toggle_pin(edit self, food: Size) {
 
 // A share that has been set is pinned, so that a diet can be copied from a book one food at a time.
 pub fn Work.set_share(edit self, eater: Size, food: Size, share: Share) {
+  claim if succeeds and share > 0 { @pinned.last() == food }
+
   @select(:group(eater))
   before = copy @bay.web
   @bay.set_share(eater, food, share, pinned: @pinned)
