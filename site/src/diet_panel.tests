@@ -13,6 +13,16 @@ fn pinned(tab: BrowserTab) -> List<Text> {
   tab.texts(css(".portion:has([aria-pressed=true]) > :first-child"))
 }
 
+// Returns the note in each food's row, or "" where there's none.
+fn notes(tab: BrowserTab, foods: [Text]) -> List<Text> {
+  foods.map(food => tab.texts(css(".portion:has([aria-label='Pin {food}']) small")).join(""))
+}
+
+fn add_food(tab: BrowserTab, food: Str) {
+  tab.click("Add a food")
+  tab.click(role(:menuitem, food))
+}
+
 test "the working shows how a level comes from the diet" {
   expect open_at("Crabs").texts(css(".working"))
     == ["Level 2.79 = 1 + 25% × 1.00 + 70% × 2.00 + 5% × 2.79"]
@@ -34,8 +44,7 @@ test "a diet can be typed in one share at a time, and then typed over" {
 test "a pinned share stays when a food is added" {
   tab = open_at("Seals")
   tab.click("Pin Herring")
-  tab.click("Add a food")
-  tab.click(role(:menuitem, "Its own kind"))
+  add_food(tab, "Its own kind")
   expect arrows_to(tab, "Seals") == ["70%", "20%", "10%"]
 }
 
@@ -82,8 +91,7 @@ test "a diet from a book is kept, though a new food's field already shows its fi
   enter(tab, "Share of Herring", "40")
   enter(tab, "Share of Cod", "30")
   for (food, share) in [("Crabs", "10"), ("Krill", "20")] {
-    tab.click("Add a food")
-    tab.click(role(:menuitem, food))
+    add_food(tab, food)
     enter(tab, "Share of {food}", share)
   }
 
@@ -135,6 +143,72 @@ test "a share that's left by dragging a knob is entered first, and the arrow is 
   tab.type("Share of Krill", typed)
   tab.drag("Draw an arrow from Mussels", "Select Cod")
   expect shares(tab, ["Krill", "Mussels"]) == [kept, "10"]
+}
+
+test "shares that give way to a new food go back to what was entered" {
+  tab = open_at("Seals")
+  is_herring_entered = each(true, false)
+  if is_herring_entered { enter(tab, "Share of Herring", "2") }
+  enter(tab, "Share of Cod", "60")
+  for (food, share) in [("Crabs", "33"), ("Krill", "5")] {
+    add_food(tab, food)
+    enter(tab, "Share of {food}", share)
+  }
+
+  expect shares(tab, ["Herring", "Cod", "Crabs", "Krill"]) == ["2", "60", "33", "5"]
+  expect pinned(tab).filter(food => food != "Herring") == ["Krill", "Crabs", "Cod"]
+  expect pinned(tab).has("Herring") == is_herring_entered
+  expect box_figures(tab, "Seals")[0] == "4.43"
+}
+
+test "a row gives its pin's figure while its share differs, and Undo brings that back" {
+  tab = open_at("Seals")
+  foods: List<Text> = ["Herring", "Cod", "Crabs"]
+  enter(tab, "Share of Herring", "5")
+  enter(tab, "Share of Cod", "90")
+  tab.drag("Draw an arrow from Crabs", "Select Seals")
+  for is_undone in [false, true] {
+    if is_undone { tab.click("Undo") }
+    expect shares(tab, foods) == ["9", "81", "10"]
+    expect notes(tab, foods) == ["Pinned at 5%", "Pinned at 90%", ""]
+    expect pinned(tab) == ["Herring", "Cod"]
+    enter(tab, "Share of Crabs", "5")
+    expect shares(tab, foods) == ["5", "90", "5"] and notes(tab, foods) == ["", "", ""]
+  }
+}
+
+// Enters shares for the Cod that total 135%, so that the pins of Krill and Herring give way.
+fn open_overfull() -> BrowserTab {
+  tab = open_at("Cod")
+  for at, share in ["25", "50", "20", "40"] { enter(tab, "Share of {cod_foods[at]}", share) }
+
+  tab
+}
+
+test "a pin that gives way keeps its figure and its age" {
+  tab = open_overfull()
+  expect shares(tab, cod_foods) == ["13.3", "26.7", "20", "40"] and pinned(tab) == cod_foods
+  enter(tab, "Share of Cod", "15")
+  expect shares(tab, cod_foods) == ["15", "50", "20", "15"]
+  expect notes(tab, cod_foods) == ["Pinned at 25%", "", "", ""]
+  expect box_figures(tab, "Cod")[0] == "4.07"
+}
+
+test "unpinning forgets the figure, and moves no share" {
+  tab = open_overfull()
+  tab.click("Pin Herring")
+  expect shares(tab, cod_foods) == ["13.3", "26.7", "20", "40"]
+  expect notes(tab, cod_foods) == ["Pinned at 25%", "", "", ""]
+  enter(tab, "Share of Cod", "15")
+  expect shares(tab, cod_foods) == ["25", "40", "20", "15"]
+}
+
+test "selecting another box or reloading forgets the figures, and keeps the shares shown" {
+  tab = open_overfull()
+  if each(true, false) { tab.press_in("Select Seals", "enter") } else { tab.reload() }
+  tab.press_in("Select Cod", "enter")
+  expect shares(tab, cod_foods) == ["13.3", "26.7", "20", "40"]
+  expect pinned(tab).is_empty() and notes(tab, cod_foods) == ["", "", "", ""]
 }
 
 // The rest of this file draws things to do to the Cod's diet. Shares are in tenths of a percent.
