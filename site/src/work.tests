@@ -1,0 +1,133 @@
+// These draw things to do to the diet of Herring Bay's Seals. Shares are in tenths of a percent.
+import ./diet { Diet }
+import ./examples { Example }
+
+const seals = 8
+
+type Food = Size where it < seals
+type Step = set(Food, Share) | set_shown(Food) | add(Food) | drop(Food) | toggle_pin(Food)
+type Steps = List<Step> where it.size <= 30
+
+fn open_seals() -> Work {
+  Work { bay: Example.herring_bay.load(), selected: Node.group(seals) }
+}
+
+fn shares(work: Work) -> List<Int> {
+  List.filled_by(seals, food => work.bay.web.share(seals, food))
+}
+
+// Returns false if the step is refused, or if the page has no control for it.
+fn take_step(edit work: Work, step: Step) -> Bool {
+  shown = shares(work)
+  {
+    match step {
+      :add(food) if shown[food] == 0 => work.join(food, :group(seals))
+      :set(food, share) if shown[food] > 0 => work.set_share(seals, food, share)
+      :set_shown(food) if shown[food] > 0 => work.set_share(seals, food, shown[food])
+      :drop(food) if shown[food] > 0 => work.set_share(seals, food, 0)
+      :toggle_pin(food) if shown[food] > 0 => work.toggle_pin(food)
+      else => return false
+    }
+  } catch _ {
+    return false
+  }
+
+  true
+}
+
+// A food of weight 0 isn't in the book. It's added all the same, and entering 0 drops it.
+data Line { weight: Share, add_at: u8, enter_after: u8 }
+
+test "a diet comes out as entered, whenever its foods are added or dropped" (
+  earlier: Steps,
+  lines: [Line; 8],
+) {
+  book = Diet.in_proportion(lines.map(line => Int(line.weight))) else return
+  var work = open_seals()
+  for step in earlier { _ = take_step(edit work, step) }
+
+  var turns = List<(Int, Step)>()
+  for food, line in lines {
+    if shares(work)[food] == 0 { turns.push((line.add_at, :add(food))) }
+    turns.push((Int(line.add_at) + line.enter_after, :set(food, book.shares[food])))
+  }
+
+  // An entry that's refused, such as dropping the only food, is made again after the others.
+  var left = turns.sorted_by(turn => turn.0).map(turn => turn.1)
+  while not left.is_empty() {
+    var refused = List<Step>()
+    for step in left {
+      if not take_step(edit work, step) { refused.push(step) }
+    }
+
+    expect refused.size < left.size
+    left = refused
+  }
+
+  expect shares(work) == book.shares
+}
+
+data ModelPin { food: Food, figure: Int }
+
+// Checks what giving one food a share did to the rest, whose `pins` are oldest first.
+fn check_others(before: [Int], after: [Int], pins: [ModelPin], food: Food) {
+  var loose = List<Food>(), held = pins
+  for other in 0..seals {
+    if other != food and before[other] > 0 and pins.all(pin => pin.food != other) {
+      loose.push(other)
+    }
+  }
+
+  // Each food that makes up the difference has to be left at least 0.1%.
+  var left = 1000 - after[food] - pins.sum(pin => pin.figure)
+  while left < loose.size or (loose.is_empty() and left > 0) {
+    loose.push(held[0].food)
+    left += held[0].figure
+    held = held[1..]
+  }
+
+  for pin in held { expect after[pin.food] == pin.figure }
+
+  // These keep the proportions that were shown, give or take what rounding each one passes on.
+  total = loose.sum(other => before[other])
+  for other in loose {
+    expect after[other] > 0
+    expect (after[other] * total - before[other] * left).abs() < loose.size * total
+  }
+}
+
+test "each change tries the pins afresh, and they give way from the oldest" (steps: Steps) {
+  var work = open_seals(), pins = List<ModelPin>()
+  for step in steps {
+    earlier = copy work
+    if not take_step(edit work, step) {
+      expect work == earlier
+      continue
+    }
+
+    (before, after) = (shares(earlier), shares(work))
+    (food, share) = match step {
+      :set(food, share) => (food, Int(share))
+      :set_shown(food) | :toggle_pin(food) => (food, before[food])
+      :add(food) => (food, 100)
+      :drop(food) => (food, 0)
+    }
+
+    is_pinned = match step {
+      :toggle_pin(_) => pins.all(pin => pin.food != food)
+      :add(_) => false
+      else => share > 0
+    }
+
+    pins.retain(pin => pin.food != food)
+    expect after[food] == share
+    if step is :toggle_pin(_) {
+      expect after == before
+    } else {
+      check_others(before, after, pins, food)
+    }
+
+    if is_pinned { pins.push(ModelPin { food, figure: share }) }
+    expect work.pinned == pins.map(pin => Size(pin.food))
+  }
+}
