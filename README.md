@@ -15,11 +15,15 @@ only in Chromium.
 ## Using it
 
 - **Click a box** to enter its living weight, growth rate, appetite and diet, or a fleet's catches.
-  A share that you set is pinned, and the others make up the difference. If they can't, the oldest
-  pin gives way, and that share is no longer pinned.
+  A share that you set is pinned, and the others make up the difference.
+- **A pin holds a figure:** the one that you set, or the one shown when you clicked the pin on. Pins
+  that don't fit give way from the oldest, but each keeps its figure and its age, and its row gives
+  that figure while the share differs. They're all tried afresh whenever you set a share, or add or
+  drop a food. Unpinning forgets the figure, and moves no share. Levels, budgets and saved files use
+  the shares shown.
 - **Enter a share** by pressing Enter in its field, or by typing there and then leaving. It becomes
-  the newest pin, even if it's the figure that was shown, which adds no step to Undo. Passing through
-  a field pins nothing, and nor does an entry that's refused.
+  the newest pin, even if it's the figure that was shown. If no share moves, that adds no step to
+  Undo. Passing through a field pins nothing, and nor does an entry that's refused.
 - **Drag a box's green knob** to whatever eats or catches it, which may be its own kind. Or click the
   knob and then the box. Drag a box sideways to tidy the chart.
 - **Add** brings in a plant, an animal or a fleet. **New** has an empty bay and three examples, whose
@@ -39,7 +43,7 @@ These are proved, for every bay that the page can hold. The files are in site/sr
 | A plant's level is 1. An eater's is exactly one more than the weighted average of its food's, through any loops, and is never below 2. | web.stet, equations.stet |
 | A group is overdrawn when predation and catch together exceed its production, and only then. Nothing is rounded on the way. | budget.stet |
 | Setting a share gives that food just that share and leaves the other diets alone, or else is refused and changes nothing. | bay.stet |
-| Setting a share moves no other pinned share if the unpinned ones can make up the difference, keeping at least 0.1% each. | bay.stet, diet.stet |
+| Setting a share puts every other pinned share at its figure if the unpinned ones can make up the difference, keeping at least 0.1% each. | bay.stet, diet.stet |
 | A share that's set above 0 becomes the newest pin. | work.stet |
 | Spreading the boxes out keeps each at its height, and leaves none covering another. | layout.stet |
 
@@ -49,7 +53,8 @@ These are only tested.
   proportions.
 - That each entry in a field sets its share, that pins are kept from one entry to the next, and that
   the oldest is the one to give way.
-- That a whole diet that's entered in any order comes out as it was entered.
+- That a whole diet that's entered in any order comes out as it was entered, whenever its foods are
+  added or dropped.
 - The plankton behind a ton and a fleet's totals, which are worked out in floating point.
 - The weight or catch that's suggested to balance a budget.
 - Turning an exact level into a printed figure and a height on the chart.
@@ -60,8 +65,10 @@ These are only tested.
 - **No eater is ever without a level.** An animal is added with its first food, and a diet that would
   no longer lead back to plant life is refused. Removing a group also removes those that would starve,
   once you've agreed.
-- **Pins last while you work on one diet.** Selecting another box clears them, and Undo brings back
-  the pins that there were before the step.
+- **Pins last while you work on one diet.** Selecting another box clears them, and dropping a food
+  clears its own. Undo brings back the pins that there were before the step, with their figures.
+- **A new food starts at 10%, unpinned,** even if a smaller share would have let the pins fit. It
+  helps to make up the difference from the next change on.
 - **"Plankton" means phytoplankton,** since zooplankton are themselves traced back to it. Seaweed is
   counted apart. The figure follows appetite ÷ growth rate down every path and round every loop, and
   leaves out production that nothing takes. So it isn't Ecopath's figure, which divides by ecotrophic

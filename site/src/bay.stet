@@ -1,5 +1,5 @@
 // A whole bay, and every change that can be made to one.
-import ./diet { Diet, Share, whole }
+import ./diet { Diet, Pin, Share, figure_of, whole }
 import ./groups { Across, Amount, Catch, Fleet, Group, Kind, Name, Node, Rate, Weight }
 import ./web { Web }
 
@@ -145,15 +145,19 @@ pub fn Bay.set_catch(edit self, fleet: Size, group: Size, tons: Catch?) {
 
 // A share of 0 takes the food out of the diet. If the pins leave no way to total 100%, they give
 // way one at a time, from the first.
-pub fn Bay.set_share(edit self, eater: Size, food: Size, share: Share, pinned: [Size] = []) {
+pub fn Bay.set_share(edit self, eater: Size, food: Size, share: Share, pins: [Pin] = []) {
   require eater < @groups.size, food < @groups.size
   claim if fails { identical(self, old self) } else { @web.share(eater, food) == share }
   claim every other, diet in old @web.diets { other == eater or @web.diets[other] == diet }
 
-  // A pinned share moves only when the unpinned ones can't make up the difference.
-  claim if old @web.diets[eater] is some(diet) and diet.can_make_up(food, share, pinned) {
+  // Each pinned share is at its figure if the unpinned ones can make up the difference.
+  claim if succeeds
+      and old @web.diets[eater] is some(diet)
+      and diet.can_make_up(food, share, pins) {
     every other in 0..@groups.size {
-      other == food or not pinned.has(other) or @web.share(eater, other) == diet.shares[other]
+      if other != food and figure_of(other, pins) is some(figure) {
+        @web.share(eater, other) == figure
+      }
     }
   }
 
@@ -162,13 +166,13 @@ pub fn Bay.set_share(edit self, eater: Size, food: Size, share: Share, pinned: [
   if before.shares[food] == whole and share < whole { fail Refusal.needs_food(name) }
 
   var diets = copy @web.diets
-  diets[eater] = reshared(before, food, share, pinned) else fail Refusal.no_room
+  diets[eater] = reshared(before, food, share, pins) else fail Refusal.no_room
   @web = Web.of(diets) else fail Refusal.no_plant(name)
 }
 
-fn reshared(before: Diet, food: Size, share: Share, pinned: [Size]) -> Diet? {
-  for released in 0..=pinned.size {
-    if before.with_share(food, share, pinned: pinned[released..]) is some(after) { return after }
+fn reshared(before: Diet, food: Size, share: Share, pins: [Pin]) -> Diet? {
+  for released in 0..=pins.size {
+    if before.with_share(food, share, pins: pins[released..]) is some(after) { return after }
   }
 
   none
@@ -183,10 +187,10 @@ pub fn Bay.is_joined(self, food: Size, taker: Node) -> Bool {
 
 // Draws an arrow, which starts as a tenth of the eater's diet, or as a catch of a tenth of the
 // food's living weight. One that's already there is left as it is.
-pub fn Bay.join(edit self, food: Size, taker: Node, pinned: [Size] = []) {
+pub fn Bay.join(edit self, food: Size, taker: Node, pins: [Pin] = []) {
   if @is_joined(food, taker) { return }
   match taker {
-    :group(eater) => @set_share(eater, food, whole / 10, pinned: pinned)
+    :group(eater) => @set_share(eater, food, whole / 10, pins: pins)
     :fleet(at) => @set_catch(at, food, Amount.units(@groups[food].weight.units / 10))
   }
 }

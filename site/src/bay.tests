@@ -35,7 +35,7 @@ test "the first pin gives way when it has to" {
   var bay = chain()
   bay.join(0, :group(2))
   bay.join(2, :group(2))
-  bay.set_share(2, 0, 500, pinned: [1, 2])
+  bay.set_share(2, 0, 500, pins: [Pin { food: 1, figure: 810 }, Pin { food: 2, figure: 100 }])
   expect bay.web.diets[2]?.shares == [500, 400, 100]
 }
 

@@ -57,20 +57,29 @@ pub fn Diet.extended(self) -> Diet {
   Diet { shares }
 }
 
+// The share that someone wants a food to have. The diet may give it another, while the pins don't
+// fit.
+pub data Pin { food: Size, figure: Share } where figure > 0
+
+pub fn figure_of(food: Int, pins: [Pin]) -> Share? {
+  pins.first_where(pin => pin.food == food)?.figure
+}
+
 // Whether the unpinned foods can make up the difference when one food is given this share. Each of
 // them has to be left at least 0.1%.
-pub spec fn Diet.can_make_up(self, food: Size, share: Int, pinned: [Size]) -> Bool {
+pub spec fn Diet.can_make_up(self, food: Size, share: Int, pins: [Pin]) -> Bool {
   groups = range_list(0, @shares.size)
-  held = groups.sum(at => if at == food { share } else if pinned.has(at) { @shares[at] } else { 0 })
-  unpinned = groups.count(at => at != food and not pinned.has(at) and @shares[at] > 0)
+  held = groups.sum(at => if at == food { share } else { figure_of(at, pins) else 0 })
+  unpinned = groups.count(at => at != food and figure_of(at, pins) is none and @shares[at] > 0)
   if unpinned == 0 { held == whole } else { held + unpinned <= whole }
 }
 
-// Gives one food a new share. The `pinned` foods keep theirs, and the rest make up the difference
-// in proportion. Returns none if they can't do that without dropping out of the diet.
-pub fn Diet.with_share(self, food: Size, share: Share, pinned: [Size] = []) -> Diet? {
+// Gives one food a new share. The pinned foods get their figures, and the rest make up the
+// difference in proportion. Returns none if they can't do that without dropping out of the diet.
+pub fn Diet.with_share(self, food: Size, share: Share, pins: [Pin] = []) -> Diet? {
   require food < @shares.size
-  claim (result is not none) == @can_make_up(food, share, pinned)
+  require every pin in pins { pin.food < @shares.size and @eats(pin.food) }
+  claim (result is not none) == @can_make_up(food, share, pins)
   claim if result is some(diet) {
     diet.shares.size == @shares.size and diet.shares[food] == share
   }
@@ -79,22 +88,20 @@ pub fn Diet.with_share(self, food: Size, share: Share, pinned: [Size] = []) -> D
     every other in 0..@shares.size {
       other == food
         or (diet.eats(other) == @eats(other)
-          and (not pinned.has(other) or diet.shares[other] == @shares[other]))
+          and (figure_of(other, pins) is none or figure_of(other, pins) == diet.shares[other]))
     }
   }
 
   size = @shares.size
-  fixed = List.filled_by(size, at => if at == food {
-    share
-  } else if pinned.has(at) {
-    @shares[at]
-  } else {
+  fixed = List.filled_by(size, at => if at == food { share } else { figure_of(at, pins) else 0 })
+  loose = List.filled_by(size, at => if at == food or figure_of(at, pins) is not none {
     0
+  } else {
+    @shares[at]
   })
 
-  loose = List.filled_by(size, at => if at == food or pinned.has(at) { 0 } else { @shares[at] })
-  prove loose.count(weight => weight > 0)
-    == range_list(0, size).count(at => at != food and not pinned.has(at) and @shares[at] > 0)
+  prove loose.count(weight => weight > 0) == range_list(0, size)
+    .count(at => at != food and figure_of(at, pins) is none and @shares[at] > 0)
   Diet { shares: add_each(fixed, try divide(whole - fixed.sum(), loose)) }
 }
 

@@ -19,9 +19,10 @@ test "thirds still total 100%" {
 }
 
 test "a pinned food keeps its share" {
-  expect diet([500, 300, 200]).with_share(1, 450, pinned: [0])?.shares == [500, 450, 50]
-  expect diet([500, 300, 200]).with_share(1, 500, pinned: [0]) is none
-  expect diet([500, 300, 200]).with_share(1, 100, pinned: [0, 2]) is none
+  (first, last) = (Pin { food: 0, figure: 500 }, Pin { food: 2, figure: 200 })
+  expect diet([500, 300, 200]).with_share(1, 450, pins: [first])?.shares == [500, 450, 50]
+  expect diet([500, 300, 200]).with_share(1, 500, pins: [first]) is none
+  expect diet([500, 300, 200]).with_share(1, 100, pins: [first, last]) is none
 }
 
 test "a small share isn't rounded away" {

@@ -1,7 +1,7 @@
 // An eater's diet, and the working that leads from it to the eater's level.
 import icons
 import ./controls { AmountField, IconButton, JoinMenu, Slider }
-import ./diet { Diet, whole }
+import ./diet { Diet, figure_of, whole }
 import ./figures
 import ./groups { Amount }
 import ./session
@@ -9,7 +9,7 @@ import ./session
 pub view DietPanel(eater: Size, diet: Diet) {
   <section aria-label="Diet">
     <h2>"Diet" <JoinMenu title="Add a food" taker={:group(eater)}/></h2>
-    <ul>
+    <ul class="portions">
       for food in diet.foods() {
         <Portion eater={eater} food={food} share={diet.shares[food]}/>
       }
@@ -30,6 +30,7 @@ pub view DietPanel(eater: Size, diet: Diet) {
 
 view Portion(eater: Size, food: Size, share: Int) {
   name = session.bay.groups[food].name
+  pinned_at = figure_of(food, session.pins)
 
   <li class="portion">
     <span>
@@ -53,12 +54,15 @@ view Portion(eater: Size, food: Size, share: Int) {
         on.enter={session.change(work => work.set_share(eater, food, value.units / 100))}
       />
       <span>"%"</span>
+      if pinned_at is some(figure) and figure != share {
+        <small class="note warning">"Pinned at {figures.share(figure)}"</small>
+      }
     </span>
     <IconButton
       icon={icons.pin}
       label="Pin {name}"
-      aria-pressed={session.pinned.has(food)}
-      on.click={session.change(work => work.toggle_pin(food))}
+      aria-pressed={pinned_at is not none}
+      on.click={session.change(work => work.toggle_pin(eater, food))}
     />
     <IconButton
       icon={icons.x}

@@ -1,4 +1,5 @@
 import test_tabs { BrowserTab, css, role }
+import ./diet { Pin }
 import ./helpers { arrows_to, box_figures, enter, open_at }
 
 with test_tabs
@@ -35,7 +36,7 @@ test "a diet can be typed in one share at a time, and then typed over" {
   enter(tab, "Share of Mussels", "30")
   expect arrows_to(tab, "Crabs") == ["50%", "30%", "20%"]
   enter(tab, "Share of Kelp", "80")
-  expect tab.attribute("Pin Mussels", "aria-pressed") == "false"
+  expect tab.value("Share of Mussels") == "12" and notes(tab, ["Mussels"]) == ["Pinned at 30%"]
   enter(tab, "Share of Mussels", "10")
   expect tab.value("Share of Kelp") == "80" and tab.value("Share of Crabs") == "10"
   expect box_figures(tab, "Crabs")[0] == "2.22"  // That's (1 + 0.8 + 0.2) / 0.9.
@@ -211,6 +212,23 @@ test "selecting another box or reloading forgets the figures, and keeps the shar
   expect pinned(tab).is_empty() and notes(tab, cod_foods) == ["", "", "", ""]
 }
 
+test "a slide tries the pins afresh as it goes" {
+  tab = open_overfull()
+  tab.type("Slide the share of Cod", "5")
+  expect shares(tab, cod_foods) == ["25", "50", "20", "5"]
+  expect notes(tab, cod_foods) == ["", "", "", ""]
+}
+
+test "a click on a pin straight after typing toggles it, since notes don't move the rows" {
+  tab = open_overfull()
+  tab.resize(each(1280, 320), 800)
+  height = tab.bounding_box(css(".portions")).height
+  tab.type("Share of Cod", "5")
+  tab.click("Pin Cod")
+  expect shares(tab, cod_foods) == ["25", "50", "20", "5"] and pinned(tab) == cod_foods[..3]
+  expect tab.bounding_box(css(".portions")).height == height
+}
+
 // The rest of this file draws things to do to the Cod's diet. Shares are in tenths of a percent.
 type Percent = Decimal(1)
 type Food = Int where 0 <= it < 4
@@ -238,12 +256,12 @@ fn type_in(tab: BrowserTab, food: Food, text: Str, ending: Ending) {
 }
 
 // Checks what entering a share did to a diet, and returns the pins that it should now have.
-fn check_entry(before: [Int], after: [Int], pins: [Food], food: Food, share: Int) -> List<Food> {
-  var held = pins.filter(pin => pin != food)
+fn check_entry(before: [Int], after: [Int], pins: [Pin], food: Food, share: Int) -> List<Pin> {
+  var held = pins.filter(pin => pin.food != food)
   loop {
     // Each unpinned food has to be left at least 0.1%.
     unpinned = before.size - 1 - held.size
-    left = 1000 - share - held.sum(pin => before[pin])
+    left = 1000 - share - held.sum(pin => pin.figure)
     if (unpinned == 0 and left == 0) or 0 < unpinned <= left { break }
     if held.is_empty() {
       expect after == before
@@ -254,14 +272,17 @@ fn check_entry(before: [Int], after: [Int], pins: [Food], food: Food, share: Int
   }
 
   expect after[food] == share and after.sum() == 1000
-  expect held.all(pin => after[pin] == before[pin])
-  expect share != before[food] or after == before
-  pins.filter(pin => pin != food and after[pin] == before[pin]) + [food]
+  expect held.all(pin => after[pin.food] == pin.figure)
+  if share == before[food] and held.all(pin => before[pin.food] == pin.figure) {
+    expect after == before
+  }
+
+  pins.filter(pin => pin.food != food) + [Pin { food, figure: share }]
 }
 
 // Takes the steps on a page that has just been opened, and checks it after each one.
 fn take_steps(tab: BrowserTab, steps: [Step]) {
-  var pins = List<Food>(), has_changed = false
+  var pins = List<Pin>(), has_changed = false
   for step in steps {
     before = cod_diet(tab)
     match step {
@@ -279,16 +300,26 @@ fn take_steps(tab: BrowserTab, steps: [Step]) {
       }
       :toggle_pin(food) => {
         tab.click(role(:button, "Pin {cod_foods[food]}"))
-        if pins.has(food) { pins.retain(pin => pin != food) } else { pins.push(food) }
+        if pins.any(pin => pin.food == food) {
+          pins.retain(pin => pin.food != food)
+        } else {
+          pins.push(Pin { food, figure: before[food] })
+        }
       }
     }
 
-    if cod_diet(tab) != before {
-      expect step is :type_share(_)
+    after = cod_diet(tab)
+    if after != before {
+      expect step is :type_share(_) | :only_press(_, :enter)
       has_changed = true
     }
 
-    expect pinned(tab) == pins.sorted().map(pin => copy cod_foods[pin])
+    in_rows = pins.sorted_by(pin => pin.food)
+    expect pinned(tab) == in_rows.map(pin => copy cod_foods[pin.food])
+    expect tab.texts(css(".portion small"))
+      == in_rows
+        .filter(pin => after[pin.food] != pin.figure)
+        .map(pin => "Pinned at {figures.share(pin.figure)}")
     expect tab.is_enabled("Undo") == has_changed
   }
 }

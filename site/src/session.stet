@@ -31,7 +31,7 @@ live shown = @trial else @kept
 
 pub live bay = @shown.bay
 pub live selected = @shown.selected
-pub live pinned = @shown.pinned
+pub live pins = @shown.pins
 pub live levels = @bay.web.levels()
 pub live budgets = List.filled_by(@bay.groups.size, group => Budget.of(@bay, group))
 pub live supports = List.filled_by(@bay.groups.size, group => Support.of(@bay, group))

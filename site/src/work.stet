@@ -2,41 +2,39 @@
 // position, which only means something in one version of the bay, so these have to be kept
 // together.
 import ./bay { Bay }
-import ./diet { Share }
+import ./diet { Pin, Share, figure_of }
 import ./groups { Kind, Node }
 import ./layout { Layout }
-import ./web { Web }
 
-// `pinned` has the foods of the selected eater that keep their shares while others change, oldest
-// first.
-pub data Work { bay: Bay, selected: Node? = none, pinned: List<Size> = [] }
+// The `pins` are on foods of the selected eater, oldest first.
+pub data Work { bay: Bay, selected: Node? = none, pins: List<Pin> = [] }
 
 pub fn Work.select(edit self, node: Node?) {
-  if node != @selected { @pinned.clear() }
+  if node != @selected { @pins.clear() }
   @selected = node
 }
 
-pub fn Work.toggle_pin(edit self, food: Size) {
-  if @pinned.has(food) { @pinned.retain(other => other != food) } else { @pinned.push(food) }
+pub fn Work.toggle_pin(edit self, eater: Size, food: Size) {
+  if figure_of(food, @pins) is none {
+    @pins.push(Pin { food, figure: @bay.web.share(eater, food) })
+  } else {
+    @pins.retain(pin => pin.food != food)
+  }
 }
 
 // A share that has been set is pinned, so that a diet can be copied from a book one food at a time.
 pub fn Work.set_share(edit self, eater: Size, food: Size, share: Share) {
-  claim if succeeds and share > 0 { @pinned.last() == food }
+  claim if succeeds and share > 0 { @pins.last() == Pin { food, figure: share } }
 
   @select(:group(eater))
-  before = copy @bay.web
-  @bay.set_share(eater, food, share, pinned: @pinned)
-  @unpin_changed(eater, before)
-  @pinned.retain(other => other != food)
-  if share > 0 { @pinned.push(food) }
+  @bay.set_share(eater, food, share, pins: @pins)
+  @pins.retain(pin => pin.food != food)
+  if share > 0 { @pins.push(Pin { food, figure: share }) }
 }
 
 pub fn Work.join(edit self, food: Size, taker: Node) {
   @select(taker)
-  before = copy @bay.web
-  @bay.join(food, taker, pinned: @pinned)
-  if taker is :group(eater) { @unpin_changed(eater, before) }
+  @bay.join(food, taker, pins: @pins)
 }
 
 pub fn Work.add_group(edit self, kind: Kind, food: Size?) {
@@ -57,8 +55,4 @@ pub fn Work.remove(edit self, node: Node) {
 fn Work.settle(edit self, newcomer: Node) {
   @bay.move_to(newcomer, Layout.of(@bay).roomiest(newcomer))
   @select(newcomer)
-}
-
-fn Work.unpin_changed(edit self, eater: Size, before: Web) {
-  @pinned = @pinned.filter(food => @bay.web.share(eater, food) == before.share(eater, food))
 }

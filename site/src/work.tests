@@ -25,7 +25,7 @@ fn take_step(edit work: Work, step: Step) -> Bool {
       :set(food, share) if shown[food] > 0 => work.set_share(seals, food, share)
       :set_shown(food) if shown[food] > 0 => work.set_share(seals, food, shown[food])
       :drop(food) if shown[food] > 0 => work.set_share(seals, food, 0)
-      :toggle_pin(food) if shown[food] > 0 => work.toggle_pin(food)
+      :toggle_pin(food) if shown[food] > 0 => work.toggle_pin(seals, food)
       else => return false
     }
   } catch _ {
@@ -67,10 +67,8 @@ test "a diet comes out as entered, whenever its foods are added or dropped" (
   expect shares(work) == book.shares
 }
 
-data ModelPin { food: Food, figure: Int }
-
 // Checks what giving one food a share did to the rest, whose `pins` are oldest first.
-fn check_others(before: [Int], after: [Int], pins: [ModelPin], food: Food) {
+fn check_others(before: [Int], after: [Int], pins: [Pin], food: Food) {
   var loose = List<Food>(), held = pins
   for other in 0..seals {
     if other != food and before[other] > 0 and pins.all(pin => pin.food != other) {
@@ -97,7 +95,7 @@ fn check_others(before: [Int], after: [Int], pins: [ModelPin], food: Food) {
 }
 
 test "each change tries the pins afresh, and they give way from the oldest" (steps: Steps) {
-  var work = open_seals(), pins = List<ModelPin>()
+  var work = open_seals(), pins = List<Pin>()
   for step in steps {
     earlier = copy work
     if not take_step(edit work, step) {
@@ -127,7 +125,7 @@ test "each change tries the pins afresh, and they give way from the oldest" (ste
       check_others(before, after, pins, food)
     }
 
-    if is_pinned { pins.push(ModelPin { food, figure: share }) }
-    expect work.pinned == pins.map(pin => Size(pin.food))
+    if is_pinned { pins.push(Pin { food, figure: share }) }
+    expect work.pins == pins
   }
 }
