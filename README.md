@@ -44,17 +44,19 @@ These are proved, for every bay that the page can hold. The files are in site/sr
 | A group is overdrawn when predation and catch together exceed its production, and only then. Nothing is rounded on the way. | budget.stet |
 | Setting a share gives that food just that share and leaves the other diets alone, or else is refused and changes nothing. | bay.stet |
 | Setting a share puts every other pinned share at its figure if the unpinned ones can make up the difference, keeping at least 0.1% each. | bay.stet, diet.stet |
-| A share that's set above 0 becomes the newest pin. | work.stet |
+| A share that's set above 0 becomes the newest pin, at that figure. | work.stet |
+| Setting a share, or adding or dropping a food, leaves that diet's other pins with their figures and their order. | work.stet |
+| If setting a share or dropping a food leaves every food pinned, at figures that total 100%, the diet is exactly those figures. | work.stet |
 | Spreading the boxes out keeps each at its height, and leaves none covering another. | layout.stet |
 
 These are only tested.
 
 - That a change to a diet is refused only when it has to be, and that the other shares keep their
   proportions.
-- That each entry in a field sets its share, that pins are kept from one entry to the next, and that
-  the oldest is the one to give way.
-- That a whole diet that's entered in any order comes out as it was entered, whenever its foods are
-  added or dropped.
+- That each entry in a field sets its share, and that the page keeps the pins from one entry to the
+  next. A diet that's typed in relies on both to come out as it was entered.
+- That the oldest pin is the one to give way, and that adding a food tries the pins afresh.
+- Clicking a pin on and off, and the note that gives its figure.
 - The plankton behind a ton and a fleet's totals, which are worked out in floating point.
 - The weight or catch that's suggested to balance a budget.
 - Turning an exact level into a printed figure and a height on the chart.

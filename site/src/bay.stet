@@ -150,6 +150,11 @@ pub fn Bay.set_share(edit self, eater: Size, food: Size, share: Share, pins: [Pi
   claim if fails { identical(self, old self) } else { @web.share(eater, food) == share }
   claim every other, diet in old @web.diets { other == eater or @web.diets[other] == diet }
 
+  // No other food joins the diet or leaves it.
+  claim every other in 0..@groups.size {
+    other == food or (@web.share(eater, other) > 0) == (old @web.share(eater, other) > 0)
+  }
+
   // Each pinned share is at its figure if the unpinned ones can make up the difference.
   claim if succeeds
       and old @web.diets[eater] is some(diet)

@@ -62,6 +62,9 @@ pub fn Diet.extended(self) -> Diet {
 pub data Pin { food: Size, figure: Share } where figure > 0
 
 pub fn figure_of(food: Int, pins: [Pin]) -> Share? {
+  claim (result is none) == pins.all(pin => pin.food != food)
+  claim result is none or pins.any(pin => pin.food == food and result == pin.figure)
+
   pins.first_where(pin => pin.food == food)?.figure
 }
 

@@ -26,13 +26,46 @@ pub fn Work.toggle_pin(edit self, eater: Size, food: Size) {
 pub fn Work.set_share(edit self, eater: Size, food: Size, share: Share) {
   claim if succeeds and share > 0 { @pins.last() == Pin { food, figure: share } }
 
+  // The other pins keep their figures and their order, even those that give way.
+  claim if succeeds and old @selected == Node.group(eater) {
+    @pins
+      == (old @pins).filter(pin => pin.food != food)
+        + if share > 0 { [Pin { food, figure: share }] } else { [] }
+  }
+
+  // A whole diet is exactly what was entered, whatever its shares had become on the way.
+  claim if succeeds and @is_fully_pinned(eater) {
+    every other in 0..@bay.groups.size {
+      @bay.web.share(eater, other) == (figure_of(other, @pins) else 0)
+    }
+  }
+
   @select(:group(eater))
+  spec before = self
   @bay.set_share(eater, food, share, pins: @pins)
   @pins.retain(pin => pin.food != food)
   if share > 0 { @pins.push(Pin { food, figure: share }) }
+
+  prove every other in 0..@bay.groups.size {
+    other == food or figure_of(other, @pins) == figure_of(other, before.pins)
+  }
+
+  prove (figure_of(food, @pins) else 0) == share
+  prove if @is_fully_pinned(eater) and before.bay.web.diets[eater] is some(diet) {
+    diet.can_make_up(food, share, before.pins)
+  }
+}
+
+// Whether every food of the eater is pinned, at figures that total 100%.
+spec fn Work.is_fully_pinned(self, eater: Size) -> Bool {
+  (every food in 0..@bay.groups.size {
+    @bay.web.share(eater, food) == 0 or figure_of(food, @pins) is not none
+  }) and range_list(0, @bay.groups.size).sum(food => figure_of(food, @pins) else 0) == 1000
 }
 
 pub fn Work.join(edit self, food: Size, taker: Node) {
+  claim if old @selected == taker { @pins == old @pins }
+
   @select(taker)
   @bay.join(food, taker, pins: @pins)
 }
