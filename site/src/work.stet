@@ -51,6 +51,13 @@ pub fn Work.set_share(edit self, eater: Size, food: Size, share: Share) {
   }
 
   prove (figure_of(food, @pins) else 0) == share
+  prove every other in 0..@bay.groups.size {
+    figure_of(other, before.pins) is none or before.bay.web.share(eater, other) > 0
+  }
+
+  prove range_list(0, @bay.groups.size).sum(at => figure_of(at, @pins) else 0)
+    == range_list(0, @bay.groups.size)
+      .sum(at => if at == food { share } else { figure_of(at, before.pins) else 0 })
   prove if @is_fully_pinned(eater) and before.bay.web.diets[eater] is some(diet) {
     diet.can_make_up(food, share, before.pins)
   }
