@@ -229,6 +229,24 @@ test "a click on a pin straight after typing toggles it, since notes don't move 
   expect tab.bounding_box(css(".portions")).height == height
 }
 
+test "a click on a pin straight after typing in any other field pins the share that's then shown" {
+  set_time_limit(120s)
+  tab = open_at("Cod")
+  _ = tab.bounding_box("Pin Herring")  // A click can only miss in a browser that has a layout.
+  (field, typed, figure) = each(
+    ("Name", "Cod ", "50"),
+    ("Living weight", "500", "50"),
+    ("Growth rate", "5", "50"),
+    ("Appetite", "0.5", "50"),
+    ("Share of Krill", "40", "40"),
+  )
+
+  tab.type(field, typed)
+  tab.click("Pin Herring")
+  enter(tab, "Share of Crabs", "70")
+  expect notes(tab, ["Herring"]) == ["Pinned at {figure}%"]
+}
+
 // The rest of this file draws things to do to the Cod's diet. Shares are in tenths of a percent.
 type Percent = Decimal(1)
 type Food = Int where 0 <= it < 4
