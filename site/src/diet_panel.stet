@@ -58,10 +58,14 @@ view Portion(eater: Size, food: Size, share: Int) {
         <small class="note warning">"Pinned at {figures.share(figure)}"</small>
       }
     </span>
+    // The two empty handlers capture the pointer, so that a click lands even if the entry that it
+    // ends brings up a warning above, and moves the pin.
     <IconButton
       icon={icons.pin}
       label="Pin {name}"
       aria-pressed={pinned_at is not none}
+      on.pointerdown={}
+      on.pointermove={}
       on.click={session.change(work => work.toggle_pin(eater, food))}
     />
     <IconButton
