@@ -35,11 +35,35 @@ pub type Bay {
   // Every animal has a diet, and no plant has.
   claim every at, group in @groups { group.kind.is_plant() == (@web.diets[at] is none) }
   claim every fleet in @fleets { fleet.catches.size == @groups.size }
+  // A saved bay goes by name, and isn't opened if it's too full. So these keep it readable.
+  claim have_own_names(@groups, @fleets)
+  claim @groups.size + @fleets.size <= 40
+
+// Whether no two boxes have the same name.
+pub spec fn have_own_names(members: [Group], fleets: [Fleet]) -> Bool {
+  members.all_distinct(group => group.name)
+    and fleets.all_distinct(fleet => fleet.name)
+    and every group in members {
+      every fleet in fleets { group.name != fleet.name }
+    }
+}
 
 pub fn Bay.new(name: Name) -> Bay { Bay { name, groups: [], web: Web.empty(), fleets: [] } }
 
 // Returns none if the parts don't fit together.
 pub fn Bay.of(name: Name, members: [Group], web: Web, fleets: [Fleet]) -> Bay? {
+  claim (result is not none)
+    == (members.size + fleets.size <= 40
+      and have_own_names(members, fleets)
+      and web.diets.size == members.size
+      and (every at, group in members { group.kind.is_plant() == (web.diets[at] is none) })
+      and every fleet in fleets { fleet.catches.size == members.size })
+  claim if result is some(bay) {
+    bay.name == name and bay.groups == members and bay.web == web and bay.fleets == fleets
+  }
+
+  names = names_of(members, fleets)
+  if names.size > max_boxes or Set.of(names).size != names.size { return none }
   if web.diets.size != members.size or fleets.any(fleet => fleet.catches.size != members.size) {
     return none
   }
@@ -48,8 +72,15 @@ pub fn Bay.of(name: Name, members: [Group], web: Web, fleets: [Fleet]) -> Bay? {
     if group.kind.is_plant() != (web.diets[at] is none) { return none }
   }
 
-  bay = Bay { name, groups: members, web, fleets }
-  if Set.of(bay.names()).size == bay.names().size { bay } else { none }
+  Bay { name, groups: members, web, fleets }
+}
+
+fn names_of(members: [Group], fleets: [Fleet]) -> List<Name> {
+  claim result.size == members.size + fleets.size
+  claim every at, group in members { result[at] == group.name }
+  claim every at, fleet in fleets { result[members.size + at] == fleet.name }
+
+  members.map(group => copy group.name) + fleets.map(fleet => copy fleet.name)
 }
 
 pub fn Bay.positions(self) -> List<Size> { List<Size>.filled_by(@groups.size, at => at) }
@@ -66,9 +97,15 @@ pub fn Bay.name_of(self, node: Node) -> Name {
   }
 }
 
-fn Bay.names(self) -> List<Name> { @nodes().map(node => @name_of(node)) }
+fn Bay.names(self) -> List<Name> { names_of(@groups, @fleets) }
+
+pub spec fn Bay.has_name(self, name: Str) -> Bool {
+  @groups.any(group => group.name == name) or @fleets.any(fleet => fleet.name == name)
+}
 
 fn Bay.unused_name(self, stem: Str) -> Name {
+  claim not @has_name(result)
+
   var name: Text = stem, number = 1
   while @names().any(taken => taken == name) {
     number += 1
@@ -118,6 +155,9 @@ pub fn Bay.remove(edit self, node: Node) {
 }
 
 pub fn Bay.rename(edit self, node: Node, name: Name) {
+  claim fails == (name != old @name_of(node) and (old self).has_name(name))
+  claim if fails { identical(self, old self) } else { @name_of(node) == name }
+
   if name != @name_of(node) and @names().has(name) { fail Refusal.name_taken(name) }
   match node {
     :group(at) => @groups[at].name = name

@@ -59,3 +59,18 @@ test "a group that would starve goes with its food" {
   bay.remove(:group(1))
   expect bay.names() == ["Phytoplankton", "Fishing fleet"]
 }
+
+test "a box may keep its name, but can't take another's" {
+  var bay = chain()
+  bay.rename(:fleet(0), "Small fish 2")
+  bay.rename(:fleet(0), "Small fish 2")
+  expect bay.rename(:group(0), "Small fish 2") fails Refusal.name_taken("Small fish 2")
+  bay.add_group(:small_fish, 1, 0)
+  expect bay.names()[2..] == ["Small fish", "Small fish 3", "Small fish 2"]
+}
+
+test "a bay can't be put together from more than 40 boxes" {
+  fleets = List.filled_by(41, at => Fleet { name: "Boat {at}", catches: [], across: 0 })
+  expect Bay.of("Harbor", [], Web.empty(), fleets[..40]) is not none
+  expect Bay.of("Harbor", [], Web.empty(), fleets) is none
+}

@@ -41,5 +41,10 @@ test "the fullest bay that can be drawn can be opened again" {
   while bay.nodes().size < max_boxes { bay.add_group(:krill, 0, 0) }
 
   expect bay.add_fleet(0) fails Refusal.full
+  expect bay.add_group(:seaweed, none, 0) fails Refusal.full
   expect from_text(to_text(bay)) == bay
+
+  var crowded = SavedBay.of(bay)
+  crowded.fleets.push(SavedFleet { name: "One more", catches: Map(), across: 0 })
+  expect crowded.load() fails BadFile { reason: "It has more than 40 boxes." }
 }

@@ -89,10 +89,19 @@ pub fn Web.extended(self, food: Size?) -> Web {
 
 // Returns the groups whose food would still lead back to a plant if this one were gone.
 pub fn Web.survivors(self, gone: Size) -> List<Size> {
+  claim is_selection(result, @diets.size)
+
   others = List<Size>.filled_by(@diets.size, group => group).filter(group => group != gone)
   plants = others.filter(group => @diets[group] is none)
   fed = graph.reachable(plants, food => others.filter(eater => @share(eater, food) > 0))
   others.filter(group => fed.has(group))
+}
+
+// Whether these are some of the positions in a bay of `size` groups, each once and in order.
+pub spec fn is_selection(kept: [Size], size: Int) -> Bool {
+  kept.size <= size and every later, group in kept {
+    group < size and every earlier in 0..later { kept[earlier] < group }
+  }
 }
 
 // Returns the web of just these groups. What an eater loses is spread over the food that it has
