@@ -2,6 +2,8 @@
 // on itself, so the levels have to be solved together and can't be added up from the bottom.
 import big { Integer, Nat }
 
+part proofs/equations
+
 // The equation [c, a, b] says that c + ax + by = 0.
 pub type Equation = List<Integer>
 
@@ -17,6 +19,38 @@ pub spec fn dot(a: [Integer], b: [Integer], count: Int) -> Int {
   }
 }
 
+// A number for each unknown, which puts them in an order.
+pub spec data Ranks { of: [Int] }
+
+// Whether the equations are like diets: each unknown has a weight of its own that the others take
+// from, and don't exceed. If they take all of it, one of them has to rank lower, so that no
+// unknowns depend only on each other.
+pub spec fn are_grounded(equations: [Equation], ranks: Ranks) -> Bool {
+  opaque
+
+  every own, equation in equations { is_grounded(equation, own, ranks) }
+}
+
+pub spec fn is_grounded(equation: [Integer], own: Int, ranks: Ranks) -> Bool {
+  opaque
+
+  unknowns = equation.size - 1
+  0 <= own < unknowns <= ranks.of.size
+    and (every other in 0..unknowns { other == own or equation[other + 1].value() <= 0 })
+    and total(equation, unknowns) >= 0
+    and (total(equation, unknowns) > 0 or any other in 0..unknowns {
+      equation[other + 1].value() < 0 and ranks.of[other] < ranks.of[own]
+    })
+}
+
+// The sum of the weights of the first `count` unknowns.
+pub spec fn total(equation: [Integer], count: Int) -> Int {
+  require count < equation.size
+  decreases count
+
+  if count <= 0 { 0 } else { total(equation, count - 1) + equation[count].value() }
+}
+
 // Returns a common denominator, followed by each unknown's numerator.
 //
 // The nth equation has to say how the nth unknown depends on the others, as a diet does. The result
@@ -29,12 +63,27 @@ pub fn solve(equations: [Equation]) -> List<Integer>? {
     every equation in equations { dot(equation, answer, answer.size) == 0 }
   }
 
+  claim if any ranks: Ranks { are_grounded(equations, ranks) } { result is not none }
+
   last = equations.size
   pivot = equations.last() else return [Integer.from_int(1)]
+  prove every ranks: Ranks {
+    if are_grounded(equations, ranks) { pivot[last].value() > 0 }
+  } by {
+    pivot_is_positive(pivot, ranks)
+  }
+
   if pivot[last].sign() <= 0 { return none }
 
   fewer = equations[..last - 1].map(equation => eliminate(equation, pivot))
-  known = try solve(fewer.map(reduced => copy reduced.equation))
+  smaller = fewer.map(reduced => copy reduced.equation)
+  prove every ranks: Ranks {
+    if are_grounded(equations, ranks) { are_grounded(smaller, ranks) }
+  } by {
+    all_stay_grounded(equations, fewer, smaller, ranks)
+  }
+
+  known = try solve(smaller)
   answer = substitute(pivot, known)
 
   // The answer satisfies the pivot, and so it satisfies each equation that was mixed with that.
@@ -52,6 +101,7 @@ fn eliminate(equation: [Integer], pivot: [Integer]) -> Reduced {
   require equation.size == pivot.size, pivot.size > 0
   proved require pivot[pivot.size - 1].value() > 0
   claim is_eliminated(equation, pivot, result)
+  claim pivot.size == 1 or result.factor.value() > 0
 
   last = pivot.size - 1
 
@@ -71,6 +121,7 @@ type Reduced { equation: Equation, factor: Integer }
 // Without this, the numbers would double in length for each unknown.
 fn reduce(equation: [Integer]) -> Reduced {
   claim result.equation.size == equation.size
+  claim equation.is_empty() or result.factor.value() > 0
   claim every at, number in equation {
     number.value() == result.factor.value() * result.equation[at].value()
   }
@@ -80,7 +131,9 @@ fn reduce(equation: [Integer]) -> Reduced {
 
   factor = common.to_integer()
   var quotients = List<Integer>()
-  for number in equation {
+  for at, number in equation {
+    invariant at == 0 or factor.value() != 0
+
     quotient = divide_evenly(number, factor)
       else return Reduced { equation, factor: Integer.from_int(1) }
     quotients.push(quotient)
@@ -91,6 +144,7 @@ fn reduce(equation: [Integer]) -> Reduced {
 
 fn divide_evenly(number: Integer, factor: Integer) -> Integer? {
   claim if result is some(quotient) { number.value() == factor.value() * quotient.value() }
+  claim result is none or factor.value() != 0
 
   division = try number.div_rem_truncated(factor)
   if division.remainder.is_zero() { division.quotient } else { none }

@@ -2,7 +2,9 @@
 import big { Integer }
 import graph
 import ./diet { Diet, whole }
-import ./equations { Equation, dot, solve }
+import ./equations { Equation, Ranks, are_grounded, dot, is_grounded, solve, total }
+
+part proofs/web
 
 // A plant has no diet. Each level is an exact fraction, and they all have one denominator. Since a
 // Web can't be built without its levels, no change can leave an eater without one.
@@ -31,6 +33,28 @@ spec fn weighted_sum(shares: [Int], levels: [Integer], count: Int) -> Int {
   weighted_sum(shares, levels, count - 1) + shares[count - 1] * levels[count - 1].value()
 }
 
+// Whether all food leads back to plants. It does just when the groups can be ranked so that every
+// animal eats something below it, since a path down the ranks can end only at a plant.
+pub spec fn lead_to_plants(diets: [Diet?]) -> Bool {
+  opaque
+
+  any ranks: Ranks { are_ranked(diets, ranks) }
+}
+
+pub spec fn are_ranked(diets: [Diet?], ranks: Ranks) -> Bool {
+  opaque
+
+  ranks.of.size == diets.size and every eater, found in diets {
+    if found is some(diet) { eats_below(diet, ranks.of[eater], ranks) }
+  }
+}
+
+pub spec fn eats_below(diet: Diet, rank: Int, ranks: Ranks) -> Bool {
+  any food in 0..min(diet.shares.size, ranks.of.size) {
+    diet.shares[food] > 0 and ranks.of[food] < rank
+  }
+}
+
 pub fn Web.empty() -> Web {
   Web { diets: [], numerators: [], denominator: Integer.from_int(1) }
 }
@@ -41,10 +65,17 @@ pub fn Web.of(diets: [Diet?]) -> Web? {
     if found is some(diet) { diet.shares.size == diets.size }
   }
 
+  claim (result is not none) == lead_to_plants(diets)
   claim if result is some(web) { web.diets == diets }
 
   rows =
     List.filled_by(diets.size, group => level_equation(group, shares_of(diets[group], diets.size)))
+  prove every ranks: Ranks {
+    if are_ranked(diets, ranks) { are_grounded(rows, ranks) }
+  } by {
+    ranked_are_grounded(diets, rows, ranks)
+  }
+
   answer = try solve(rows)
   prove every group in 0..diets.size {
     whole * (answer[group + 1].value() - answer[0].value())
@@ -60,7 +91,9 @@ pub fn Web.of(diets: [Diet?]) -> Web? {
   }
 
   proof nothing_eaten(shares_of(none, diets.size), answer[1..], diets.size)
-  Web { diets, numerators: answer[1..], denominator: answer[0] }
+  web = Web { diets, numerators: answer[1..], denominator: answer[0] }
+  proof levels_are_ranks(web)
+  web
 }
 
 // Returns the nearest float to the group's exact level.
@@ -205,7 +238,10 @@ spec fn lowest(levels: [Integer], count: Int) -> Int {
 
 proof fn weighted_at_least(shares: [Int], levels: [Integer], least: Int, count: Size) {
   require count <= shares.size, count <= levels.size
-  require every at in 0..count { shares[at] >= 0 and levels[at].value() >= least }
+  require every at in 0..count {
+    shares[at] == 0 or (shares[at] > 0 and levels[at].value() >= least)
+  }
+
   decreases count
   claim weighted_sum(shares, levels, count) >= shares[..count].sum() * least
 

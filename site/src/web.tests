@@ -28,6 +28,17 @@ test "a loop that no plant feeds has no levels" {
   expect web_of([[0, 0, 0], [0, 0, 1], [0, 1, 0]]) is none
 }
 
+test "the highest level that a bay can reach still fits in a float" {
+  // Each of 39 animals takes 0.1% from the one before it, and the rest from the last of them all.
+  var rows = List.filled(40, List.filled(40, 0))
+  for eater in 1..40 {
+    rows[eater][eater - 1] = 1
+    rows[eater][39] = 999
+  }
+
+  expect ((web_of(rows)?.level(39) else 0.0) / 1e117).is_near(1.001, 1e-5)
+}
+
 test "losing a group starves those that depend on it alone" {
   web = web_of([[0, 0, 0, 0], [1, 0, 0, 0], [0, 1, 1, 0], [3, 4, 2, 1]]) else panic("it has levels")
   expect web.survivors(0).is_empty()

@@ -1,0 +1,62 @@
+// Why a web has levels just when its food leads back to plants.
+part of web
+
+proof fn total_of_level_equation(equation: [Integer], group: Int, shares: [Int], count: Int) {
+  require is_level_equation(equation, group, shares), group >= 0, 0 <= count <= shares.size
+  decreases count
+  claim total(equation, count) == (if group < count { whole } else { 0 }) - shares[..count].sum()
+
+  if count > 0 { total_of_level_equation(equation, group, shares, count - 1) }
+}
+
+proof fn level_equation_is_grounded(equation: [Integer], group: Int, shares: [Int], ranks: Ranks) {
+  require is_level_equation(equation, group, shares),
+    0 <= group < shares.size,
+    ranks.of.size == shares.size
+  require every share in shares { share >= 0 }
+  require shares.sum() == 0
+    or (shares.sum() == whole
+      and any food, share in shares { share > 0 and ranks.of[food] < ranks.of[group] })
+  claim is_grounded(equation, group, ranks)
+
+  total_of_level_equation(equation, group, shares, shares.size)
+}
+
+proof fn ranked_are_grounded(diets: [Diet?], rows: [Equation], ranks: Ranks) {
+  require are_ranked(diets, ranks), rows.size == diets.size
+  require every found in diets {
+    if found is some(diet) { diet.shares.size == diets.size }
+  }
+
+  require every group, row in rows {
+    is_level_equation(row, group, shares_of(diets[group], diets.size))
+  }
+
+  claim are_grounded(rows, ranks)
+
+  prove every group in 0..rows.size { is_grounded(rows[group], group, ranks) } by {
+    level_equation_is_grounded(rows[group], group, shares_of(diets[group], diets.size), ranks)
+  }
+}
+
+spec fn Web.ranks(self) -> Ranks { Ranks { of: @numerators.map(level => level.value()) } }
+
+// An eater is above the average of its food, and so above at least one of them.
+proof fn eats_below_its_level(web: Web, eater: Size) {
+  require eater < web.diets.size
+  claim if web.diets[eater] is some(diet) { eats_below(diet, web.ranks().of[eater], web.ranks()) }
+
+  if web.diets[eater] is some(diet) and not eats_below(diet, web.ranks().of[eater], web.ranks()) {
+    weighted_at_least(diet.shares, web.numerators, web.numerators[eater].value(), web.diets.size)
+  }
+}
+
+proof fn levels_are_ranks(web: Web) {
+  claim are_ranked(web.diets, web.ranks()) and lead_to_plants(web.diets)
+
+  prove every eater in 0..web.diets.size {
+    if web.diets[eater] is some(diet) { eats_below(diet, web.ranks().of[eater], web.ranks()) }
+  } by {
+    eats_below_its_level(web, eater)
+  }
+}
