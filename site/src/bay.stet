@@ -117,6 +117,23 @@ fn Bay.unused_name(self, stem: Str) -> Name {
 
 // An animal arrives with its first food, so that it never lacks a diet or a level.
 pub fn Bay.add_group(edit self, kind: Kind, food: Size?, across: Across) {
+  require (food else -1) < @groups.size
+  spec size = old @groups.size
+  claim succeeds == (size + old @fleets.size < 40 and kind.is_plant() == (food is none))
+  claim if fails { identical(self, old self) }
+
+  // The others keep their figures, shares and catches, and nothing takes from the newcomer.
+  claim if succeeds {
+    @groups.size == size + 1 and @groups[..size] == old @groups and @groups[size].kind == kind
+  }
+
+  claim if succeeds { @web.extends(old @web, food) }
+  claim if succeeds {
+    @fleets.size == old @fleets.size and every at, fleet in old @fleets {
+      @fleets[at].name == fleet.name and @fleets[at].catches == fleet.catches + [none]
+    }
+  }
+
   if @nodes().size >= max_boxes { fail Refusal.full }
   name = @unused_name(kind.label)
   if kind.is_plant() and food is not none { fail Refusal.plant_eats(name) }
@@ -136,6 +153,16 @@ pub fn Bay.add_group(edit self, kind: Kind, food: Size?, across: Across) {
 }
 
 pub fn Bay.add_fleet(edit self, across: Across) {
+  spec size = old @fleets.size
+  claim succeeds == (@groups.size + size < 40)
+  claim if fails { identical(self, old self) }
+  claim identical(self, Bay { ..old self, fleets: @fleets })
+  claim if succeeds {
+    @fleets.size == size + 1
+      and @fleets[..size] == old @fleets
+      and @fleets[size].catches.all(tons => tons is none)
+  }
+
   if @nodes().size >= max_boxes { fail Refusal.full }
   name = @unused_name("Fishing fleet")
   @fleets.push(Fleet { name, catches: List.filled(@groups.size, none), across })

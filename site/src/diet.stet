@@ -22,7 +22,10 @@ pub fn Diet.of(shares: [Int]) -> Diet? {
 // Returns a diet of one food, in a bay of `size` groups.
 pub fn Diet.only(food: Size, size: Size) -> Diet {
   require food < size
-  claim result.shares.size == size and result.shares[food] == whole
+  claim result.shares.size == size
+  claim every at, share in result.shares {
+    share == if at == food { whole } else { 0 }
+  }
 
   var shares = List.filled(size, 0)
   shares[food] = whole

@@ -114,10 +114,27 @@ pub fn Web.extended(self, food: Size?) -> Web {
   claim result.diets.size == @diets.size + 1
   claim (result.diets[@diets.size] is none) == (food is none)
   claim every group, diet in @diets { (result.diets[group] is none) == (diet is none) }
+  claim result.extends(self, food)
+  claim never panics except ["deep recursion"]
 
   var diets = @diets.map(found => found.map(diet => diet.extended()))
   diets.push(food.map(only => Diet.only(only, @diets.size + 1)))
+  proof extended_leads_to_plants(self, diets)
   Web.of(diets) else panic("the new group's food leads back to a plant")
+}
+
+// Whether this is the `smaller` web with all its shares as they were, and a last group that nothing
+// eats. That eats only `first_food`, if anything.
+pub spec fn Web.extends(self, smaller: Web, first_food: Size?) -> Bool {
+  size = smaller.diets.size
+  @diets.size == size + 1
+    and (every eater in 0..size {
+      @share(eater, size) == 0
+        and every food in 0..size { @share(eater, food) == smaller.share(eater, food) }
+    })
+    and every food in 0..size + 1 {
+      @share(size, food) == if first_food == food { 1000 } else { 0 }
+    }
 }
 
 // Returns the groups whose food would still lead back to a plant if this one were gone.

@@ -60,3 +60,30 @@ proof fn levels_are_ranks(web: Web) {
     eats_below_its_level(web, eater)
   }
 }
+
+spec fn highest(ranks: [Int]) -> Int {
+  claim every rank in ranks { rank <= result }
+
+  last = ranks.last() else return 0
+  max(highest(ranks[..ranks.size - 1]), last)
+}
+
+// A newcomer ranks above all the rest.
+proof fn extended_leads_to_plants(web: Web, diets: [Diet?]) {
+  require diets.size == web.diets.size + 1
+  require every group, found in web.diets {
+    diets[group]?.shares == found.map(diet => diet.shares + [0])
+  }
+
+  require if diets[web.diets.size] is some(diet) {
+    diet.shares.size == diets.size and any food in 0..web.diets.size { diet.shares[food] > 0 }
+  }
+
+  claim lead_to_plants(diets)
+
+  levels_are_ranks(web)
+  below = web.ranks()
+  top = highest(below.of)
+  ranks = Ranks { of: below.of + [top + 1] }
+  prove are_ranked(diets, ranks)
+}
