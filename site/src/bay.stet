@@ -90,6 +90,13 @@ pub fn Bay.nodes(self) -> List<Node> {
     + List.filled_by(@fleets.size, at => Node.fleet(at))
 }
 
+pub fn Bay.has(self, node: Node) -> Bool {
+  match node {
+    :group(at) => at < @groups.size
+    :fleet(at) => at < @fleets.size
+  }
+}
+
 pub fn Bay.name_of(self, node: Node) -> Name {
   match node {
     :group(at) => @groups[at].name
@@ -170,6 +177,14 @@ pub fn Bay.add_fleet(edit self, across: Across) {
 
 // A group takes with it any that would starve without it.
 pub fn Bay.remove(edit self, node: Node) {
+  require @has(node)
+  claim never panics except ["deep recursion"]
+  claim if node is :fleet(at) {
+    identical(self, Bay { ..old self, fleets: @fleets }) and @fleets == (old @fleets).without(at)
+  }
+
+  claim if node is :group(gone) { @is_part_of(old self, (old @web).survivors(gone)) }
+
   match node {
     :fleet(at) => _ = @fleets.remove(at)
     :group(gone) => {
@@ -179,6 +194,18 @@ pub fn Bay.remove(edit self, node: Node) {
       @fleets = @fleets.map(fleet => Fleet { ..fleet, catches: kept.map(at => fleet.catches[at]) })
     }
   }
+}
+
+// Whether this is the `larger` bay with only the `kept` groups, each of which still has its own
+// figures, diet and catches.
+pub spec fn Bay.is_part_of(self, larger: Bay, kept: [Size]) -> Bool {
+  @web.is_part_of(larger.web, kept)
+    and (every at, group in kept { @groups[at] == larger.groups[group] })
+    and @fleets.size == larger.fleets.size
+    and every number, fleet in larger.fleets {
+      @fleets[number].name == fleet.name
+        and every at, group in kept { @fleets[number].catches[at] == fleet.catches[group] }
+    }
 }
 
 pub fn Bay.rename(edit self, node: Node, name: Name) {

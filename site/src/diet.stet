@@ -35,7 +35,16 @@ pub fn Diet.only(food: Size, size: Size) -> Diet {
 // Returns a diet in the proportions of `weights`, or none if they're all 0.
 pub fn Diet.in_proportion(weights: [Int]) -> Diet? {
   require every weight in weights { weight >= 0 }
-  claim if result is some(diet) { diet.shares.size == weights.size }
+  claim (result is not none) == (1 <= weights.count(weight => weight > 0) <= 1000)
+  claim if result is some(diet) {
+    diet.shares.size == weights.size
+      and every at, weight in weights { diet.eats(at) == (weight > 0) }
+  }
+
+  // Rounding never takes from a weight, so those that already total 100% are left as they are.
+  claim if result is some(diet) and weights.sum() <= 1000 {
+    every at, weight in weights { weight <= diet.shares[at] <= weight + 1000 - weights.sum() }
+  }
 
   Diet { shares: try divide(whole, weights) }
 }
@@ -58,6 +67,39 @@ pub fn Diet.extended(self) -> Diet {
   var shares = @shares
   shares.push(0)
   Diet { shares }
+}
+
+// Whether these are some of the positions in a bay of `size` groups, each once and in order.
+pub spec fn is_selection(kept: [Size], size: Int) -> Bool {
+  every later, group in kept {
+    group < size and every earlier in 0..later { kept[earlier] < group }
+  }
+}
+
+// Returns the diet for a bay of just these groups, or none if it has no food among them.
+pub fn Diet.keeping(self, kept: [Size]) -> Diet? {
+  proved require is_selection(kept, @shares.size)
+  claim (result is not none) == any food in kept { @eats(food) }
+  claim if result is some(diet) { diet.is_part_of(self, kept) }
+  claim never panics
+
+  weights = kept.map(food => @shares[food])
+  proof sum_of_selection(@shares, kept, @shares.size)
+  proof count_is_within_sum(weights)
+  Diet.in_proportion(weights)
+}
+
+// Whether this diet has just those foods of the `larger` that are `kept`. None of their shares is
+// smaller, and they're all as they were if no food was lost.
+pub spec fn Diet.is_part_of(self, larger: Diet, kept: [Size]) -> Bool {
+  has_lost = any food, share in larger.shares { share > 0 and not kept.has(food) }
+  is_selection(kept, larger.shares.size) and @shares.size == kept.size and every at, food in kept {
+    if has_lost and larger.shares[food] > 0 {
+      @shares[at] >= larger.shares[food]
+    } else {
+      @shares[at] == larger.shares[food]
+    }
+  }
 }
 
 // The share that someone wants a food to have. The diet may give it another, while the pins don't
@@ -135,6 +177,11 @@ fn divide(total: Int, weights: [Int]) -> List<Int>? {
     }
   }
 
+  spec extra = total - weights.sum()
+  claim if result is some(parts) and extra >= 0 {
+    every at, weight in weights { weight <= parts[at] <= weight + extra }
+  }
+
   var takers = weights.count(weight => weight > 0)
   if total < takers or (takers == 0 and total > 0) { return none }
 
@@ -147,6 +194,11 @@ fn divide(total: Int, weights: [Int]) -> List<Int>? {
       0 <= parts[done] <= total and (parts[done] > 0) == (weights[done] > 0)
     }
 
+    invariant if extra >= 0 {
+      0 <= left - weights[at..].sum() <= extra
+        and every done in 0..at { weights[done] <= parts[done] <= weights[done] + extra }
+    }
+
     if weight == 0 {
       parts.push(0)
       continue
@@ -155,10 +207,43 @@ fn divide(total: Int, weights: [Int]) -> List<Int>? {
     takers -= 1
     weight_left = weights[at..].sum()
     nearest = (weight * left + weight_left / 2) / weight_left
+    proof nearest_is_fair(weight, weight_left, left, nearest)
+    proof count_is_within_sum(weights[at + 1..])
     part = if takers == 0 { left } else { nearest.clamp(1, left - takers) }
     parts.push(part)
     left -= part
   }
 
   parts
+}
+
+// With more to give out than was asked for, each gets its weight, and at most all of the excess.
+proof fn nearest_is_fair(weight: Int, weight_left: Int, left: Int, nearest: Int) {
+  require 0 < weight <= weight_left,
+    left >= 0,
+    nearest == (weight * left + weight_left / 2) / weight_left
+  claim if left >= weight_left { weight <= nearest <= weight + left - weight_left }
+}
+
+pub proof fn count_is_within_sum(weights: [Int]) {
+  require every weight in weights { weight >= 0 }
+  claim weights.count(weight => weight > 0) <= weights.sum()
+  claim (weights.count(weight => weight > 0) == 0) == (weights.sum() == 0)
+}
+
+proof fn sum_of_selection(shares: [Int], kept: [Size], count: Int) {
+  require 0 <= count <= shares.size, is_selection(kept, count), every share in shares { share >= 0 }
+  decreases count
+  claim kept.map(food => shares[food]).sum() <= shares[..count].sum()
+  claim if every food in 0..count { shares[food] == 0 or kept.has(food) } {
+    kept.map(food => shares[food]).sum() == shares[..count].sum()
+  }
+
+  if count > 0 {
+    sum_of_selection(
+      shares,
+      if kept.last() == count - 1 { kept[..kept.size - 1] } else { kept },
+      count - 1,
+    )
+  }
 }

@@ -1,7 +1,7 @@
 // Who eats whom, and the trophic levels that follow. A group is known by its position in the bay.
 import big { Integer }
 import graph
-import ./diet { Diet, whole }
+import ./diet { Diet, is_selection, whole }
 import ./equations { Equation, Ranks, are_grounded, dot, is_grounded, solve, total }
 
 part proofs/web
@@ -65,6 +65,7 @@ pub fn Web.of(diets: [Diet?]) -> Web? {
     if found is some(diet) { diet.shares.size == diets.size }
   }
 
+  claim never panics except ["deep recursion"]
   claim (result is not none) == lead_to_plants(diets)
   claim if result is some(web) { web.diets == diets }
 
@@ -76,6 +77,7 @@ pub fn Web.of(diets: [Diet?]) -> Web? {
     ranked_are_grounded(diets, rows, ranks)
   }
 
+  prove every row in rows { row.size == diets.size + 1 }
   answer = try solve(rows)
   prove every group in 0..diets.size {
     whole * (answer[group + 1].value() - answer[0].value())
@@ -139,39 +141,123 @@ pub spec fn Web.extends(self, smaller: Web, first_food: Size?) -> Bool {
 
 // Returns the groups whose food would still lead back to a plant if this one were gone.
 pub fn Web.survivors(self, gone: Size) -> List<Size> {
-  claim is_selection(result, @diets.size)
+  claim never panics
+  claim result.size <= @diets.size
+  claim is_selection(result, @diets.size) and not result.has(gone)
 
-  others = List<Size>.filled_by(@diets.size, group => group).filter(group => group != gone)
-  plants = others.filter(group => @diets[group] is none)
-  fed = graph.reachable(plants, food => others.filter(eater => @share(eater, food) > 0))
-  others.filter(group => fed.has(group))
+  // None is kept that would starve, and none is left out that's a plant or can eat one that's kept.
+  claim @can_live_alone(result)
+  claim every group in 0..@diets.size {
+    if group != gone and (@diets[group] is none or any food in result { @share(group, food) > 0 }) {
+      result.has(group)
+    }
+  }
+
+  plants = @groups_besides(gone, group => @diets[group] is none)
+  fed = graph.reachable(plants, food => @eaters_of(food, gone))
+  kept = @groups_besides(gone, group => fed.has(group))
+
+  // Each was reached from a food of its own, so the order of the search ranks them.
+  prove every at, group in fed.keys() {
+    group < @diets.size
+      and group != gone
+      and (@diets[group] is none
+        or any earlier in 0..at { @eaters_of(fed.keys()[earlier], gone).has(group) })
+  }
+
+  proof found_can_live_alone(self, fed.keys(), kept)
+  prove every food in kept {
+    every eater in @eaters_of(food, gone) { fed.has(eater) }
+  }
+
+  kept
 }
 
-// Whether these are some of the positions in a bay of `size` groups, each once and in order.
-pub spec fn is_selection(kept: [Size], size: Int) -> Bool {
-  kept.size <= size and every later, group in kept {
-    group < size and every earlier in 0..later { kept[earlier] < group }
+fn Web.eaters_of(self, food: Size, gone: Size) -> List<Size> {
+  claim never panics
+  claim terminates
+  claim every eater in result {
+    food < @diets.size and eater < @diets.size and eater != gone and @share(eater, food) > 0
+  }
+
+  claim every eater in 0..@diets.size {
+    if food < @diets.size and eater != gone and @share(eater, food) > 0 { result.has(eater) }
+  }
+
+  @groups_besides(gone, eater => food < @diets.size and @share(eater, food) > 0)
+}
+
+fn Web.groups_besides(self, gone: Size, is_wanted: fn(Size) -> Bool) -> List<Size> {
+  claim result.size <= @diets.size and is_selection(result, @diets.size)
+  claim every group in result { group != gone and is_wanted(group) }
+  claim every group in 0..@diets.size { group == gone or not is_wanted(group) or result.has(group) }
+
+  var found = List<Size>()
+  for group in 0..@diets.size {
+    invariant found.size <= group and is_selection(found, group)
+
+    if group != gone and is_wanted(group) { found.push(group) }
+  }
+
+  found
+}
+
+// Whether the food of these groups leads back to plants without passing through any others.
+pub spec fn Web.can_live_alone(self, kept: [Size]) -> Bool {
+  opaque
+
+  any ranks: Ranks { @are_ranked_alone(kept, ranks) }
+}
+
+pub spec fn Web.are_ranked_alone(self, kept: [Size], ranks: Ranks) -> Bool {
+  opaque
+
+  is_selection(kept, @diets.size) and ranks.of.size == kept.size and every at, eater in kept {
+    @diets[eater] is none
+      or any slot, food in kept { @share(eater, food) > 0 and ranks.of[slot] < ranks.of[at] }
   }
 }
 
 // Returns the web of just these groups. What an eater loses is spread over the food that it has
 // left.
 pub fn Web.keeping(self, kept: [Size]) -> Web? {
+  proved require is_selection(kept, @diets.size)
+  claim never panics except ["deep recursion"]
+  claim if @can_live_alone(kept) { result is not none }
+  claim if result is some(web) { web.is_part_of(self, kept) }
   claim if result is some(web) {
     web.diets.size == kept.size
       and every at, group in kept { (web.diets[at] is none) == (@diets[group] is none) }
   }
 
   var diets = List<Diet?>()
-  for group in kept {
-    if @diets[group] is some(diet) {
-      diets.push(try Diet.in_proportion(kept.map(food => diet.shares[food])))
-    } else {
-      diets.push(none)
-    }
+  for at, group in kept {
+    invariant diets.size == at
+    invariant every done, found in diets { is_narrowed(found, @diets[kept[done]], kept) }
+
+    if @diets[group] is some(diet) { diets.push(try diet.keeping(kept)) } else { diets.push(none) }
+  }
+
+  prove every ranks: Ranks {
+    if @are_ranked_alone(kept, ranks) { are_ranked(diets, ranks) }
   }
 
   Web.of(diets)
+}
+
+// Whether this is the `larger` web with only the `kept` groups, each of which has its own diet.
+pub spec fn Web.is_part_of(self, larger: Web, kept: [Size]) -> Bool {
+  is_selection(kept, larger.diets.size)
+    and @diets.size == kept.size
+    and every at, group in kept { is_narrowed(@diets[at], larger.diets[group], kept) }
+}
+
+pub spec fn is_narrowed(after: Diet?, before: Diet?, kept: [Size]) -> Bool {
+  match (after, before) {
+    (none, none) => true
+    (some(part), some(diet)) => part.is_part_of(diet, kept)
+    else => false
+  }
 }
 
 fn shares_of(found: Diet?, size: Size) -> List<Int> {

@@ -87,3 +87,23 @@ proof fn extended_leads_to_plants(web: Web, diets: [Diet?]) {
   ranks = Ranks { of: below.of + [top + 1] }
   prove are_ranked(diets, ranks)
 }
+
+spec fn first_place(found: [Size], group: Int) -> Int {
+  claim every at, other in found { other != group or 0 <= result <= at }
+  claim 0 <= result <= found.size and (result == found.size or found[result] == group)
+
+  found.find_where(other => other == group) else found.size
+}
+
+// If each animal was found after one of its foods, the order in which they were found ranks them.
+proof fn found_can_live_alone(web: Web, found: [Size], kept: [Size]) {
+  require is_selection(kept, web.diets.size)
+  require every group in found { kept.has(group) }, every group in kept { found.has(group) }
+  require every at, group in found {
+    web.diets[group] is none or any earlier in 0..at { web.share(group, found[earlier]) > 0 }
+  }
+
+  claim web.can_live_alone(kept)
+
+  prove web.are_ranked_alone(kept, Ranks { of: kept.map(group => first_place(found, group)) })
+}
