@@ -1,5 +1,5 @@
 // A whole bay, and every change that can be made to one.
-import ./diet { Diet, Pin, Share, figure_of, whole }
+import ./diet { Diet, Pin, Share, figure_of, only_food_has_no_room, room_without_pins, whole }
 import ./groups { Across, Amount, Catch, Fleet, Group, Kind, Name, Node, Rate, Weight }
 import ./web { Web }
 
@@ -241,6 +241,8 @@ pub fn Bay.set_catch(edit self, fleet: Size, group: Size, tons: Catch?) {
 // way one at a time, from the first.
 pub fn Bay.set_share(edit self, eater: Size, food: Size, share: Share, pins: [Pin] = []) {
   require eater < @groups.size, food < @groups.size
+  claim succeeds == (old self).allows_share(eater, food, share)
+  claim if succeeds { @has_set_share(old self, eater, food, share, pins) }
   claim if fails { identical(self, old self) } else { @web.share(eater, food) == share }
   claim every other, diet in old @web.diets { other == eater or @web.diets[other] == diet }
 
@@ -262,18 +264,63 @@ pub fn Bay.set_share(edit self, eater: Size, food: Size, share: Share, pins: [Pi
 
   name = @groups[eater].name
   before = @web.diets[eater] else fail Refusal.plant_eats(name)
+  proof only_food_has_no_room(before, food, share)
   if before.shares[food] == whole and share < whole { fail Refusal.needs_food(name) }
 
-  var diets = copy @web.diets
-  diets[eater] = reshared(before, food, share, pins) else fail Refusal.no_room
-  @web = Web.of(diets) else fail Refusal.no_plant(name)
+  after = reshared(before, food, share, pins) else fail Refusal.no_room
+  @web = @web.with_diet(eater, after, food) else fail Refusal.no_plant(name)
+}
+
+// Whether an animal can have this share, with a diet that totals 100%, keeps its other foods and
+// leads back to plants. The pins have no say in it.
+pub spec fn Bay.allows_share(self, eater: Size, food: Size, share: Int) -> Bool {
+  eater < @groups.size
+    and @web.diets[eater] is some(diet)
+    and diet.has_room(food, share)
+    and (share > 0 or @web.can_do_without(eater, food))
+}
+
+// Whether this is the `earlier` bay, but for one diet that has been given this share.
+pub spec fn Bay.has_set_share(
+  self,
+  earlier: Bay,
+  eater: Size,
+  food: Size,
+  share: Int,
+  pins: [Pin],
+) -> Bool {
+  @name == earlier.name
+    and @groups == earlier.groups
+    and @fleets == earlier.fleets
+    and eater < @groups.size
+    and (every other, diet in earlier.web.diets { other == eater or @web.diets[other] == diet })
+    and earlier.web.diets[eater] is some(before)
+    and @web.diets[eater] is some(after)
+    and after.is_reshared(before, food, share, pins)
 }
 
 fn reshared(before: Diet, food: Size, share: Share, pins: [Pin]) -> Diet? {
-  for released in 0..=pins.size {
-    if before.with_share(food, share, pins: pins[released..]) is some(after) { return after }
+  require food < before.shares.size
+  require every pin in pins { pin.food < before.shares.size and before.eats(pin.food) }
+  claim (result is not none) == before.has_room(food, share)
+  claim if result is some(after) { after.is_reshared(before, food, share, pins) }
+
+  for released in 0..pins.size + 1 {
+    invariant every fewer in 0..released { not before.can_make_up(food, share, pins[fewer..]) }
+
+    proof room_without_pins(before, food, share, pins[released..])
+    if before.with_share(food, share, pins: pins[released..]) is some(after) {
+      prove after.holds(pins[released..], food)
+      prove identical(pins[0..], pins)
+      prove released == 0 or not before.can_make_up(food, share, pins[0..])
+      prove released == 0 or not before.can_make_up(food, share, pins)
+      prove released > 0 or after.holds(pins, food)
+      prove after.follows(pins, before, food, share)
+      return after
+    }
   }
 
+  proof room_without_pins(before, food, share, pins[pins.size..])
   none
 }
 

@@ -122,6 +122,43 @@ pub spec fn Diet.can_make_up(self, food: Size, share: Int, pins: [Pin]) -> Bool 
   if unpinned == 0 { held == whole } else { held + unpinned <= whole }
 }
 
+// Whether this share leaves at least 0.1% for each other food, and nothing over if there's none.
+pub spec fn Diet.has_room(self, food: Size, share: Int) -> Bool {
+  others = range_list(0, @shares.size).count(at => at != food and @shares[at] > 0)
+  if others == 0 { share == 1000 } else { share + others <= 1000 }
+}
+
+// Whether each pinned food, other than this one, is at its figure.
+pub spec fn Diet.holds(self, pins: [Pin], food: Size) -> Bool {
+  every other, share in @shares {
+    if other != food and figure_of(other, pins) is some(figure) { share == figure }
+  }
+}
+
+// Whether this is the diet `before`, with one food at a new share, and no other added or dropped.
+pub spec fn Diet.is_reshared(self, before: Diet, food: Size, share: Int, pins: [Pin]) -> Bool {
+  food < @shares.size
+    and @shares.size == before.shares.size
+    and @shares[food] == share
+    and (every other, was in before.shares { other == food or (@shares[other] > 0) == (was > 0) })
+    and (if before.can_make_up(food, share, pins) {
+      @holds(pins, food)
+    } else {
+      @follows(pins, before, food, share)
+    })
+}
+
+// Whether the pins hold as far as they can, when one food of `before` is given this share. They
+// give way from the first, and only until the rest fit.
+pub spec fn Diet.follows(self, pins: [Pin], before: Diet, food: Size, share: Int) -> Bool {
+  opaque
+
+  any released in 0..=pins.size {
+    @holds(pins[released..], food)
+      and every fewer in 0..released { not before.can_make_up(food, share, pins[fewer..]) }
+  }
+}
+
 // Gives one food a new share. The pinned foods get their figures, and the rest make up the
 // difference in proportion. Returns none if they can't do that without dropping out of the diet.
 pub fn Diet.with_share(self, food: Size, share: Share, pins: [Pin] = []) -> Diet? {
@@ -245,5 +282,42 @@ proof fn sum_of_selection(shares: [Int], kept: [Size], count: Int) {
       if kept.last() == count - 1 { kept[..kept.size - 1] } else { kept },
       count - 1,
     )
+  }
+}
+
+// Pins never make room that wasn't there.
+pub proof fn room_without_pins(diet: Diet, food: Size, share: Int, pins: [Pin]) {
+  require food < diet.shares.size,
+    every pin in pins { pin.food < diet.shares.size and diet.eats(pin.food) }
+  claim if diet.can_make_up(food, share, pins) { diet.has_room(food, share) }
+  claim if pins.is_empty() and diet.has_room(food, share) { diet.can_make_up(food, share, pins) }
+
+  held_at_least(diet, food, share, pins, diet.shares.size)
+}
+
+proof fn held_at_least(diet: Diet, food: Size, share: Int, pins: [Pin], count: Int) {
+  require 0 <= count <= diet.shares.size,
+    every pin in pins { pin.food < diet.shares.size and diet.eats(pin.food) }
+  decreases count
+
+  spec groups = range_list(0, count)
+  spec held = groups.sum(at => if at == food { share } else { figure_of(at, pins) else 0 })
+    - if food < count { share } else { 0 }
+  spec unpinned =
+    groups.count(at => at != food and figure_of(at, pins) is none and diet.shares[at] > 0)
+  spec others = groups.count(at => at != food and diet.shares[at] > 0)
+  claim unpinned <= others <= held + unpinned
+  claim if others == 0 or pins.is_empty() { held == 0 }
+
+  if count > 0 { held_at_least(diet, food, share, pins, count - 1) }
+}
+
+pub proof fn only_food_has_no_room(diet: Diet, food: Size, share: Int) {
+  require food < diet.shares.size
+  claim if diet.shares[food] == whole and share < whole { not diet.has_room(food, share) }
+
+  sum_without(diet.shares, food, it => it)
+  prove every other, portion in diet.shares {
+    other == food or portion + diet.shares[food] <= whole
   }
 }

@@ -110,6 +110,39 @@ pub fn Web.share(self, eater: Size, food: Size) -> Int {
   if @diets[eater] is some(diet) { diet.shares[food] } else { 0 }
 }
 
+// Whether the eater has another food that would still lead it back to a plant.
+pub spec fn Web.can_do_without(self, eater: Size, food: Size) -> Bool {
+  opaque
+
+  require eater < @diets.size
+
+  any ranks: Ranks {
+    are_ranked(@diets, ranks) and any other in 0..min(@diets.size, ranks.of.size) {
+      other != food
+        and @share(eater, other) > 0
+        and eater < ranks.of.size
+        and ranks.of[other] < ranks.of[eater]
+    }
+  }
+}
+
+// Returns the web in which one animal has another diet, with the same foods apart from `food`.
+pub fn Web.with_diet(self, eater: Size, diet: Diet, food: Size) -> Web? {
+  require eater < @diets.size, food < @diets.size, diet.shares.size == @diets.size
+  proved require @diets[eater] is not none
+  proved require every other in 0..@diets.size {
+    other == food or diet.eats(other) == (@share(eater, other) > 0)
+  }
+
+  claim (result is not none) == (diet.eats(food) or @can_do_without(eater, food))
+  claim if result is some(web) { web.diets == @diets.with_item_at(eater, diet) }
+
+  var diets = copy @diets
+  diets[eater] = diet
+  proof changed_leads_to_plants(self, diets, eater, food)
+  Web.of(diets)
+}
+
 // Adds a group at the end, which eats only `food`, or is a plant if that's none.
 pub fn Web.extended(self, food: Size?) -> Web {
   require (food else -1) < @diets.size

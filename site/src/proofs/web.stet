@@ -107,3 +107,32 @@ proof fn found_can_live_alone(web: Web, found: [Size], kept: [Size]) {
 
   prove web.are_ranked_alone(kept, Ranks { of: kept.map(group => first_place(found, group)) })
 }
+
+// Only losing a food can cut an animal off from the plants.
+proof fn changed_leads_to_plants(web: Web, diets: [Diet?], eater: Size, food: Size) {
+  require diets.size == web.diets.size, eater < diets.size, food < diets.size
+  require web.diets[eater] is not none,
+    every other, found in diets { other == eater or found == web.diets[other] }
+  require diets[eater] is some(diet)
+    and diet.shares.size == diets.size
+    and every other in 0..diets.size {
+      other == food or (diet.shares[other] > 0) == (web.share(eater, other) > 0)
+    }
+
+  claim if diets[eater] is some(diet) {
+    lead_to_plants(diets) == (diet.shares[food] > 0 or web.can_do_without(eater, food))
+  }
+
+  levels_are_ranks(web)
+  if diets[eater] is some(diet) and diet.shares[food] > 0 {
+    prove are_ranked(diets, web.ranks())
+  } else {
+    prove every ranks: Ranks {
+      if are_ranked(diets, ranks) {
+        are_ranked(web.diets, ranks) and web.can_do_without(eater, food)
+      }
+    }
+
+    prove if web.can_do_without(eater, food) { lead_to_plants(diets) }
+  }
+}
