@@ -234,7 +234,22 @@ pub fn Bay.set_appetite(edit self, group: Size, appetite: Rate) {
 }
 
 pub fn Bay.set_catch(edit self, fleet: Size, group: Size, tons: Catch?) {
+  claim @has_set_catch(old self, fleet, group) and @fleets[fleet].catches[group] == tons
+
   @fleets[fleet].catches[group] = tons
+}
+
+// Whether this is the `earlier` bay, but for one fleet's catch of one group.
+pub spec fn Bay.has_set_catch(self, earlier: Bay, fleet: Size, group: Size) -> Bool {
+  fleet < @fleets.size == earlier.fleets.size
+    and group < @groups.size
+    and @groups == earlier.groups
+    and @web == earlier.web
+    and every number, was in earlier.fleets {
+      @fleets[number].name == was.name and every at, tons in was.catches {
+        (number, at) == (fleet, group) or @fleets[number].catches[at] == tons
+      }
+    }
 }
 
 // A share of 0 takes the food out of the diet. If the pins leave no way to total 100%, they give
@@ -334,9 +349,30 @@ pub fn Bay.is_joined(self, food: Size, taker: Node) -> Bool {
 // Draws an arrow, which starts as a tenth of the eater's diet, or as a catch of a tenth of the
 // food's living weight. One that's already there is left as it is.
 pub fn Bay.join(edit self, food: Size, taker: Node, pins: [Pin] = []) {
+  require food < @groups.size, @has(taker)
+  claim succeeds == (old self).can_take_food(taker)
+  claim if fails { identical(self, old self) } else { @has_joined(old self, food, taker, pins) }
+
   if @is_joined(food, taker) { return }
   match taker {
     :group(eater) => @set_share(eater, food, whole / 10, pins: pins)
     :fleet(at) => @set_catch(at, food, Amount.units(@groups[food].weight.units / 10))
+  }
+}
+
+// Anything but a plant can take another food.
+pub spec fn Bay.can_take_food(self, taker: Node) -> Bool {
+  @has(taker) and if taker is :group(eater) { not @groups[eater].kind.is_plant() }
+}
+
+// Whether this is the `earlier` bay, with an arrow from the food to the taker.
+pub spec fn Bay.has_joined(self, earlier: Bay, food: Size, taker: Node, pins: [Pin]) -> Bool {
+  require food < earlier.groups.size, earlier.has(taker)
+
+  if earlier.is_joined(food, taker) { return identical(self, earlier) }
+  match taker {
+    :group(eater) => @has_set_share(earlier, eater, food, 100, pins)
+    :fleet(at) => @has_set_catch(earlier, at, food)
+      and @fleets[at].catches[food]?.units == earlier.groups[food].weight.units / 10
   }
 }

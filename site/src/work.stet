@@ -14,7 +14,22 @@ pub fn Work.select(edit self, node: Node?) {
   @selected = node
 }
 
+// The pins that count in a change to this box, which are none unless it's already selected.
+spec fn Work.pins_of(self, node: Node) -> [Pin] {
+  if @selected == node { @pins } else { [] }
+}
+
 pub fn Work.toggle_pin(edit self, eater: Size, food: Size) {
+  claim identical(@bay, old @bay) and @selected == old @selected
+  claim if figure_of(food, old @pins) is none {
+    @pins.size == old @pins.size + 1
+      and @pins[..@pins.size - 1] == old @pins
+      and @pins[@pins.size - 1].food == food
+      and @pins[@pins.size - 1].figure == @bay.web.share(eater, food)
+  } else {
+    @pins == (old @pins).filter(pin => pin.food != food)
+  }
+
   if figure_of(food, @pins) is none {
     @pins.push(Pin { food, figure: @bay.web.share(eater, food) })
   } else {
@@ -24,6 +39,13 @@ pub fn Work.toggle_pin(edit self, eater: Size, food: Size) {
 
 // A share that has been set is pinned, so that a diet can be copied from a book one food at a time.
 pub fn Work.set_share(edit self, eater: Size, food: Size, share: Share) {
+  claim succeeds == (old @bay).allows_share(eater, food, share)
+  claim if fails {
+    identical(@bay, old @bay)
+  } else {
+    @bay.has_set_share(old @bay, eater, food, share, (old self).pins_of(:group(eater)))
+  }
+
   claim if succeeds and share > 0 { @pins.last() == Pin { food, figure: share } }
 
   // The other pins keep their figures and their order, even those that give way.
@@ -71,6 +93,14 @@ spec fn Work.is_fully_pinned(self, eater: Size) -> Bool {
 }
 
 pub fn Work.join(edit self, food: Size, taker: Node) {
+  require food < @bay.groups.size, @bay.has(taker)
+  claim succeeds == (old @bay).can_take_food(taker)
+  claim if fails {
+    identical(@bay, old @bay)
+  } else {
+    @bay.has_joined(old @bay, food, taker, (old self).pins_of(taker))
+  }
+
   claim if old @selected == taker { @pins == old @pins }
 
   @select(taker)
