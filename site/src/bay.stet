@@ -125,21 +125,8 @@ fn Bay.unused_name(self, stem: Str) -> Name {
 // An animal arrives with its first food, so that it never lacks a diet or a level.
 pub fn Bay.add_group(edit self, kind: Kind, food: Size?, across: Across) {
   require (food else -1) < @groups.size
-  spec size = old @groups.size
-  claim succeeds == (size + old @fleets.size < 40 and kind.is_plant() == (food is none))
-  claim if fails { identical(self, old self) }
-
-  // The others keep their figures, shares and catches, and nothing takes from the newcomer.
-  claim if succeeds {
-    @groups.size == size + 1 and @groups[..size] == old @groups and @groups[size].kind == kind
-  }
-
-  claim if succeeds { @web.extends(old @web, food) }
-  claim if succeeds {
-    @fleets.size == old @fleets.size and every at, fleet in old @fleets {
-      @fleets[at].name == fleet.name and @fleets[at].catches == fleet.catches + [none]
-    }
-  }
+  claim succeeds == (old @has_room() and kind.is_plant() == (food is none))
+  claim if fails { identical(self, old self) } else { @has_added_group(old self, kind, food) }
 
   if @nodes().size >= max_boxes { fail Refusal.full }
   name = @unused_name(kind.label)
@@ -159,16 +146,35 @@ pub fn Bay.add_group(edit self, kind: Kind, food: Size?, across: Across) {
   for edit fleet in @fleets { fleet.catches.push(none) }
 }
 
+pub spec fn Bay.has_room(self) -> Bool { @groups.size + @fleets.size < 40 }
+
+// Whether this is the `earlier` bay with a last group, which nothing eats or catches. The others
+// have kept their figures, shares and catches.
+pub spec fn Bay.has_added_group(self, earlier: Bay, kind: Kind, food: Size?) -> Bool {
+  size = earlier.groups.size
+  @groups.size == size + 1
+    and @groups[..size] == earlier.groups
+    and @groups[size].kind == kind
+    and @web.extends(earlier.web, food)
+    and @fleets.size == earlier.fleets.size
+    and every at, fleet in earlier.fleets {
+      @fleets[at].name == fleet.name and @fleets[at].catches == fleet.catches + [none]
+    }
+}
+
+// Whether this is the `earlier` bay with a last fleet, which catches nothing.
+pub spec fn Bay.has_added_fleet(self, earlier: Bay) -> Bool {
+  size = earlier.fleets.size
+  @groups == earlier.groups
+    and @web == earlier.web
+    and @fleets.size == size + 1
+    and @fleets[..size] == earlier.fleets
+    and @fleets[size].catches.all(tons => tons is none)
+}
+
 pub fn Bay.add_fleet(edit self, across: Across) {
-  spec size = old @fleets.size
-  claim succeeds == (@groups.size + size < 40)
-  claim if fails { identical(self, old self) }
-  claim identical(self, Bay { ..old self, fleets: @fleets })
-  claim if succeeds {
-    @fleets.size == size + 1
-      and @fleets[..size] == old @fleets
-      and @fleets[size].catches.all(tons => tons is none)
-  }
+  claim succeeds == old @has_room()
+  claim if fails { identical(self, old self) } else { @has_added_fleet(old self) }
 
   if @nodes().size >= max_boxes { fail Refusal.full }
   name = @unused_name("Fishing fleet")
@@ -179,11 +185,7 @@ pub fn Bay.add_fleet(edit self, across: Across) {
 pub fn Bay.remove(edit self, node: Node) {
   require @has(node)
   claim never panics except ["deep recursion"]
-  claim if node is :fleet(at) {
-    identical(self, Bay { ..old self, fleets: @fleets }) and @fleets == (old @fleets).without(at)
-  }
-
-  claim if node is :group(gone) { @is_part_of(old self, (old @web).survivors(gone)) }
+  claim @has_removed(old self, node)
 
   match node {
     :fleet(at) => _ = @fleets.remove(at)
@@ -193,6 +195,16 @@ pub fn Bay.remove(edit self, node: Node) {
       @groups = kept.map(at => copy @groups[at])
       @fleets = @fleets.map(fleet => Fleet { ..fleet, catches: kept.map(at => fleet.catches[at]) })
     }
+  }
+}
+
+pub spec fn Bay.has_removed(self, earlier: Bay, node: Node) -> Bool {
+  require earlier.has(node)
+
+  match node {
+    :fleet(at) =>
+      @groups == earlier.groups and @web == earlier.web and @fleets == earlier.fleets.without(at)
+    :group(gone) => @is_part_of(earlier, earlier.web.survivors(gone))
   }
 }
 

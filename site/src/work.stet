@@ -108,16 +108,28 @@ pub fn Work.join(edit self, food: Size, taker: Node) {
 }
 
 pub fn Work.add_group(edit self, kind: Kind, food: Size?) {
+  claim succeeds == (old @bay.has_room() and kind.is_plant() == (food is none))
+  claim if fails { identical(self, old self) } else { @bay.has_added_group(old @bay, kind, food) }
+
   @bay.add_group(kind, food, 0)
   @settle(:group(@bay.groups.size - 1))
 }
 
 pub fn Work.add_fleet(edit self) {
+  claim succeeds == old @bay.has_room()
+  claim if fails { identical(self, old self) } else { @bay.has_added_fleet(old @bay) }
+
   @bay.add_fleet(0)
   @settle(:fleet(@bay.fleets.size - 1))
 }
 
 pub fn Work.remove(edit self, node: Node) {
+  require @bay.has(node)
+  claim @bay.has_removed(old @bay, node)
+
+  // Both of these go by position, and the positions have moved.
+  claim @selected is none and (old @selected is none or @pins.is_empty())
+
   @select(none)
   @bay.remove(node)
 }
