@@ -238,7 +238,22 @@ pub fn Bay.move_to(edit self, node: Node, across: Across) {
   }
 }
 
-pub fn Bay.set_weight(edit self, group: Size, weight: Weight) { @groups[group].weight = weight }
+pub fn Bay.set_weight(edit self, group: Size, weight: Weight) {
+  claim @has_set_weight(old self, group) and @groups[group].weight == weight
+
+  @groups[group].weight = weight
+}
+
+// Whether this is the `earlier` bay, but for one group's living weight.
+pub spec fn Bay.has_set_weight(self, earlier: Bay, group: Size) -> Bool {
+  group < @groups.size == earlier.groups.size
+    and @web == earlier.web
+    and @fleets == earlier.fleets
+    and every at, was in earlier.groups {
+      @groups[at] == if at == group { Group { ..was, weight: @groups[at].weight } } else { was }
+    }
+}
+
 pub fn Bay.set_growth(edit self, group: Size, growth: Rate) { @groups[group].growth = growth }
 
 pub fn Bay.set_appetite(edit self, group: Size, appetite: Rate) {

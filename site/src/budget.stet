@@ -1,12 +1,14 @@
 // What each group produces in a year, against what's eaten and fished from it.
 import ./bay { Bay }
 import ./diet { whole }
-import ./groups { Amount, Catch, Weight, most_tons }
+import ./groups { Amount, Catch, Weight, least_amount, most_tons }
 
 // Billionths of a ton a year. A weight, a rate and a share each count thousandths, so their product
 // is a whole number of these, and nothing in a budget is ever rounded.
 pub type Flow = i128
 
+// No one group produces or eats more than this, which is the most tons at the highest rate.
+const most_flow: Flow = 10_000_000_000_000_000_000_000
 const flow_per_catch_unit = 1_000_000
 
 pub data Budget { production: Flow, predation: Flow, caught: Flow }
@@ -14,21 +16,36 @@ pub data Budget { production: Flow, predation: Flow, caught: Flow }
 pub fn tons(flow: Flow) -> F64 { F64(flow) / 1e9 }
 
 pub fn eaten(bay: Bay, eater: Size, food: Size) -> Flow {
+  require eater < bay.groups.size, food < bay.groups.size
+  claim never panics
+  claim result == meal(bay, eater, food) and 0 <= result <= most_flow
+
   group = bay.groups[eater]
   i128(group.weight.units) * group.appetite.units * bay.web.share(eater, food)
 }
 
 pub fn Budget.of(bay: Bay, group: Size) -> Budget {
   require group < bay.groups.size
+  claim never panics
   claim result.production == production_of(bay, group)
   claim result.predation == predation_on(bay, group)
   claim result.caught == catch_of(bay, group)
+  claim 0 < result.production <= most_flow
+    and 0 <= result.predation <= 40 * most_flow
+    and 0 <= result.caught <= 40 * most_flow
   claim result.is_overdrawn()
     == (predation_on(bay, group) + catch_of(bay, group) > production_of(bay, group))
 
   var predation: Flow = 0, caught: Flow = 0
-  for eater in 0..bay.groups.size { predation += eaten(bay, eater, group) }
-  for fleet in bay.fleets {
+  for eater in 0..bay.groups.size {
+    invariant 0 <= predation <= eater * most_flow
+
+    predation += eaten(bay, eater, group)
+  }
+
+  for at, fleet in bay.fleets {
+    invariant 0 <= caught <= at * most_flow
+
     caught += i128(fleet.tons(group).units) * flow_per_catch_unit
   }
 
@@ -46,29 +63,53 @@ pub fn Budget.used(self) -> F64 { F64(@predation + @caught) / F64(@production) }
 
 // It's rounded down, so that a catch of 100% is never more than is produced.
 pub fn Budget.part_of_production(self, percent: Int) -> Catch {
+  require @production >= 0, percent >= 0
+  claim result.units * 1_000_000 * 100 <= @production * percent
+  claim result == most_tons or (result.units + 1) * 1_000_000 * 100 > @production * percent
+
   min(Amount.units(Int(@production * percent / (100 * flow_per_catch_unit))), most_tons)
 }
 
 // Returns the least living weight at which the group isn't overdrawn, if there is one. More weight
 // also means more cannibals, so only the growth that they leave counts.
 pub fn weight_needed(bay: Bay, group: Size) -> Weight? {
+  require group < bay.groups.size
+  claim never panics
+  claim if result is some(weight) { spare_at_weight(bay, group, weight.units) >= 0 }
+  claim every units in 1..(result?.units else most_tons.units + 1) {
+    spare_at_weight(bay, group, units) < 0
+  }
+
   budget = Budget.of(bay, group)
   own_kind = eaten(bay, group, group)
   left_by_each = (budget.production - own_kind) / bay.groups[group].weight.units
+  wanted = budget.predation - own_kind + budget.caught
+  prove left_by_each == left_by_each_unit(bay, group)
+  proof own_meal_is_counted(bay, group)
+  prove wanted == taken_by_others(bay, group) and wanted >= 0
+  if left_by_each == 0 and wanted == 0 { return least_amount }
   if left_by_each <= 0 { return none }
 
-  wanted = budget.predation - own_kind + budget.caught
-  units = try Int.of((wanted + left_by_each - 1) / left_by_each)
-  Weight.of(Amount.units(max(units, 1)))
+  units = (wanted + left_by_each - 1) / left_by_each
+  prove every other in 1..=most_tons.units { (other * left_by_each >= wanted) == (other >= units) }
+  Weight.of(Amount.units(max(try Int.of(units), 1)))
 }
 
 // Returns the most that one fleet could catch without overdrawing the group. That's none if the
 // group would be overdrawn even without this fleet.
 pub fn catch_allowed(bay: Bay, fleet: Size, group: Size) -> Catch? {
+  require fleet < bay.fleets.size, group < bay.groups.size
+  claim never panics
+  claim (result is none) == (spare_at_catch(bay, fleet, group, 0) < 0)
+  claim if result is some(allowed) {
+    spare_at_catch(bay, fleet, group, allowed.units) >= 0
+      and (allowed == most_tons or spare_at_catch(bay, fleet, group, allowed.units + 1) < 0)
+  }
+
   room =
     Budget.of(bay, group).spare() + i128(bay.fleets[fleet].tons(group).units) * flow_per_catch_unit
   if room < 0 { return none }
-  Catch.of(Amount.units(try Int.of(room / flow_per_catch_unit)))
+  Amount.units(Int(min(room / flow_per_catch_unit, most_tons.units)))
 }
 
 spec fn production_of(bay: Bay, group: Size) -> Int {
@@ -97,6 +138,47 @@ spec fn catch_of(bay: Bay, group: Size) -> Int {
   bay.fleets.sum(fleet => (fleet.catches[group]?.units else 0) * 1_000_000)
 }
 
+// What would be left of the group's production if its living weight were this many kilograms.
+spec fn spare_at_weight(bay: Bay, group: Size, units: Int) -> Int {
+  require group < bay.groups.size
+
+  units * left_by_each_unit(bay, group) - taken_by_others(bay, group)
+}
+
+spec fn left_by_each_unit(bay: Bay, group: Size) -> Int {
+  require group < bay.groups.size
+
+  own = bay.groups[group]
+  own.growth.units * 1000 - own.appetite.units * (bay.web.diets[group]?.shares[group] else 0)
+}
+
+spec fn taken_by_others(bay: Bay, group: Size) -> Int {
+  require group < bay.groups.size
+
+  predation_on(bay, group) - meal(bay, group, group) + catch_of(bay, group)
+}
+
+proof fn own_meal_is_counted(bay: Bay, group: Size) {
+  require group < bay.groups.size
+  claim taken_by_others(bay, group) >= 0
+
+  eaters = range_list(0, bay.groups.size)
+  sum_differs_at(
+    eaters,
+    group,
+    eater => meal(bay, eater, group),
+    eater => if eater == group { 0 } else { meal(bay, eater, group) },
+  )
+}
+
+// What would be left of the group's production if this fleet caught this many kilograms of it.
+spec fn spare_at_catch(bay: Bay, fleet: Size, group: Size, units: Int) -> Int {
+  require fleet < bay.fleets.size, group < bay.groups.size
+
+  others = catch_of(bay, group) - (bay.fleets[fleet].catches[group]?.units else 0) * 1_000_000
+  production_of(bay, group) - predation_on(bay, group) - others - units * 1_000_000
+}
+
 // Nobody is told that a group is overdrawn when nothing eats it or fishes it.
 pub proof fn an_untouched_group_is_safe(bay: Bay, group: Size) {
   require group < bay.groups.size
@@ -106,4 +188,52 @@ pub proof fn an_untouched_group_is_safe(bay: Bay, group: Size) {
 
   require every fleet in bay.fleets { fleet.catches[group] is none }
   claim not Budget.of(bay, group).is_overdrawn()
+}
+
+// Whoever takes the weight that's suggested finds the budget balanced, and no less would do.
+pub proof fn the_weight_needed_is_just_enough(bay: Bay, after: Bay, group: Size) {
+  require group < bay.groups.size, after.has_set_weight(bay, group)
+  claim Budget.of(after, group).is_overdrawn()
+    != (weight_needed(bay, group) is some(needed) and after.groups[group].weight >= needed)
+
+  sum_differs_at(
+    range_list(0, bay.groups.size),
+    group,
+    eater => meal(bay, eater, group),
+    eater => meal(after, eater, group),
+  )
+  own_meal_is_counted(bay, group)
+  prove Budget.of(after, group).spare()
+    == spare_at_weight(bay, group, after.groups[group].weight.units)
+}
+
+// Likewise for the catch that's suggested, and no more would do.
+pub proof fn the_catch_allowed_is_just_safe(bay: Bay, after: Bay, fleet: Size, group: Size) {
+  require group < bay.groups.size, after.has_set_catch(bay, fleet, group)
+  claim Budget.of(after, group).is_overdrawn()
+    != (catch_allowed(bay, fleet, group) is some(allowed)
+      and after.fleets[fleet].tons(group) <= allowed)
+
+  sum_same(
+    range_list(0, bay.groups.size),
+    eater => meal(bay, eater, group),
+    eater => meal(after, eater, group),
+  )
+  other_catches_stay(bay, after, fleet, group, bay.fleets.size)
+}
+
+proof fn other_catches_stay(bay: Bay, after: Bay, fleet: Size, group: Size, count: Int) {
+  require group < bay.groups.size,
+    after.has_set_catch(bay, fleet, group),
+    0 <= count <= bay.fleets.size
+  decreases count
+  claim after.fleets[..count].sum(boats => (boats.catches[group]?.units else 0) * 1_000_000)
+      - bay.fleets[..count].sum(boats => (boats.catches[group]?.units else 0) * 1_000_000)
+    == if fleet < count {
+      (after.fleets[fleet].tons(group).units - bay.fleets[fleet].tons(group).units) * 1_000_000
+    } else {
+      0
+    }
+
+  if count > 0 { other_catches_stay(bay, after, fleet, group, count - 1) }
 }

@@ -43,6 +43,19 @@ test "no weight is enough if cannibals eat all the growth" {
   expect weight_needed(bay, 1) is none
 }
 
+test "any weight is enough if cannibals eat just the growth, and nothing else takes any" {
+  var bay = fishery(0)
+  bay.set_catch(0, 1, none)
+  bay.set_growth(1, 1)
+  expect weight_needed(bay, 1) == 0.001
+}
+
+test "a fleet is allowed the largest catch that can be entered, if even more is spare" {
+  var bay = fishery(0)
+  bay.set_weight(0, 1_000_000_000)
+  expect catch_allowed(bay, 0, 0) == 1_000_000_000
+}
+
 test "a fleet is allowed what the eaters and the other fleets leave" {
   expect catch_allowed(fishery(50), 1, 1) == 7
   expect catch_allowed(fishery(10), 0, 1) == 0
