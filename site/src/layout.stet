@@ -1,6 +1,7 @@
 // Where each box goes on the chart. A group's height is its level, and fleets float on the surface.
 import ./bay { Bay }
 import ./groups { Across, Node }
+import ./scale { Mark, Scale, top_y }
 
 pub const box_width = 164
 pub const box_height = 54
@@ -12,32 +13,63 @@ const enough_room = 260.0
 const leftmost = 140      // This leaves room for the scale of levels.
 const right_margin = 130  // This leaves room for a cannibal's loop.
 const fleet_y = 50
-const top_y = 160
 const floor_depth = 84  // This leaves room for the zoom buttons.
 
 // The middle of a box.
 pub data Spot { x: Int, y: Int }
 
-// A line across the chart, at a whole level.
-pub data Mark { key level: Int, y: Int }
-
 // The spots are in the order of `Bay.nodes`.
 pub data Layout { spots: List<Spot>, group_count: Size, marks: List<Mark>, width: Int, height: Int }
 
 pub fn Layout.of(bay: Bay) -> Layout {
-  levels = bay.web.levels()
-  scale = Scale.reaching(levels.max() else 1.0, levels.size)
+  spec size = bay.groups.size
+  spec levels = bay.web.numerators
+  spec one = bay.web.denominator.value()
+  claim result.group_count == size and result.spots.size == size + bay.fleets.size
+  claim none_overlap(result.spots)
+
+  // A higher level is never drawn lower, and equal levels are drawn side by side.
+  claim every a in 0..size {
+    every b in 0..size {
+      if levels[a].value() >= levels[b].value() { result.spots[a].y <= result.spots[b].y }
+    }
+  }
+
+  // While no level is above 8, one that's higher by a hundredth is drawn higher.
+  claim if every level in levels { level.value() <= 8 * one } {
+    every a in 0..size {
+      every b in 0..size {
+        if 100 * (levels[a].value() - levels[b].value()) >= one {
+          result.spots[a].y < result.spots[b].y
+        }
+      }
+    }
+  }
+
+  // Every box is wholly on the chart, with the fleets above the surface and the groups below it.
+  claim every at, spot in result.spots {
+    box_width / 2 <= spot.x <= result.width - box_width / 2
+      and box_height / 2 <= spot.y <= result.height - box_height / 2
+      and if at < size {
+        spot.y - box_height / 2 > surface
+      } else {
+        spot.y + box_height / 2 < surface
+      }
+  }
+
+  scale = Scale.of(bay.web)
+  heights = scale.heights(bay.web)
   spots = spread(
-    List.filled_by(levels.size, at => Spot { x: bay.groups[at].across, y: scale.y_of(levels[at]) })
+    List.filled_by(heights.size, at => Spot { x: bay.groups[at].across, y: heights[at] })
       + bay.fleets.map(fleet => Spot { x: fleet.across, y: fleet_y })
   )
 
   Layout {
     spots,
-    group_count: levels.size,
+    group_count: heights.size,
     marks: scale.marks(),
     width: max(least_width, (spots.map(spot => spot.x).max() else 0) + right_margin),
-    height: scale.y_of(1.0) + floor_depth,
+    height: top_y + scale.height + floor_depth,
   }
 }
 
@@ -67,40 +99,19 @@ pub fn Layout.roomiest(self, node: Node) -> Across {
   best else panic("a chart is never that narrow")
 }
 
-// The height of the water, and the level at the top of it.
-type Scale { top_level: F64, height: F64 }
-
-fn Scale.reaching(level: F64, group_count: Size) -> Scale {
-  // Rounding up keeps the scale still while a slider moves a level a little.
-  top_level = max((level * 2.0).ceil() / 2.0, 4.0)
-  room_for_levels = ((top_level - 1.0) * 140.0).clamp(490.0, 980.0)
-  room_for_groups = F64(group_count) * 36.0
-  Scale { top_level, height: max(room_for_levels, room_for_groups) }
-}
-
-fn Scale.y_of(self, level: F64) -> Int {
-  top_y + (@height * (@top_level - level) / (@top_level - 1.0)).round().to_int_clamped()
-}
-
-// A keen cannibal's level can run into the hundreds, so the marks thin out.
-fn Scale.marks(self) -> List<Mark> {
-  highest = @top_level.to_int_clamped(1, 1 << 60)
-  step = highest.ceil_div(10)
-  List.filled_by((highest - 1) / step + 1, at => Mark {
-    level: 1 + at * step,
-    y: @y_of(F64(1 + at * step)),
-  })
+spec fn none_overlap(spots: [Spot]) -> Bool {
+  every later in 0..spots.size {
+    every earlier in 0..later {
+      (spots[earlier].x - spots[later].x).abs() > box_width
+        or (spots[earlier].y - spots[later].y).abs() > box_height
+    }
+  }
 }
 
 // Moves boxes sideways, each as little as it can, until none covers another.
 fn spread(wanted: [Spot]) -> List<Spot> {
   claim result.size == wanted.size and every at, spot in result { spot.y == wanted[at].y }
-  claim every later in 0..result.size {
-    every earlier in 0..later {
-      (result[earlier].x - result[later].x).abs() > box_width
-        or (result[earlier].y - result[later].y).abs() > box_height
-    }
-  }
+  claim none_overlap(result) and every spot in result { spot.x >= leftmost }
 
   var placed = List<Spot>()
   for spot in wanted { placed.push(nearest_free(spot, placed)) }
@@ -109,6 +120,7 @@ fn spread(wanted: [Spot]) -> List<Spot> {
 }
 
 fn nearest_free(wanted: Spot, placed: [Spot]) -> Spot {
+  claim result.x >= leftmost
   claim result.y == wanted.y and every other in placed { are_apart(result, other) }
 
   step = box_width + gap

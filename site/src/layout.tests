@@ -31,3 +31,22 @@ test "a level of a thousand still fits" {
   chart = Layout.of(bay)
   expect chart.marks.size == 10 and chart.height == 1224
 }
+
+test "so does a level that's too large for an Int" {
+  // Each animal takes 0.1% from the one before it, and the rest from the last of them all.
+  var bay = Bay("Ladder")
+  bay.add_group(:phytoplankton, none, 0)
+  for food in 0..9 { bay.add_group(:krill, food, 0) }
+  for eater in 1..=9 { bay.set_share(eater, 9, 999) }
+
+  chart = Layout.of(bay)
+  expect bay.web.level(9) > 1e27
+  expect chart.marks.size == 10 and chart.height == 1224
+  expect (chart.spots[0].y, chart.spots[9].y) == (1140, 160)
+}
+
+test "the scale grows by half a level at a time" {
+  var bay = Example.textbook_chain.load()
+  bay.set_share(3, 3, each(1, 333))  // The Tuna are at level 4.001 or 4.499.
+  expect Layout.of(bay).marks.map(mark => mark.y) == [650, 510, 370, 230]
+}

@@ -8,7 +8,11 @@ part proofs/web
 
 // A plant has no diet. Each level is an exact fraction, and they all have one denominator. Since a
 // Web can't be built without its levels, no change can leave an eater without one.
-pub type Web { pub readonly diets: List<Diet?>, numerators: List<Integer>, denominator: Integer }
+pub type Web {
+  pub readonly diets: List<Diet?>,
+  pub readonly numerators: List<Integer>,
+  pub readonly denominator: Integer,
+}
   claim @numerators.size == @diets.size and @denominator.value() > 0
   claim every found in @diets {
     if found is some(diet) { diet.shares.size == @diets.size }
