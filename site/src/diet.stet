@@ -13,6 +13,8 @@ pub type Diet { pub readonly shares: List<Int> }
   claim every share in @shares { 0 <= share <= 1000 }
 
 pub fn Diet.of(shares: [Int]) -> Diet? {
+  claim (result is not none)
+    == (shares.sum() == 1000 and every share in shares { 0 <= share <= 1000 })
   claim if result is some(diet) { diet.shares == shares }
 
   if shares.any(share => share < 0 or share > whole) or shares.sum() != whole { return none }
@@ -52,6 +54,9 @@ pub fn Diet.in_proportion(weights: [Int]) -> Diet? {
 pub fn Diet.eats(self, food: Size) -> Bool { @shares[food] > 0 }
 
 pub fn Diet.foods(self) -> List<Size> {
+  claim every food in result { food < @shares.size and @eats(food) }
+  claim every food, share in @shares { share == 0 or result.has(food) }
+
   var foods = List<Size>()
   for food, share in @shares {
     if share > 0 { foods.push(food) }

@@ -3,7 +3,7 @@ import json { Json }
 import ./bay { Bay, max_boxes }
 import ./diet { Diet, Percent }
 import ./groups { Across, Catch, Fleet, Group, Kind, Name, Rate, Weight }
-import ./web { Web }
+import ./web { Web, lead_to_plants, levels_are_ranks }
 
 pub data SavedBay { name: Name, groups: List<SavedGroup>, fleets: List<SavedFleet> }
 pub SavedBay is Json
@@ -23,6 +23,8 @@ pub data SavedFleet { name: Name, catches: Map<Text, Catch>, across: Across }
 pub data BadFile { reason: Text }
 
 pub fn SavedBay.of(bay: Bay) -> SavedBay {
+  claim result.describes(bay)
+
   SavedBay {
     name: bay.name,
     groups: List.filled_by(bay.groups.size, at => save_group(bay, at)),
@@ -31,15 +33,90 @@ pub fn SavedBay.of(bay: Bay) -> SavedBay {
 }
 
 pub fn SavedBay.load(self) -> Bay {
+  claim every bay: Bay {
+    if @describes(bay) { succeeds and is_same_bay(result, bay) }
+  }
+
   if @groups.size + @fleets.size > max_boxes {
     fail BadFile { reason: "It has more than {max_boxes} boxes." }
   }
 
+  prove every bay: Bay {
+    if @describes(bay) { @has_names_of(bay) }
+  }
+
   members = @groups.map(load_group)
-  web = Web.of(@groups.map(group => @load_diet(group)))
+  diets = @groups.map(group => @load_diet(group))
+  prove every bay: Bay {
+    if @describes(bay) { diets == bay.web.diets and lead_to_plants(diets) }
+  } by {
+    levels_are_ranks(bay.web)
+  }
+
+  web = Web.of(diets)
     else fail BadFile { reason: "Some animal's food never leads back to plant life." }
   Bay.of(@name, members, web, @fleets.map(fleet => @load_fleet(fleet)))
     else fail BadFile { reason: "Two of its boxes have the same name." }
+}
+
+// Whatever bay is saved can be loaded, and comes back the same.
+pub proof fn a_saved_bay_comes_back(bay: Bay) { claim is_same_bay(SavedBay.of(bay).load(), bay) }
+
+// Levels follow from the diets, so they aren't compared.
+pub spec fn is_same_bay(loaded: Bay, bay: Bay) -> Bool {
+  loaded.name == bay.name
+    and loaded.web.diets == bay.web.diets
+    and loaded.fleets == bay.fleets
+    and loaded.groups.size == bay.groups.size
+    and every at, group in bay.groups { is_same_group(loaded.groups[at], group) }
+}
+
+// A plant's appetite counts for nothing, and isn't saved.
+pub spec fn is_same_group(loaded: Group, group: Group) -> Bool {
+  loaded == if group.kind.is_plant() { Group { ..group, appetite: loaded.appetite } } else { group }
+}
+
+pub spec fn SavedBay.describes(self, bay: Bay) -> Bool {
+  opaque
+
+  @name == bay.name
+    and @groups.size == bay.groups.size
+    and @fleets.size == bay.fleets.size
+    and (every at, group in @groups { group.describes(bay, at) })
+    and every at, fleet in @fleets { fleet.describes(bay, bay.fleets[at]) }
+}
+
+pub spec fn SavedGroup.describes(self, bay: Bay, at: Int) -> Bool {
+  require 0 <= at < bay.groups.size
+
+  group = bay.groups[at]
+  (@name, @kind, @weight, @growth, @across)
+      == (group.name, group.kind, group.weight, group.growth, group.across)
+    and match (@diet, bay.web.diets[at]) {
+      (none, none) => @appetite is none
+      (some(named), some(diet)) => @appetite == group.appetite and names_shares(named, bay, diet)
+      else => false
+    }
+}
+
+pub spec fn names_shares(named: Map<Text, Percent>, bay: Bay, diet: Diet) -> Bool {
+  opaque
+
+  diet.shares.size == bay.groups.size
+    and (every name, _ in named { bay.groups.any(group => group.name == name) })
+    and every food, group in bay.groups {
+      (named.get(group.name)?.units else 0) == diet.shares[food]
+    }
+}
+
+pub spec fn SavedFleet.describes(self, bay: Bay, fleet: Fleet) -> Bool {
+  opaque
+
+  @name == fleet.name
+    and @across == fleet.across
+    and fleet.catches.size == bay.groups.size
+    and (every name, _ in @catches { bay.groups.any(group => group.name == name) })
+    and every at, group in bay.groups { @catches.get(group.name) == fleet.catches[at] }
 }
 
 pub fn to_text(bay: Bay) -> Text { json.pretty(json.encode(SavedBay.of(bay))) }
@@ -53,11 +130,21 @@ pub fn from_text(text: Str) -> Bay {
 }
 
 fn save_group(bay: Bay, at: Size) -> SavedGroup {
+  require at < bay.groups.size
+  claim result.describes(bay, at)
+
   Group { name, kind, weight, growth, appetite, across } = bay.groups[at]
   eats = bay.web.diets[at] else return SavedGroup { name, kind, weight, growth, across }
 
   var diet = Map<Text, Percent>()
-  for food in eats.foods() {
+  foods = eats.foods()
+  for done, food in foods {
+    invariant every key, _ in diet { bay.groups.any(group => group.name == key) }
+    invariant every other, group in bay.groups {
+      (diet.get(group.name)?.units else 0)
+        == if foods[..done].has(other) { eats.shares[other] } else { 0 }
+    }
+
     diet[bay.groups[food].name] = Percent.units(eats.shares[food])
   }
 
@@ -65,8 +152,16 @@ fn save_group(bay: Bay, at: Size) -> SavedGroup {
 }
 
 fn save_fleet(bay: Bay, fleet: Fleet) -> SavedFleet {
+  require fleet.catches.size == bay.groups.size
+  claim result.describes(bay, fleet)
+
   var catches = Map<Text, Catch>()
   for at, found in fleet.catches {
+    invariant every key, _ in catches { bay.groups.any(group => group.name == key) }
+    invariant every other, group in bay.groups {
+      catches.get(group.name) == if other < at { fleet.catches[other] } else { none }
+    }
+
     if found is some(tons) { catches[bay.groups[at].name] = tons }
   }
 
@@ -87,17 +182,65 @@ fn load_group(group: SavedGroup) -> Group {
 }
 
 fn SavedBay.load_diet(self, group: SavedGroup) -> Diet? {
+  claim every bay: Bay {
+    every at in 0..bay.groups.size {
+      if @has_names_of(bay) and group.describes(bay, at) {
+        succeeds and result == bay.web.diets[at]
+      }
+    }
+  }
+
+  claim if succeeds and result is some(diet) { diet.shares.size == @groups.size }
+
+  named = try group.diet
   var shares = List.filled(@groups.size, 0)
-  for food, percent in try group.diet { shares[@position_of(food)] = percent.units }
+  for food, percent in named {
+    invariant shares.size == @groups.size
+    invariant if @groups.all_distinct(it => it.name) {
+      every at, it in @groups {
+        shares[at] == if _rest.has(it.name) { 0 } else { named.get(it.name)?.units else 0 }
+      }
+    }
+
+    shares[@position_of(food)] = percent.units
+  }
+
+  prove every bay: Bay {
+    every at in 0..bay.groups.size {
+      if @has_names_of(bay) and group.describes(bay, at) and bay.web.diets[at] is some(diet) {
+        shares == diet.shares
+      }
+    }
+  }
 
   some(Diet.of(shares) else fail BadFile { reason: "The diet of {group.name} doesn't total 100%." })
 }
 
 fn SavedBay.load_fleet(self, fleet: SavedFleet) -> Fleet {
+  claim every bay: Bay {
+    every original in bay.fleets {
+      if @has_names_of(bay) and fleet.describes(bay, original) { succeeds and result == original }
+    }
+  }
+
   var catches = List<Catch?>.filled(@groups.size, none)
-  for name, tons in fleet.catches { catches[@position_of(name)] = tons }
+  for name, tons in fleet.catches {
+    invariant catches.size == @groups.size
+    invariant if @groups.all_distinct(it => it.name) {
+      every at, it in @groups {
+        catches[at] == if _rest.has(it.name) { none } else { fleet.catches.get(it.name) }
+      }
+    }
+
+    catches[@position_of(name)] = tons
+  }
 
   Fleet { name: fleet.name, catches, across: fleet.across }
+}
+
+spec fn SavedBay.has_names_of(self, bay: Bay) -> Bool {
+  @groups.size == bay.groups.size
+    and every at, group in @groups { group.name == bay.groups[at].name }
 }
 
 fn SavedBay.position_of(self, name: Str) -> Size {

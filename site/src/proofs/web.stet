@@ -51,7 +51,7 @@ proof fn eats_below_its_level(web: Web, eater: Size) {
   }
 }
 
-proof fn levels_are_ranks(web: Web) {
+pub proof fn levels_are_ranks(web: Web) {
   claim are_ranked(web.diets, web.ranks()) and lead_to_plants(web.diets)
 
   prove every eater in 0..web.diets.size {
