@@ -48,3 +48,9 @@ test "the fullest bay that can be drawn can be opened again" {
   crowded.fleets.push(SavedFleet { name: "One more", catches: Map(), across: 0 })
   expect crowded.load() fails BadFile { reason: "It has more than 40 boxes." }
 }
+
+test "any name is saved as it's written" {
+  var bay = Example.textbook_chain.load()
+  bay.rename(:group(2), each(`"Sprats" \\ {fry}`, "tuna", "__proto__", "7", "鰯 🐟", "a\tb"))
+  expect from_text(to_text(bay)) == bay
+}

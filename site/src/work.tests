@@ -1,6 +1,9 @@
-// These draw things to do to the diet of Herring Bay's Seals. Shares are in tenths of a percent.
+// These draw things to do to Herring Bay, first to the diet of its Seals and then to all of it.
+// Shares are in tenths of a percent.
 import ./diet { Diet }
 import ./examples { Example }
+import ./groups { Across, Catch, Name, Rate, Weight }
+import ./saved
 
 const seals = 8
 
@@ -127,5 +130,87 @@ test "each change tries the pins afresh, and they give way from the oldest" (ste
 
     if is_pinned { pins.push(Pin { food, figure: share }) }
     expect work.pins == pins
+  }
+}
+
+// A number picks a box, or one of the groups. The edits from `rename` on are to the selected box.
+type Edit =
+  | add_group(Kind, food: u8)
+  | add_fleet
+  | select(box: u8)
+  | join(food: u8, box: u8)
+  | slide(box: u8, Across)
+  | rename(Name)
+  | set_figures(Weight, growth: Rate, appetite: Rate)
+  | set_portion(food: u8, Share, Catch?)
+  | toggle_pin(food: u8)
+  | remove
+
+type Edits = List<Edit> where it.size <= 40
+
+fn pick<T: Copy>(choices: [T], number: u8) -> T? { choices.get(Int(number) % max(choices.size, 1)) }
+
+// Does nothing if the page has no control for the edit.
+fn make_edit(edit work: Work, change: Edit) {
+  (boxes, foods) = (work.bay.nodes(), work.bay.positions())
+  match (change, copy work.selected) {
+    (:add_group(kind, food), _) =>
+      work.add_group(kind, if kind.is_plant() { none } else { pick(foods, food) })
+    (:add_fleet, _) => work.add_fleet()
+    (:select(box), _) => work.select(pick(boxes, box))
+    (:join(food, box), _) => work.join(pick(foods, food) else return, pick(boxes, box) else return)
+    (:slide(box, across), _) => work.bay.move_to(pick(boxes, box) else return, across)
+    (:rename(name), some(node)) => work.bay.rename(node, name)
+    (:remove, some(node)) => work.remove(node)
+    (:set_figures(weight, growth, appetite), some(:group(at))) => {
+      work.bay.set_weight(at, weight)
+      work.bay.set_growth(at, growth)
+      if not work.bay.groups[at].kind.is_plant() { work.bay.set_appetite(at, appetite) }
+    }
+    (:set_portion(food, _, tons), some(:fleet(at))) =>
+      work.bay.set_catch(at, pick(foods, food) else return, tons)
+    (:set_portion(food, share, _), some(:group(at))) =>
+      work.set_share(at, pick_eaten(work, at, food) else return, share)
+    (:toggle_pin(food), some(:group(at))) =>
+      work.toggle_pin(at, pick_eaten(work, at, food) else return)
+    else => {}
+  }
+}
+
+fn pick_eaten(work: Work, eater: Size, number: u8) -> Size? {
+  pick(try work.bay.web.diets[eater]?.foods(), number)
+}
+
+// What an eater lost is spread in proportion, give or take what rounding each share passes on.
+fn check_spread(before: Bay, after: Bay) {
+  was_at = after.groups.filter_map(group => before.groups.find_where(it => it.name == group.name))
+  for eater, found in after.web.diets {
+    foods = found?.foods() else continue
+    left = was_at.sum(food => before.web.share(was_at[eater], food))
+    for food in foods {
+      share = before.web.share(was_at[eater], was_at[food])
+      expect (after.web.share(eater, food) * left - share * 1000).abs() < foods.size * left
+    }
+  }
+}
+
+test "after any edits, the pins are on the selected eater's foods, and the file reads back" (
+  edits: Edits,
+) {
+  var work = open_seals()
+  for change in edits {
+    // As on the page, an edit that's refused is thrown away.
+    var changed = copy work
+    make_edit(edit changed, change) catch _ { continue }
+    if change is :remove { check_spread(work.bay, changed.bay) }
+    work = changed
+
+    expect work.selected is none or work.selected is some(node) and work.bay.has(node)
+    expect Set.of(work.pins.map(pin => pin.food)).size == work.pins.size
+    for pin in work.pins {
+      expect work.selected is some(:group(eater)) and work.bay.web.share(eater, pin.food) > 0
+    }
+
+    expect saved.from_text(saved.to_text(work.bay)) == work.bay
   }
 }
