@@ -367,6 +367,13 @@ fn reshared(before: Diet, food: Size, share: Share, pins: [Pin]) -> Diet? {
 }
 
 pub fn Bay.is_joined(self, food: Size, taker: Node) -> Bool {
+  require food < @groups.size, @has(taker)
+  claim if taker is :group(eater) {
+    result == (@web.diets[eater] is some(diet) and diet.shares[food] != 0)
+  }
+
+  claim if taker is :fleet(at) { result != (@fleets[at].catches[food] is none) }
+
   match taker {
     :group(eater) => @web.share(eater, food) > 0
     :fleet(at) => @fleets[at].catches[food] is not none

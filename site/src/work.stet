@@ -10,6 +10,9 @@ import ./layout { Layout }
 pub data Work { bay: Bay, selected: Node? = none, pins: List<Pin> = [] }
 
 pub fn Work.select(edit self, node: Node?) {
+  claim @selected == node and identical(@bay, old @bay)
+  claim @pins == if node == old @selected { old @pins } else { [] }
+
   if node != @selected { @pins.clear() }
   @selected = node
 }
