@@ -46,6 +46,15 @@ test "a loop that eats all it grows spoils only the groups that depend on it" {
   expect is_near(behind_a_ton(bay, 1), [4.0, 1.0, 0.0])
 }
 
+test "a catch of nothing costs nothing, even if no plankton would be enough for a ton" {
+  var bay = chain()
+  bay.set_share(2, 2, 900)
+  supports = List.filled_by(3, group => Support.of(bay, group))
+  expect plankton_for(Fleet { name: "Boats", catches: [none, 2, 0], across: 0 }, supports) == 8.0
+  expect plankton_for(Fleet { name: "Boats", catches: [none, 2, 0.001], across: 0 }, supports)
+    is none
+}
+
 type Position = Int where 0 <= it < 7
 type SmallShare = Int where 1 <= it <= 300
 type Tenths = Int where 1 <= it <= 60
