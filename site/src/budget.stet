@@ -3,6 +3,8 @@ import ./bay { Bay }
 import ./diet { whole }
 import ./groups { Amount, Catch, Weight, least_amount, most_tons }
 
+part proofs/budget
+
 // Billionths of a ton a year. A weight, a rate and a share each count thousandths, so their product
 // is a whole number of these, and nothing in a budget is ever rounded.
 pub type Flow = i128
@@ -158,19 +160,6 @@ spec fn taken_by_others(bay: Bay, group: Size) -> Int {
   predation_on(bay, group) - meal(bay, group, group) + catch_of(bay, group)
 }
 
-proof fn own_meal_is_counted(bay: Bay, group: Size) {
-  require group < bay.groups.size
-  claim taken_by_others(bay, group) >= 0
-
-  eaters = range_list(0, bay.groups.size)
-  sum_differs_at(
-    eaters,
-    group,
-    eater => meal(bay, eater, group),
-    eater => if eater == group { 0 } else { meal(bay, eater, group) },
-  )
-}
-
 // What would be left of the group's production if this fleet caught this many kilograms of it.
 spec fn spare_at_catch(bay: Bay, fleet: Size, group: Size, units: Int) -> Int {
   require fleet < bay.fleets.size, group < bay.groups.size
@@ -220,20 +209,4 @@ pub proof fn the_catch_allowed_is_just_safe(bay: Bay, after: Bay, fleet: Size, g
     eater => meal(after, eater, group),
   )
   other_catches_stay(bay, after, fleet, group, bay.fleets.size)
-}
-
-proof fn other_catches_stay(bay: Bay, after: Bay, fleet: Size, group: Size, count: Int) {
-  require group < bay.groups.size,
-    after.has_set_catch(bay, fleet, group),
-    0 <= count <= bay.fleets.size
-  decreases count
-  claim after.fleets[..count].sum(boats => (boats.catches[group]?.units else 0) * 1_000_000)
-      - bay.fleets[..count].sum(boats => (boats.catches[group]?.units else 0) * 1_000_000)
-    == if fleet < count {
-      (after.fleets[fleet].tons(group).units - bay.fleets[fleet].tons(group).units) * 1_000_000
-    } else {
-      0
-    }
-
-  if count > 0 { other_catches_stay(bay, after, fleet, group, count - 1) }
 }
