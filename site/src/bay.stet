@@ -352,11 +352,7 @@ fn reshared(before: Diet, food: Size, share: Share, pins: [Pin]) -> Diet? {
 
     proof room_without_pins(before, food, share, pins[released..])
     if before.with_share(food, share, pins: pins[released..]) is some(after) {
-      prove after.holds(pins[released..], food)
-      prove identical(pins[0..], pins)
       prove released == 0 or not before.can_make_up(food, share, pins[0..])
-      prove released == 0 or not before.can_make_up(food, share, pins)
-      prove released > 0 or after.holds(pins, food)
       prove after.follows(pins, before, food, share)
       return after
     }

@@ -93,7 +93,6 @@ pub fn weight_needed(bay: Bay, group: Size) -> Weight? {
   if left_by_each <= 0 { return none }
 
   units = (wanted + left_by_each - 1) / left_by_each
-  prove every other in 1..=most_tons.units { (other * left_by_each >= wanted) == (other >= units) }
   Weight.of(Amount.units(max(try Int.of(units), 1)))
 }
 
@@ -203,10 +202,5 @@ pub proof fn the_catch_allowed_is_just_safe(bay: Bay, after: Bay, fleet: Size, g
     != (catch_allowed(bay, fleet, group) is some(allowed)
       and after.fleets[fleet].tons(group) <= allowed)
 
-  sum_same(
-    range_list(0, bay.groups.size),
-    eater => meal(bay, eater, group),
-    eater => meal(after, eater, group),
-  )
   other_catches_stay(bay, after, fleet, group, bay.fleets.size)
 }

@@ -67,6 +67,8 @@ pub fn solve(equations: [Equation]) -> List<Integer>? {
 
   last = equations.size
   pivot = equations.last() else return [Integer.from_int(1)]
+
+  // Grounded equations always get past this test, and leave a smaller set that's grounded too.
   prove every ranks: Ranks {
     if are_grounded(equations, ranks) { pivot[last].value() > 0 }
   } by {
@@ -131,9 +133,7 @@ fn reduce(equation: [Integer]) -> Reduced {
 
   factor = common.to_integer()
   var quotients = List<Integer>()
-  for at, number in equation {
-    invariant at == 0 or factor.value() != 0
-
+  for number in equation {
     quotient = divide_evenly(number, factor)
       else return Reduced { equation, factor: Integer.from_int(1) }
     quotients.push(quotient)

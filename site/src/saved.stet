@@ -41,10 +41,6 @@ pub fn SavedBay.load(self) -> Bay {
     fail BadFile { reason: "It has more than {max_boxes} boxes." }
   }
 
-  prove every bay: Bay {
-    if @describes(bay) { @has_names_of(bay) }
-  }
-
   members = @groups.map(load_group)
   diets = @groups.map(group => @load_diet(group))
   prove every bay: Bay {
@@ -157,7 +153,6 @@ fn save_fleet(bay: Bay, fleet: Fleet) -> SavedFleet {
 
   var catches = Map<Text, Catch>()
   for at, found in fleet.catches {
-    invariant every key, _ in catches { bay.groups.any(group => group.name == key) }
     invariant every other, group in bay.groups {
       catches.get(group.name) == if other < at { fleet.catches[other] } else { none }
     }
@@ -225,7 +220,6 @@ fn SavedBay.load_fleet(self, fleet: SavedFleet) -> Fleet {
 
   var catches = List<Catch?>.filled(@groups.size, none)
   for name, tons in fleet.catches {
-    invariant catches.size == @groups.size
     invariant if @groups.all_distinct(it => it.name) {
       every at, it in @groups {
         catches[at] == if _rest.has(it.name) { none } else { fleet.catches.get(it.name) }

@@ -63,7 +63,6 @@ pub proof fn only_food_has_no_room(diet: Diet, food: Size, share: Int) {
   require food < diet.shares.size
   claim if diet.shares[food] == whole and share < whole { not diet.has_room(food, share) }
 
-  sum_without(diet.shares, food, it => it)
   prove every other, portion in diet.shares {
     other == food or portion + diet.shares[food] <= whole
   }

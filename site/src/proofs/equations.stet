@@ -2,20 +2,9 @@
 // unknown leaves them grounded, by the same ranks.
 part of equations
 
-proof fn total_is_at_most(equation: [Integer], count: Int) {
-  require 0 <= count < equation.size, every other in 0..count { equation[other + 1].value() <= 0 }
-  decreases count
-  claim total(equation, count) <= 0
-  claim every other in 0..count { total(equation, count) <= equation[other + 1].value() }
-
-  if count > 0 { total_is_at_most(equation, count - 1) }
-}
-
 proof fn pivot_is_positive(pivot: [Integer], ranks: Ranks) {
   require is_grounded(pivot, pivot.size - 2, ranks)
   claim pivot.size >= 2 and pivot[pivot.size - 1].value() > 0
-
-  total_is_at_most(pivot, pivot.size - 2)
 }
 
 proof fn total_of_eliminated(equation: [Integer], pivot: [Integer], reduced: Reduced, count: Int) {
@@ -56,18 +45,9 @@ proof fn stays_grounded(
   (factor, weight, link) =
     (reduced.factor.value(), pivot[left + 1].value(), equation[left + 1].value())
   pivot_is_positive(pivot, ranks)
-  prove link <= 0
   total_of_eliminated(equation, pivot, reduced, left)
   prove total(equation, left + 1) == total(equation, left) + link
   prove total(pivot, left + 1) == total(pivot, left) + weight
-  sign_of_mix(
-    total(reduced.equation, left),
-    factor,
-    total(equation, left + 1),
-    total(pivot, left + 1),
-    weight,
-    link,
-  )
 
   prove every other in 0..left {
     if other != own {
