@@ -18,20 +18,17 @@ pub type Scale { top_halves: Integer, pub readonly height: Int }
 pub fn Scale.of(web: Web) -> Scale {
   claim result.suits(web)
 
-  // Rounding up keeps the scale still while a slider moves a level a little.
-  var top_halves = Integer.from_int(8)
+  var highest = web.denominator.mul_int(4)
   for at, level in web.numerators {
-    invariant top_halves.value() >= 8
-    invariant every done in web.numerators[..at] {
-      2 * done.value() <= top_halves.value() * web.denominator.value()
-    }
+    invariant highest.value() >= 4 * web.denominator.value()
+    invariant every done in web.numerators[..at] { done.value() <= highest.value() }
+    invariant highest.value() <= 8 * web.denominator.value() or not is_shallow(web)
 
-    invariant top_halves.value() <= 16 or not is_shallow(web)
-
-    halves = quotient(level.mul_int(2).sub_int(1), web.denominator).add_int(1)
-    if halves.compare(top_halves) > 0 { top_halves = halves }
+    if level.compare(highest) > 0 { highest = level }
   }
 
+  // Rounding up keeps the scale still while a slider moves a level a little.
+  top_halves = quotient(highest.mul_int(2).sub_int(1), web.denominator).add_int(1)
   room_for_levels = 70 * (min(top_halves.to_int() else 16, 16) - 2)
   Scale { top_halves, height: max(max(room_for_levels, 490), web.diets.size * 36) }
 }
@@ -56,7 +53,7 @@ pub fn Scale.heights(self, web: Web) -> List<Int> {
     every b, other_y in result { are_in_order(web, a, y, b, other_y) }
   }
 
-  heights = web.numerators.map(level => @y_of(level, web.denominator))
+  heights = @place(web.numerators, web.denominator)
   prove every group, y in heights { top_y <= y <= top_y + @height } by {
     if web.diets[group] is not none { eaters_are_above_plants(web, group) }
     level_is_in_the_water(self, web.numerators[group].value(), web.denominator.value(), y)
@@ -90,21 +87,25 @@ pub spec fn are_in_order(web: Web, a: Int, y: Int, b: Int, other_y: Int) -> Bool
 pub fn Scale.marks(self) -> List<Mark> {
   highest = (@top_halves.to_int() else Int.max_value()) / 2
   step = highest.ceil_div(10)
-  List.filled_by((highest - 1) / step + 1, at => Mark {
-    level: 1 + at * step,
-    y: @y_of(Integer.from_int(1 + at * step), Integer.from_int(1)),
-  })
+  levels = List.filled_by((highest - 1) / step + 1, at => 1 + at * step)
+  heights = @place(levels.map(level => Integer.from_int(level)), Integer.from_int(1))
+  List.filled_by(levels.size, at => Mark { level: levels[at], y: heights[at] })
 }
 
-fn Scale.y_of(self, numerator: Integer, denominator: Integer) -> Int {
+// Returns the y of each level, given as a numerator over the one denominator.
+fn Scale.place(self, numerators: [Integer], denominator: Integer) -> List<Int> {
   proved require denominator.value() > 0
-  claim @is_nearest(result, numerator.value(), denominator.value())
+  claim result.size == numerators.size
+  claim every at, y in result { @is_nearest(y, numerators[at].value(), denominator.value()) }
 
-  depth = @top_halves.mul(denominator).sub(numerator.mul_int(2)).mul_int(@height)
+  // This runs as a box is dragged, so all that the levels share is worked out once.
   span = @top_halves.sub_int(2).mul(denominator)
-  top_y
-    + (quotient(depth.mul_int(2).add(span), span.mul_int(2)).to_int()
-      else panic("the scale reaches every level"))
+  start = @top_halves.mul(denominator).mul_int(2 * @height).add(span)
+  divisor = span.mul_int(2)
+  numerators.map(numerator => {
+    depth = quotient(start.sub(numerator.mul_int(4 * @height)), divisor)
+    top_y + (depth.to_int() else panic("the scale reaches every level"))
+  })
 }
 
 // Whether y is the nearest pixel to top_y + height × (top level − level) ÷ (top level − 1).
