@@ -38,29 +38,51 @@ These are proved, for every bay that the page can hold. The files are in site/sr
 
 | Rule | Where |
 |-|-|
+| **Every bay** | |
 | Every animal has a diet, and no plant has. | bay.stet |
+| No two boxes have the same name, and there are at most 40. A new name is refused only if another box has it. | bay.stet |
 | A diet totals exactly 100%, and no share is negative. | diet.stet |
 | A plant's level is 1. An eater's is exactly one more than the weighted average of its food's, through any loops, and is never below 2. | web.stet, equations.stet |
-| A group is overdrawn when predation and catch together exceed its production, and only then. Nothing is rounded on the way. | budget.stet |
-| Setting a share gives that food just that share and leaves the other diets alone, or else is refused and changes nothing. | bay.stet |
-| Setting a share puts every other pinned share at its figure if the unpinned ones can make up the difference, keeping at least 0.1% each. | bay.stet, diet.stet |
-| A share that's set above 0 becomes the newest pin, at that figure. | work.stet |
-| Setting a share, or adding or dropping a food, leaves that diet's other pins with their figures and their order. | work.stet |
+| The levels are always found if every animal's food leads back to a plant. Any other web is refused. | web.stet, equations.stet |
+| **Budgets** | |
+| A group is overdrawn when predation and catch together exceed its production, and only then. Nothing is rounded on the way, and nothing overflows. | budget.stet |
+| The weight that's suggested is the least that balances the budget, and the catch is the most. There's no suggestion only if no figure that could be entered would do. | budget.stet |
+| **Shares and pins** | |
+| Setting a share gives that food just that share, adds or drops no other, and leaves the other diets, the groups' figures and the catches alone. Or else it's refused, and the bay is unchanged. | bay.stet, work.stet |
+| An animal's share is refused only if the diet couldn't total 100% with at least 0.1% for each other food, or would no longer lead back to a plant. A pin is never the reason. | bay.stet, work.stet |
+| A new arrow is refused only if it points at a plant. It sets the food's share to 10%, or starts a catch and leaves the other catches alone. | bay.stet, work.stet |
+| Setting a share, or adding or dropping a food, puts every other pinned share at its figure if the unpinned ones can make up the difference, keeping at least 0.1% each. If they can't, pins give way from the oldest, and only until the rest fit. | diet.stet, work.stet |
+| Each of those changes leaves that diet's other pins with their figures and their order. | work.stet |
+| A share that's set above 0 becomes the newest pin, at that figure. So does one whose pin is clicked on. Clicking a pin moves no share, and selecting another box clears the pins. | work.stet |
 | If setting a share or dropping a food leaves every food pinned, at figures that total 100%, the diet is exactly those figures. | work.stet |
-| Spreading the boxes out keeps each at its height, and leaves none covering another. | layout.stet |
+| **Adding and removing** | |
+| Adding a box leaves every other's figures, shares and catches as they were. It's refused only if the bay is full, an animal is given no food, or a plant is given one. | bay.stet, work.stet |
+| Removing a box always works, and takes with it just the groups whose food would no longer lead back to a plant. | bay.stet, web.stet |
+| Those that are left keep their figures, their catches and their remaining foods. A diet that lost no food keeps its shares, and in one that did, no share that's left falls. | bay.stet, work.stet |
+| **Saving** | |
+| The record that's made of a bay always loads again, with the same names, figures, diets, catches and places. A plant's appetite, which counts for nothing, isn't kept. | saved.stet |
+| **The chart** | |
+| A group with a higher level is never placed lower. While no level is above 8, one that's higher by 0.01 is placed higher. Past that, close levels may share a height. | layout.stet, scale.stet |
+| No box covers another or leaves the chart. Fleets are above the surface, and groups below it. | layout.stet |
 
-These are only tested.
+The proofs stop at the calls that the page makes, and take Stet's libraries at their word. Most say
+nothing of a call that panics. Removing a box, giving a new group its level, and working out a budget
+and its suggestions are proved not to, given enough memory and stack.
 
-- That a change to a diet is refused only when it has to be, and that the other shares keep their
-  proportions.
+That a pin is on a food which the eater eats is checked at run time, whenever a diet changes. That
+the page never holds any other pin is only tested.
+
+These are only tested too.
+
+- That the shares which make up a difference keep their proportions, after a share is set or a food
+  is removed from the bay.
 - That each entry in a field sets its share, and that the page keeps the pins from one entry to the
   next. A diet that's typed in relies on both to come out as it was entered.
-- That the oldest pin is the one to give way, and that adding a food tries the pins afresh.
-- Clicking a pin on and off, and the note that gives its figure.
+- The note that gives a pin's figure, and the warning that names the groups which would starve.
 - The plankton behind a ton and a fleet's totals, which are worked out in floating point.
-- The weight or catch that's suggested to balance a budget.
-- Turning an exact level into a printed figure and a height on the chart.
-- Removing groups, reading what's typed, Undo, saving, and all that the page draws and does.
+- Turning an exact level or budget into a printed figure, and the chart's lines of whole levels.
+- Writing a bay's record as JSON, reading it back, and the reasons that a file is refused.
+- Reading what's typed, Undo, the browser's storage, and all that the page draws and does.
 
 ## Where the brief was silent
 
@@ -84,7 +106,8 @@ These are only tested.
 | Part | Files in site/src |
 |-|-|
 | Rules, with no vars or views | diet, equations, web, groups, bay, budget, support, work, saved, examples |
-| Geometry and numbers, likewise | layout, geometry, arrows, figures |
+| Geometry and numbers, likewise | layout, scale, geometry, arrows, figures |
+| The longer lemmas behind the claims | proofs/ |
 | State and what changes it | session, dragging, removing, keys |
 | Views | app, and the rest |
 
