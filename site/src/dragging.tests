@@ -68,10 +68,15 @@ test "Escape puts a box back, and letting go then does nothing" {
   expect tab.bounding_box("Select Seals").x == before and tab.is_disabled("Undo")
 }
 
-test "a finger can draw an arrow, and a touch that's cancelled draws none" {
+fn open_touch_screen() -> BrowserTab {
   tab = open_blank_tab()
   tab.add_touch_screen()
   tab.visit("/")
+  tab
+}
+
+test "a finger can draw an arrow, and a touch that's cancelled draws none" {
+  tab = open_touch_screen()
   for is_cancelled in [true, false] {
     tab.finger_down("Draw an arrow from Crabs", 12.0, 12.0)
     tab.finger_move("Select Seals", 60.0, 30.0)
@@ -83,6 +88,18 @@ test "a finger can draw an arrow, and a touch that's cancelled draws none" {
   tab.type("Appetite", "5")
   tab.tap("Select Cod")
   expect tab.value("Name") == "Cod" and tab.texts(css(".ledger li"))[2] == "Eaten by Seals 27 t"
+}
+
+test "a figure that's typed is kept when a finger then draws an arrow to another box" {
+  tab = open_touch_screen()
+  tab.tap("Select Seals")
+  tab.type("Appetite", "5")
+  tab.finger_down("Draw an arrow from Crabs", 12.0, 12.0)
+  tab.finger_move("Select Krill", 60.0, 30.0)
+  tab.finger_up()
+  expect arrows_to(tab, "Krill") == ["63%", "27%", "10%"]
+  tab.tap("Select Seals")
+  expect tab.value("Appetite") == "5"
 }
 
 test "a click on an arrow's label selects its eater, and one on the water keeps what was typed" {
