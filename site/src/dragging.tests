@@ -68,8 +68,8 @@ test "Escape puts a box back, and letting go then does nothing" {
   expect tab.bounding_box("Select Seals").x == before and tab.is_disabled("Undo")
 }
 
-fn open_touch_screen() -> BrowserTab {
-  tab = open_blank_tab()
+fn open_touch_screen(browser: Str = "tab") -> BrowserTab {
+  tab = open_blank_tab(browser: browser)
   tab.add_touch_screen()
   tab.visit("/")
   tab
@@ -100,6 +100,40 @@ test "a figure that's typed is kept when a finger then draws an arrow to another
   expect arrows_to(tab, "Krill") == ["63%", "27%", "10%"]
   tab.tap("Select Seals")
   expect tab.value("Appetite") == "5"
+}
+
+type Touch = drag_knob | tap_knob | drag_box | drag_slider | tap_slider
+
+fn touch(tab: BrowserTab, how: Touch) {
+  (from, to) = match how {
+    :drag_knob => ("Draw an arrow from Crabs", "Select Krill")
+    :drag_box => ("Select Krill", "Select Krill")
+    :drag_slider => ("Slide the share of Herring", "Slide the share of Herring")
+    :tap_slider => return tab.tap("Slide the share of Crabs")
+    :tap_knob => {
+      tab.tap("Draw an arrow from Crabs")
+      return tab.tap("Select Krill")
+    }
+  }
+
+  tab.finger_down(from, 12.0, 12.0)
+  tab.finger_move(to, 60.0, 12.0)
+  tab.finger_up()
+}
+
+test "whatever a finger does after typing, the bay is the same as if Enter had come first" {
+  set_time_limit(120s)
+  (field, how) = (each("Name", "Appetite", "Share of Krill"), each(Touch.all))
+  saves = [true, false].map(is_entered => {
+    tab = open_touch_screen(browser: "entered {is_entered}")
+    tab.tap("Select Cod")
+    tab.type(field, "40")
+    if is_entered { tab.press("enter") }
+    touch(tab, how)
+    tab.stored(:local, "bay")
+  })
+
+  expect saves[0] is not none and saves[1] == saves[0]
 }
 
 test "a click on an arrow's label selects its eater, and one on the water keeps what was typed" {
