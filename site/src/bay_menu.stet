@@ -10,7 +10,6 @@ import ./controls { IconButton }
 import ./examples { Example }
 import ./saved
 import ./session
-import ./work { Work }
 
 // The fullest bay takes a fraction of this.
 const most_file_bytes = 1_000_000
@@ -57,7 +56,7 @@ action open(bay: Bay) {
     if not is_sure { return }
   }
 
-  session.change(work => work = Work { bay })
+  session.open(bay)
 }
 
 action open_file(file: File) {

@@ -1,7 +1,7 @@
 .chart { position: relative; height: 85vw; border-radius: 16px; overflow: hidden; }
 @media screen and (width >= 900px) { .chart { height: 100%; } }
 
-#web { display: block; width: 100%; overflow: visible; user-select: none; touch-action: none; }
+#web { display: block; width: 100%; overflow: visible; outline: none; user-select: none; touch-action: none; }
 .floor { fill: #061e2f; }
 .sky { fill: light-dark(#d9eef3, #1b3345); }
 

@@ -18,6 +18,7 @@ pub view Chart() {
         id="web"
         viewBox="0 0 {session.chart.width} {session.chart.height}"
         role="group"
+        tabindex="-1"
         aria-label="Groups by trophic level"
         on.pointerup={dragging.release()}
         on.pointercancel={dragging.cancel()}

@@ -1,5 +1,6 @@
 // Small controls that several panels share.
 import icons { Icon }
+import page
 import widgets/menus { Menu, MenuItem }
 import widgets/toasts
 import ./figures { exact, read_exact }
@@ -24,7 +25,7 @@ pub view AmountField(
   on.enter: Amount,
 ) {
   // `on.beforeinput` sets this, since a field with an `on.input` isn't left until after a press
-  // on the chart. Its entry would then cancel the drag that the press began.
+  // on the chart.
   var is_typing = false
 
   fn enter(typed: Str) {
@@ -60,12 +61,17 @@ pub view AmountField(
 
 // `on.slide` should call `session.try_out`. However the drag ends, it's kept as one step of Undo.
 pub view Slider(label: Str, position: Int, least: Int, most: Int, on.slide: Int, ...input) {
+  var id = page.uuid()
+
+  // A finger that drags doesn't move the focus, so the press does, to end any entry in a field.
   <input
+    id="slider-{@id}"
     type="range"
     aria-label={label}
     min={least}
     max={most}
     value={position.clamp(least, most)}
+    on.pointerdown={Window.focus("slider-{@id}")}
     on.input={on.slide(value)}
     on.change={session.keep_trial()}
     on.pointerup={session.keep_trial()}

@@ -20,8 +20,9 @@ type Slide { node: Node, pressed_x: F64, start_x: Int, scale: F64, has_moved: Bo
 var begun: Gesture? = none
 var begun_in = 0
 
-// A gesture ends if the bay changes under it, as by Undo, since its positions are then out of date.
-live gesture = if @begun_in == session.version { @begun } else { none }
+// A gesture ends if the boxes change under it, as by Undo, since its positions are then out of
+// date. It outlasts a new figure, which its own press may have entered.
+live gesture = if @begun_in == session.lineup { @begun } else { none }
 
 // The food whose arrow is being drawn, and the place on the chart that the arrow has reached.
 pub live source: Size? = match @gesture {
@@ -33,7 +34,7 @@ pub live reached: Point? = if @gesture is some(:drawing(_, _, tip)) { tip } else
 pub live target = if @reached is some(tip) { box_at(tip) } else { none }
 
 pub fn press_box(node: Node, event: PointerEvent) {
-  event.stop_propagation()
+  take_press(event)
   if event.button != 0 or @source is not none { return }
   scale = chart_scale() else return
   begin(:sliding(Slide {
@@ -45,7 +46,7 @@ pub fn press_box(node: Node, event: PointerEvent) {
 }
 
 pub fn press_knob(food: Size, event: PointerEvent) {
-  event.stop_propagation()
+  take_press(event)
   if event.button == 0 { begin(:drawing(food, on_screen(event), none)) }
 }
 
@@ -93,9 +94,15 @@ pub fn back_out() {
   if @gesture is none { session.select(none) } else { cancel() }
 }
 
+// A finger that drags doesn't move the focus, so what's typed in a field would never be entered.
+fn take_press(event: PointerEvent) {
+  event.stop_propagation()
+  if event.touch or event.pen { Window.focus("web") }
+}
+
 fn begin(gesture: Gesture) {
   @begun = gesture
-  @begun_in = session.version
+  @begun_in = session.lineup
 }
 
 fn join(food: Size, taker: Node) {

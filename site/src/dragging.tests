@@ -1,4 +1,4 @@
-import test_tabs { BrowserTab, css, open_blank_tab, open_tab }
+import test_tabs { BrowserTab, css, open_blank_tab, open_tab, role }
 import ./helpers { arrows_to, open_at }
 
 with test_tabs
@@ -40,6 +40,15 @@ test "an arrow is dropped if its food is removed" {
   expect arrows_to(tab, "Cod").size == 4 and tab.value("Name") == "Cod"
 }
 
+test "an arrow is dropped if another bay is opened, even one with as many boxes" {
+  tab = open_tab("/")
+  tab.press_in("Draw an arrow from Crabs", "enter")
+  expect tab.count(css(".prompt")) == 1
+  tab.click("New")
+  tab.click("Example: Polar Sound")
+  expect tab.count(css(".prompt")) == 0
+}
+
 // Holds a box, and moves the pointer to the right and down. Returns how far the box has moved.
 fn pull(tab: BrowserTab, box: Str) -> (F64, F64) {
   before = tab.bounding_box(box)
@@ -68,8 +77,8 @@ test "Escape puts a box back, and letting go then does nothing" {
   expect tab.bounding_box("Select Seals").x == before and tab.is_disabled("Undo")
 }
 
-fn open_touch_screen(browser: Str = "tab") -> BrowserTab {
-  tab = open_blank_tab(browser: browser)
+fn open_touch_screen() -> BrowserTab {
+  tab = open_blank_tab()
   tab.add_touch_screen()
   tab.visit("/")
   tab
@@ -123,17 +132,24 @@ fn touch(tab: BrowserTab, how: Touch) {
 
 test "whatever a finger does after typing, the bay is the same as if Enter had come first" {
   set_time_limit(120s)
-  (field, how) = (each("Name", "Appetite", "Share of Krill"), each(Touch.all))
-  saves = [true, false].map(is_entered => {
-    tab = open_touch_screen(browser: "entered {is_entered}")
-    tab.tap("Select Cod")
-    tab.type(field, "40")
-    if is_entered { tab.press("enter") }
-    touch(tab, how)
-    tab.stored(:local, "bay")
-  })
+  tab = open_touch_screen()
+  how = each(Touch.all)
+  tab.tap("Select Cod")
+  for field in ["Name", "Appetite", "Share of Krill"] {
+    saves = [true, false].map(is_entered => {
+      tab.type(field, "10")
+      if is_entered { tab.press("enter") }
+      touch(tab, how)
+      found = tab.stored(:local, "bay")
 
-  expect saves[0] is not none and saves[1] == saves[0]
+      // The entry is one step, and what the finger did is another.
+      for _ in 0..2 { tab.press_in(role(:button, "Undo"), "enter") }
+      expect tab.is_disabled(role(:button, "Undo"))
+      found
+    })
+
+    expect saves[0] is not none and saves[1] == saves[0]
+  }
 }
 
 test "a click on an arrow's label selects its eater, and one on the water keeps what was typed" {

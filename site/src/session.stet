@@ -24,8 +24,8 @@ var history = History<Work>.new(max_steps: 200)
 // What a drag would do if it ended now.
 var trial: Work? = none
 
-// This goes up whenever the bay is changed for good.
-pub var version = 0
+// This goes up whenever a position may have come to mean another box.
+pub var lineup = 0
 
 live shown = @trial else @kept
 
@@ -68,34 +68,42 @@ pub fn keep_trial() {
 
 pub fn drop_trial() { @trial = none }
 
+pub fn open(bay: Bay) {
+  change(work => work = Work { bay })
+  @lineup += 1
+}
+
 pub fn undo() {
-  if @history.undo(edit @kept) { note_change() }
+  if @history.undo(edit @kept) { note_travel() }
 }
 
 pub fn redo() {
-  if @history.redo(edit @kept) { note_change() }
+  if @history.redo(edit @kept) { note_travel() }
 }
 
 fn keep(take next: Work) {
   before = replace(edit @kept, next)
   if before.bay == @kept.bay { return }
 
+  if before.bay.nodes() != @kept.bay.nodes() { @lineup += 1 }
   @history.record(before)
-  note_change()
+  save()
 }
 
-fn note_change() {
-  @stored.set(SavedBay.of(@kept.bay))
+fn note_travel() {
   @trial = none
-  @version += 1
+  @lineup += 1
+  save()
 }
+
+fn save() { @stored.set(SavedBay.of(@kept.bay)) }
 
 // Undo is cleared, since it would otherwise erase the other tab's work.
 fn follow_other_tab() {
   @kept = Work { bay: load_checked(@stored.value) }
   @history.clear()
   @trial = none
-  @version += 1
+  @lineup += 1
 }
 
 fn read_stored(text: Str) -> SavedBay? {
