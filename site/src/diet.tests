@@ -30,6 +30,12 @@ test "a small share isn't rounded away" {
   expect diet([500, 499, 1]).with_share(0, 999) is none
 }
 
+test "trace foods don't take their 0.1% from just one of the others" {
+  traces = List.filled(10, 1)
+  after = diet([0, 495, 495] + traces).with_share(0, 900)
+  expect after?.shares == [900, 45, 45] + traces
+}
+
 test "an only food stays at 100%" { expect Diet.only(1, 3).with_share(1, each(0, 999)) is none }
 
 test "setting a share to what it is changes nothing" (weights: List<Share>) {
