@@ -36,6 +36,21 @@ pub fn Diet.only(food: Size, size: Size) -> Diet {
   Diet { shares }
 }
 
+// Whether one food has no more than its due beside another, given the shares that they had before.
+// Each may have been rounded to the nearest 0.1%, and none goes below that.
+pub spec fn is_in_proportion(share: Int, was: Int, other: Int, other_was: Int) -> Bool {
+  opaque
+
+  share <= 1 or (2 * share - 1) * other_was <= (2 * other + 1) * was
+}
+
+// A food that was eaten less than another never overtakes it, and equal ones stay within 0.1%.
+pub proof fn proportions_keep_the_order(share: Int, was: Int, other: Int, other_was: Int) {
+  require is_in_proportion(share, was, other, other_was), 0 < was, 0 < other
+  claim if was < other_was { share <= other }
+  claim if was == other_was { share <= other + 1 }
+}
+
 // Returns a diet in the proportions of `weights`, or none if they're all 0.
 pub fn Diet.in_proportion(weights: [Int]) -> Diet? {
   require every weight in weights { weight >= 0 }
@@ -44,6 +59,8 @@ pub fn Diet.in_proportion(weights: [Int]) -> Diet? {
     diet.shares.size == weights.size
       and every at, weight in weights { diet.eats(at) == (weight > 0) }
   }
+
+  claim if result is some(diet) { are_in_proportion(diet.shares, weights) }
 
   // Rounding never takes from a weight, so those that already total 100% are left as they are.
   claim if result is some(diet) and weights.sum() <= 1000 {
@@ -96,16 +113,27 @@ pub fn Diet.keeping(self, kept: [Size]) -> Diet? {
   Diet.in_proportion(weights)
 }
 
-// Whether this diet has just those foods of the `larger` that are `kept`. None of their shares is
-// smaller, and they're all as they were if no food was lost.
+// Whether this diet has just those foods of the `larger` that are `kept`, in the same proportions.
+// None of their shares is smaller, and they're all as they were if no food was lost.
 pub spec fn Diet.is_part_of(self, larger: Diet, kept: [Size]) -> Bool {
   has_lost = any food, share in larger.shares { share > 0 and not kept.has(food) }
-  is_selection(kept, larger.shares.size) and @shares.size == kept.size and every at, food in kept {
-    if has_lost and larger.shares[food] > 0 {
-      @shares[at] >= larger.shares[food]
-    } else {
-      @shares[at] == larger.shares[food]
+  is_selection(kept, larger.shares.size)
+    and @shares.size == kept.size
+    and every at, food in kept {
+      if has_lost and larger.shares[food] > 0 {
+        @shares[at] >= larger.shares[food]
+      } else {
+        @shares[at] == larger.shares[food]
+      }
     }
+    and are_in_proportion(@shares, kept.map(food => larger.shares[food]))
+}
+
+pub spec fn are_in_proportion(shares: [Int], before: [Int]) -> Bool {
+  opaque
+
+  shares.size == before.size and every a, share in shares {
+    every b, other in shares { is_in_proportion(share, before[a], other, before[b]) }
   }
 }
 
@@ -142,6 +170,19 @@ pub spec fn Diet.holds(self, pins: [Pin], food: Size) -> Bool {
   }
 }
 
+// Whether the unpinned foods, other than this one, are in the proportions that they had `before`.
+pub spec fn Diet.spreads(self, before: Diet, pins: [Pin], food: Size) -> Bool {
+  opaque
+
+  @shares.size == before.shares.size and every a, share in @shares {
+    every b, other in @shares {
+      if a != food and b != food and figure_of(a, pins) is none and figure_of(b, pins) is none {
+        is_in_proportion(share, before.shares[a], other, before.shares[b])
+      }
+    }
+  }
+}
+
 // Whether this is the diet `before`, with one food at a new share, and no other added or dropped.
 pub spec fn Diet.is_reshared(self, before: Diet, food: Size, share: Int, pins: [Pin]) -> Bool {
   food < @shares.size
@@ -149,7 +190,7 @@ pub spec fn Diet.is_reshared(self, before: Diet, food: Size, share: Int, pins: [
     and @shares[food] == share
     and (every other, was in before.shares { other == food or (@shares[other] > 0) == (was > 0) })
     and (if before.can_make_up(food, share, pins) {
-      @holds(pins, food)
+      @holds(pins, food) and @spreads(before, pins, food)
     } else {
       @follows(pins, before, food, share)
     })
@@ -162,6 +203,7 @@ pub spec fn Diet.follows(self, pins: [Pin], before: Diet, food: Size, share: Int
 
   any released in 0..=pins.size {
     @holds(pins[released..], food)
+      and @spreads(before, pins[released..], food)
       and every fewer in 0..released { not before.can_make_up(food, share, pins[fewer..]) }
   }
 }
@@ -173,7 +215,9 @@ pub fn Diet.with_share(self, food: Size, share: Share, pins: [Pin] = []) -> Diet
   require every pin in pins { pin.food < @shares.size and @eats(pin.food) }
   claim (result is not none) == @can_make_up(food, share, pins)
   claim if result is some(diet) {
-    diet.shares.size == @shares.size and diet.shares[food] == share
+    diet.shares.size == @shares.size
+      and diet.shares[food] == share
+      and diet.spreads(self, pins, food)
   }
 
   claim if result is some(diet) {
@@ -220,6 +264,8 @@ fn divide(total: Int, weights: [Int]) -> List<Int>? {
       0 <= parts[at] <= total and (parts[at] > 0) == (weights[at] > 0)
     }
   }
+
+  claim if result is some(parts) { are_in_proportion(parts, weights) }
 
   spec extra = total - weights.sum()
   claim if result is some(parts) and extra >= 0 {
