@@ -53,7 +53,7 @@ pub proof fn proportions_keep_the_order(share: Int, was: Int, other: Int, other_
 
 // Returns a diet in the proportions of `weights`, or none if they're all 0.
 pub fn Diet.in_proportion(weights: [Int]) -> Diet? {
-  require every weight in weights { weight >= 0 }
+  require every weight in weights { 0 <= weight <= whole }
   claim (result is not none) == (1 <= weights.count(weight => weight > 0) <= 1000)
   claim if result is some(diet) {
     diet.shares.size == weights.size
@@ -252,10 +252,10 @@ fn add_each(a: [Int], b: [Int]) -> List<Int> {
   sums
 }
 
-// Divides `total` in proportion to `weights`. A weight above 0 gets at least 1, so that rounding
-// never rubs out an arrow.
+// Divides `total` in proportion to `weights`, a unit at a time, which is Webster's method. A weight
+// above 0 gets at least 1, so that rounding never rubs out an arrow.
 fn divide(total: Int, weights: [Int]) -> List<Int>? {
-  require every weight in weights { weight >= 0 }
+  require total <= whole, every weight in weights { 0 <= weight <= whole }
   spec least = weights.count(weight => weight > 0)
   claim (result is not none) == (if least == 0 { total == 0 } else { total >= least })
   claim if result is some(parts) { parts.size == weights.size and parts.sum() == total }
@@ -272,37 +272,55 @@ fn divide(total: Int, weights: [Int]) -> List<Int>? {
     every at, weight in weights { weight <= parts[at] <= weight + extra }
   }
 
-  var takers = weights.count(weight => weight > 0)
+  takers = weights.count(weight => weight > 0)
   if total < takers or (takers == 0 and total > 0) { return none }
 
-  var parts = List<Int>(), left = total
-  for at, weight in weights {
-    invariant parts.size == at and parts.sum() + left == total
-    invariant takers == weights[at..].count(it => it > 0)
-    invariant takers <= left <= total and (takers > 0 or left == 0)
-    invariant every done in 0..at {
-      0 <= parts[done] <= total and (parts[done] > 0) == (weights[done] > 0)
+  // Any start will do that's in proportion and within the total.
+  var parts: List<Int> = if total >= weights.sum() {
+    weights
+  } else {
+    weights.map(weight => min(weight, 1))
+  }
+
+  proof count_is_within_sum(weights)
+  for given in parts.sum()..total {
+    invariant parts.size == weights.size and parts.sum() == given
+    invariant every at, weight in weights {
+      0 <= parts[at] <= given and (parts[at] > 0) == (weight > 0)
     }
 
     invariant if extra >= 0 {
-      0 <= left - weights[at..].sum() <= extra
-        and every done in 0..at { weights[done] <= parts[done] <= weights[done] + extra }
+      every at, weight in weights { weight <= parts[at] <= weight + given - weights.sum() }
     }
 
-    if weight == 0 {
-      parts.push(0)
-      continue
-    }
+    invariant are_in_proportion(parts, weights)
 
-    takers -= 1
-    weight_left = weights[at..].sum()
-    nearest = (weight * left + weight_left / 2) / weight_left
-    proof nearest_is_fair(weight, weight_left, left, nearest)
-    proof count_is_within_sum(weights[at + 1..])
-    part = if takers == 0 { left } else { nearest.clamp(1, left - takers) }
-    parts.push(part)
-    left -= part
+    parts[next_due(parts, weights)] += 1
   }
 
   parts
+}
+
+// Returns the position of the part that would be the first to round up, if they all grew in
+// proportion. A tie goes to the earliest.
+fn next_due(parts: [Int], weights: [Int]) -> Size {
+  proved require 0 < parts.size == weights.size,
+    parts.all(part => 0 <= part <= whole),
+    weights.all(weight => 0 <= weight <= whole)
+  claim never panics
+  claim result < parts.size and every at, weight in weights {
+    weight * (2 * parts[result] + 1) <= weights[result] * (2 * parts[at] + 1)
+  }
+
+  var best = 0
+  for at, weight in weights {
+    invariant 0 <= best < parts.size
+    invariant every seen in 0..at {
+      weights[seen] * (2 * parts[best] + 1) <= weights[best] * (2 * parts[seen] + 1)
+    }
+
+    if weight * (2 * parts[best] + 1) > weights[best] * (2 * parts[at] + 1) { best = at }
+  }
+
+  best
 }

@@ -14,7 +14,7 @@ test "the other foods make up the difference in proportion" {
 }
 
 test "thirds still total 100%" {
-  expect Diet.in_proportion([1, 1, 1])?.shares == [333, 334, 333]
+  expect Diet.in_proportion([1, 1, 1])?.shares == [334, 333, 333]
   expect Diet.in_proportion([0, 0]) is none
 }
 

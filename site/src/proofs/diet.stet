@@ -1,14 +1,6 @@
 // Lemmas about dividing up a diet.
 part of diet
 
-// With more to give out than was asked for, each gets its weight, and at most all of the excess.
-proof fn nearest_is_fair(weight: Int, weight_left: Int, left: Int, nearest: Int) {
-  require 0 < weight <= weight_left,
-    left >= 0,
-    nearest == (weight * left + weight_left / 2) / weight_left
-  claim if left >= weight_left { weight <= nearest <= weight + left - weight_left }
-}
-
 proof fn count_is_within_sum(weights: [Int]) {
   require every weight in weights { weight >= 0 }
   claim weights.count(weight => weight > 0) <= weights.sum()
