@@ -79,6 +79,15 @@ test "a slide shows as it goes, keeps the proportions, and is one step of Undo" 
   expect arrows_to(tab, "Crabs") == ["25%", "70%", "5%"] and tab.is_disabled("Undo")
 }
 
+test "a slider that's moved up and back with the keys leaves the diet as it was" {
+  tab = open_at("Cod")
+  for key in ["right", "left"] {
+    for _ in 0..60 { tab.press_in("Slide the share of Krill", key) }
+  }
+
+  expect shares(tab, cod_foods) == ["25", "50", "20", "5"]
+}
+
 test "one eater's pins aren't carried to the next" {
   tab = open_at("Seals")
   tab.click("Pin Herring")
