@@ -1,6 +1,9 @@
+import random
 import test_tabs { BrowserTab, css, role }
 import ./diet { Pin }
+import ./examples { Example }
 import ./helpers { arrows_to, box_figures, enter, open_at }
+import ./work { Work }
 
 with test_tabs
 
@@ -373,4 +376,29 @@ test "entries are pinned, and a whole diet in any order is kept" (
   }
 
   expect cod_diet(tab) == entered
+}
+
+test "a slider's diet depends on where it's left, and not on the way there" {
+  set_time_limit(120s)
+  tab = open_at("Cod")
+  cod = 7
+  foods: List<Size> = [3, 5, 6, cod]
+  var rng = random.new(each(1, 2, 3)), work = Work { bay: Example.herring_bay.load() }
+  for turn in 0..6 {
+    // A turn is one slider's. It comes after another's, or after something else has been done.
+    food = turn / 2
+    before = copy work
+    for _ in 0..5 {
+      percent = 1 + rng.below(99)
+      tab.type("Slide the share of {cod_foods[food]}", "{percent}")
+      work = copy before
+      work.set_share(cod, foods[food], percent * 10)
+      expect cod_diet(tab) == foods.map(at => work.bay.web.share(cod, at))
+    }
+
+    if turn % 2 == 0 {
+      tab.click(role(:button, "Pin {cod_foods[food]}"))
+      work.toggle_pin(cod, foods[food])
+    }
+  }
 }
