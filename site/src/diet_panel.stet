@@ -41,7 +41,7 @@ view Portion(eater: Size, food: Size, share: Int) {
         least={1}
         most={99}
         disabled={share == whole}
-        on.slide={session.try_out(work => work.set_share(eater, food, value * 10))}
+        on.slide={session.try_out(:portion(food), work => work.set_share(eater, food, value * 10))}
       />
     </span>
     <span class="input">

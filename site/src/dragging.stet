@@ -116,7 +116,7 @@ fn slide_to(slide: Slide, pointer_x: F64) {
 
   @begun = Gesture.sliding(Slide { ..slide, has_moved: true })
   across = session.chart.within(slide.start_x + (travel * slide.scale).round().to_int_clamped())
-  session.try_out(work => work.bay.move_to(slide.node, across))
+  session.try_out(:box(slide.node), work => work.bay.move_to(slide.node, across))
 }
 
 fn box_at(point: Point) -> Node? {

@@ -52,7 +52,8 @@ view Haul(fleet: Size, group: Size, caught: Catch) {
         least={0}
         most={100}
         on.slide={session.try_out(
-          work => work.bay.set_catch(fleet, group, account.part_of_production(value))
+          :portion(group),
+          work => work.bay.set_catch(fleet, group, account.part_of_production(value)),
         )}
       />
     </span>

@@ -21,6 +21,13 @@ live stored = storage.slot(
 var kept = Work { bay: load_checked(@stored.value) }
 var history = History<Work>.new(max_steps: 200)
 
+// What can be slid: the selected box's share or catch of a group, or a box on the chart.
+pub type Handle = portion(Size) | box(Node)
+
+// The handle that was slid last, and the work from before it first moved. This lasts until
+// something else is done.
+var slid: (Handle, Work)? = none
+
 // What a drag would do if it ended now.
 var trial: Work? = none
 
@@ -44,7 +51,7 @@ pub fn select(node: Node?) { change(work => work.select(node)) }
 
 // Makes a change as one step of Undo. If the bay refuses it, this says why.
 pub fn change(make_change: fn(edit Work) fails Refusal) {
-  @trial = none
+  end_slide()
   var changed = @kept
   make_change(edit changed) catch refusal {
     toasts.show(refusal.explanation(), kind: :warning)
@@ -54,10 +61,12 @@ pub fn change(make_change: fn(edit Work) fails Refusal) {
   keep(changed)
 }
 
-// Shows a change without keeping it. Each try starts afresh, so a slider that's pushed to its end
-// and brought back leaves the other shares as they were.
-pub fn try_out(make_change: fn(edit Work) fails Refusal) {
-  var changed = @kept
+// Shows a change without keeping it. Each try of a handle starts from where its first did, even if
+// some were kept on the way, as a key's are. So a slider that's pushed to its end and brought back
+// leaves the other shares as they were.
+pub fn try_out(handle: Handle, make_change: fn(edit Work) fails Refusal) {
+  var changed = if @slid is some((last, start)) and last == handle { start } else { @kept }
+  @slid = (handle, changed)
   make_change(edit changed) catch _ { return }
   @trial = changed
 }
@@ -90,8 +99,13 @@ fn keep(take next: Work) {
   save()
 }
 
-fn note_travel() {
+fn end_slide() {
   @trial = none
+  @slid = none
+}
+
+fn note_travel() {
+  end_slide()
   @lineup += 1
   save()
 }
@@ -102,7 +116,7 @@ fn save() { @stored.set(SavedBay.of(@kept.bay)) }
 fn follow_other_tab() {
   @kept = Work { bay: load_checked(@stored.value) }
   @history.clear()
-  @trial = none
+  end_slide()
   @lineup += 1
 }
 

@@ -23,6 +23,21 @@ test "two tabs share the bay, and neither can undo the other's work" {
   expect box_figures(first, "Cod")[1] == "75% used" and first.is_disabled("Undo")
 }
 
+test "sliding again never takes back what Undo or another tab did in between" {
+  tab = open_at("Cod")
+  enter(tab, "Growth rate", "1.2")
+  tab.type("Slide the share of Krill", "40")
+  if each(true, false) {
+    for _ in 0..2 { tab.click("Undo") }
+  } else {
+    enter(open_at("Cod"), "Growth rate", "0.8")
+    tab.press_in("Select Cod", "enter")
+  }
+
+  tab.type("Slide the share of Krill", "50")
+  expect tab.value("Growth rate") == "0.8" and tab.value("Share of Krill") == "50"
+}
+
 test "a damaged save is reported and set aside" {
   tab = open_tab("/")
   damaged = Example.textbook_chain.file.replace(`"Anchovies": 100`, `"Anchovies": 50`)
