@@ -1,5 +1,5 @@
 import test_tabs { css }
-import ./helpers { box_figures, enter, open_at }
+import ./helpers { arrows_to, box_figures, enter, open_at }
 
 with test_tabs
 
@@ -63,4 +63,12 @@ test "an animal that grows more than it eats gets a warning" {
   expect tab.count(css(".alert")) == 0
   enter(tab, "Growth rate", "4")
   expect tab.has_text(css(".alert"), "This grows more than it eats")
+}
+
+test "a click straight after typing lands, though the entry brings up that warning" {
+  tab = open_at("Cod")
+  _ = tab.bounding_box("Add a food")  // A click can only miss in a browser that has a layout.
+  tab.type("Growth rate", "4")
+  tab.click("Stop eating Krill")
+  expect arrows_to(tab, "Cod").size == 3
 }
