@@ -72,3 +72,17 @@ test "a click straight after typing lands, though the entry brings up that warni
   tab.click("Stop eating Krill")
   expect arrows_to(tab, "Cod").size == 3
 }
+
+test "no figure that's entered moves the diet's controls" {
+  set_time_limit(120s)
+  tab = open_at("Cod")
+  tab.resize(each(1280, 320), 2000)
+  controls = css("[aria-label=Diet] :is(button, input)")
+  places = tab.bounding_boxes(controls)
+  for field in ["Name", "Living weight", "Growth rate", "Appetite", "Share of Krill"] {
+    for typed in ["0.1", "99.7", "lots", "1"] {
+      enter(tab, field, typed)
+      expect tab.bounding_boxes(controls) == places
+    }
+  }
+}
