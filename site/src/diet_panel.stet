@@ -59,7 +59,7 @@ view Portion(eater: Size, food: Size, share: Int) {
       }
     </span>
     // The two empty handlers capture the pointer, so that a click lands even if the entry that it
-    // ends brings up a warning above, and moves the pin.
+    // ends drops a food above, and moves the pin.
     <IconButton
       icon={icons.pin}
       label="Pin {name}"

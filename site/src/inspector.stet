@@ -40,10 +40,10 @@ view GroupPanel(at: Size) {
   <Figures at={at}/>
   if group.kind.is_plant() {
     <p class="working"><b>"Level 1."</b>" Plant life makes its own food."</p>
-  } else if group.growth > group.appetite {
-    <p class="alert warning">
-      "This grows more than it eats, which no animal can. Check the two rates."
-    </p>
+  } else {
+    <small class="caution warning" class.unseen={group.growth <= group.appetite}>
+      "This grows more than it eats, which no animal can."
+    </small>
   }
   if session.bay.web.diets[at] is some(diet) { <DietPanel eater={at} diet={diet}/> }
   <BudgetPanel at={at}/>

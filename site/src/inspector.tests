@@ -60,9 +60,10 @@ test "Undo goes back to the box that was changed, and Redo repeats the change" {
 
 test "an animal that grows more than it eats gets a warning" {
   tab = open_at("Cod")
-  expect tab.count(css(".alert")) == 0
+  warning = "This grows more than it eats, which no animal can."
+  expect not tab.is_visible(warning)
   enter(tab, "Growth rate", "4")
-  expect tab.has_text(css(".alert"), "This grows more than it eats")
+  expect tab.is_visible(warning)
 }
 
 test "a click straight after typing lands, though the entry brings up that warning" {
