@@ -68,6 +68,15 @@ test "a box follows the pointer sideways at any zoom, and keeps its level" {
   expect tab.is_disabled("Undo")
 }
 
+test "a box can be slid with the keyboard" {
+  tab = open_at("Krill")
+  before = tab.bounding_box("Select Krill")
+  tab.press("shift+right")
+  expect tab.bounding_box("Select Krill").x > before.x
+  tab.press("shift+left")
+  expect tab.bounding_box("Select Krill") == before
+}
+
 test "Escape puts a box back, and letting go then does nothing" {
   tab = open_tab("/")
   before = tab.bounding_box("Select Seals").x
