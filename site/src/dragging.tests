@@ -1,5 +1,7 @@
 import test_tabs { BrowserTab, css, open_blank_tab, open_tab, role }
+import ./examples { Example }
 import ./helpers { arrows_to, open_at }
+import ./layout { Layout }
 
 with test_tabs
 
@@ -75,6 +77,28 @@ test "a box can be slid with the keyboard" {
   expect tab.bounding_box("Select Krill").x > before.x
   tab.press("shift+left")
   expect tab.bounding_box("Select Krill") == before
+}
+
+fn across(tab: BrowserTab, name: Str) -> Int {
+  place = tab.attribute(css(".node:has([aria-label='Select {name}'])"), "transform") else ""
+  place.replace("translate(", "").cut(' ').0.to_int() else panic("every box is translated")
+}
+
+test "the keys take any box as far as a drag would, past any that are in its way" {
+  set_time_limit(120s)
+  bay = Example.herring_bay.load()
+  node = each(Node.group(1), Node.group(3), Node.group(6), Node.fleet(0), Node.fleet(1))
+  (key, way) = each(("shift+left", -1), ("shift+right", 1))
+  var dragged = copy bay
+  dragged.move_to(node, Layout.of(bay).within(way * 10_000))
+
+  name = bay.name_of(node)
+  tab = open_at(name)
+  while way * across(tab, name) < way * Layout.of(dragged).spot(node).x {
+    before = across(tab, name)
+    tab.press(key)
+    expect way * across(tab, name) > way * before
+  }
 }
 
 test "Escape puts a box back, and letting go then does nothing" {
