@@ -25,7 +25,7 @@ only in Chromium.
   the newest pin, even if it's the figure that was shown. If no share moves, that adds no step to
   Undo. Passing through a field pins nothing, and nor does an entry that's refused.
 - **Drag a box's green knob** to whatever eats or catches it, which may be its own kind. Or click the
-  knob and then the box. Drag a box sideways to tidy the chart.
+  knob and then the box. Drag a box sideways to tidy the chart, or press Shift and ← or → on it.
 - **Add** brings in a plant, an animal or a fleet. **New** has an empty bay and three examples, whose
   figures are made up.
 - **Budgets** and **Diets** show the same bay as tables, and the budgets can be downloaded as CSV.

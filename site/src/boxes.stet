@@ -25,6 +25,7 @@ pub view NodeBox(node: Node) {
       on.pointerdown={dragging.press_box(node, event)}
       on.pointermove={dragging.move(event)}
       on.click={dragging.click_box(node)}
+      on.keydown={dragging.press_key(node, event)}
       on.keydown.enter={dragging.click_box(node)}
       on.keydown.space.prevent={dragging.click_box(node)}
     >

@@ -9,6 +9,8 @@ import ./session
 const box_slack = 5.0
 const knob_slack = 16.0
 
+const key_step = 30
+
 type Gesture =
   | sliding(Slide)
   | drawing(food: Size, pressed: Point, tip: Point?)
@@ -55,6 +57,19 @@ pub fn choose_taker(food: Size) { begin(:choosing(food)) }
 pub fn click_box(node: Node) {
   food = @source else return session.select(node)
   join(food, node)
+}
+
+// Shift and an arrow key slide a box. Without Shift, the arrows pan the chart.
+pub fn press_key(node: Node, event: KeyEvent) {
+  step = match event.key {
+    "ArrowLeft" if event.shift => -key_step
+    "ArrowRight" if event.shift => key_step
+    else => return
+  }
+
+  event.prevent_default()
+  event.stop_propagation()
+  session.change(work => work.nudge(node, step))
 }
 
 pub fn move(event: PointerEvent) {

@@ -35,5 +35,6 @@ pub view HelpDialog(on.close) {
     </p>
     <h3>"Keys"</h3>
     <shortcuts.Sheet commands={keys.commands}/>
+    <p>"Tab goes from box to box, and Shift with ← or → slides the one that you're on."</p>
   </Dialog>
 }

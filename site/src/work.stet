@@ -137,6 +137,22 @@ pub fn Work.remove(edit self, node: Node) {
   @bay.remove(node)
 }
 
+// Moves a box sideways by `step`, or by as many steps as it takes to pass a box that's in the way.
+pub fn Work.nudge(edit self, node: Node, step: Int) {
+  require step != 0
+
+  chart = Layout.of(@bay)
+  start = chart.spot(node).x
+  var moved = @bay
+  for steps in 1..=chart.width / step.abs() {
+    moved.move_to(node, chart.within(start + steps * step))
+    if (Layout.of(moved).spot(node).x - start) * step > 0 {
+      @bay = moved
+      return
+    }
+  }
+}
+
 fn Work.settle(edit self, newcomer: Node) {
   @bay.move_to(newcomer, Layout.of(@bay).roomiest(newcomer))
   @select(newcomer)
