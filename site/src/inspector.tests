@@ -48,6 +48,24 @@ test "a box can be renamed, but not to another's name" {
   expect tab.texts(css("#web .overdrawn .name")) == ["Hake"]
 }
 
+test "a pasted space of any kind doesn't make another box's name a new one" {
+  tab = open_at("Cod")
+  enter(tab, "Name", each("Herring\u{a0}", "\u{3000}Herring"))
+  expect tab.texts(css("#web .overdrawn .name")) == ["Cod"]
+  expect tab.is_visible("There's already a box called Herring.")
+}
+
+test "a long name is cut to as many letters in any alphabet" {
+  tab = open_at("Cod")
+  (name, shown) = each(
+    ("Atlantic cod, first year", "Atlantic cod, fir…"),
+    ("Треска атлантическая", "Треска атлантичес…"),
+  )
+
+  enter(tab, "Name", name)
+  expect tab.texts(css("#web .overdrawn .name")) == [shown]
+}
+
 test "Undo goes back to the box that was changed, and Redo repeats the change" {
   tab = open_at("Cod")
   enter(tab, "Growth rate", "1.2")
