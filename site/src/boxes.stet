@@ -113,7 +113,7 @@ view Card(name: Str, kind: Kind?) {
 
 // A long name is squeezed a little, and then cut short.
 view Name(name: Str) {
-  shown = if name.char_count() > 19 { "{name.first_bytes(17)}…" } else { "{name}" }
+  shown = if name.char_count() > 19 { "{name.first_chars(17)}…" } else { "{name}" }
   squeezed: Int? = if likely_width(shown) > text_width { text_width } else { none }
 
   <text class="name" x={text_left} y="-7" textLength={squeezed} lengthAdjust="spacingAndGlyphs">

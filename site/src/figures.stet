@@ -1,4 +1,5 @@
 // How numbers are written for people.
+import unicode
 import ./budget { Budget }
 import ./diet { Percent }
 import ./groups { Amount }
@@ -26,7 +27,7 @@ pub fn exact(amount: Amount) -> Text { tidy(amount.text()) }
 // Reads a figure as `exact` writes it. A comma has to mark thousands, so "0,800" isn't taken
 // for 800.
 pub fn read_exact(typed: Str) -> Amount? {
-  (digits, fraction) = typed.trim().cut('.')
+  (digits, fraction) = unicode.trim(typed).cut('.')
   whole = if digits.is_empty() and (fraction else "") != "" {
     0
   } else {
@@ -77,5 +78,6 @@ expect [0, 1, 500, 999, 1000, 1001, 50_000].map(predation => used(Budget {
 })) == ["0%", "<1%", "50%", "<100%", "100%", ">100%", ">999%"]
 
 expect read_exact(" 12,000.25 ") == 12_000.25 and read_exact(".5") == 0.5
+expect read_exact("250\u{a0}") == 250
 expect read_exact(each("", ".", "0,800", "1,5", "-1", "1e3", "0.0001", "lots")) is none
 expect [2.0, 3.045, 1001.0].map(level) == ["2.00", "3.05", "1,001"] and rounded(1.005) == "1.01"

@@ -1,5 +1,6 @@
 // The panel beside the chart, which is about the selected box, or else the whole bay.
 import icons { Icon }
+import unicode
 import ./budget_panel { BudgetPanel }
 import ./controls { AmountField, IconButton }
 import ./diet_panel { DietPanel }
@@ -57,7 +58,7 @@ view Title(node: Node, kind: Kind?) {
       class="title"
       aria-label="Name"
       value={session.bay.name_of(node)}
-      on.change={session.change(work => work.bay.rename(node, value.trim()))}
+      on.change={session.change(work => work.bay.rename(node, unicode.trim(value)))}
     />
     <IconButton icon={icons.x} label="Back to the whole bay" on.click={session.select(none)}/>
   </header>

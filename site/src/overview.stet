@@ -1,4 +1,5 @@
 // What the inspector says about the whole bay, while no box is selected.
+import unicode
 import ./budget { Budget, tons }
 import ./budget_panel { BudgetBar }
 import ./figures { rounded }
@@ -14,7 +15,7 @@ pub view Overview() {
     class="title"
     aria-label="Name of the bay"
     value={session.bay.name}
-    on.change={session.change(work => work.bay.name = value.trim())}
+    on.change={session.change(work => work.bay.name = unicode.trim(value))}
   />
   if session.is_save_unreadable {
     <p class="alert warning">
