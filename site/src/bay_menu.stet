@@ -50,7 +50,7 @@ action open(bay: Bay) {
   if is_own_work {
     is_sure = await dialog.confirm(
       "Replace {session.bay.name}?",
-      detail: "Undo can bring it back until you leave this page. To keep it for longer, save it to a file first.",
+      detail: "Undo can bring it back for a while, but not after you leave this page or work in another tab. To keep it, save it to a file first.",
       accept: "Replace",
     )
     if not is_sure { return }
