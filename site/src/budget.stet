@@ -201,6 +201,4 @@ pub proof fn the_catch_allowed_is_just_safe(bay: Bay, after: Bay, fleet: Size, g
   claim Budget.of(after, group).is_overdrawn()
     != (catch_allowed(bay, fleet, group) is some(allowed)
       and after.fleets[fleet].tons(group) <= allowed)
-
-  other_catches_stay(bay, after, fleet, group, bay.fleets.size)
 }

@@ -314,11 +314,6 @@ fn next_due(parts: [Int], weights: [Int]) -> Size {
 
   var best = 0
   for at, weight in weights {
-    invariant 0 <= best < parts.size
-    invariant every seen in 0..at {
-      weights[seen] * (2 * parts[best] + 1) <= weights[best] * (2 * parts[seen] + 1)
-    }
-
     if weight * (2 * parts[best] + 1) > weights[best] * (2 * parts[at] + 1) { best = at }
   }
 

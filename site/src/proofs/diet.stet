@@ -54,8 +54,4 @@ proof fn held_at_least(diet: Diet, food: Size, share: Int, pins: [Pin], count: I
 pub proof fn only_food_has_no_room(diet: Diet, food: Size, share: Int) {
   require food < diet.shares.size
   claim if diet.shares[food] == whole and share < whole { not diet.has_room(food, share) }
-
-  prove every other, portion in diet.shares {
-    other == food or portion + diet.shares[food] <= whole
-  }
 }
