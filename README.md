@@ -12,6 +12,19 @@ only in Chromium.
     stet prove          # proves the claims
     stet release        # writes the site to site/dist
 
+## Questions for the owner
+
+1. **Should names that differ only in capitals or inner spaces count as the same?** Today "Herring"
+   and "herring" can be two boxes. Refusing that would also refuse any saved bay that has such a pair.
+2. **Should the plankton figure be exact about a loop that just breaks even?** It's worked out in
+   floating point, so finely tuned rates can show hundreds of trillions of tons where the answer is
+   "No amount is enough". Exact sums would make the sliders slower in a large bay.
+3. **Should the chart's scale bend for a keen cannibal?** It's linear, so Cod that eat 99% cod reach a
+   level over 100, and squash the rest of the bay into about one row. The printed levels are right.
+4. **Should a comma be read as a decimal point?** Today it marks thousands, so "1,500" is 1500 and
+   "0,8" is refused. A phone whose keypad has only a comma can't enter a fraction.
+5. **Should "No amount is enough" sort as the largest figure?** In Budgets it comes last either way.
+
 ## Using it
 
 - **Click a box** to enter its living weight, growth rate, appetite and diet, or a fleet's catches.
@@ -21,6 +34,8 @@ only in Chromium.
   that figure while the share differs. They're all tried afresh whenever you set a share, or add or
   drop a food. Unpinning forgets the figure, and moves no share. Levels, budgets and saved files use
   the shares shown.
+- **Slide a share** with the pointer or the keys. Until you do something else, each position is worked
+  out from the diet as it was before the slider first moved, so sliding back undoes the rounding.
 - **Enter a share** by pressing Enter in its field, or by typing there and then leaving. It becomes
   the newest pin, even if it's the figure that was shown. If no share moves, that adds no step to
   Undo. Passing through a field pins nothing, and nor does an entry that's refused.
@@ -31,6 +46,7 @@ only in Chromium.
 - **Budgets** and **Diets** show the same bay as tables, and the budgets can be downloaded as CSV.
 
 The browser keeps one bay between visits. Save it to a file to keep several, or to hand one in.
+Undo holds 200 steps, and is cleared by a reload or by a change in another tab.
 
 ## The rules
 
@@ -40,7 +56,7 @@ These are proved, for every bay that the page can hold. The files are in site/sr
 |-|-|
 | **Every bay** | |
 | Every animal has a diet, and no plant has. | bay.stet |
-| No two boxes have the same name, and there are at most 40. A new name is refused only if another box has it. | bay.stet |
+| No two boxes have the same name, and there are at most 40. A name of up to 120 bytes that isn't blank is refused only if another box has it, letter for letter. | bay.stet |
 | A diet totals exactly 100%, and no share is negative. | diet.stet |
 | A plant's level is 1. An eater's is exactly one more than the weighted average of its food's, through any loops, and is never below 2. | web.stet, equations.stet |
 | The levels are always found if every animal's food leads back to a plant. Any other web is refused. | web.stet, equations.stet |
@@ -53,12 +69,13 @@ These are proved, for every bay that the page can hold. The files are in site/sr
 | A new arrow is refused only if it points at a plant. It sets the food's share to 10%, or starts a catch and leaves the other catches alone. | bay.stet, work.stet |
 | Setting a share, or adding or dropping a food, puts every other pinned share at its figure if the unpinned ones can make up the difference, keeping at least 0.1% each. If they can't, pins give way from the oldest, and only until the rest fit. | diet.stet, work.stet |
 | Each of those changes leaves that diet's other pins with their figures and their order. | work.stet |
+| The shares that make up the difference keep their proportions, give or take rounding each to 0.1%, and none goes below that. A smaller one never overtakes a larger. | diet.stet, work.stet |
 | A share that's set above 0 becomes the newest pin, at that figure. So does one whose pin is clicked on. Clicking a pin moves no share, and selecting another box clears the pins. | work.stet |
 | If setting a share or dropping a food leaves every food pinned, at figures that total 100%, the diet is exactly those figures. | work.stet |
 | **Adding and removing** | |
 | Adding a box leaves every other's figures, shares and catches as they were. It's refused only if the bay is full, an animal is given no food, or a plant is given one. | bay.stet, work.stet |
 | Removing a box always works, and takes with it just the groups whose food would no longer lead back to a plant. | bay.stet, web.stet |
-| Those that are left keep their figures, their catches and their remaining foods. A diet that lost no food keeps its shares, and in one that did, no share that's left falls. | bay.stet, work.stet |
+| Those that are left keep their figures, their catches and their remaining foods. A diet that lost no food keeps its shares, and in one that did, those that are left keep their proportions in the same way, and none falls. | bay.stet, work.stet |
 | **Saving** | |
 | The record that's made of a bay always loads again, with the same names, figures, diets, catches and places. A plant's appetite, which counts for nothing, isn't kept. | saved.stet |
 | **The chart** | |
@@ -74,8 +91,7 @@ the page never holds any other pin is only tested.
 
 These are only tested too.
 
-- That the shares which make up a difference keep their proportions, after a share is set or a food
-  is removed from the bay.
+- That a slider works each position out from where it began.
 - That each entry in a field sets its share, and that the page keeps the pins from one entry to the
   next. A diet that's typed in relies on both to come out as it was entered.
 - The note that gives a pin's figure, and the warning that names the groups which would starve.
@@ -96,7 +112,8 @@ These are only tested too.
 - **"Plankton" means phytoplankton,** since zooplankton are themselves traced back to it. Seaweed is
   counted apart. The figure follows appetite ÷ growth rate down every path and round every loop, and
   leaves out production that nothing takes. So it isn't Ecopath's figure, which divides by ecotrophic
-  efficiency and drops loops. If a loop eats as much as it grows, the page says that no amount is enough.
+  efficiency and drops loops. If a loop eats as much as it grows, the page says that no amount is enough,
+  but see question 2.
 - **A fleet isn't an eater.** Its arrows carry tons a year, and it floats above the scale of levels.
 - **The bay is closed,** with no detritus and no migration.
 - Shares go to a tenth of a percent, and other figures to three places. A bay has at most 40 boxes.
