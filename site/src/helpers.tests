@@ -1,10 +1,19 @@
-import test_tabs { BrowserTab, css, open_tab }
+import test_tabs { BrowserTab, css, open_blank_tab, open_tab }
+import ./bay { Bay }
+import ./saved
 
 // Opens the page, and selects a box of the first example. A key does that without measuring
 // the chart, so the test needs no real browser.
 pub fn open_at(name: Str) -> BrowserTab {
   tab = open_tab("/")
   tab.press_in("Select {name}", "enter")
+  tab
+}
+
+pub fn open_bay(bay: Bay) -> BrowserTab {
+  tab = open_blank_tab()
+  tab.store(:local, "bay", saved.to_text(bay))
+  tab.visit("/")
   tab
 }
 

@@ -1,5 +1,6 @@
-import test_tabs { css, open_tab }
-import ./helpers { enter, open_at }
+import test_tabs { BrowserTab, css, open_tab, role }
+import ./helpers { enter, open_at, open_bay }
+import ./saved
 
 with test_tabs
 
@@ -36,4 +37,63 @@ test "the pyramid's tiers are drawn to scale" {
   tiers = open_at("Crabs").bounding_boxes(css(".pyramid i"))
   expect tiers.map(tier => (21.0 * tier.width / tiers[2].width).round_to(2))
     == [1.25, 3.5, 21.0, 3.58]
+}
+
+// At an appetite of 6.25, the Copepods and the Larvae eat exactly as much as they grow.
+const close_call = `
+  {
+    "name": "Close call",
+    "groups": [
+      {"name": "Plankton", "kind": "phytoplankton", "weight": 1000, "growth": 50, "across": 300},
+      {"name": "Copepods", "kind": "zooplankton", "weight": 10, "growth": 32.001, "appetite": 160,
+       "across": 300, "diet": {"Plankton": 79.9, "Copepods": 20, "Larvae": 0.1}},
+      {"name": "Larvae", "kind": "small_fish", "weight": 10, "growth": 1, "appetite": 6.25,
+       "across": 600, "diet": {"Plankton": 99.9, "Copepods": 0.1}}
+    ],
+    "fleets": [{"name": "Boats", "across": 300, "catches": {"Larvae": 1}}]
+  }
+  `
+
+fn open_close_call(appetite: Str) -> BrowserTab {
+  open_bay(saved.from_text(close_call.replace("6.25", appetite)))
+}
+
+// Returns the plankton behind a ton of each group, in Budgets and then in the CSV.
+fn plankton_columns(tab: BrowserTab) -> (List<Text>, List<Text>) {
+  tab.click(role(:tab, "Budgets"))
+  tab.click("Download CSV")
+  cells = tab.texts(css("tbody :is(th, td):not(:empty)"))
+  lines = tab.downloads()[0].text().replace("\"", "").lines()
+  (
+    cells.chunks(9).map(row => copy row[8]),
+    lines[1..].map(line => "{line.cut_last(',').1 else panic("a row has several cells")}"),
+  )
+}
+
+// Whether each figure is right to one part in a million.
+fn are_near(shown: [Text], expected: [F64]) -> Bool {
+  found = shown.filter_map(text => text.replace(",", "").to_float())
+  found.size == expected.size
+    and every at, tons in expected { found[at].is_near(tons, tons * 1e-6) }
+}
+
+test "a loop that just breaks even gets no figure anywhere" {
+  tab = open_close_call(each("6.25", "6.251"))
+  expect tab.texts(css(".cost b")) == ["1 t of Larvae No amount is enough"]
+  tab.press_in("Select Larvae", "enter")
+  expect tab.has_text(css(".alert"), "No amount of plankton is enough.")
+  tab.press_in("Select Boats", "enter")
+  expect tab.texts(css(".totals dd"))[2] == "No amount is enough"
+  (in_table, in_csv) = plankton_columns(tab)
+  expect in_table == ["No amount is enough", "No amount is enough", "1"]
+  expect in_csv == ["1", "", ""]
+}
+
+test "a loop that falls just short of that gets the right figure" {
+  tab = open_close_call("6.249")
+  tab.press_in("Select Boats", "enter")
+  expect tab.texts(css(".totals dd"))[2] == "5,031,968 t"
+  (in_table, in_csv) = plankton_columns(tab)
+  expect are_near(in_table, [805_242_751.0, 5_031_968.0, 1.0])
+  expect are_near(in_csv, [1.0, 805_242_751.0, 5_031_968.0])
 }
