@@ -1,4 +1,9 @@
-import ./groups { Amount, Catch }
+import big { Integer }
+import graph
+import random
+import ./diet { Pin }
+import ./equations
+import ./groups { Amount, Catch, Rate }
 
 // Zooplankton eat 4 t for each ton that they grow, and so do the large fish that eat them.
 fn chain() -> Bay {
@@ -154,4 +159,131 @@ test "a fleet's totals count each ton that it lands, and no other" (
   behind = plankton_for(fleet, List.filled_by(7, group => Support.of(bay, group)))
   expect (behind is none) == (plankton is none)
   expect agree((behind else 0.0) / max(landed, 1.0), (plankton else 0.0) / max(landed, 1.0))
+}
+
+// Works out what a ton of one group takes of each, with the proved solver and no rounding until the
+// end. The unknowns are the living weights at which each group grows just what's taken from it.
+fn balance_exactly(bay: Bay, caught: Size) -> List<F64>? {
+  size = bay.groups.size
+  beneath = graph.reachable([caught], eater => bay.web.diets[eater]?.foods() else [])
+  weights = try equations.solve(List.filled_by(size, food => {
+    var terms = List.filled(size + 1, 0)
+    if food == caught { terms[0] = -1 }
+    terms[food + 1] = bay.groups[food].growth.units * 1000
+    for eater in beneath {
+      terms[eater + 1] -= bay.groups[eater].appetite.units * bay.web.share(eater, food)
+    }
+
+    terms.map(Integer.from_int)
+  }))
+
+  List.filled_by(size, group => {
+    grown = weights[group + 1].mul_int(bay.groups[group].growth.units * 1000)
+    grown.divide_to_float(weights[0]) else F64.infinity()
+  })
+}
+
+// Whether a figure is right to one part in a million, or else both are past what the page prints.
+fn is_right(found: F64, exact: F64) -> Bool {
+  if exact > 1e305 { return found > 1e304 }
+  if 0.0 < exact < 1e-315 { return 0.0 <= found < 1e-314 }
+  found.is_near(exact, exact * 1e-6)
+}
+
+fn check_exactly(bay: Bay, caught: Size) {
+  (found, exact) = (Support.of(bay, caught), balance_exactly(bay, caught))
+  expect (found is none) == (exact is none)
+  (some(behind), some(tons)) = (found, exact) else return
+  for group in bay.positions() { expect is_right(behind.tons[group], tons[group]) }
+  for (kind, total) in [(Kind.phytoplankton, behind.plankton), (Kind.seaweed, behind.seaweed)] {
+    plants = bay.positions().filter(group => bay.groups[group].kind == kind)
+    expect is_right(total, plants.map(group => tons[group]).sum())
+  }
+}
+
+test "every figure is right, whatever the rates" (rates: [(Rate, Rate); 7], links: Links) {
+  var bay = tangle([Rates { growth: 1, appetite: 1 }; 7], links)
+  for at, (growth, appetite) in rates {
+    bay.set_growth(at, growth)
+    bay.set_appetite(at, appetite)
+  }
+
+  for caught in 0..7 { check_exactly(bay, caught) }
+}
+
+data Member { rank: Int, own: Int, next: Int }
+
+// Generated numbers lean to small and round ones, whose sums floats get exactly.
+fn draw_members(count: Size, seed: u64) -> List<Member> {
+  var rng = random.new(seed)
+  List.filled_by(count, _ => Member {
+    rank: 1 + rng.below(10.pow(1 + rng.below(4))),
+    own: rng.below(900),
+    next: 1 + rng.below(3),
+  })
+}
+
+// Each member eats plankton, its own kind and the next member. After what it eats of itself, a ton
+// of it takes the next one's rank over its own in tons of that, so the ring breaks even exactly.
+fn ring(members: [Member]) -> Bay {
+  var bay = Bay("Ring")
+  bay.add_group(:phytoplankton, none, 0)
+  for _ in members { bay.add_group(:krill, 0, 0) }
+  for at, member in members {
+    (eater, next) = (at + 1, (at + 1) % members.size)
+    appetite = members[next].rank
+    bay.set_appetite(eater, Amount.units(appetite * 1000))
+    bay.set_growth(eater, Amount.units(appetite * member.own + member.next * member.rank))
+    bay.set_share(eater, next + 1, member.next)
+    bay.set_share(eater, eater, member.own, pins: [Pin { food: next + 1, figure: member.next }])
+  }
+
+  bay
+}
+
+test "a ring has figures just when it grows more than it eats, however little more" (seed: u64) {
+  (size, extra_growth) = (each(2..6), each(-1, 0, 1))
+  var bay = ring(draw_members(size, seed))
+  bay.set_growth(1, Rate.of(Amount.units(bay.groups[1].growth.units + extra_growth)) else return)
+  bay.add_group(:seals, 1, 0)
+  bay.add_group(:shellfish, 0, 0)
+  for caught in bay.positions() {
+    is_over_ring = 1 <= caught <= size + 1
+    expect (Support.of(bay, caught) is none) == (is_over_ring and extra_growth <= 0)
+    check_exactly(bay, caught)
+  }
+}
+
+// How an animal feeds on the one before it. A ton of it takes 1e7, 1e10, 1 or 1e-10 t of that.
+type Rung = greedy | cannibal | even | frugal
+
+// Seaweed, plankton, and then an animal for each rung.
+fn ladder(rungs: [Rung]) -> Bay {
+  var bay = Bay("Ladder")
+  bay.add_group(:seaweed, none, 0)
+  bay.add_group(:phytoplankton, none, 0)
+  for at, rung in rungs {
+    eater = at + 2
+    bay.add_group(:krill, eater - 1, 0)
+    (growth, appetite): (Rate, Rate) = match rung {
+      :greedy => (0.001, 10_000)
+      :cannibal => (10, 9_999.999)
+      :even => (1, 1)
+      :frugal => (10_000, 0.001)
+    }
+
+    bay.set_growth(eater, growth)
+    bay.set_appetite(eater, appetite)
+    if rung == :cannibal { bay.set_share(eater, eater, 1) }
+    if rung == :frugal { bay.set_share(eater, 0, 999) }
+  }
+
+  bay
+}
+
+test "a figure is right though it, or one on the way to it, is too large or small for a float" {
+  set_time_limit(120s)
+  (low, high) = (each(Rung.all), each(Rung.all))
+  bay = ladder(List.filled(33, low) + List.filled(5, high))
+  for caught in [31, 34, 39] { check_exactly(bay, caught) }
 }
