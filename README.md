@@ -16,14 +16,11 @@ only in Chromium.
 
 1. **Should names that differ only in capitals or inner spaces count as the same?** Today "Herring"
    and "herring" can be two boxes. Refusing that would also refuse any saved bay that has such a pair.
-2. **Should the plankton figure be exact about a loop that just breaks even?** It's worked out in
-   floating point, so finely tuned rates can show hundreds of trillions of tons where the answer is
-   "No amount is enough". Exact sums would make the sliders slower in a large bay.
-3. **Should the chart's scale bend for a keen cannibal?** It's linear, so Cod that eat 99% cod reach a
+2. **Should the chart's scale bend for a keen cannibal?** It's linear, so Cod that eat 99% cod reach a
    level over 100, and squash the rest of the bay into about one row. The printed levels are right.
-4. **Should a comma be read as a decimal point?** Today it marks thousands, so "1,500" is 1500 and
+3. **Should a comma be read as a decimal point?** Today it marks thousands, so "1,500" is 1500 and
    "0,8" is refused. A phone whose keypad has only a comma can't enter a fraction.
-5. **Should "No amount is enough" sort as the largest figure?** In Budgets it comes last either way.
+4. **Should "No amount is enough" sort as the largest figure?** In Budgets it comes last either way.
 
 ## Using it
 
@@ -95,7 +92,8 @@ These are only tested too.
 - That each entry in a field sets its share, and that the page keeps the pins from one entry to the
   next. A diet that's typed in relies on both to come out as it was entered.
 - The note that gives a pin's figure, and the warning that names the groups which would starve.
-- The plankton behind a ton and a fleet's totals, which are worked out in floating point.
+- The plankton behind a ton, whether any amount is enough, and a fleet's totals. The tests compare the
+  first two with the proved solver's exact answers, on rings that just break even among other bays.
 - Turning an exact level or budget into a printed figure, and the chart's lines of whole levels.
 - Writing a bay's record as JSON, reading it back, and the reasons that a file is refused.
 - Reading what's typed, Undo, the browser's storage, and all that the page draws and does.
@@ -112,8 +110,11 @@ These are only tested too.
 - **"Plankton" means phytoplankton,** since zooplankton are themselves traced back to it. Seaweed is
   counted apart. The figure follows appetite ÷ growth rate down every path and round every loop, and
   leaves out production that nothing takes. So it isn't Ecopath's figure, which divides by ecotrophic
-  efficiency and drops loops. If a loop eats as much as it grows, the page says that no amount is enough,
-  but see question 2.
+  efficiency and drops loops.
+- **"No amount is enough"** means that a loop beneath the group eats at least as much as it grows,
+  judged exactly on the figures entered. Any other figure is right to one part in a million before
+  it's rounded for show. A loop that all but breaks even takes exact sums, and in a tangled bay of 40
+  boxes those add about a second to each change.
 - **A fleet isn't an eater.** Its arrows carry tons a year, and it floats above the scale of levels.
 - **The bay is closed,** with no detritus and no migration.
 - Shares go to a tenth of a percent, and other figures to three places. A bay has at most 40 boxes.
@@ -122,7 +123,7 @@ These are only tested too.
 
 | Part | Files in site/src |
 |-|-|
-| Rules, with no vars or views | diet, equations, web, groups, bay, budget, support, work, saved, examples |
+| Rules, with no vars or views | diet, equations, web, groups, bay, budget, meals, support, work, saved, examples |
 | Geometry and numbers, likewise | layout, scale, geometry, arrows, figures |
 | The longer lemmas behind the claims | proofs/ |
 | State and what changes it | session, dragging, removing, keys |

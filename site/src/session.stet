@@ -41,7 +41,7 @@ pub live selected = @shown.selected
 pub live pins = @shown.pins
 pub live levels = @bay.web.levels()
 pub live budgets = List.filled_by(@bay.groups.size, group => Budget.of(@bay, group))
-pub live supports = List.filled_by(@bay.groups.size, group => Support.of(@bay, group))
+pub live supports = Support.of_each(@bay)
 pub live chart = Layout.of(@bay)
 pub live is_save_unreadable = @stored.is_unreadable
 pub live can_undo = @history.can_undo()

@@ -14,6 +14,8 @@ fn chain() -> Bay {
   bay
 }
 
+fn behind_a_ton(bay: Bay, group: Size) -> List<F64>? { Support.of_each(bay)[group]?.tons }
+
 fn is_near(found: List<F64>?, expected: [F64]) -> Bool {
   tons = found else return false
   tons.map(it => it.round_to(9)) == expected
@@ -28,7 +30,7 @@ test "seaweed isn't counted as plankton" {
   var bay = chain()
   bay.add_group(:seaweed, none, 0)
   bay.set_share(2, 3, 250)
-  found = Support.of(bay, 2) else panic("there's no loop")
+  found = Support.of_each(bay)[2] else panic("there's no loop")
   expect (found.plankton, found.seaweed) == (12.0, 1.0)
 }
 
@@ -54,7 +56,7 @@ test "a loop that eats all it grows spoils only the groups that depend on it" {
 test "a catch of nothing costs nothing, even if no plankton would be enough for a ton" {
   var bay = chain()
   bay.set_share(2, 2, 900)
-  supports = List.filled_by(3, group => Support.of(bay, group))
+  supports = Support.of_each(bay)
   expect plankton_for(Fleet { name: "Boats", catches: [none, 2, 0], across: 0 }, supports) == 8.0
   expect plankton_for(Fleet { name: "Boats", catches: [none, 2, 0.001], across: 0 }, supports)
     is none
@@ -118,12 +120,12 @@ test "it agrees with following the meals back one at a time" (rates: [Rates; 7],
   for caught in 0..7 {
     match follow_meals(bay, rates, caught) {
       :die_away(total) => {
-        found = Support.of(bay, caught) else panic("the rounds died away")
+        found = Support.of_each(bay)[caught] else panic("the rounds died away")
         for group in 0..7 { expect agree(found.tons[group], total[group]) }
         expect agree(found.plankton, total[0] + total[5])
         expect agree(found.seaweed, total[2])
       }
-      :run_away => expect Support.of(bay, caught) is none
+      :run_away => expect Support.of_each(bay)[caught] is none
       :too_close_to_call => {}
     }
   }
@@ -156,7 +158,7 @@ test "a fleet's totals count each ton that it lands, and no other" (
     landed == 0.0
   }
 
-  behind = plankton_for(fleet, List.filled_by(7, group => Support.of(bay, group)))
+  behind = plankton_for(fleet, Support.of_each(bay))
   expect (behind is none) == (plankton is none)
   expect agree((behind else 0.0) / max(landed, 1.0), (plankton else 0.0) / max(landed, 1.0))
 }
@@ -191,7 +193,7 @@ fn is_right(found: F64, exact: F64) -> Bool {
 }
 
 fn check_exactly(bay: Bay, caught: Size) {
-  (found, exact) = (Support.of(bay, caught), balance_exactly(bay, caught))
+  (found, exact) = (Support.of_each(bay)[caught], balance_exactly(bay, caught))
   expect (found is none) == (exact is none)
   (some(behind), some(tons)) = (found, exact) else return
   for group in bay.positions() { expect is_right(behind.tons[group], tons[group]) }
@@ -249,7 +251,7 @@ test "a ring has figures just when it grows more than it eats, however little mo
   bay.add_group(:shellfish, 0, 0)
   for caught in bay.positions() {
     is_over_ring = 1 <= caught <= size + 1
-    expect (Support.of(bay, caught) is none) == (is_over_ring and extra_growth <= 0)
+    expect (Support.of_each(bay)[caught] is none) == (is_over_ring and extra_growth <= 0)
     check_exactly(bay, caught)
   }
 }
