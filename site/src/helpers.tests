@@ -1,5 +1,6 @@
 import test_tabs { BrowserTab, css, open_blank_tab, open_tab }
 import ./bay { Bay }
+import ./groups { Rate }
 import ./saved
 
 // Opens the page, and selects a box of the first example. A key does that without measuring
@@ -30,4 +31,31 @@ pub fn arrows_to(tab: BrowserTab, name: Str) -> List<Text> {
 pub fn enter(tab: BrowserTab, field: Str, text: Str) {
   tab.type(field, text)
   tab.press("enter")
+}
+
+// How an animal feeds on the one before it. A ton of it takes 1e7, 1e10, 1 or 1e-10 t of that.
+pub type Rung = greedy | cannibal | even | frugal
+
+// Seaweed, plankton, and then an animal for each rung.
+pub fn ladder(rungs: [Rung]) -> Bay {
+  var bay = Bay("Ladder")
+  bay.add_group(:seaweed, none, 0)
+  bay.add_group(:phytoplankton, none, 0)
+  for at, rung in rungs {
+    eater = at + 2
+    bay.add_group(:krill, eater - 1, 0)
+    (growth, appetite): (Rate, Rate) = match rung {
+      :greedy => (0.001, 10_000)
+      :cannibal => (10, 9_999.999)
+      :even => (1, 1)
+      :frugal => (10_000, 0.001)
+    }
+
+    bay.set_growth(eater, growth)
+    bay.set_appetite(eater, appetite)
+    if rung == :cannibal { bay.set_share(eater, eater, 1) }
+    if rung == :frugal { bay.set_share(eater, 0, 999) }
+  }
+
+  bay
 }

@@ -1,5 +1,5 @@
 import test_tabs { BrowserTab, css, open_tab, role }
-import ./helpers { enter, open_at, open_bay }
+import ./helpers { Rung, enter, ladder, open_at, open_bay }
 import ./saved
 
 with test_tabs
@@ -58,7 +58,7 @@ fn open_close_call(appetite: Str) -> BrowserTab {
   open_bay(saved.from_text(close_call.replace("6.25", appetite)))
 }
 
-// Returns the plankton behind a ton of each group, in Budgets and then in the CSV.
+// Returns the plankton behind a ton of each group, on Budgets' first page and then in the CSV.
 fn plankton_columns(tab: BrowserTab) -> (List<Text>, List<Text>) {
   tab.click(role(:tab, "Budgets"))
   tab.click("Download CSV")
@@ -96,4 +96,31 @@ test "a loop that falls just short of that gets the right figure" {
   (in_table, in_csv) = plankton_columns(tab)
   expect are_near(in_table, [805_242_751.0, 5_031_968.0, 1.0])
   expect are_near(in_csv, [1.0, 805_242_751.0, 5_031_968.0])
+}
+
+test "a figure of any size is printed, or else is said to be over 1e300" {
+  set_time_limit(120s)
+  (rung, count, a_ton, a_catch, in_full) = each<(Rung, Size, Str, Str, F64?)>(
+    (:cannibal, 29, "9.71e289", "9.71e286", 9.713_996e289),
+    (:cannibal, 30, "9.70e299", "9.70e296", 9.704_281e299),
+    (:cannibal, 37, "over 1e300", "over 1e300", none),
+    (:frugal, 1, "0.0000000001", "0.0000000000001", 1e-10),
+    (:frugal, 29, "1.00e-290", "1.00e-293", 1e-290),
+  )
+
+  var bay = ladder(List.filled(count, rung))
+  bay.rename(:group(count + 1), "Top")
+  bay.add_fleet(0)
+  bay.set_catch(0, count + 1, 0.001)
+  tab = open_bay(bay)
+  expect tab.texts(css(".cost b")) == ["1 t of Top {a_ton} t"]
+  tab.press_in("Select Top", "enter")
+  expect tab.texts(css(".summary b")) == ["{a_ton} t of plant plankton"]
+  expect tab.texts(css(".pyramid li")).has("Phytoplankton {a_ton} t")
+  tab.press_in("Select Fishing fleet", "enter")
+  expect tab.texts(css(".totals dd"))[2] == "{a_catch} t"
+  (in_table, in_csv) = plankton_columns(tab)
+  expect in_table.has(a_ton)
+  top = in_csv[count + 1..]
+  expect if in_full is some(tons) { are_near(top, [tons]) } else { top == ["over 1e300"] }
 }

@@ -4,6 +4,7 @@ import random
 import ./diet { Pin }
 import ./equations
 import ./groups { Amount, Catch, Rate }
+import ./helpers { Rung, ladder }
 
 // Zooplankton eat 4 t for each ton that they grow, and so do the large fish that eat them.
 fn chain() -> Bay {
@@ -254,33 +255,6 @@ test "a ring has figures just when it grows more than it eats, however little mo
     expect (Support.of_each(bay)[caught] is none) == (is_over_ring and extra_growth <= 0)
     check_exactly(bay, caught)
   }
-}
-
-// How an animal feeds on the one before it. A ton of it takes 1e7, 1e10, 1 or 1e-10 t of that.
-type Rung = greedy | cannibal | even | frugal
-
-// Seaweed, plankton, and then an animal for each rung.
-fn ladder(rungs: [Rung]) -> Bay {
-  var bay = Bay("Ladder")
-  bay.add_group(:seaweed, none, 0)
-  bay.add_group(:phytoplankton, none, 0)
-  for at, rung in rungs {
-    eater = at + 2
-    bay.add_group(:krill, eater - 1, 0)
-    (growth, appetite): (Rate, Rate) = match rung {
-      :greedy => (0.001, 10_000)
-      :cannibal => (10, 9_999.999)
-      :even => (1, 1)
-      :frugal => (10_000, 0.001)
-    }
-
-    bay.set_growth(eater, growth)
-    bay.set_appetite(eater, appetite)
-    if rung == :cannibal { bay.set_share(eater, eater, 1) }
-    if rung == :frugal { bay.set_share(eater, 0, 999) }
-  }
-
-  bay
 }
 
 test "a figure is right though it, or one on the way to it, is too large or small for a float" {
