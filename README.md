@@ -113,8 +113,9 @@ These are only tested too.
   efficiency and drops loops.
 - **"No amount is enough"** means that a loop beneath the group eats at least as much as it grows,
   judged exactly on the figures entered. Any other figure is right to one part in a million before
-  it's rounded for show. A loop that all but breaks even takes exact sums, and in a tangled bay of 40
-  boxes those add about a second to each change.
+  it's rounded for show. Above 1e300 t it reads "over 1e300", and below 1e-300 t it's rounded to 0.
+  A loop that all but breaks even takes exact sums, and in a tangled bay of 40 boxes those add about
+  a second to each change.
 - **A fleet isn't an eater.** Its arrows carry tons a year, and it floats above the scale of levels.
 - **The bay is closed,** with no detritus and no migration.
 - Shares go to a tenth of a percent, and other figures to three places. A bay has at most 40 boxes.

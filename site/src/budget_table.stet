@@ -7,7 +7,7 @@ import extra/data_table { Footer, Table, column }
 import ./budget { tons }
 import ./budget_panel { Verdict }
 import ./controls { GroupLink }
-import ./figures { rounded }
+import ./figures { most_printed, rounded }
 import ./groups { Amount, to_float }
 import ./session
 
@@ -108,7 +108,7 @@ fn download() {
     }
 
     writer.write_cell(if row.is_overdrawn { "yes" } else { "no" })
-    writer.write_cell(row.plankton.map(plain) else "")
+    writer.write_cell(row.plankton.map(plain_plankton) else "")
     writer.end_row()
   }
 
@@ -117,3 +117,9 @@ fn download() {
 }
 
 fn plain(number: F64) -> Text { number.round_to(9).without_exponent() }
+
+// Nine places would leave a small figure too few digits.
+fn plain_plankton(number: F64) -> Text {
+  if number > most_printed { return rounded(number) }
+  if number < 0.001 { number.without_exponent() } else { plain(number) }
+}

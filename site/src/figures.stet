@@ -8,13 +8,19 @@ import ./groups { Amount }
 // would on paper.
 const nudge = 1.000_000_000_000_001
 
+// Not far past these, a float overflows or loses digits. The first leaves room for 1e300 itself to
+// come out a little high.
+pub const most_printed = 1.001e300
+const least_printed = 1e-300
+
 // Writes a worked-out figure to three significant digits, or to the nearest whole if that's finer.
 pub fn rounded(number: F64) -> Text {
   if number < 0.0 { return "−{rounded(-number)}" }
-  if number == 0.0 { return "0" }
+  if number < least_printed { return "0" }
+  if number > most_printed { return "over 1e300" }
 
-  exponent = number.log10().floor().to_int_clamped(-90, 400)
-  if exponent >= 15 {
+  exponent = number.log10().floor().to_int_clamped()
+  if not (-90 <= exponent < 15) {
     return "{(number / 10.0.powi(exponent)).to_fixed(2)}e{exponent}"
   }
 

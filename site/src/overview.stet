@@ -2,7 +2,7 @@
 import unicode
 import ./budget { Budget, tons }
 import ./budget_panel { BudgetBar }
-import ./figures { rounded }
+import ./figures { most_printed, rounded }
 import ./pictures { Picture }
 import ./session
 
@@ -67,7 +67,7 @@ view Catches() {
     .filter(group => session.bay.fleets.any(fleet => fleet.catches[group] is not none))
     .sorted_by(group => -session.levels[group])
   live tons_per_dot =
-    dot_size(@fished.filter_map(group => session.supports[group]?.plankton).max() else 0.0)
+    dot_size(@fished.map(tons_in_dots).max() else 0.0)
 
   <section aria-label="Plankton behind each catch">
     <h2>"Plankton behind a ton of catch"</h2>
@@ -93,13 +93,18 @@ view Cost(at: Size, tons_per_dot: F64) {
       if session.supports[at] is some(behind) {
         <b>"1 t of {group.name} " <em>"{rounded(behind.plankton)} t"</em></b>
         <span class="dots">
-          for dot in 0..(behind.plankton / tons_per_dot).round().to_int_clamped() { <i></i> }
+          for dot in 0..(tons_in_dots(at) / tons_per_dot).round().to_int_clamped() { <i></i> }
         </span>
       } else {
         <b>"1 t of {group.name} " <span class="danger">"No amount is enough"</span></b>
       }
     </span>
   </button>
+}
+
+// Only a figure that's printed is drawn.
+fn tons_in_dots(group: Size) -> F64 {
+  if session.supports[group]?.plankton is some(plankton) and plankton <= most_printed { plankton } else { 0.0 }
 }
 
 // Returns the power of ten that keeps the longest run of dots to a few lines.

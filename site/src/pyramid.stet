@@ -1,5 +1,5 @@
 // The production that lies behind one ton of an animal, stacked by level.
-import ./figures { rounded }
+import ./figures { most_printed, rounded }
 import ./session
 import ./support { Support }
 
@@ -23,7 +23,8 @@ pub view PyramidPanel(at: Size) {
 }
 
 view Pyramid(behind: Support) {
-  widest = behind.tons.max() else return
+  widths = behind.tons.map(tons => min(tons, most_printed))
+  widest = widths.max() else return
   tiers = session.bay.positions()
     .filter(group => behind.tons[group] > 0.0)
     .sorted_by(group => -session.levels[group])
@@ -32,7 +33,7 @@ view Pyramid(behind: Support) {
     for group in tiers {
       <li class.plant={session.bay.groups[group].kind.is_plant()}>
         <span>"{session.bay.groups[group].name} "</span>
-        <i style.width="{100.0 * behind.tons[group] / widest}%"></i>
+        <i style.width="{100.0 * widths[group] / widest}%"></i>
         <span>"{rounded(behind.tons[group])} t"</span>
       </li>
     }
