@@ -1,4 +1,4 @@
-import test_tabs { css }
+import test_tabs { BrowserTab, css }
 import ./helpers { arrows_to, box_figures, enter, open_at }
 
 with test_tabs
@@ -104,4 +104,38 @@ test "no figure that's entered moves the diet's controls" {
       expect tab.bounding_boxes(controls) == places
     }
   }
+}
+
+type Pointer = mouse | finger
+
+fn press_with(tab: BrowserTab, pointer: Pointer, target: Str) {
+  _ = tab.bounding_box(target)  // A click can only miss in a browser that has a layout.
+  if pointer == :mouse { tab.click(target) } else { tab.tap(target) }
+}
+
+test "a press on a food's cross lands, though the entry that it ends drops the row above" {
+  tab = open_at("Cod")
+  tab.type("Share of Krill", "0")
+  press_with(tab, each(Pointer.all), "Stop eating Crabs")
+  expect tab.texts(css("[aria-label=Diet] .working"))
+    == ["Level 4.21 = 1 + 90.9% × 3.11 + 9.1% × 4.21"]
+}
+
+test "a press on Remove lands, though the entry that it ends changes the verdict" {
+  tab = open_at("Crabs")
+  tab.type("Living weight", "10")
+  press_with(tab, each(Pointer.all), "Remove Crabs")
+  expect tab.count(css("[aria-label='Select Crabs']")) == 0
+  for weight in ["10", "200"] {
+    tab.click("Undo")
+    expect tab.value("Name") == "Crabs" and tab.value("Living weight") == weight
+  }
+}
+
+test "a press on a remedy does nothing more if the entry that it ends changes the offer" {
+  tab = open_at("Cod")
+  tab.type("Living weight", "251")
+  press_with(tab, each(Pointer.all), "Cut the catch of Trawlers to 70 t")
+  expect tab.value("Living weight") == "251" and arrows_to(tab, "Trawlers") == ["250 t", "110 t"]
+  expect tab.is_visible("Cut the catch of Trawlers to 70.64 t")
 }
