@@ -1,4 +1,5 @@
-import test_tabs { BrowserTab, css }
+import test_tabs { BrowserTab, css, role }
+import ./examples { Example }
 import ./helpers { arrows_to, box_figures, enter, open_at }
 
 with test_tabs
@@ -108,9 +109,17 @@ test "no figure that's entered moves the diet's controls" {
 
 type Pointer = mouse | finger
 
+// Presses the middle of a control, and lets go at the same place, whatever is there by then.
 fn press_with(tab: BrowserTab, pointer: Pointer, target: Str) {
-  _ = tab.bounding_box(target)  // A click can only miss in a browser that has a layout.
-  if pointer == :mouse { tab.click(target) } else { tab.tap(target) }
+  box = tab.bounding_box(target)
+  if pointer == :mouse {
+    tab.point_at(target, box.width / 2.0, box.height / 2.0)
+    tab.pointer_down()
+    tab.pointer_up()
+  } else {
+    tab.finger_down(target, box.width / 2.0, box.height / 2.0)
+    tab.finger_up()
+  }
 }
 
 test "a press on a food's cross lands, though the entry that it ends drops the row above" {
@@ -138,4 +147,68 @@ test "a press on a remedy does nothing more if the entry that it ends changes th
   press_with(tab, each(Pointer.all), "Cut the catch of Trawlers to 70 t")
   expect tab.value("Living weight") == "251" and arrows_to(tab, "Trawlers") == ["250 t", "110 t"]
   expect tab.is_visible("Cut the catch of Trawlers to 70.64 t")
+}
+
+// Returns the name of each button and field in the panel, so that one that's added is tried too.
+fn panel_controls(tab: BrowserTab) -> List<Text> {
+  screen = tab.screen()
+  panel = screen.cut_text("[Show all]").1 else panic("the panel comes after the chart")
+  var names = List<Text>()
+  for (opens, closes) in [("[", "]"), ("<", ":")] {
+    for rest in panel.split_text(opens).list()[1..] { names.push(rest.cut_text(closes).0) }
+  }
+
+  names.map(name => "{name.cut_text(", ").0}")
+}
+
+// Begins again from Herring Bay, as if another tab had opened it, and types in a box's field.
+fn type_afresh(tab: BrowserTab, box: Str, field: Str, typed: Str) {
+  tab.press("escape")
+  tab.store(:local, "bay", Example.herring_bay.file)
+  tab.press_in("Select {box}", "enter")
+  tab.type(field, typed)
+}
+
+fn outcome(tab: BrowserTab, control: Str) -> (Text?, List<Text>, Bool) {
+  (
+    tab.stored(:local, "bay"),
+    tab.texts(css(".portion:has([aria-pressed=true]), aside h2, [role=menu], dialog")),
+    panel_controls(tab).has(control) and tab.is_focused(control),
+  )
+}
+
+// A control that's gone has no name, and one whose offer has changed has another.
+test "a press after typing does what it would after Enter, or nothing if its control has gone" {
+  set_time_limit(5m)
+  (box, field, typed) = each(
+    ("Cod", "Share of Krill", "0"),
+    ("Cod", "Living weight", "251"),
+    ("Crabs", "Living weight", "10"),
+    ("Trawlers", "Catch of Herring", "2,000"),
+  )
+
+  tab = open_at(box)
+  for control in panel_controls(tab).filter(name => name != field) {
+    type_afresh(tab, box, field, typed)
+    tab.press("enter")
+    if panel_controls(tab).has(control) { press_with(tab, :mouse, control) }
+    expected = outcome(tab, control)
+    for pointer in Pointer.all {
+      type_afresh(tab, box, field, typed)
+      press_with(tab, pointer, control)
+      expect (control, pointer, outcome(tab, control)) == (control, pointer, expected)
+    }
+  }
+}
+
+test "a press lands though the entry that it ends makes the panel shorter, and so scrolls it" {
+  tab = open_at("Cod")
+  tab.resize(1280, 1180)
+  tab.type("Living weight", "500")
+  tab.scroll_by(css("aside"), 0.0, 1000.0)
+  (target, focused) =
+    each(("Add a food", role(:menu)), (css("label:has([aria-label=Appetite]) small"), "Appetite"))
+
+  press_with(tab, each(Pointer.all), target)
+  expect tab.is_visible("Within budget") and tab.is_focused(focused)
 }
