@@ -36,6 +36,9 @@ only in Chromium.
 - **Enter a share** by pressing Enter in its field, or by typing there and then leaving. It becomes
   the newest pin, even if it's the figure that was shown. If no share moves, that adds no step to
   Undo. Passing through a field pins nothing, and nor does an entry that's refused.
+- **A click or tap in the side panel** first enters what you've typed, and then acts on the control
+  that you pressed, wherever the entry moves it. If the entry takes that control away, or changes the
+  figure that it offers, nothing more happens.
 - **Drag a box's green knob** to whatever eats or catches it, which may be its own kind. Or click the
   knob and then the box. Drag a box sideways to tidy the chart, or press Shift and ← or → on it.
 - **Add** brings in a plant, an animal or a fleet. **New** has an empty bay and three examples, whose
@@ -96,6 +99,8 @@ These are only tested too.
   first two with the proved solver's exact answers, on rings that just break even among other bays.
 - Turning an exact level or budget into a printed figure, and the chart's lines of whole levels.
 - Writing a bay's record as JSON, reading it back, and the reasons that a file is refused.
+- That a press which ends an entry keeps it, and acts on no other control. That's tried on each control
+  of a group's and a fleet's panel, with a mouse and with a finger.
 - Reading what's typed, Undo, the browser's storage, and all that the page draws and does.
 
 ## Where the brief was silent

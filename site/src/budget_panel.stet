@@ -1,5 +1,6 @@
 // Where one group's production goes, and what would stop it from being overdrawn.
 import ./budget { Budget, catch_allowed, eaten, tons, weight_needed }
+import ./controls { PanelButton }
 import ./figures { exact, rounded }
 import ./groups { Node }
 import ./session
@@ -66,18 +67,23 @@ view Remedies(at: Size) {
   <div class="remedies">
     for fleet, boats in session.bay.fleets key fleet {
       if catch_allowed(session.bay, fleet, at) is some(allowed) {
-        <button
+        <PanelButton
+          key={allowed}
           class="small"
           on.click={session.change(work => work.bay.set_catch(fleet, at, allowed))}
         >
           "Cut the catch of {boats.name} to {exact(allowed)} t"
-        </button>
+        </PanelButton>
       }
     }
     if weight_needed(session.bay, at) is some(needed) {
-      <button class="small" on.click={session.change(work => work.bay.set_weight(at, needed))}>
+      <PanelButton
+        key={needed}
+        class="small"
+        on.click={session.change(work => work.bay.set_weight(at, needed))}
+      >
         "Raise the living weight to {exact(needed)} t"
-      </button>
+      </PanelButton>
     } else {
       <small>
         "More living weight can't balance this. It has to grow faster, or be taken less."

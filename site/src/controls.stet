@@ -1,4 +1,5 @@
 // Small controls that several panels share.
+import browser
 import icons { Icon }
 import page
 import widgets/menus { Menu, MenuItem }
@@ -11,6 +12,37 @@ pub view IconButton(icon: icons.Drawing, label: Str, ...button) {
   <button type="button" class="ghost icon" aria-label={label} data-tip={label} ...>
     <Icon name={icon}/>
   </button>
+}
+
+// Every button in the side panel is one of these. An entry can move the panel's controls, so a
+// press leaves the focus in the field until it has become a click. Then the entry is made and
+// drawn, and `on.click` is called if the button is still there. So key a button by any figure that
+// it offers.
+pub view PanelButton(on.click, children: view(), ...button) {
+  var drawn: HTMLElement? = none
+
+  <button
+    type="button"
+    on.mount={@drawn = element}
+    on.mousedown.prevent={}
+    on.click={
+      if @drawn is some(own) {
+        own.focus(focus_visible: event.click_count == 0, prevent_scroll: true)
+      }
+      await next_draw()  // The field's handlers can't run until this one waits.
+      await next_draw()  // This draws what they entered.
+      on.click()
+    }
+    ...
+  >
+    children()
+  </button>
+}
+
+pub view PanelIconButton(icon: icons.Drawing, label: Str, on.click, ...button) {
+  <PanelButton class="ghost icon" aria-label={label} data-tip={label} on.click={on.click()} ...>
+    <Icon name={icon}/>
+  </PanelButton>
 }
 
 // A field for an exact figure, which is entered by pressing Enter, or by typing and then leaving.
@@ -85,7 +117,8 @@ pub view Slider(label: Str, position: Int, least: Int, most: Int, on.slide: Int,
 pub view JoinMenu(title: Str, taker: Node) {
   live unjoined = session.bay.positions().filter(food => not session.bay.is_joined(food, taker))
 
-  <Menu class="small" disabled={@unjoined.is_empty()}>
+  // As with a PanelButton, the press ends no entry. The menu does, by taking the focus as it opens.
+  <Menu class="small" disabled={@unjoined.is_empty()} on.mousedown.prevent={}>
     view label() { <Icon name={icons.plus}/> {title} }
     for food in @unjoined {
       <MenuItem on.click={session.change(work => work.join(food, taker))}>

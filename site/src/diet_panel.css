@@ -1,4 +1,4 @@
-/* A note hangs in the gap under its field. If it moved the rows, a click straight after typing would miss. */
+/* A note hangs in the gap under its field. Otherwise the rows would jump as a share is set. */
 ul.portions { gap: 14px; padding-bottom: 8px; }
 .input { position: relative; }
 .note { position: absolute; top: calc(100% + 1px); left: 0; white-space: nowrap; }

@@ -1,6 +1,6 @@
 // An eater's diet, and the working that leads from it to the eater's level.
 import icons
-import ./controls { AmountField, IconButton, JoinMenu, Slider }
+import ./controls { AmountField, JoinMenu, PanelIconButton, Slider }
 import ./diet { Diet, figure_of, whole }
 import ./figures
 import ./groups { Amount }
@@ -58,17 +58,13 @@ view Portion(eater: Size, food: Size, share: Int) {
         <small class="note warning">"Pinned at {figures.share(figure)}"</small>
       }
     </span>
-    // The two empty handlers capture the pointer, so that a click lands even if the entry that it
-    // ends drops a food above, and moves the pin.
-    <IconButton
+    <PanelIconButton
       icon={icons.pin}
       label="Pin {name}"
       aria-pressed={pinned_at is not none}
-      on.pointerdown={}
-      on.pointermove={}
       on.click={session.change(work => work.toggle_pin(eater, food))}
     />
-    <IconButton
+    <PanelIconButton
       icon={icons.x}
       label="Stop eating {name}"
       on.click={session.change(work => work.set_share(eater, food, 0))}

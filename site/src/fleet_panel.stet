@@ -1,7 +1,7 @@
 // What a fleet catches, and what that costs the bay.
 import icons
 import ./budget { tons }
-import ./controls { AmountField, IconButton, JoinMenu, Slider }
+import ./controls { AmountField, JoinMenu, PanelIconButton, Slider }
 import ./figures { exact, rounded }
 import ./groups { Amount, Catch, most_tons, to_float }
 import ./session
@@ -67,7 +67,7 @@ view Haul(fleet: Size, group: Size, caught: Catch) {
       />
       <span>"t"</span>
     </span>
-    <IconButton
+    <PanelIconButton
       icon={icons.x}
       label="Stop catching {name}"
       on.click={session.change(work => work.bay.set_catch(fleet, group, none))}

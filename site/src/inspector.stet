@@ -2,7 +2,7 @@
 import icons { Icon }
 import unicode
 import ./budget_panel { BudgetPanel }
-import ./controls { AmountField, IconButton }
+import ./controls { AmountField, PanelButton, PanelIconButton }
 import ./diet_panel { DietPanel }
 import ./fleet_panel { FleetPanel }
 import ./groups { Amount, Kind, Node, most_rate, most_tons }
@@ -23,13 +23,13 @@ pub view Inspector() {
       none => <Overview/>
     }
     if session.selected is some(node) {
-      <button
+      <PanelButton
         class="ghost danger"
         aria-label="Remove {session.bay.name_of(node)}"
         on.click={removing.remove_selected()}
       >
         <Icon name={icons.trash_2}/>"Remove"
-      </button>
+      </PanelButton>
     }
   </aside>
 }
@@ -60,7 +60,7 @@ view Title(node: Node, kind: Kind?) {
       value={session.bay.name_of(node)}
       on.change={session.change(work => work.bay.rename(node, unicode.trim(value)))}
     />
-    <IconButton icon={icons.x} label="Back to the whole bay" on.click={session.select(none)}/>
+    <PanelIconButton icon={icons.x} label="Back to the whole bay" on.click={session.select(none)}/>
   </header>
 }
 
@@ -95,9 +95,20 @@ view Figures(at: Size) {
 }
 
 view Figure(label: Str, hint: Str, amount: Amount, most: Amount, on.enter: Amount) {
-  <label>
+  var has_focus = false
+
+  // As with a PanelButton, a press on the words leaves another field's entry until it's a click.
+  fn press_words(event: PointerEvent) {
+    if event.target_is_self and not @has_focus { event.prevent_default() }
+  }
+
+  <label
+    on.mousedown={press_words(event)}
+    on.focusin={@has_focus = true}
+    on.focusout={@has_focus = false}
+  >
     {label}
     <AmountField label={label} amount={amount} most={most} on.enter={on.enter(value)}/>
-    <small>{hint}</small>
+    <small on.mousedown={press_words(event)}>{hint}</small>
   </label>
 }

@@ -109,15 +109,16 @@ test "no figure that's entered moves the diet's controls" {
 
 type Pointer = mouse | finger
 
-// Presses the middle of a control, and lets go at the same place, whatever is there by then.
+// Presses a control, and lets go at the same place, whatever is there by then. That's toward its
+// right, since a press on a slider's thumb only takes hold of it.
 fn press_with(tab: BrowserTab, pointer: Pointer, target: Str) {
   box = tab.bounding_box(target)
   if pointer == :mouse {
-    tab.point_at(target, box.width / 2.0, box.height / 2.0)
+    tab.point_at(target, box.width * 0.85, box.height / 2.0)
     tab.pointer_down()
     tab.pointer_up()
   } else {
-    tab.finger_down(target, box.width / 2.0, box.height / 2.0)
+    tab.finger_down(target, box.width * 0.85, box.height / 2.0)
     tab.finger_up()
   }
 }
@@ -149,16 +150,13 @@ test "a press on a remedy does nothing more if the entry that it ends changes th
   expect tab.is_visible("Cut the catch of Trawlers to 70.64 t")
 }
 
-// Returns the name of each button and field in the panel, so that one that's added is tried too.
+// Returns a target for each button and field in the panel, so that one that's added is tried too.
 fn panel_controls(tab: BrowserTab) -> List<Text> {
   screen = tab.screen()
   panel = screen.cut_text("[Show all]").1 else panic("the panel comes after the chart")
-  var names = List<Text>()
-  for (opens, closes) in [("[", "]"), ("<", ":")] {
-    for rest in panel.split_text(opens).list()[1..] { names.push(rest.cut_text(closes).0) }
-  }
-
-  names.map(name => "{name.cut_text(", ").0}")
+  buttons =
+    panel.split('[').list()[1..].map(rest => role(:button, rest.cut(']').0.cut_text(", ").0))
+  buttons + panel.split('<').list()[1..].map(rest => "{rest.cut(':').0}")
 }
 
 // Begins again from Herring Bay, as if another tab had opened it, and types in a box's field.
@@ -188,7 +186,8 @@ test "a press after typing does what it would after Enter, or nothing if its con
   )
 
   tab = open_at(box)
-  for control in panel_controls(tab).filter(name => name != field) {
+  tab.set_reduced_motion(true)  // The drifting morsels would slow each step.
+  for control in panel_controls(tab).filter(other => other != field) {
     type_afresh(tab, box, field, typed)
     tab.press("enter")
     if panel_controls(tab).has(control) { press_with(tab, :mouse, control) }

@@ -27,8 +27,8 @@ fn are_close(least: List<F64>?, most: List<F64>?) -> Bool {
   every at, tons in low { high[at] - tons <= tons * tolerance + negligible }
 }
 
-// Each step below can only give more if it's given more. So rounding every result down gives figures
-// that are surely not too large, and rounding up gives ones that are surely not too small.
+// Each step below can only give more if it's given more. So rounding every result down gives
+// figures that are surely not too large, and rounding up gives ones that are surely not too small.
 table Rounding | direction: F64 {
   down         | -1.0
   nearest      | 0.0
@@ -79,12 +79,16 @@ fn follow_in_floats(web: [Meals], rounding: Rounding) -> List<List<F64>?> {
   }
 
   List.filled_by(size, group => {
-    if endless.any(at => at == group or rows[group][at] > 0.0) { none } else { some(copy rows[group]) }
+    if endless.any(at => at == group or rows[group][at] > 0.0) {
+      none
+    } else {
+      some(copy rows[group])
+    }
   })
 }
 
-// This takes the same steps in whole numbers, over one denominator. Each is the last step's `spare`,
-// which divides the next step's numbers evenly, as Bareiss showed.
+// This takes the same steps in whole numbers, over one denominator. Each is the last step's
+// `spare`, which divides the next step's numbers evenly, as Bareiss showed.
 fn follow_exactly(web: [Meals]) -> List<List<F64>?> {
   size = web.size
   var endless = List<Size>(), denominator = Integer.from_int(1)
@@ -105,7 +109,9 @@ fn follow_exactly(web: [Meals]) -> List<List<F64>?> {
       if eater == at { continue }
       factor = replace(edit row[at], Integer.from_int(0))
       for food, edit number in row {
-        number = number.mul(spare).add(factor.mul(pivot[food])).div_rem_truncated(denominator)?.quotient
+        number = number.mul(spare)
+            .add(factor.mul(pivot[food]))
+            .div_rem_truncated(denominator)?.quotient
           else panic("the denominator is positive")
       }
     }

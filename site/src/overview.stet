@@ -2,6 +2,7 @@
 import unicode
 import ./budget { Budget, tons }
 import ./budget_panel { BudgetBar }
+import ./controls { PanelButton }
 import ./figures { most_printed, rounded }
 import ./pictures { Picture }
 import ./session
@@ -46,7 +47,7 @@ pub view Overview() {
 view Overdraft(at: Size, account: Budget) {
   group = session.bay.groups[at]
 
-  <button
+  <PanelButton
     class="plain tile overdraft"
     aria-label="See why {group.name} is overdrawn"
     on.click={session.select(:group(at))}
@@ -59,15 +60,14 @@ view Overdraft(at: Size, account: Budget) {
         "{rounded(tons(account.predation))} t eaten + {rounded(tons(account.caught))} t caught, of {rounded(tons(account.production))} t produced"
       </small>
     </span>
-  </button>
+  </PanelButton>
 }
 
 view Catches() {
   live fished = session.bay.positions()
     .filter(group => session.bay.fleets.any(fleet => fleet.catches[group] is not none))
     .sorted_by(group => -session.levels[group])
-  live tons_per_dot =
-    dot_size(@fished.map(tons_in_dots).max() else 0.0)
+  live tons_per_dot = dot_size(@fished.map(tons_in_dots).max() else 0.0)
 
   <section aria-label="Plankton behind each catch">
     <h2>"Plankton behind a ton of catch"</h2>
@@ -87,7 +87,7 @@ view Catches() {
 view Cost(at: Size, tons_per_dot: F64) {
   group = session.bay.groups[at]
 
-  <button class="plain tile cost" on.click={session.select(:group(at))}>
+  <PanelButton class="plain tile cost" on.click={session.select(:group(at))}>
     <Picture kind={group.kind}/>
     <span>
       if session.supports[at] is some(behind) {
@@ -99,12 +99,16 @@ view Cost(at: Size, tons_per_dot: F64) {
         <b>"1 t of {group.name} " <span class="danger">"No amount is enough"</span></b>
       }
     </span>
-  </button>
+  </PanelButton>
 }
 
 // Only a figure that's printed is drawn.
 fn tons_in_dots(group: Size) -> F64 {
-  if session.supports[group]?.plankton is some(plankton) and plankton <= most_printed { plankton } else { 0.0 }
+  if session.supports[group]?.plankton is some(plankton) and plankton <= most_printed {
+    plankton
+  } else {
+    0.0
+  }
 }
 
 // Returns the power of ten that keeps the longest run of dots to a few lines.
