@@ -211,3 +211,14 @@ test "a press lands though the entry that it ends makes the panel shorter, and s
   press_with(tab, each(Pointer.all), target)
   expect tab.is_visible("Within budget") and tab.is_focused(focused)
 }
+
+test "a finger on a slider that the entry disables doesn't tap what has come in its place" {
+  tab = open_at("Seals")
+  tab.resize(1280, 850)
+  tab.type("Share of Cod", "0")
+  tab.scroll_by(css("aside"), 0.0, 1000.0)
+  tab.finger_down("Slide the share of Herring", 30.0, 8.0)
+  tab.finger_up()
+  expect tab.value("Share of Herring") == "100"
+  expect tab.count(css("aside :is(input, button):focus")) == 0
+}
