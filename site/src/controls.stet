@@ -92,18 +92,21 @@ pub view AmountField(
 }
 
 // `on.slide` should call `session.try_out`. However the drag ends, it's kept as one step of Undo.
-pub view Slider(label: Str, position: Int, least: Int, most: Int, on.slide: Int, ...input) {
+pub view Slider(label: Str, position: Int, least: Int, most: Int, disabled: Bool = false, on.slide: Int, ...input) {
   var id = page.uuid()
 
   // A finger that drags doesn't move the focus, so the press does, to end any entry in a field.
+  // If that disables the slider, the browser would go on to tap whatever is now under the finger.
   <input
     id="slider-{@id}"
     type="range"
     aria-label={label}
+    disabled={disabled}
     min={least}
     max={most}
     value={position.clamp(least, most)}
     on.pointerdown={Window.focus("slider-{@id}")}
+    on.touchend={if disabled { event.prevent_default() }}
     on.input={on.slide(value)}
     on.change={session.keep_trial()}
     on.pointerup={session.keep_trial()}
