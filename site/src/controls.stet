@@ -92,7 +92,15 @@ pub view AmountField(
 }
 
 // `on.slide` should call `session.try_out`. However the drag ends, it's kept as one step of Undo.
-pub view Slider(label: Str, position: Int, least: Int, most: Int, disabled: Bool = false, on.slide: Int, ...input) {
+pub view Slider(
+  label: Str,
+  position: Int,
+  least: Int,
+  most: Int,
+  disabled: Bool = false,
+  on.slide: Int,
+  ...input,
+) {
   var id = page.uuid()
 
   // A finger that drags doesn't move the focus, so the press does, to end any entry in a field.
