@@ -58,3 +58,62 @@ test "a phone's keyboard has a point, whatever its language" {
     expect tab.count(css("aside input[inputmode={keyboard}]")) == fields
   }
 }
+
+type Figure = reads(shown: Text, size: Int) | has_stray_comma | is_otherwise_wrong
+
+const typed_figures: List<(Text, Figure)> = [
+  ("12.5", :reads("12.5", 13)),
+  ("1,500", :reads("1,500", 1500)),
+  ("1,234,567.8", :reads("1,234,567.8", 1_234_568)),
+  ("12,5", :has_stray_comma),
+  ("0,800", :has_stray_comma),
+  (",500", :has_stray_comma),
+  ("1234,567", :has_stray_comma),
+  ("1.500,250", :has_stray_comma),
+  ("1,500.0001", :is_otherwise_wrong),
+  ("-1,500", :is_otherwise_wrong),
+  ("99,999,999,999,999,999,999", :is_otherwise_wrong),
+  ("%5", :is_otherwise_wrong),
+  ("", :is_otherwise_wrong),
+]
+
+test "each field takes what it should, and gives the true reason for anything else" {
+  set_time_limit(120s)
+  (box, field, most) = each(
+    ("Seals", "Living weight", 1_000_000_000),
+    ("Seals", "Growth rate", 10_000),
+    ("Seals", "Appetite", 10_000),
+    ("Seals", "Share of Cod", 100),
+    ("Trawlers", "Catch of Cod", 1_000_000_000),
+  )
+
+  tab = open_at(box)
+  for (typed, figure) in typed_figures {
+    for sign in ["", "%", "\u{a0}% ", "%%"] {
+      is_sign_allowed = sign == "" or (most == 100 and sign != "%%")
+      before = tab.value(field)
+      answer = answer_to(tab, field, "{typed}{sign}")
+      match figure {
+        :reads(shown, size) if is_sign_allowed and size <= most =>
+          expect answer == "" and tab.value(field) == shown
+        :has_stray_comma => expect answer == use_a_point and tab.value(field) == before
+        else => expect answer.starts_with("{field} has to be from") and tab.value(field) == before
+      }
+    }
+  }
+}
+
+test "either name field takes up to 120 bytes, and gives the true reason for anything else" {
+  tab = open_tab("/")
+  field = each("Name", "Name of the bay")
+  if field == "Name" { tab.press_in("Select Seals", "enter") }
+  for space in ["", " ", "\u{a0}", "\u{3000} "] {
+    for (letter, most) in [("x", 120), ("ж", 60)] {
+      name = letter.repeat(most)
+      expect answer_to(tab, field, "{space}{name}{space}") == ""
+      expect answer_to(tab, field, "{name}{letter}{space}") == "That name is too long."
+      expect answer_to(tab, field, space) == "Enter a name."
+      expect tab.value(field) == name
+    }
+  }
+}
