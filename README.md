@@ -18,9 +18,7 @@ only in Chromium.
    and "herring" can be two boxes. Refusing that would also refuse any saved bay that has such a pair.
 2. **Should the chart's scale bend for a keen cannibal?** It's linear, so Cod that eat 99% cod reach a
    level over 100, and squash the rest of the bay into about one row. The printed levels are right.
-3. **Should a comma be read as a decimal point?** Today it marks thousands, so "1,500" is 1500 and
-   "0,8" is refused. A phone whose keypad has only a comma can't enter a fraction.
-4. **Should "No amount is enough" sort as the largest figure?** In Budgets it comes last either way.
+3. **Should "No amount is enough" sort as the largest figure?** In Budgets it comes last either way.
 
 ## Using it
 
@@ -36,6 +34,9 @@ only in Chromium.
 - **Enter a share** by pressing Enter in its field, or by typing there and then leaving. It becomes
   the newest pin, even if it's the figure that was shown. If no share moves, that adds no step to
   Undo. Passing through a field pins nothing, and nor does an entry that's refused.
+- **Write decimals with a point.** A comma only marks thousands, so "1,500" is 1500, and "0,8" is
+  refused as a decimal comma. A phone whose language has no decimal point is offered its whole
+  keyboard. A share may end with one percent sign, and no other figure may.
 - **A click or tap in the side panel** first enters what you've typed, and then acts on the control
   that you pressed, wherever the entry moves it. If the entry takes that control away, or changes the
   figure that it offers, nothing more happens.

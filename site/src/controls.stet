@@ -2,11 +2,22 @@
 import browser
 import icons { Icon }
 import page
+import unicode
 import widgets/menus { Menu, MenuItem }
 import widgets/toasts
-import ./figures { exact, read_exact }
-import ./groups { Amount, Node, least_amount }
+import ./figures { exact, has_stray_comma, read_exact }
+import ./groups { Amount, Name, Node, least_amount }
 import ./session
+
+// A phone's keypad has only its own language's decimal mark. Unless that's a point, fields ask for
+// the whole keyboard.
+var has_point_on_keypad = reader_writes_points()
+
+// `locale` can't say, since it goes by the page's language.
+fn reader_writes_points() -> Bool {
+  numbers = NumberFormat(navigator.language) catch _ { return false }
+  numbers.format(0.5).has('.')
+}
 
 pub view IconButton(icon: icons.Drawing, label: Str, ...button) {
   <button type="button" class="ghost icon" aria-label={label} data-tip={label} ...>
@@ -54,6 +65,7 @@ pub view AmountField(
   least: Amount = least_amount,
   most: Amount,
   unit: Amount = least_amount,
+  is_percent: Bool = false,
   on.enter: Amount,
 ) {
   // `on.beforeinput` sets this, since a field with an `on.input` isn't left until after a press
@@ -62,10 +74,13 @@ pub view AmountField(
 
   fn enter(typed: Str) {
     @is_typing = false
-    if read_exact(typed) is some(entered)
+    figure = if is_percent { unicode.trim(typed).strip_suffix("%") else typed } else { typed }
+    if read_exact(figure) is some(entered)
         and least <= entered <= most
         and entered.units % unit.units == 0 {
       on.enter(entered)
+    } else if has_stray_comma(figure) {
+      toasts.show("Use a point for decimals, as in 0.8.", kind: :warning)
     } else {
       toasts.show(
         "{label} has to be from {exact(least)} to {exact(most)}, in steps of {exact(unit)}.",
@@ -76,7 +91,7 @@ pub view AmountField(
 
   <input
     aria-label={label}
-    inputmode="decimal"
+    inputmode={if @has_point_on_keypad { "decimal" } else { "text" }}
     autocomplete="off"
     value={exact(amount)}
     on.beforeinput={@is_typing = true}
@@ -89,6 +104,19 @@ pub view AmountField(
       }
     }
   />
+}
+
+// `name` is plain text, so that an entry which isn't a Name comes here to be explained.
+pub view NameField(label: Str, name: Text, on.enter: Name) {
+  fn enter(typed: Str) {
+    if Name.of(typed) is some(entered) { return on.enter(entered) }
+    toasts.show(
+      if typed.is_blank() { "Enter a name." } else { "That name is too long." },
+      kind: :warning,
+    )
+  }
+
+  <input class="title" aria-label={label} value={name} on.change={enter(unicode.trim(value))}/>
 }
 
 // `on.slide` should call `session.try_out`. However the drag ends, it's kept as one step of Undo.

@@ -51,6 +51,7 @@ view Portion(eater: Size, food: Size, share: Int) {
         least={0}
         most={100}
         unit={0.1}
+        is_percent={true}
         on.enter={session.change(work => work.set_share(eater, food, value.units / 100))}
       />
       <span>"%"</span>

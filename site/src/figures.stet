@@ -44,6 +44,16 @@ pub fn read_exact(typed: Str) -> Amount? {
   Amount.read("{whole}.{fraction else "0"}")
 }
 
+// Whether a figure has a comma that doesn't mark thousands, whatever else may be wrong with it.
+pub fn has_stray_comma(typed: Str) -> Bool {
+  kept = typed.bytes.filter(byte => byte.is_digit() or byte is ',' | '.')
+  (digits, fraction) = kept.cut('.')
+  if fraction is some(places) and places.has(',') { return true }
+
+  (first, some(others)) = digits.cut(',') else return false
+  not (1 <= first.size <= 3) or first[0] == '0' or others.split(',').list().any(it => it.size != 3)
+}
+
 pub fn level(number: F64) -> Text {
   if number < 1000.0 { (number * nudge).to_fixed(2) } else { rounded(number) }
 }

@@ -1,8 +1,7 @@
 // The panel beside the chart, which is about the selected box, or else the whole bay.
 import icons { Icon }
-import unicode
 import ./budget_panel { BudgetPanel }
-import ./controls { AmountField, PanelButton, PanelIconButton }
+import ./controls { AmountField, NameField, PanelButton, PanelIconButton }
 import ./diet_panel { DietPanel }
 import ./fleet_panel { FleetPanel }
 import ./groups { Amount, Kind, Node, most_rate, most_tons }
@@ -54,11 +53,10 @@ view GroupPanel(at: Size) {
 view Title(node: Node, kind: Kind?) {
   <header>
     <Picture kind={kind}/>
-    <input
-      class="title"
-      aria-label="Name"
-      value={session.bay.name_of(node)}
-      on.change={session.change(work => work.bay.rename(node, unicode.trim(value)))}
+    <NameField
+      label="Name"
+      name={session.bay.name_of(node)}
+      on.enter={session.change(work => work.bay.rename(node, value))}
     />
     <PanelIconButton icon={icons.x} label="Back to the whole bay" on.click={session.select(none)}/>
   </header>

@@ -1,8 +1,7 @@
 // What the inspector says about the whole bay, while no box is selected.
-import unicode
 import ./budget { Budget, tons }
 import ./budget_panel { BudgetBar }
-import ./controls { PanelButton }
+import ./controls { NameField, PanelButton }
 import ./figures { most_printed, rounded }
 import ./pictures { Picture }
 import ./session
@@ -12,11 +11,10 @@ const most_dots = 260.0
 pub view Overview() {
   live overdrawn = session.budgets.count(it => it.is_overdrawn())
 
-  <input
-    class="title"
-    aria-label="Name of the bay"
-    value={session.bay.name}
-    on.change={session.change(work => work.bay.name = unicode.trim(value))}
+  <NameField
+    label="Name of the bay"
+    name={session.bay.name}
+    on.enter={session.change(work => work.bay.name = value)}
   />
   if session.is_save_unreadable {
     <p class="alert warning">
