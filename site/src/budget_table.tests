@@ -1,5 +1,5 @@
 import test_tabs { BrowserTab, css, open_tab, role }
-import ./helpers { enter, open_at }
+import ./helpers { enter, ladder, open_at, open_bay }
 
 with test_tabs
 
@@ -44,4 +44,30 @@ test "\"No amount is enough\" sorts after Herring when rising, and before it whe
   tab.click(role(:button, "Plankton a ton"))
   falling = plankton_rows(tab)
   expect falling[..2] == endless and falling[2].0 == "Herring" and falling[8].0 == "Kelp"
+}
+
+fn size_of(plankton: Str) -> (Int, F64) {
+  match plankton {
+    "No amount is enough" => (2, 0.0)
+    "over 1e300" => (1, 0.0)
+    else => (0, plankton.replace(",", "").to_float() else panic("it's a figure"))
+  }
+}
+
+test "every kind of answer sorts by its size, either way" {
+  set_time_limit(120s)
+  var bay = ladder(List.filled(34, :cannibal))
+  bay.add_group(:krill, 1, 0)
+  bay.set_share(36, 36, 900)
+  tab = open_bay(bay)
+  tab.click(role(:tab, "Budgets"))
+  is_falling = each(false, true)
+  for _ in 0..if is_falling { 2 } else { 1 } { tab.click(role(:button, "Plankton a ton")) }
+
+  var found = plankton_rows(tab)
+  tab.click("Next page")
+  found += plankton_rows(tab)
+  if is_falling { found.reverse() }
+  sizes = found.map(row => size_of(row.1))
+  expect sizes == sizes.sorted() and sizes[31..].map(size => size.0) == [0, 1, 1, 1, 1, 2]
 }
