@@ -18,7 +18,6 @@ only in Chromium.
    and "herring" can be two boxes. Refusing that would also refuse any saved bay that has such a pair.
 2. **Should the chart's scale bend for a keen cannibal?** It's linear, so Cod that eat 99% cod reach a
    level over 100, and squash the rest of the bay into about one row. The printed levels are right.
-3. **Should "No amount is enough" sort as the largest figure?** In Budgets it comes last either way.
 
 ## Using it
 
@@ -45,6 +44,7 @@ only in Chromium.
 - **Add** brings in a plant, an animal or a fleet. **New** has an empty bay and three examples, whose
   figures are made up.
 - **Budgets** and **Diets** show the same bay as tables, and the budgets can be downloaded as CSV.
+  "No amount is enough" sorts as larger than any figure, and is an empty cell in the CSV.
 
 The browser keeps one bay between visits. Save it to a file to keep several, or to hand one in.
 Undo holds 200 steps, and is cleared by a reload or by a change in another tab.

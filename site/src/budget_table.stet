@@ -22,6 +22,7 @@ data Row {
   used: F64,
   is_overdrawn: Bool,
   plankton: F64?,
+  plankton_order: F64,  // The table would put a none last, whichever way it's sorted.
 }
 
 Row is fields.Fields
@@ -30,9 +31,15 @@ live rows = session.bay.positions().map(at => row_of(at))
 
 pub view BudgetTable() {
   live columns = [
-    column("name", "Group"), column("level", "Level"), column("weight", "Weight"),
-    column("produced", "Produced"), column("eaten", "Eaten"), column("caught", "Caught"),
-    column("used", "Used"), column("is_overdrawn", "Verdict"), column("plankton", "Plankton a ton"),
+    column("name", "Group"),
+    column("level", "Level"),
+    column("weight", "Weight"),
+    column("produced", "Produced"),
+    column("eaten", "Eaten"),
+    column("caught", "Caught"),
+    column("used", "Used"),
+    column("is_overdrawn", "Verdict"),
+    column("plankton_order", "Plankton a ton"),
   ]
   live table = data_table.table(@rows, row => row.name, @columns, default_sort: "-level")
 
@@ -74,6 +81,7 @@ view Cell(row: Row, field: Str) {
 
 fn row_of(at: Size) -> Row {
   account = session.budgets[at]
+  plankton = session.supports[at]?.plankton
   Row {
     at,
     name: session.bay.groups[at].name,
@@ -84,7 +92,8 @@ fn row_of(at: Size) -> Row {
     caught: tons(account.caught),
     used: account.used(),
     is_overdrawn: account.is_overdrawn(),
-    plankton: session.supports[at]?.plankton,
+    plankton,
+    plankton_order: plankton.map(figure => min(figure, F64.max_value())) else F64.infinity(),
   }
 }
 
