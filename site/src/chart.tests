@@ -1,4 +1,7 @@
 import test_tabs { css, open_tab }
+import ./bay { Bay }
+import ./diet { Pin }
+import ./helpers { open_bay }
 
 with test_tabs
 
@@ -29,4 +32,38 @@ test "boxes are drawn at their levels, and their gauges to scale" {
   full = tab.bounding_boxes(css("#web .track"))[0].width
   expect tab.bounding_boxes(css("#web .taken"))[..8].map(box => (box.width / full).round_to(2))
     == [0.71, 0.25, 0.62, 0.74, 0.69, 0.9, 0.87, 1.0]
+}
+
+// Plankton and 23 animals in a column. The first four eat plankton, and each later one eats a
+// quarter of each of the four before it.
+fn crowded_column() -> Bay {
+  var bay = Bay("Column")
+  bay.add_group(:phytoplankton, none, 300)
+  for eater in 1..=23 {
+    bay.add_group(:krill, if eater <= 4 { 0 } else { eater - 4 }, 300)
+    bay.rename(:group(eater), "A{eater}")
+    if eater <= 4 { continue }
+    var pins = List<Pin>()
+    for food in eater - 3..eater {
+      bay.set_share(eater, food, 250, pins: pins)
+      pins.push(Pin { food, figure: 250 })
+    }
+  }
+
+  bay
+}
+
+test "in a crowded bay every arrow is drawn, and no label overlaps another or a box" {
+  tab = open_bay(crowded_column())
+  if each(false, true) {
+    tab.press_in("Select A12", "enter")
+    expect [8, 9, 10, 11].map(food => tab.value("Share of A{food}")) == ["25", "25", "25", "25"]
+  }
+
+  expect tab.count(css("#web .arrow")) == 80
+  (labels, boxes) = (tab.bounding_boxes(css("#web .label")), tab.bounding_boxes(css("#web .node")))
+  for at, label in labels {
+    expect not labels[..at].any(other => other.overlaps(label))
+    expect not boxes.any(box => box.overlaps(label))
+  }
 }
