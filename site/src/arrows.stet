@@ -3,19 +3,22 @@ import ./bay { Bay }
 import ./figures
 import ./geometry { Curve, Point }
 import ./groups { Node }
+import ./labels { Patch, Wish }
 import ./layout { Layout, box_width }
 
 // These are tried in order, and the first that's clear is taken.
 const bends = [0.0, 50.0, -50.0, 110.0, -110.0, 180.0, -180.0, 260.0, -260.0]
-const label_places = [0.5, 0.62, 0.38, 0.72, 0.28, 0.82, 0.18]
+const label_places = [0.5, 0.62, 0.38, 0.72, 0.28, 0.82, 0.18, 0.56, 0.44, 0.67, 0.33, 0.9, 0.1]
+
+const label_height = 20
 
 // An arrow that's shorter than this has no room for its label.
 const least_length = 64.0
 
 pub data Link { food: Size, taker: Node, label: Text, thickness: F64 }
 
-// `line` and `head` are SVG paths.
-pub data Arrow { link: Link, line: Text, head: Text, label_at: Point }
+// `line` and `head` are SVG paths. The label may go in any of the `patches`, which are best first.
+pub data Arrow { link: Link, line: Text, head: Text, patches: List<Patch> }
 
 pub fn Link.touches(self, node: Node) -> Bool { node == @taker or node == :group(@food) }
 
@@ -30,11 +33,17 @@ pub fn route(bay: Bay, chart: Layout) -> List<Arrow> {
     }
 
     is_mutual = link.taker is :group(eater) and bay.is_joined(eater, :group(link.food))
-    curve = clearest_curve(from, to, boxes, is_mutual)
-    arrows.push(along(link, curve, clearest_label(curve, boxes, arrows)))
+    arrows.push(along(link, clearest_curve(from, to, boxes, is_mutual)))
   }
 
   arrows
+}
+
+// Returns the patch of each label that has a clear one, by its arrow's position.
+pub fn place_labels(routed: [Arrow], chart: Layout) -> Map<Size, Patch> {
+  wishes = routed.map(arrow => Wish { patches: arrow.patches })
+
+  labels.place(wishes, chart.spots)
 }
 
 fn links(bay: Bay) -> List<Link> {
@@ -75,18 +84,6 @@ fn clearest_curve(from: Point, to: Point, boxes: [Point], is_mutual: Bool) -> Cu
   Curve.bent(from, to, best).between_boxes()
 }
 
-fn clearest_label(curve: Curve, boxes: [Point], earlier: [Arrow]) -> Point {
-  curve.at(first_best(label_places, place => {
-    point = curve.at(place)
-    if boxes.any(box => point.is_in_box(box, margin: 18.0)) { return 2 }
-    if earlier.any(arrow => labels_touch(point, arrow.label_at)) { 1 } else { 0 }
-  }))
-}
-
-fn labels_touch(a: Point, b: Point) -> Bool {
-  (a.x - b.x).abs() < 52.0 and (a.y - b.y).abs() < 24.0
-}
-
 // This is `min_by`, but it stops at the first choice that has no faults.
 fn first_best(choices: [F64], count_faults: fn(F64) -> Int) -> F64 {
   var best = choices[0], fewest = Int.max_value()
@@ -99,9 +96,21 @@ fn first_best(choices: [F64], count_faults: fn(F64) -> Int) -> F64 {
   best
 }
 
-fn along(link: Link, curve: Curve, label_at: Point) -> Arrow {
+fn Link.label_width(self) -> Int { 14 + 7 * @label.size }
+
+fn Link.patch_round(self, middle: Point) -> Patch {
+  Patch {
+    x: middle.x.round().to_int_clamped() - @label_width() / 2,
+    y: middle.y.round().to_int_clamped() - label_height / 2,
+    width: @label_width(),
+    height: label_height,
+  }
+}
+
+fn along(link: Link, curve: Curve) -> Arrow {
+  patches = label_places.map(place => link.patch_round(curve.at(place)))
   (neck, head) = arrowhead(curve.end, curve.control, link.thickness)
-  Arrow { link, line: "M{curve.start.svg()} Q{curve.control.svg()} {neck.svg()}", head, label_at }
+  Arrow { link, line: "M{curve.start.svg()} Q{curve.control.svg()} {neck.svg()}", head, patches }
 }
 
 // A cannibal's arrow leaves the right side of its box, and comes back to it.
@@ -110,7 +119,12 @@ fn loop_back(link: Link, box: Point) -> Arrow {
   (out, back) = (side.moved(46.0, -40.0), side.moved(50.0, 34.0))
   (neck, head) = arrowhead(side.moved(0.0, 12.0), back, link.thickness)
   line = "M{side.moved(0.0, -12.0).svg()} C{out.svg()} {back.svg()} {neck.svg()}"
-  Arrow { link, line, head, label_at: side.moved(26.0, -24.0) }
+
+  // The label goes on the top of the loop or else the bottom, and a wide one is moved clear of the
+  // box.
+  across = max(26.0, F64(link.label_width()) / 2.0 + 7.0)
+  patches = [-24.0, 24.0].map(down => link.patch_round(side.moved(across, down)))
+  Arrow { link, line, head, patches }
 }
 
 // Returns where the line should stop, and the head's path.

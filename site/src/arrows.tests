@@ -14,6 +14,8 @@ fn arrow_in(bay: Bay, food: Size, eater: Size) -> Arrow {
     else panic("they're joined")
 }
 
+fn middle_x(arrow: Arrow) -> Int { arrow.patches[0].x + arrow.patches[0].width / 2 }
+
 test "an arrow runs from the edge of the food to the edge of its eater" {
   arrow = arrow_in(tower(), 0, 1)
   expect arrow.line.starts_with("M300.0 620.9") and arrow.head.starts_with("M300.0 516.1")
@@ -23,20 +25,17 @@ test "an arrow runs from the edge of the food to the edge of its eater" {
 test "an arrow goes round a box that's in its way" {
   var bay = tower()
   bay.join(0, :group(2))
-  expect (arrow_in(bay, 0, 2).label_at.x - 300.0).abs() > F64(box_width / 2)
+  expect (middle_x(arrow_in(bay, 0, 2)) - 300).abs() > box_width / 2
 }
 
 test "the arrows of two groups that eat each other are on opposite sides" {
   var bay = tower()
   bay.join(2, :group(1))
-  expect arrow_in(bay, 1, 2).label_at.x > 310.0 and arrow_in(bay, 2, 1).label_at.x < 290.0
+  expect middle_x(arrow_in(bay, 1, 2)) > 310 and middle_x(arrow_in(bay, 2, 1)) < 290
 }
 
-test "no label in an example is hidden" (example: Example) {
-  chart = Layout.of(example.load())
-  labels = route(example.load(), chart).map(arrow => arrow.label_at)
-  for at, label in labels {
-    expect not labels[..at].any(other => labels_touch(label, other))
-    expect not chart.spots.any(spot => label.is_in_box(Point.of(spot), margin: 10.0))
-  }
+test "every label in an example is drawn" (example: Example) {
+  bay = example.load()
+  (routed, chart) = (route(bay, Layout.of(bay)), Layout.of(bay))
+  expect place_labels(routed, chart).size == routed.size
 }

@@ -1,8 +1,9 @@
 // The food web, drawn as a slice through the sea.
 import extra/zoomable { Zoomable }
-import ./arrows { Arrow, route }
+import ./arrows { Arrow, place_labels, route }
 import ./boxes { NodeBox, knob_x }
 import ./dragging
+import ./labels { Patch }
 import ./layout { box_height, surface }
 import ./session
 
@@ -11,6 +12,7 @@ const overhang = 2200
 
 pub view Chart() {
   live routed = route(session.bay, session.chart)
+  live placed = place_labels(@routed, session.chart)
 
   <div class="chart">
     <Zoomable label="Chart of the food web" fills={true}>
@@ -25,7 +27,9 @@ pub view Chart() {
       >
         <g role="presentation" on.click={dragging.back_out()}><Sea/></g>
         for arrow in @routed key (arrow.link.food, arrow.link.taker) { <Shaft arrow={arrow}/> }
-        for arrow in @routed key (arrow.link.food, arrow.link.taker) { <Label arrow={arrow}/> }
+        for at, arrow in @routed key (arrow.link.food, arrow.link.taker) {
+          if @placed.get(at) is some(patch) { <Label arrow={arrow} patch={patch}/> }
+        }
         for node in session.bay.nodes() key node { <NodeBox node={node}/> }
         <Thread/>
       </svg>
@@ -85,21 +89,20 @@ view Shaft(arrow: Arrow) {
   </g>
 }
 
-view Label(arrow: Arrow) {
+view Label(arrow: Arrow, patch: Patch) {
   link = arrow.link
-  width = 14 + 7 * link.label.size
 
   <g
     class="label"
     class.catch={link.taker is :fleet(_)}
     class.faded={is_faded(arrow)}
-    transform="translate({arrow.label_at.svg()})"
+    transform="translate({patch.x} {patch.y})"
     role="img"
     aria-label="{session.bay.groups[link.food].name} to {session.bay.name_of(link.taker)}: {link.label}"
   >
     <g role="presentation" on.click={session.select(link.taker)}>
-      <rect x={-width / 2} y="-10" width={width} height="20" rx="10"/>
-      <text y="4.5">{link.label}</text>
+      <rect width={patch.width} height={patch.height} rx="10"/>
+      <text x={F64(patch.width) / 2.0} y="14.5">{link.label}</text>
     </g>
   </g>
 }
