@@ -41,6 +41,8 @@ only in Chromium.
   figure that it offers, nothing more happens.
 - **Drag a box's green knob** to whatever eats or catches it, which may be its own kind. Or click the
   knob and then the box. Drag a box sideways to tidy the chart, or press Shift and ← or → on it.
+- **An arrow's label is left out** if it has no clear place, and the arrow stays. The selected box's
+  labels get their places first, and its panel always gives its own shares or catches.
 - **Add** brings in a plant, an animal or a fleet. **New** has an empty bay and three examples, whose
   figures are made up.
 - **Budgets** and **Diets** show the same bay as tables, and the budgets can be downloaded as CSV.
@@ -82,6 +84,7 @@ These are proved, for every bay that the page can hold. The files are in site/sr
 | **The chart** | |
 | A group with a higher level is never placed lower. While no level is above 8, one that's higher by 0.01 is placed higher. Past that, close levels may share a height. | layout.stet, scale.stet |
 | No box covers another or leaves the chart. Fleets are above the surface, and groups below it. | layout.stet |
+| No arrow's label overlaps another label or a box. One is left out only if each place that's offered for it is taken, or is within 16 units of a box. A label that goes first never gives way to one that doesn't. | labels.stet |
 
 The proofs stop at the calls that the page makes, and take Stet's libraries at their word. Most say
 nothing of a call that panics. Removing a box, giving a new group its level, and working out a budget
@@ -95,6 +98,8 @@ These are only tested too.
 - That a slider works each position out from where it began.
 - That each entry in a field sets its share, and that the page keeps the pins from one entry to the
   next. A diet that's typed in relies on both to come out as it was entered.
+- The places that a label is offered, that it's drawn at the size and place it was given, and that the
+  selected box's labels are the ones that go first. The three examples show every label.
 - The note that gives a pin's figure, and the warning that names the groups which would starve.
 - The plankton behind a ton, whether any amount is enough, and a fleet's totals. The tests compare the
   first two with the proved solver's exact answers, on rings that just break even among other bays.
@@ -131,7 +136,7 @@ These are only tested too.
 | Part | Files in site/src |
 |-|-|
 | Rules, with no vars or views | diet, equations, web, groups, bay, budget, meals, support, work, saved, examples |
-| Geometry and numbers, likewise | layout, scale, geometry, arrows, figures |
+| Geometry and numbers, likewise | layout, scale, geometry, arrows, labels, figures |
 | The longer lemmas behind the claims | proofs/ |
 | State and what changes it | session, dragging, removing, keys |
 | Views | app, and the rest |

@@ -40,8 +40,11 @@ pub fn route(bay: Bay, chart: Layout) -> List<Arrow> {
 }
 
 // Returns the patch of each label that has a clear one, by its arrow's position.
-pub fn place_labels(routed: [Arrow], chart: Layout) -> Map<Size, Patch> {
-  wishes = routed.map(arrow => Wish { patches: arrow.patches })
+pub fn place_labels(routed: [Arrow], chart: Layout, selected: Node?) -> Map<Size, Patch> {
+  wishes = routed.map(arrow => Wish {
+    patches: arrow.patches,
+    is_first: selected is some(node) and arrow.link.touches(node),
+  })
 
   labels.place(wishes, chart.spots)
 }

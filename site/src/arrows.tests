@@ -1,4 +1,5 @@
 import ./examples { Example }
+import ./helpers { crowded_column }
 
 // The textbook chain, with each group straight above its food.
 fn tower() -> Bay {
@@ -34,8 +35,20 @@ test "the arrows of two groups that eat each other are on opposite sides" {
   expect middle_x(arrow_in(bay, 1, 2)) > 310 and middle_x(arrow_in(bay, 2, 1)) < 290
 }
 
-test "every label in an example is drawn" (example: Example) {
+test "every label in an example is drawn, whatever is selected" (example: Example) {
   bay = example.load()
   (routed, chart) = (route(bay, Layout.of(bay)), Layout.of(bay))
-  expect place_labels(routed, chart).size == routed.size
+  expect place_labels(routed, chart, none).size == routed.size
+  for node in bay.nodes() { expect place_labels(routed, chart, node).size == routed.size }
+}
+
+// Counts the labels that are drawn on the arrows to and from a box.
+fn labels_of(bay: Bay, node: Node, selected: Node?) -> Int {
+  routed = route(bay, Layout.of(bay))
+  place_labels(routed, Layout.of(bay), selected).count((at, _) => routed[at].link.touches(node))
+}
+
+test "a box's labels that others had crowded out come back when it's selected" {
+  (bay, node) = (crowded_column(), Node.group(8))
+  expect labels_of(bay, node, none) < labels_of(bay, node, node)
 }

@@ -10,15 +10,18 @@ import ./session
 // The sea runs on this far past the chart's edges, to fill a frame of any shape.
 const overhang = 2200
 
+// The widest label of a cannibal's loop reaches this far past the chart's right edge.
+const label_room = 12
+
 pub view Chart() {
   live routed = route(session.bay, session.chart)
-  live placed = place_labels(@routed, session.chart)
+  live placed = place_labels(@routed, session.chart, session.selected)
 
   <div class="chart">
     <Zoomable label="Chart of the food web" fills={true}>
       <svg
         id="web"
-        viewBox="0 0 {session.chart.width} {session.chart.height}"
+        viewBox="0 0 {session.chart.width + label_room} {session.chart.height}"
         role="group"
         tabindex="-1"
         aria-label="Groups by trophic level"

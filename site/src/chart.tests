@@ -1,7 +1,5 @@
 import test_tabs { css, open_tab }
-import ./bay { Bay }
-import ./diet { Pin }
-import ./helpers { open_bay }
+import ./helpers { crowded_column, enter, open_at, open_bay }
 
 with test_tabs
 
@@ -34,25 +32,6 @@ test "boxes are drawn at their levels, and their gauges to scale" {
     == [0.71, 0.25, 0.62, 0.74, 0.69, 0.9, 0.87, 1.0]
 }
 
-// Plankton and 23 animals in a column. The first four eat plankton, and each later one eats a
-// quarter of each of the four before it.
-fn crowded_column() -> Bay {
-  var bay = Bay("Column")
-  bay.add_group(:phytoplankton, none, 300)
-  for eater in 1..=23 {
-    bay.add_group(:krill, if eater <= 4 { 0 } else { eater - 4 }, 300)
-    bay.rename(:group(eater), "A{eater}")
-    if eater <= 4 { continue }
-    var pins = List<Pin>()
-    for food in eater - 3..eater {
-      bay.set_share(eater, food, 250, pins: pins)
-      pins.push(Pin { food, figure: 250 })
-    }
-  }
-
-  bay
-}
-
 test "in a crowded bay every arrow is drawn, and no label overlaps another or a box" {
   tab = open_bay(crowded_column())
   if each(false, true) {
@@ -66,4 +45,13 @@ test "in a crowded bay every arrow is drawn, and no label overlaps another or a 
     expect not labels[..at].any(other => other.overlaps(label))
     expect not boxes.any(box => box.overlaps(label))
   }
+}
+
+test "the label of a cannibal at the chart's edge isn't cut off" {
+  tab = open_at("Crabs")
+  tab.resize(1280, 1200)
+  enter(tab, "Share of Crabs", "12.5")
+  (label, frame) =
+    (tab.bounding_box(css("[aria-label^='Crabs to Crabs']")), tab.bounding_box(css(".chart")))
+  expect label.x + label.width <= frame.x + frame.width
 }

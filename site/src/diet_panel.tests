@@ -276,8 +276,8 @@ type Step =
 type Steps = List<Step> where it.size <= 8
 
 fn cod_diet(tab: BrowserTab) -> List<Int> {
-  arrows_to(tab, "Cod")
-    .map(label => (Percent.read(label.cut('%').0) else panic("it's a share")).units)
+  tab.texts(css(".working span"))
+    .map(term => (Percent.read(term.cut('%').0) else panic("it's a share")).units)
 }
 
 fn type_in(tab: BrowserTab, food: Food, text: Str, ending: Ending) {

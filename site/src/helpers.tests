@@ -1,5 +1,6 @@
 import test_tabs { BrowserTab, css, open_blank_tab, open_tab }
 import ./bay { Bay }
+import ./diet { Pin }
 import ./groups { Rate }
 import ./saved
 
@@ -55,6 +56,25 @@ pub fn ladder(rungs: [Rung]) -> Bay {
     bay.set_appetite(eater, appetite)
     if rung == :cannibal { bay.set_share(eater, eater, 1) }
     if rung == :frugal { bay.set_share(eater, 0, 999) }
+  }
+
+  bay
+}
+
+// Plankton and 23 animals in a column. The first four eat plankton, and each later one eats a
+// quarter of each of the four before it.
+pub fn crowded_column() -> Bay {
+  var bay = Bay("Column")
+  bay.add_group(:phytoplankton, none, 300)
+  for eater in 1..=23 {
+    bay.add_group(:krill, if eater <= 4 { 0 } else { eater - 4 }, 300)
+    bay.rename(:group(eater), "A{eater}")
+    if eater <= 4 { continue }
+    var pins = List<Pin>()
+    for food in eater - 3..eater {
+      bay.set_share(eater, food, 250, pins: pins)
+      pins.push(Pin { food, figure: 250 })
+    }
   }
 
   bay

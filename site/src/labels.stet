@@ -1,4 +1,4 @@
-// Where the arrows' labels go.
+// Where the arrows' labels go. One that has no clear place is left out.
 import ./layout { Spot, box_height, box_width }
 
 // What a box draws beyond its plate: a ring all round, and a knob and a flag on top.
@@ -8,8 +8,8 @@ const crest = 15
 // Part of the chart, from its top left corner.
 pub data Patch { x: Int, y: Int, width: Size, height: Size }
 
-// The patches that a label could have, best first.
-pub data Wish { patches: List<Patch> }
+// The patches that a label could have, best first. A label of the selected box `is_first`.
+pub data Wish { patches: List<Patch>, is_first: Bool }
 
 // Returns the patch of each label that's drawn, by its position among the wishes.
 pub fn place(wishes: [Wish], boxes: [Spot]) -> Map<Size, Patch> {
@@ -24,12 +24,30 @@ pub fn place(wishes: [Wish], boxes: [Spot]) -> Map<Size, Patch> {
     every box in boxes { not patch.is_within_box(0, box) }
   }
 
+  claim every at in 0..wishes.size { is_settled(at, wishes, boxes, result) }
+
   var placed = Map<Size, Patch>()
-  for at, wish in wishes {
-    placed[at] = wish.patches.min_by(patch => {
-      if boxes.any(box => are_close(patch, surround(box))) { return 2 }
-      if placed.any((_, other) => are_close(patch, other)) { 1 } else { 0 }
-    }) else continue
+  for turn, is_first in [true, false] {
+    invariant every at, _ in placed { turn > 1 or (turn > 0 and wishes[at].is_first) }
+    invariant every at, wish in wishes {
+      if turn > 1 or (turn > 0 and wish.is_first) { is_settled(at, wishes, boxes, placed) }
+    }
+
+    for at, wish in wishes {
+      invariant every other, _ in placed { wishes[other].is_first or not is_first }
+      invariant every other, _ in placed { wishes[other].is_first != is_first or other < at }
+      invariant every other, earlier in wishes {
+        if (earlier.is_first and not is_first) or (earlier.is_first == is_first and other < at) {
+          is_settled(other, wishes, boxes, placed)
+        }
+      }
+
+      if wish.is_first != is_first { continue }
+      placed[at] = wish.patches.first_where(patch => {
+        not boxes.any(box => are_close(patch, surround(box)))
+          and not placed.any((_, other) => are_close(patch, other))
+      }) else continue
+    }
   }
 
   placed
@@ -49,6 +67,20 @@ fn surround(box: Spot) -> Patch {
     y: box.y - box_height / 2 - crest,
     width: box_width + 2 * ring,
     height: box_height + crest + ring,
+  }
+}
+
+// Whether a label is drawn, or else each of its patches is next to a box or to a label that's
+// drawn. A label that's first gives way only to another that is.
+spec fn is_settled(at: Int, wishes: [Wish], boxes: [Spot], placed: Map<Size, Patch>) -> Bool {
+  require 0 <= at < wishes.size
+
+  placed.has(at) or every patch in wishes[at].patches {
+    (any box in boxes { patch.is_within_box(16, box) }) or any other, neighbor in placed {
+      patch.is_within(1, neighbor)
+        and other < wishes.size
+        and (wishes[other].is_first or not wishes[at].is_first)
+    }
   }
 }
 
