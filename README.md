@@ -12,13 +12,6 @@ only in Chromium.
     stet prove          # proves the claims
     stet release        # writes the site to site/dist
 
-## Questions for the owner
-
-1. **Should names that differ only in capitals or inner spaces count as the same?** Today "Herring"
-   and "herring" can be two boxes. Refusing that would also refuse any saved bay that has such a pair.
-2. **Should the chart's scale bend for a keen cannibal?** It's linear, so Cod that eat 99% cod reach a
-   level over 100, and squash the rest of the bay into about one row. The printed levels are right.
-
 ## Using it
 
 - **Click a box** to enter its living weight, growth rate, appetite and diet, or a fleet's catches.
@@ -49,7 +42,8 @@ only in Chromium.
   "No amount is enough" sorts as larger than any figure, and is an empty cell in the CSV.
 
 The browser keeps one bay between visits. Save it to a file to keep several, or to hand one in.
-Undo holds 200 steps, and is cleared by a reload or by a change in another tab.
+Undo holds 200 steps, and is cleared by a reload or by a change in another tab. A figure that's
+typed but not yet entered is lost on reload.
 
 ## The rules
 
@@ -128,6 +122,10 @@ These are only tested too.
   A loop that all but breaks even takes exact sums, and in a tangled bay of 40 boxes those add about
   a second to each change.
 - **A fleet isn't an eater.** Its arrows carry tons a year, and it floats above the scale of levels.
+- **Names are compared letter for letter,** so "Herring" and "herring" can be two boxes. Spaces at
+  either end are dropped, and a name has at most 120 bytes.
+- **The scale of levels is linear.** So Cod that eat 99% cod reach a level over 100, and squash the
+  rest of the bay into about one row. The printed levels are still right.
 - **The bay is closed,** with no detritus and no migration.
 - Shares go to a tenth of a percent, and other figures to three places. A bay has at most 40 boxes.
 
