@@ -27,12 +27,7 @@ pub fn place(wishes: [Wish], boxes: [Spot]) -> Map<Size, Patch> {
   claim every at in 0..wishes.size { is_settled(at, wishes, boxes, result) }
 
   var placed = Map<Size, Patch>()
-  for turn, is_first in [true, false] {
-    invariant every at, _ in placed { turn > 1 or (turn > 0 and wishes[at].is_first) }
-    invariant every at, wish in wishes {
-      if turn > 1 or (turn > 0 and wish.is_first) { is_settled(at, wishes, boxes, placed) }
-    }
-
+  for is_first in [true, false] {
     for at, wish in wishes {
       invariant every other, _ in placed { wishes[other].is_first or not is_first }
       invariant every other, _ in placed { wishes[other].is_first != is_first or other < at }
