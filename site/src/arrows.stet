@@ -8,7 +8,7 @@ import ./layout { Layout, box_width }
 
 // These are tried in order, and the first that's clear is taken.
 const bends = [0.0, 50.0, -50.0, 110.0, -110.0, 180.0, -180.0, 260.0, -260.0]
-const label_places = [0.5, 0.62, 0.38, 0.72, 0.28, 0.82, 0.18, 0.56, 0.44, 0.67, 0.33, 0.9, 0.1]
+const label_places = [0.5, 0.62, 0.38, 0.72, 0.28, 0.82, 0.18]
 
 const label_height = 20
 
