@@ -38,12 +38,34 @@ only in Chromium.
   labels get their places first, and its panel always gives its own shares or catches.
 - **Add** brings in a plant, an animal or a fleet. **New** has an empty bay and three examples, whose
   figures are made up.
+- **On a phone,** an example's chart starts zoomed in so that its names are at least 10 pixels high.
+  "Show all" brings back the whole bay.
 - **Budgets** and **Diets** show the same bay as tables, and the budgets can be downloaded as CSV.
   "No amount is enough" sorts as larger than any figure, and is an empty cell in the CSV.
 
 The browser keeps one bay between visits. Save it to a file to keep several, or to hand one in.
 Undo holds 200 steps, and is cleared by a reload or by a change in another tab. A figure that's
 typed but not yet entered is lost on reload.
+
+## Detritus, and food from outside the bay
+
+- **Detritus** is dead matter, and a bay may have one box of it. It's at level 1, and has a name but
+  no weight, rates or diet. Animals may eat it, and fleets can't catch it. Wherever the rules speak of
+  plants or plant life, it counts as one.
+- **Its supply stands as its production.** That's each living group's left-over production, which is
+  nothing if the group is overdrawn, and each animal's droppings. It can be overdrawn, but is offered
+  no remedy. With no supply it reads 0% used if nothing eats it, and otherwise ">999%". Either way,
+  its "Part used" is then an empty cell in the CSV.
+- **Droppings** are the "Undigested" part of all that an animal eats, inside the bay or out. That
+  starts at 20%. It's shown only while the bay has detritus, but is always kept.
+- **"Outside the bay"** is a share like any other, with no box, arrow or budget. It counts at the
+  average level of the rest of the diet, so the rest has to lead back to plant life.
+- **Tracing what's behind a ton stops at both,** and each is counted apart from plankton. Budgets and
+  the CSV have a column for each that the bay has. "No amount is enough" covers all of a group's
+  figures.
+- **In a file,** detritus is a group with `"kind": "detritus"`, a `"name"` and `"across"`. An animal
+  may have `"undigested"` and `"outside"`, in percent, which are 20 and 0 if they're missing. Its
+  `"diet"` and `"outside"` total 100. A file with two boxes of detritus, or a catch of it, is refused.
 
 ## The rules
 
@@ -126,7 +148,7 @@ These are only tested too.
   either end are dropped, and a name has at most 120 bytes.
 - **The scale of levels is linear.** So Cod that eat 99% cod reach a level over 100, and squash the
   rest of the bay into about one row. The printed levels are still right.
-- **The bay is closed,** with no detritus and no migration.
+- **Nothing migrates,** though an animal may feed outside the bay. All of its droppings fall inside.
 - Shares go to a tenth of a percent, and other figures to three places. A bay has at most 40 boxes.
 
 ## The code
