@@ -1,5 +1,5 @@
 import test_tabs { css, open_tab, role }
-import ./helpers { box_figures, enter, open_at }
+import ./helpers { box_figures, download_csv, enter, open_at, open_file }
 
 with test_tabs
 
@@ -61,4 +61,28 @@ test "a file that isn't a bay changes nothing" {
   tab.add_file("notes.json", "application/json", "[1, 2]")
   tab.type(css("input[type=file]"), "notes.json")
   expect tab.has_text(css(".toast"), "It isn't a saved bay") and tab.is_disabled("Undo")
+}
+
+// The page wrote this file, and the CSV below, before it had detritus or outside food.
+const earlier_file: Str = embed "golden/herring_bay.json"
+
+test "a file from before detritus gives the same CSV as it did then, and is saved the same" {
+  tab = open_tab("/")
+  tab.click("New")
+  tab.click("Start an empty bay")
+  open_file(tab, earlier_file)
+  tab.click("Save to a file")
+  expect tab.downloads()[0].text() == earlier_file
+  expect download_csv(tab) == [
+    "Group,Level,Living weight (t),Produced (t/yr),Eaten (t/yr),Caught (t/yr),Part used,Overdrawn,Plankton per ton (t)",
+    "Phytoplankton,1,2000,120000,84800,0,0.706666667,no,1",
+    "Kelp,1,1500,6000,1500,0,0.25,no,0",
+    "Zooplankton,2.052631579,900,18000,11120,0,0.617777778,no,4.75",
+    "Krill,2.315789474,400,2000,1480,0,0.74,no,8.5",
+    "Mussels,2,1200,1800,840,400,0.688888889,no,6",
+    "Herring,3.105263158,800,960,610,250,0.895833333,no,36.666666667",
+    "Crabs,2.789473684,200,300,220,40,0.866666667,no,21",
+    "Cod,3.88365651,250,200,130,110,1.2,yes,123.291666667",
+    "Seals,4.338781163,20,2,0,0,0,no,9398.125",
+  ]
 }

@@ -1,4 +1,4 @@
-import test_tabs { BrowserTab, css, open_blank_tab, open_tab }
+import test_tabs { BrowserTab, css, open_blank_tab, open_tab, role }
 import ./bay { Bay }
 import ./diet { Pin }
 import ./groups { Rate }
@@ -17,6 +17,19 @@ pub fn open_bay(bay: Bay) -> BrowserTab {
   tab.store(:local, "bay", saved.to_text(bay))
   tab.visit("/")
   tab
+}
+
+pub fn open_file(tab: BrowserTab, text: Str) {
+  tab.add_file("bay.json", "application/json", text.bytes)
+  tab.type(css("input[type=file]"), "bay.json")
+}
+
+// Goes to Budgets, and returns the lines of its CSV.
+pub fn download_csv(tab: BrowserTab) -> List<Text> {
+  tab.click(role(:tab, "Budgets"))
+  tab.click("Download CSV")
+  text = tab.downloads().last()?.text() else panic("it was just downloaded")
+  text.replace("\u{feff}", "").lines().map(line => "{line}")
 }
 
 // Returns the figures that are written on a box.
