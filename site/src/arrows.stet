@@ -54,6 +54,7 @@ fn links(bay: Bay) -> List<Link> {
   for eater, eats in bay.web.diets {
     diet = eats else continue
     for food in diet.foods() {
+      if food == diet.outside() { continue }
       share = diet.shares[food]
       found.push(Link {
         food,

@@ -85,6 +85,20 @@ fn names_of(members: [Group], fleets: [Fleet]) -> List<Name> {
 
 pub fn Bay.positions(self) -> List<Size> { List<Size>.filled_by(@groups.size, at => at) }
 
+// What an animal may eat, or a fleet may catch.
+pub fn Bay.foods_for(self, taker: Node) -> List<Size> {
+  if taker is :group(_) { @positions() + [@web.outside()] } else { @positions() }
+}
+
+pub fn Bay.name_of_food(self, food: Size) -> Name {
+  if food == @web.outside() { "Outside the bay" } else { @groups[food].name }
+}
+
+// Whether any animal feeds outside the bay.
+pub fn Bay.has_outside_food(self) -> Bool {
+  @positions().any(eater => @web.share(eater, @web.outside()) > 0)
+}
+
 pub fn Bay.nodes(self) -> List<Node> {
   List.filled_by(@groups.size, at => Node.group(at))
     + List.filled_by(@fleets.size, at => Node.fleet(at))
@@ -282,14 +296,14 @@ pub spec fn Bay.has_set_catch(self, earlier: Bay, fleet: Size, group: Size) -> B
 // A share of 0 takes the food out of the diet. If the pins leave no way to total 100%, they give
 // way one at a time, from the first.
 pub fn Bay.set_share(edit self, eater: Size, food: Size, share: Share, pins: [Pin] = []) {
-  require eater < @groups.size, food < @groups.size
+  require eater < @groups.size, food <= @web.outside()
   claim succeeds == (old self).allows_share(eater, food, share)
   claim if succeeds { @has_set_share(old self, eater, food, share, pins) }
   claim if fails { identical(self, old self) } else { @web.share(eater, food) == share }
   claim every other, diet in old @web.diets { other == eater or @web.diets[other] == diet }
 
   // No other food joins the diet or leaves it.
-  claim every other in 0..@groups.size {
+  claim every other in 0..=@web.outside() {
     other == food or (@web.share(eater, other) > 0) == (old @web.share(eater, other) > 0)
   }
 
@@ -297,7 +311,7 @@ pub fn Bay.set_share(edit self, eater: Size, food: Size, share: Share, pins: [Pi
   claim if succeeds
       and old @web.diets[eater] is some(diet)
       and diet.can_make_up(food, share, pins) {
-    every other in 0..@groups.size {
+    every other in 0..=@web.outside() {
       if other != food and figure_of(other, pins) is some(figure) {
         @web.share(eater, other) == figure
       }
@@ -362,8 +376,13 @@ fn reshared(before: Diet, food: Size, share: Share, pins: [Pin]) -> Diet? {
   none
 }
 
+// Whether the bay has this taker and this food. Only a group can look outside the bay for one.
+pub fn Bay.has_pair(self, food: Size, taker: Node) -> Bool {
+  @has(taker) and (food < @groups.size or (food == @web.outside() and taker is :group(_)))
+}
+
 pub fn Bay.is_joined(self, food: Size, taker: Node) -> Bool {
-  require food < @groups.size, @has(taker)
+  require @has_pair(food, taker)
   claim if taker is :group(eater) {
     result == (@web.diets[eater] is some(diet) and diet.shares[food] != 0)
   }
@@ -379,7 +398,7 @@ pub fn Bay.is_joined(self, food: Size, taker: Node) -> Bool {
 // Draws an arrow, which starts as a tenth of the eater's diet, or as a catch of a tenth of the
 // food's living weight. One that's already there is left as it is.
 pub fn Bay.join(edit self, food: Size, taker: Node, pins: [Pin] = []) {
-  require food < @groups.size, @has(taker)
+  require @has_pair(food, taker)
   claim succeeds == (old self).can_take_food(taker)
   claim if fails { identical(self, old self) } else { @has_joined(old self, food, taker, pins) }
 
@@ -397,7 +416,7 @@ pub spec fn Bay.can_take_food(self, taker: Node) -> Bool {
 
 // Whether this is the `earlier` bay, with an arrow from the food to the taker.
 pub spec fn Bay.has_joined(self, earlier: Bay, food: Size, taker: Node, pins: [Pin]) -> Bool {
-  require food < earlier.groups.size, earlier.has(taker)
+  require earlier.has_pair(food, taker)
 
   if earlier.is_joined(food, taker) { return identical(self, earlier) }
   match taker {

@@ -36,7 +36,7 @@ test "the first pin gives way when it has to" {
   bay.join(0, :group(2))
   bay.join(2, :group(2))
   bay.set_share(2, 0, 500, pins: [Pin { food: 1, figure: 810 }, Pin { food: 2, figure: 100 }])
-  expect bay.web.diets[2]?.shares == [500, 400, 100]
+  expect bay.web.diets[2]?.shares == [500, 400, 100, 0]
 }
 
 test "a second group of a kind gets a name of its own" {
@@ -50,7 +50,7 @@ test "diets and catches stay with their groups when another is removed" {
   bay.join(0, :group(2))
   bay.remove(:group(1))
   expect bay.names() == ["Phytoplankton", "Small fish", "Fishing fleet"]
-  expect bay.web.diets[1]?.shares == [1000, 0]
+  expect bay.web.diets[1]?.shares == [1000, 0, 0]
   expect bay.fleets[0].catches[0] is none and bay.fleets[0].tons(1) == 20
 }
 
@@ -73,4 +73,31 @@ test "a bay can't be put together from more than 40 boxes" {
   fleets = List.filled_by(41, at => Fleet { name: "Boat {at}", catches: [], across: 0 })
   expect Bay.of("Harbor", [], Web.empty(), fleets[..40]) is not none
   expect Bay.of("Harbor", [], Web.empty(), fleets) is none
+}
+
+test "food from outside the bay starts at a tenth, and stays outside as the bay grows" {
+  var bay = chain()
+  expect not bay.has_outside_food()
+  bay.join(bay.web.outside(), :group(2))
+  bay.add_group(:seals, 2, 0)
+  expect bay.web.diets[2]?.shares == [0, 900, 0, 0, 100] and bay.has_outside_food()
+  expect bay.web.levels() == [1.0, 2.0, 3.0, 4.0]
+}
+
+test "no animal can live on food from outside alone, or with its own kind" {
+  var bay = chain()
+  bay.join(bay.web.outside(), :group(2))
+  expect bay.set_share(2, bay.web.outside(), 1000) fails Refusal.no_room
+  if each(false, true) { bay.join(2, :group(2)) }
+  expect bay.set_share(2, 1, 0) fails Refusal.no_plant("Small fish")
+  bay.remove(:group(1))
+  expect bay.names() == ["Phytoplankton", "Fishing fleet"]
+}
+
+test "the share from outside grows when a food is removed" {
+  var bay = chain()
+  bay.set_share(2, 0, 500)
+  bay.set_share(2, bay.web.outside(), 200)
+  bay.remove(:group(1))
+  expect bay.web.diets[1]?.shares == [667, 0, 333]
 }

@@ -9,7 +9,8 @@ pub type Share = Int where 0 <= it <= whole
 // A share as a person writes it. Its units are a Share.
 pub type Percent = Decimal(1) where 0 <= it <= 100, "Enter from 0 to 100%."
 
-// There's a share for every group in the bay, in the bay's order. It's 0 for one that isn't eaten.
+// There's a share for every group in the bay, in the bay's order, and then a last one for the food
+// from outside it. A share is 0 for a food that isn't eaten.
 pub type Diet { pub readonly shares: List<Int> }
   claim @shares.sum() == 1000
   claim every share in @shares { 0 <= share <= 1000 }
@@ -23,7 +24,7 @@ pub fn Diet.of(shares: [Int]) -> Diet? {
   Diet { shares }
 }
 
-// Returns a diet of one food, in a bay of `size` groups.
+// Returns a diet of one food, out of `size`.
 pub fn Diet.only(food: Size, size: Size) -> Diet {
   require food < size
   claim result.shares.size == size
@@ -70,6 +71,9 @@ pub fn Diet.in_proportion(weights: [Int]) -> Diet? {
   Diet { shares: try divide(whole, weights) }
 }
 
+// The position of the food from outside the bay.
+pub fn Diet.outside(self) -> Size { @shares.size - 1 }
+
 pub fn Diet.eats(self, food: Size) -> Bool { @shares[food] > 0 }
 
 pub fn Diet.foods(self) -> List<Size> {
@@ -86,10 +90,10 @@ pub fn Diet.foods(self) -> List<Size> {
 
 // Returns the same diet, for a bay that has gained a group.
 pub fn Diet.extended(self) -> Diet {
-  claim result.shares == @shares + [0]
+  claim result.shares == @shares[..@outside()] + [0, @shares[@outside()]]
 
   var shares = @shares
-  shares.push(0)
+  shares.push(replace(edit shares[@outside()], 0))
   Diet { shares }
 }
 
@@ -100,7 +104,7 @@ pub spec fn is_selection(kept: [Size], size: Int) -> Bool {
   }
 }
 
-// Returns the diet for a bay of just these groups, or none if it has no food among them.
+// Returns the diet of just these foods, or none if it has none of them.
 pub fn Diet.keeping(self, kept: [Size]) -> Diet? {
   proved require is_selection(kept, @shares.size)
   claim (result is not none) == any food in kept { @eats(food) }

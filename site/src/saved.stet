@@ -15,6 +15,7 @@ pub data SavedGroup {
   growth: Rate,
   appetite: Rate? = none,
   diet: Map<Text, Percent>? = none,
+  outside: Percent? = none,
   across: Across,
 }
 
@@ -89,8 +90,10 @@ pub spec fn SavedGroup.describes(self, bay: Bay, at: Int) -> Bool {
   (@name, @kind, @weight, @growth, @across)
       == (group.name, group.kind, group.weight, group.growth, group.across)
     and match (@diet, bay.web.diets[at]) {
-      (none, none) => @appetite is none
-      (some(named), some(diet)) => @appetite == group.appetite and names_shares(named, bay, diet)
+      (none, none) => @appetite is none and @outside is none
+      (some(named), some(diet)) => @appetite == group.appetite
+        and names_shares(named, bay, diet)
+        and (@outside?.units else 0) == diet.shares[diet.outside()]
       else => false
     }
 }
@@ -98,7 +101,7 @@ pub spec fn SavedGroup.describes(self, bay: Bay, at: Int) -> Bool {
 pub spec fn names_shares(named: Map<Text, Percent>, bay: Bay, diet: Diet) -> Bool {
   opaque
 
-  diet.shares.size == bay.groups.size
+  diet.shares.size == bay.groups.size + 1
     and (every name, _ in named { bay.groups.any(group => group.name == name) })
     and every food, group in bay.groups {
       (named.get(group.name)?.units else 0) == diet.shares[food]
@@ -132,7 +135,7 @@ fn save_group(bay: Bay, at: Size) -> SavedGroup {
   Group { name, kind, weight, growth, appetite, across } = bay.groups[at]
   eats = bay.web.diets[at] else return SavedGroup { name, kind, weight, growth, across }
 
-  var diet = Map<Text, Percent>()
+  var diet = Map<Text, Percent>(), outside: Percent? = none
   foods = eats.foods()
   for done, food in foods {
     invariant every key, _ in diet { bay.groups.any(group => group.name == key) }
@@ -141,10 +144,11 @@ fn save_group(bay: Bay, at: Size) -> SavedGroup {
         == if foods[..done].has(other) { eats.shares[other] } else { 0 }
     }
 
-    diet[bay.groups[food].name] = Percent.units(eats.shares[food])
+    percent = Percent.units(eats.shares[food])
+    if food == eats.outside() { outside = percent } else { diet[bay.groups[food].name] = percent }
   }
 
-  SavedGroup { name, kind, weight, growth, appetite, diet, across }
+  SavedGroup { name, kind, weight, growth, appetite, diet, outside, across }
 }
 
 fn save_fleet(bay: Bay, fleet: Fleet) -> SavedFleet {
@@ -164,8 +168,8 @@ fn save_fleet(bay: Bay, fleet: Fleet) -> SavedFleet {
 }
 
 fn load_group(group: SavedGroup) -> Group {
-  SavedGroup { name, kind, weight, growth, appetite, diet, across } = group
-  if kind.is_plant() and diet is not none {
+  SavedGroup { name, kind, weight, growth, appetite, diet, outside, across } = group
+  if kind.is_plant() and (diet is not none or (outside else 0) > 0) {
     fail BadFile { reason: "{name} is plant life, but has a diet." }
   }
 
@@ -185,7 +189,7 @@ fn SavedBay.load_diet(self, group: SavedGroup) -> Diet? {
     }
   }
 
-  claim if succeeds and result is some(diet) { diet.shares.size == @groups.size }
+  claim if succeeds and result is some(diet) { diet.shares.size == @groups.size + 1 }
 
   named = try group.diet
   var shares = List.filled(@groups.size, 0)
@@ -200,6 +204,7 @@ fn SavedBay.load_diet(self, group: SavedGroup) -> Diet? {
     shares[@position_of(food)] = percent.units
   }
 
+  shares.push(group.outside?.units else 0)
   prove every bay: Bay {
     every at in 0..bay.groups.size {
       if @has_names_of(bay) and group.describes(bay, at) and bay.web.diets[at] is some(diet) {

@@ -54,3 +54,28 @@ test "any name is saved as it's written" {
   bay.rename(:group(2), each(`"Sprats" \\ {fry}`, "tuna", "__proto__", "7", "鰯 🐟", "a\tb"))
   expect from_text(to_text(bay)) == bay
 }
+
+test "a diet and its share from outside total 100%, and the diet has to lead to plants" {
+  tuna = `{"Anchovies": 100}`
+  bay = from_text(edited(tuna, `{"Anchovies": 40}, "outside": 60`))
+  expect bay.web.diets[3]?.shares == [0, 0, 400, 0, 600] and from_text(to_text(bay)) == bay
+
+  expect from_text(edited(tuna, `{"Anchovies": 100}, "outside": 0.1`)) fails BadFile {
+    reason: "The diet of Tuna doesn't total 100%.",
+  }
+
+  expect from_text(edited(tuna, `{}, "outside": 100`)) fails BadFile {
+    reason: "Some animal's food never leads back to plant life.",
+  }
+
+  expect from_text(edited(`"growth": 50`, `"growth": 50, "outside": 10`)) fails BadFile {
+    reason: "Phytoplankton is plant life, but has a diet.",
+  }
+}
+
+test "a box that's called Outside the bay is saved apart from the food from outside" {
+  var bay = Example.textbook_chain.load()
+  bay.rename(:group(2), each("Outside the bay", "outside"))
+  bay.join(bay.web.outside(), :group(3))
+  expect from_text(to_text(bay)) == bay
+}

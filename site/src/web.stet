@@ -1,4 +1,5 @@
-// Who eats whom, and the trophic levels that follow. A group is known by its position in the bay.
+// Who eats whom, and the trophic levels that follow. A group is known by its position in the bay,
+// and the food from outside by the position after the last group's.
 import big { Integer }
 import graph
 import ./diet { Diet, is_selection, whole }
@@ -14,17 +15,20 @@ pub type Web {
   pub readonly denominator: Integer,
 }
   claim @numerators.size == @diets.size and @denominator.value() > 0
+  // Every animal finds some of its food in the bay.
   claim every found in @diets {
-    if found is some(diet) { diet.shares.size == @diets.size }
+    if found is some(diet) {
+      diet.shares.size == @diets.size + 1 and diet.shares[@diets.size] < 1000
+    }
   }
   // A plant's level is 1.
   claim every group, found in @diets {
     if found is none { @numerators[group].value() == @denominator.value() }
   }
-  // An eater's level, less 1, is the weighted average of its food's.
+  // An eater's level, less 1, is the weighted average of its food's in the bay.
   claim every group, found in @diets {
     if found is some(diet) {
-      (@numerators[group].value() - @denominator.value()) * diet.shares.sum()
+      (@numerators[group].value() - @denominator.value()) * diet.shares[..@diets.size].sum()
         == weighted_sum(diet.shares, @numerators, @diets.size)
     }
   }
@@ -66,13 +70,14 @@ pub fn Web.empty() -> Web {
 // Returns none if some eater's food never leads back to a plant, since then it has no level.
 pub fn Web.of(diets: [Diet?]) -> Web? {
   require every found in diets {
-    if found is some(diet) { diet.shares.size == diets.size }
+    if found is some(diet) { diet.shares.size == diets.size + 1 }
   }
 
   claim never panics except ["deep recursion"]
   claim (result is not none) == lead_to_plants(diets)
   claim if result is some(web) { web.diets == diets }
 
+  if diets.any(found => found is some(diet) and diet.shares[diets.size] == whole) { return none }
   rows =
     List.filled_by(diets.size, group => level_equation(group, shares_of(diets[group], diets.size)))
   prove every ranks: Ranks {
@@ -84,7 +89,7 @@ pub fn Web.of(diets: [Diet?]) -> Web? {
   prove every row in rows { row.size == diets.size + 1 }
   answer = try solve(rows)
   prove every group in 0..diets.size {
-    whole * (answer[group + 1].value() - answer[0].value())
+    inside(shares_of(diets[group], diets.size)) * (answer[group + 1].value() - answer[0].value())
       == weighted_sum(shares_of(diets[group], diets.size), answer[1..], diets.size)
   } by {
     dot_of_level_equation(
@@ -109,6 +114,9 @@ pub fn Web.level(self, group: Size) -> F64 {
 
 pub fn Web.levels(self) -> List<F64> { List.filled_by(@diets.size, group => @level(group)) }
 
+// The position that stands for the food from outside the bay.
+pub fn Web.outside(self) -> Size { @diets.size }
+
 // Returns how much of the eater's diet is this food, in tenths of a percent.
 pub fn Web.share(self, eater: Size, food: Size) -> Int {
   if @diets[eater] is some(diet) { diet.shares[food] } else { 0 }
@@ -132,9 +140,9 @@ pub spec fn Web.can_do_without(self, eater: Size, food: Size) -> Bool {
 
 // Returns the web in which one animal has another diet, with the same foods apart from `food`.
 pub fn Web.with_diet(self, eater: Size, diet: Diet, food: Size) -> Web? {
-  require eater < @diets.size, food < @diets.size, diet.shares.size == @diets.size
+  require eater < @diets.size, food <= @outside(), diet.shares.size == @diets.size + 1
   proved require @diets[eater] is not none
-  proved require every other in 0..@diets.size {
+  proved require every other in 0..=@outside() {
     other == food or diet.eats(other) == (@share(eater, other) > 0)
   }
 
@@ -157,7 +165,7 @@ pub fn Web.extended(self, food: Size?) -> Web {
   claim never panics except ["deep recursion"]
 
   var diets = @diets.map(found => found.map(diet => diet.extended()))
-  diets.push(food.map(only => Diet.only(only, @diets.size + 1)))
+  diets.push(food.map(only => Diet.only(only, @diets.size + 2)))
   proof extended_leads_to_plants(self, diets)
   Web.of(diets) else panic("the new group's food leads back to a plant")
 }
@@ -169,9 +177,10 @@ pub spec fn Web.extends(self, smaller: Web, first_food: Size?) -> Bool {
   @diets.size == size + 1
     and (every eater in 0..size {
       @share(eater, size) == 0
+        and @share(eater, @outside()) == smaller.share(eater, smaller.outside())
         and every food in 0..size { @share(eater, food) == smaller.share(eater, food) }
     })
-    and every food in 0..size + 1 {
+    and every food in 0..=@outside() {
       @share(size, food) == if first_food == food { 1000 } else { 0 }
     }
 }
@@ -256,7 +265,7 @@ pub spec fn Web.are_ranked_alone(self, kept: [Size], ranks: Ranks) -> Bool {
 }
 
 // Returns the web of just these groups. What an eater loses is spread over the food that it has
-// left.
+// left, in the bay and outside it.
 pub fn Web.keeping(self, kept: [Size]) -> Web? {
   proved require is_selection(kept, @diets.size)
   claim never panics except ["deep recursion"]
@@ -267,12 +276,13 @@ pub fn Web.keeping(self, kept: [Size]) -> Web? {
       and every at, group in kept { (web.diets[at] is none) == (@diets[group] is none) }
   }
 
+  foods: List<Size> = kept + [@outside()]
   var diets = List<Diet?>()
   for at, group in kept {
     invariant diets.size == at
-    invariant every done, found in diets { is_narrowed(found, @diets[kept[done]], kept) }
+    invariant every done, found in diets { is_narrowed(found, @diets[kept[done]], foods) }
 
-    if @diets[group] is some(diet) { diets.push(try diet.keeping(kept)) } else { diets.push(none) }
+    if @diets[group] is some(diet) { diets.push(try diet.keeping(foods)) } else { diets.push(none) }
   }
 
   prove every ranks: Ranks {
@@ -283,10 +293,11 @@ pub fn Web.keeping(self, kept: [Size]) -> Web? {
 }
 
 // Whether this is the `larger` web with only the `kept` groups, each of which has its own diet.
+// Food from outside is always kept.
 pub spec fn Web.is_part_of(self, larger: Web, kept: [Size]) -> Bool {
-  is_selection(kept, larger.diets.size)
-    and @diets.size == kept.size
-    and every at, group in kept { is_narrowed(@diets[at], larger.diets[group], kept) }
+  is_selection(kept, larger.diets.size) and @diets.size == kept.size and every at, group in kept {
+    is_narrowed(@diets[at], larger.diets[group], kept + [larger.outside()])
+  }
 }
 
 pub spec fn is_narrowed(after: Diet?, before: Diet?, kept: [Size]) -> Bool {
@@ -298,20 +309,24 @@ pub spec fn is_narrowed(after: Diet?, before: Diet?, kept: [Size]) -> Bool {
 }
 
 fn shares_of(found: Diet?, size: Size) -> List<Int> {
-  if found is some(diet) { diet.shares } else { List.filled(size, 0) }
+  if found is some(diet) { diet.shares } else { List.filled(size + 1, 0) }
 }
 
-// The group's level, less 1, less each share of a food's level, is 0.
+// How much of a diet doesn't come from outside the bay.
+fn inside(shares: [Int]) -> Int { whole - shares[shares.size - 1] }
+
+// The group's level, less 1, less each share of a food's level, is 0. Food from outside counts at
+// the average of the rest, which is the group's level less 1, and so its share cancels out.
 fn level_equation(group: Size, shares: [Int]) -> Equation {
   claim is_level_equation(result, group, shares)
 
   List.filled_by(
-    shares.size + 1,
+    shares.size,
     at => Integer.from_int(
       if at == 0 {
-        -whole
+        -inside(shares)
       } else if at == group + 1 {
-        whole - shares[group]
+        inside(shares) - shares[group]
       } else {
         -shares[at - 1]
       }
@@ -320,10 +335,10 @@ fn level_equation(group: Size, shares: [Int]) -> Equation {
 }
 
 spec fn is_level_equation(equation: [Integer], group: Int, shares: [Int]) -> Bool {
-  equation.size == shares.size + 1
-    and equation[0].value() == -whole
-    and every food, share in shares {
-      equation[food + 1].value() == (if food == group { whole } else { 0 }) - share
+  0 < equation.size == shares.size
+    and equation[0].value() == -inside(shares)
+    and every food in 0..shares.size - 1 {
+      equation[food + 1].value() == (if food == group { inside(shares) } else { 0 }) - shares[food]
     }
 }
 
@@ -335,11 +350,11 @@ proof fn dot_of_level_equation(
   count: Size,
 ) {
   require is_level_equation(equation, group, shares), answer.size == equation.size
-  require group < shares.size, count <= shares.size
+  require group < shares.size - 1, count < shares.size
   decreases count
   claim dot(equation, answer, count + 1)
-    == (if group < count { whole * answer[group + 1].value() } else { 0 })
-      - whole * answer[0].value()
+    == (if group < count { inside(shares) * answer[group + 1].value() } else { 0 })
+      - inside(shares) * answer[0].value()
       - weighted_sum(shares, answer[1..], count)
 
   if count > 0 {

@@ -1,7 +1,9 @@
 import ./diet { Share }
 
-// A row of zeros is a plant.
-fn web_of(rows: [List<Int>]) -> Web? { Web.of(rows.map(row => Diet.in_proportion(row))) }
+// A row of zeros is a plant. A row may have one more weight, for the food from outside.
+fn web_of(rows: [List<Int>]) -> Web? {
+  Web.of(rows.map(row => Diet.in_proportion(row + List.filled(rows.size + 1 - row.size, 0))))
+}
 
 test "each step of a chain is one level" {
   expect web_of([[0, 0, 0], [1, 0, 0], [0, 1, 0]])?.levels() == [1.0, 2.0, 3.0]
@@ -21,6 +23,12 @@ test "an animal that eats its own kind counts its own level" {
 test "two animals may eat each other" {
   // A = 1 + (1 + B) / 2 and B = 1 + A.
   expect web_of([[0, 0, 0], [1, 0, 1], [0, 1, 0]])?.levels() == [1.0, 4.0, 5.0]
+}
+
+test "food from outside counts at the average level of the rest" {
+  // L = 1 + 0.4 × 1 + 0.1 × L + 0.5 × (L − 1), so L = 2.25.
+  expect web_of([[0, 0], [40, 10, 50]])?.level(1) == 2.25
+  expect web_of([[0, 0], [0, each(0, 1), 1]]) is none
 }
 
 test "a loop that no plant feeds has no levels" {
@@ -47,17 +55,18 @@ test "losing a group starves those that depend on it alone" {
 }
 
 type Position = Int where 0 <= it < 6
+type Food = Int where 0 <= it <= 6
 
 test "a web has levels just when all its food leads back to plants" (
-  links: List<(Position, Position, Share)>,
+  links: List<(Position, Food, Share)>,
 ) {
-  var rows = List.filled(6, List.filled(6, 0))
+  var rows = List.filled(6, List.filled(7, 0))
   for (eater, food, share) in links { rows[eater][food] = share }
 
   var is_fed = rows.map(row => row.sum() == 0)
   for _ in 0..6 {
     for (eater, food, _) in links {
-      if rows[eater][food] > 0 and is_fed[food] { is_fed[eater] = true }
+      if rows[eater][food] > 0 and food < 6 and is_fed[food] { is_fed[eater] = true }
     }
   }
 
@@ -65,8 +74,8 @@ test "a web has levels just when all its food leads back to plants" (
   expect (found is not none) == is_fed.all(it => it)
   web = found else return
   for group in 0..6 {
-    average =
-      List.filled_by(6, food => F64(web.share(group, food)) * web.level(food)).sum() / 1000.0
+    average = List.filled_by(6, food => F64(web.share(group, food)) * web.level(food)).sum()
+      / F64(1000 - web.share(group, 6))
     expect (web.level(group) / (1.0 + average)).is_near(1.0, 1e-12)
     expect web.diets[group] is none or web.level(group) >= 2.0
     expect web.keeping(web.survivors(group)) is not none

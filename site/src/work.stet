@@ -60,7 +60,7 @@ pub fn Work.set_share(edit self, eater: Size, food: Size, share: Share) {
 
   // A whole diet is exactly what was entered, whatever its shares had become on the way.
   claim if succeeds and @is_fully_pinned(eater) {
-    every other in 0..@bay.groups.size {
+    every other in 0..=@bay.web.outside() {
       @bay.web.share(eater, other) == (figure_of(other, @pins) else 0)
     }
   }
@@ -71,17 +71,17 @@ pub fn Work.set_share(edit self, eater: Size, food: Size, share: Share) {
   @pins.retain(pin => pin.food != food)
   if share > 0 { @pins.push(Pin { food, figure: share }) }
 
-  prove every other in 0..@bay.groups.size {
+  prove every other in 0..=@bay.web.outside() {
     other == food or figure_of(other, @pins) == figure_of(other, before.pins)
   }
 
   prove (figure_of(food, @pins) else 0) == share
-  prove every other in 0..@bay.groups.size {
+  prove every other in 0..=@bay.web.outside() {
     figure_of(other, before.pins) is none or before.bay.web.share(eater, other) > 0
   }
 
-  prove range_list(0, @bay.groups.size).sum(at => figure_of(at, @pins) else 0)
-    == range_list(0, @bay.groups.size)
+  prove range_list(0, @bay.groups.size + 1).sum(at => figure_of(at, @pins) else 0)
+    == range_list(0, @bay.groups.size + 1)
       .sum(at => if at == food { share } else { figure_of(at, before.pins) else 0 })
   prove if @is_fully_pinned(eater) and before.bay.web.diets[eater] is some(diet) {
     diet.can_make_up(food, share, before.pins)
@@ -90,13 +90,13 @@ pub fn Work.set_share(edit self, eater: Size, food: Size, share: Share) {
 
 // Whether every food of the eater is pinned, at figures that total 100%.
 spec fn Work.is_fully_pinned(self, eater: Size) -> Bool {
-  (every food in 0..@bay.groups.size {
+  (every food in 0..=@bay.web.outside() {
     @bay.web.share(eater, food) == 0 or figure_of(food, @pins) is not none
-  }) and range_list(0, @bay.groups.size).sum(food => figure_of(food, @pins) else 0) == 1000
+  }) and range_list(0, @bay.groups.size + 1).sum(food => figure_of(food, @pins) else 0) == 1000
 }
 
 pub fn Work.join(edit self, food: Size, taker: Node) {
-  require food < @bay.groups.size, @bay.has(taker)
+  require @bay.has_pair(food, taker)
   claim succeeds == (old @bay).can_take_food(taker)
   claim if fails {
     identical(@bay, old @bay)

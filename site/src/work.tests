@@ -141,6 +141,7 @@ type Edit =
   | join(food: u8, box: u8)
   | slide(box: u8, Across)
   | rename(Name)
+  | feed_outside
   | set_figures(Weight, growth: Rate, appetite: Rate)
   | set_portion(food: u8, Share, Catch?)
   | toggle_pin(food: u8)
@@ -159,6 +160,7 @@ fn make_edit(edit work: Work, change: Edit) {
     (:add_fleet, _) => work.add_fleet()
     (:select(box), _) => work.select(pick(boxes, box))
     (:join(food, box), _) => work.join(pick(foods, food) else return, pick(boxes, box) else return)
+    (:feed_outside, some(:group(at))) => work.join(work.bay.web.outside(), :group(at))
     (:slide(box, across), _) => work.bay.move_to(pick(boxes, box) else return, across)
     (:rename(name), some(node)) => work.bay.rename(node, name)
     (:remove, some(node)) => work.remove(node)
@@ -184,6 +186,7 @@ fn pick_eaten(work: Work, eater: Size, number: u8) -> Size? {
 // What an eater lost is spread in proportion, give or take what rounding each share passes on.
 fn check_spread(before: Bay, after: Bay) {
   was_at = after.groups.filter_map(group => before.groups.find_where(it => it.name == group.name))
+    + [before.web.outside()]
   for eater, found in after.web.diets {
     foods = found?.foods() else continue
     left = was_at.sum(food => before.web.share(was_at[eater], food))

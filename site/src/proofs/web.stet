@@ -2,30 +2,31 @@
 part of web
 
 proof fn total_of_level_equation(equation: [Integer], group: Int, shares: [Int], count: Int) {
-  require is_level_equation(equation, group, shares), group >= 0, 0 <= count <= shares.size
+  require is_level_equation(equation, group, shares), group >= 0, 0 <= count < shares.size
   decreases count
-  claim total(equation, count) == (if group < count { whole } else { 0 }) - shares[..count].sum()
+  claim total(equation, count)
+    == (if group < count { inside(shares) } else { 0 }) - shares[..count].sum()
 
   if count > 0 { total_of_level_equation(equation, group, shares, count - 1) }
 }
 
 proof fn level_equation_is_grounded(equation: [Integer], group: Int, shares: [Int], ranks: Ranks) {
   require is_level_equation(equation, group, shares),
-    0 <= group < shares.size,
-    ranks.of.size == shares.size
+    0 <= group < ranks.of.size,
+    ranks.of.size + 1 == shares.size
   require every share in shares { share >= 0 }
   require shares.sum() == 0
     or (shares.sum() == whole
-      and any food, share in shares { share > 0 and ranks.of[food] < ranks.of[group] })
+      and any food in 0..ranks.of.size { shares[food] > 0 and ranks.of[food] < ranks.of[group] })
   claim is_grounded(equation, group, ranks)
 
-  total_of_level_equation(equation, group, shares, shares.size)
+  total_of_level_equation(equation, group, shares, shares.size - 1)
 }
 
 proof fn ranked_are_grounded(diets: [Diet?], rows: [Equation], ranks: Ranks) {
   require are_ranked(diets, ranks), rows.size == diets.size
   require every found in diets {
-    if found is some(diet) { diet.shares.size == diets.size }
+    if found is some(diet) { diet.shares.size == diets.size + 1 }
   }
 
   require every group, row in rows {
@@ -72,11 +73,12 @@ spec fn highest(ranks: [Int]) -> Int {
 proof fn extended_leads_to_plants(web: Web, diets: [Diet?]) {
   require diets.size == web.diets.size + 1
   require every group, found in web.diets {
-    diets[group]?.shares == found.map(diet => diet.shares + [0])
+    diets[group]?.shares
+      == found.map(diet => diet.shares[..web.outside()] + [0, diet.shares[web.outside()]])
   }
 
   require if diets[web.diets.size] is some(diet) {
-    diet.shares.size == diets.size and any food in 0..web.diets.size { diet.shares[food] > 0 }
+    diet.shares.size == diets.size + 1 and any food in 0..web.diets.size { diet.shares[food] > 0 }
   }
 
   claim lead_to_plants(diets)
@@ -110,12 +112,12 @@ proof fn found_can_live_alone(web: Web, found: [Size], kept: [Size]) {
 
 // Only losing a food can cut an animal off from the plants.
 proof fn changed_leads_to_plants(web: Web, diets: [Diet?], eater: Size, food: Size) {
-  require diets.size == web.diets.size, eater < diets.size, food < diets.size
+  require diets.size == web.diets.size, eater < diets.size, food <= diets.size
   require web.diets[eater] is not none,
     every other, found in diets { other == eater or found == web.diets[other] }
   require diets[eater] is some(diet)
-    and diet.shares.size == diets.size
-    and every other in 0..diets.size {
+    and diet.shares.size == diets.size + 1
+    and every other in 0..=diets.size {
       other == food or (diet.shares[other] > 0) == (web.share(eater, other) > 0)
     }
 
