@@ -3,6 +3,7 @@
 .detail { fill: #45606e; font-size: 12px; }
 .level { fill: #0b2a3a; font-weight: 700; }
 .used { text-anchor: end; }
+.outside { fill: #5b46b0; font-size: 11px; font-weight: 600; }
 .track { fill: #d9e3e6; }
 .taken { fill: #14849b; }
 

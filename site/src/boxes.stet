@@ -69,20 +69,27 @@ view Knob(food: Size) {
 view GroupFace(at: Size) {
   group = session.bay.groups.get(at) else return
   budget = session.budgets[at]
+  outside = session.bay.web.share(at, session.bay.web.outside())
+
+  // The figures and the gauge close up to make room for a share from outside.
+  (figures_y, gauge_y, gauge_height) = if outside > 0 { (5, 9, 3) } else { (8, 14, 5) }
 
   <g class.overdrawn={budget.is_overdrawn()}>
     <Card name={group.name} kind={group.kind}/>
-    <text class="detail level" x={text_left} y="8">{figures.level(session.levels[at])}</text>
-    <text class="detail used" x={text_left + text_width} y="8">"{figures.used(budget)} used"</text>
-    <rect class="track" x={text_left} y="14" width={text_width} height="5" rx="2.5"/>
+    <text class="detail level" x={text_left} y={figures_y}>{figures.level(session.levels[at])}</text>
+    <text class="detail used" x={text_left + text_width} y={figures_y}>"{figures.used(budget)} used"</text>
+    <rect class="track" x={text_left} y={gauge_y} width={text_width} height={gauge_height} rx="2.5"/>
     <rect
       class="taken"
       x={text_left}
-      y="14"
+      y={gauge_y}
       width={F64(text_width) * min(budget.used(), 1.0)}
-      height="5"
+      height={gauge_height}
       rx="2.5"
     />
+    if outside > 0 {
+      <text class="outside" x={text_left} y="23">"{figures.share(outside)} outside"</text>
+    }
     if budget.is_overdrawn() {
       <rect class="flag" x="-2" y="-37" width="80" height="16" rx="8"/>
       <text class="flag-text" x="38" y="-25.5">"OVERDRAWN"</text>

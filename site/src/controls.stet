@@ -152,16 +152,16 @@ pub view Slider(
   />
 }
 
-// Offers each group that has no arrow to `taker` yet.
+// Offers each food that `taker` could take, and doesn't yet.
 pub view JoinMenu(title: Str, taker: Node) {
-  live unjoined = session.bay.positions().filter(food => not session.bay.is_joined(food, taker))
+  live unjoined = session.bay.foods_for(taker).filter(food => not session.bay.is_joined(food, taker))
 
   // As with a PanelButton, the press ends no entry. The menu does, by taking the focus as it opens.
   <Menu class="small" disabled={@unjoined.is_empty()} on.mousedown.prevent={}>
     view label() { <Icon name={icons.plus}/> {title} }
     for food in @unjoined {
       <MenuItem on.click={session.change(work => work.join(food, taker))}>
-        if taker == :group(food) { "Its own kind" } else { {session.bay.groups[food].name} }
+        if taker == :group(food) { "Its own kind" } else { {session.bay.name_of_food(food)} }
       </MenuItem>
     }
   </Menu>

@@ -21,15 +21,16 @@ pub view DietPanel(eater: Size, diet: Diet) {
       <b>"Level {figures.level(session.levels[eater])}"</b>
       " = 1"
       for food in diet.foods() {
+        level = if food == diet.outside() { session.bay.web.outside_level(eater) } else { session.levels[food] }
         " + "
-        <span>"{figures.share(diet.shares[food])} × {figures.level(session.levels[food])}"</span>
+        <span>"{figures.share(diet.shares[food])} × {figures.level(level)}"</span>
       }
     </p>
   </section>
 }
 
 view Portion(eater: Size, food: Size, share: Int) {
-  name = session.bay.groups[food].name
+  name = session.bay.name_of_food(food)
   pinned_at = figure_of(food, session.pins)
 
   <li class="portion">

@@ -2,7 +2,7 @@ import random
 import test_tabs { BrowserTab, css, role }
 import ./diet { Pin }
 import ./examples { Example }
-import ./helpers { arrows_to, box_figures, enter, open_at }
+import ./helpers { add_food, arrows_to, box_figures, enter, open_at }
 import ./work { Work }
 
 with test_tabs
@@ -20,11 +20,6 @@ fn pinned(tab: BrowserTab) -> List<Text> {
 // Returns the note in each food's row, or "" where there's none.
 fn notes(tab: BrowserTab, foods: [Text]) -> List<Text> {
   foods.map(food => tab.texts(css(".portion:has([aria-label='Pin {food}']) small")).join(""))
-}
-
-fn add_food(tab: BrowserTab, food: Str) {
-  tab.click("Add a food")
-  tab.click(role(:menuitem, food))
 }
 
 test "the working shows how a level comes from the diet" {

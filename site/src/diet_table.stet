@@ -10,12 +10,14 @@ Row is fields.Fields
 
 pub view DietTable() {
   live rows = session.bay.positions().filter_map(at => row_of(at))
-  live foods = session.bay.positions().filter(food => @rows.any(row => row.shares[food] > 0))
+  live foods = (session.bay.positions() + [session.bay.web.outside()]).filter(
+    food => @rows.any(row => row.shares[food] > 0)
+  )
 
   // A food's column is named by its position.
   live columns = [column("name", "Eater")]
     + @foods.map(
-      food => column("{food}", session.bay.groups[food].name, numeric: true, has_data: false)
+      food => column("{food}", session.bay.name_of_food(food), numeric: true, has_data: false)
     )
     + [column("total", "Total", numeric: true, has_data: false)]
   live table = data_table.table(@rows, row => row.name, @columns)

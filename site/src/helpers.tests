@@ -47,6 +47,11 @@ pub fn enter(tab: BrowserTab, field: Str, text: Str) {
   tab.press("enter")
 }
 
+pub fn add_food(tab: BrowserTab, food: Str) {
+  tab.click("Add a food")
+  tab.click(role(:menuitem, food))
+}
+
 // How an animal feeds on the one before it. A ton of it takes 1e7, 1e10, 1 or 1e-10 t of that.
 pub type Rung = greedy | cannibal | even | frugal
 

@@ -112,6 +112,12 @@ pub fn Web.level(self, group: Size) -> F64 {
   @numerators[group].divide_to_float(@denominator) else panic("no level is too large for a float")
 }
 
+// The level that the eater's food from outside counts at, which is the average of its other food's.
+pub fn Web.outside_level(self, eater: Size) -> F64 {
+  @numerators[eater].sub(@denominator).divide_to_float(@denominator)
+    else panic("no level is too large for a float")
+}
+
 pub fn Web.levels(self) -> List<F64> { List.filled_by(@diets.size, group => @level(group)) }
 
 // The position that stands for the food from outside the bay.
