@@ -53,6 +53,7 @@ pub view AddDialog(on.close) {
       </p>
       <div class="choices">
         for kind in Kind.all {
+          if kind == :detritus { continue }
           <Choice
             kind={kind}
             label={kind.label}

@@ -1,5 +1,7 @@
 // A whole bay, and every change that can be made to one.
-import ./diet { Diet, Pin, Share, figure_of, only_food_has_no_room, room_without_pins, whole }
+import ./diet {
+  Diet, Percent, Pin, Share, figure_of, only_food_has_no_room, room_without_pins, whole,
+}
 import ./groups { Across, Amount, Catch, Fleet, Group, Kind, Name, Node, Rate, Weight }
 import ./web { Web }
 
@@ -10,6 +12,9 @@ pub type Refusal =
   | full
   | name_taken(Text)
   | plant_eats(Text)
+  | detritus_eats(Text)
+  | detritus_caught(Text)
+  | second_detritus
   | needs_food(Text)
   | no_room
   | no_plant(Text)
@@ -19,6 +24,9 @@ pub fn Refusal.explanation(self) -> Text {
     :full => "A bay has room for {max_boxes} boxes. Remove one first."
     :name_taken(name) => "There's already a box called {name}."
     :plant_eats(name) => "{name} is plant life, which doesn't eat."
+    :detritus_eats(name) => "{name} is dead matter, which doesn't eat. Its supply has no arrows."
+    :detritus_caught(name) => "{name} is dead matter, which fleets can't catch."
+    :second_detritus => "A bay has only one box of detritus."
     :needs_food(name) => "The diet of {name} has to total 100%. Add another food first."
     :no_room => "That leaves nothing for the other foods. Remove any that aren't eaten."
     :no_plant(name) => "The food of {name} would no longer lead back to plant life."
@@ -35,6 +43,9 @@ pub type Bay {
   // Every animal has a diet, and no plant has.
   claim every at, group in @groups { group.kind.is_plant() == (@web.diets[at] is none) }
   claim every fleet in @fleets { fleet.catches.size == @groups.size }
+  // There's at most one box of detritus, and no fleet catches it.
+  claim not has_second_detritus(@groups)
+  claim every fleet in @fleets { not catches_detritus(fleet, @groups) }
   // A saved bay goes by name, and isn't opened if it's too full. So these keep it readable.
   claim have_own_names(@groups, @fleets)
   claim @groups.size + @fleets.size <= 40
@@ -48,6 +59,19 @@ pub spec fn have_own_names(members: [Group], fleets: [Fleet]) -> Bool {
     }
 }
 
+pub fn has_second_detritus(members: [Group]) -> Bool {
+  any later, group in members {
+    group.is_detritus() and any earlier in 0..later { members[earlier].is_detritus() }
+  }
+}
+
+// A catch of 0 t counts, since it has an arrow.
+pub fn catches_detritus(fleet: Fleet, members: [Group]) -> Bool {
+  require fleet.catches.size == members.size
+
+  any at, group in members { group.is_detritus() and fleet.catches[at] is not none }
+}
+
 pub fn Bay.new(name: Name) -> Bay { Bay { name, groups: [], web: Web.empty(), fleets: [] } }
 
 // Returns none if the parts don't fit together.
@@ -57,7 +81,11 @@ pub fn Bay.of(name: Name, members: [Group], web: Web, fleets: [Fleet]) -> Bay? {
       and have_own_names(members, fleets)
       and web.diets.size == members.size
       and (every at, group in members { group.kind.is_plant() == (web.diets[at] is none) })
-      and every fleet in fleets { fleet.catches.size == members.size })
+      and not has_second_detritus(members)
+      and every fleet in fleets {
+        fleet.catches.size == members.size and not catches_detritus(fleet, members)
+      })
+
   claim if result is some(bay) {
     bay.name == name and bay.groups == members and bay.web == web and bay.fleets == fleets
   }
@@ -65,6 +93,10 @@ pub fn Bay.of(name: Name, members: [Group], web: Web, fleets: [Fleet]) -> Bay? {
   names = names_of(members, fleets)
   if names.size > max_boxes or Set.of(names).size != names.size { return none }
   if web.diets.size != members.size or fleets.any(fleet => fleet.catches.size != members.size) {
+    return none
+  }
+
+  if has_second_detritus(members) or fleets.any(fleet => catches_detritus(fleet, members)) {
     return none
   }
 
@@ -87,12 +119,17 @@ pub fn Bay.positions(self) -> List<Size> { List<Size>.filled_by(@groups.size, at
 
 // What an animal may eat, or a fleet may catch.
 pub fn Bay.foods_for(self, taker: Node) -> List<Size> {
-  if taker is :group(_) { @positions() + [@web.outside()] } else { @positions() }
+  match taker {
+    :group(_) => @positions() + [@web.outside()]
+    :fleet(_) => @positions().filter(at => not @groups[at].is_detritus())
+  }
 }
 
 pub fn Bay.name_of_food(self, food: Size) -> Name {
   if food == @web.outside() { "Outside the bay" } else { @groups[food].name }
 }
+
+pub fn Bay.has_detritus(self) -> Bool { @groups.any(group => group.is_detritus()) }
 
 // Whether any animal feeds outside the bay.
 pub fn Bay.has_outside_food(self) -> Bool {
@@ -139,10 +176,11 @@ fn Bay.unused_name(self, stem: Str) -> Name {
 // An animal arrives with its first food, so that it never lacks a diet or a level.
 pub fn Bay.add_group(edit self, kind: Kind, food: Size?, across: Across) {
   require (food else -1) < @groups.size
-  claim succeeds == (old @has_room() and kind.is_plant() == (food is none))
+  claim succeeds == (old self).allows_group(kind, food)
   claim if fails { identical(self, old self) } else { @has_added_group(old self, kind, food) }
 
   if @nodes().size >= max_boxes { fail Refusal.full }
+  if kind == :detritus and @has_detritus() { fail Refusal.second_detritus }
   name = @unused_name(kind.label)
   if kind.is_plant() and food is not none { fail Refusal.plant_eats(name) }
   if not kind.is_plant() and food is none { fail Refusal.needs_food(name) }
@@ -161,6 +199,10 @@ pub fn Bay.add_group(edit self, kind: Kind, food: Size?, across: Across) {
 }
 
 pub spec fn Bay.has_room(self) -> Bool { @groups.size + @fleets.size < 40 }
+
+pub spec fn Bay.allows_group(self, kind: Kind, food: Size?) -> Bool {
+  @has_room() and kind.is_plant() == (food is none) and not (kind == :detritus and @has_detritus())
+}
 
 // Whether this is the `earlier` bay with a last group, which nothing eats or catches. The others
 // have kept their figures, shares and catches.
@@ -274,8 +316,21 @@ pub fn Bay.set_appetite(edit self, group: Size, appetite: Rate) {
   @groups[group].appetite = appetite
 }
 
+pub fn Bay.set_undigested(edit self, group: Size, undigested: Percent) {
+  @groups[group].undigested = undigested
+}
+
 pub fn Bay.set_catch(edit self, fleet: Size, group: Size, tons: Catch?) {
-  claim @has_set_catch(old self, fleet, group) and @fleets[fleet].catches[group] == tons
+  claim fails == (tons is not none and @groups[group].is_detritus())
+  claim if fails {
+    identical(self, old self)
+  } else {
+    @has_set_catch(old self, fleet, group) and @fleets[fleet].catches[group] == tons
+  }
+
+  if tons is not none and @groups[group].is_detritus() {
+    fail Refusal.detritus_caught(@groups[group].name)
+  }
 
   @fleets[fleet].catches[group] = tons
 }
@@ -319,6 +374,7 @@ pub fn Bay.set_share(edit self, eater: Size, food: Size, share: Share, pins: [Pi
   }
 
   name = @groups[eater].name
+  if @groups[eater].is_detritus() { fail Refusal.detritus_eats(name) }
   before = @web.diets[eater] else fail Refusal.plant_eats(name)
   proof only_food_has_no_room(before, food, share)
   if before.shares[food] == whole and share < whole { fail Refusal.needs_food(name) }
@@ -399,7 +455,7 @@ pub fn Bay.is_joined(self, food: Size, taker: Node) -> Bool {
 // food's living weight. One that's already there is left as it is.
 pub fn Bay.join(edit self, food: Size, taker: Node, pins: [Pin] = []) {
   require @has_pair(food, taker)
-  claim succeeds == (old self).can_take_food(taker)
+  claim succeeds == (old self).can_take_food(food, taker)
   claim if fails { identical(self, old self) } else { @has_joined(old self, food, taker, pins) }
 
   if @is_joined(food, taker) { return }
@@ -409,9 +465,12 @@ pub fn Bay.join(edit self, food: Size, taker: Node, pins: [Pin] = []) {
   }
 }
 
-// Anything but a plant can take another food.
-pub spec fn Bay.can_take_food(self, taker: Node) -> Bool {
-  @has(taker) and if taker is :group(eater) { not @groups[eater].kind.is_plant() }
+// An animal can take any food, and a fleet any but detritus.
+pub spec fn Bay.can_take_food(self, food: Size, taker: Node) -> Bool {
+  @has_pair(food, taker) and match taker {
+    :group(eater) => not @groups[eater].kind.is_plant()
+    :fleet(_) => not @groups[food].is_detritus()
+  }
 }
 
 // Whether this is the `earlier` bay, with an arrow from the food to the taker.

@@ -101,3 +101,24 @@ test "the share from outside grows when a food is removed" {
   bay.remove(:group(1))
   expect bay.web.diets[1]?.shares == [667, 0, 333]
 }
+
+test "a bay has one box of detritus, which doesn't eat and isn't caught" {
+  var bay = chain()
+  bay.add_group(:detritus, none, 0)
+  before = copy bay
+  expect bay.add_group(:detritus, none, 0) fails Refusal.second_detritus
+  expect bay.join(1, :group(3)) fails Refusal.detritus_eats("Detritus")
+  expect bay.join(3, :fleet(0)) fails Refusal.detritus_caught("Detritus")
+  expect bay.set_catch(0, 3, 0) fails Refusal.detritus_caught("Detritus")
+  expect bay == before and bay.foods_for(:fleet(0)) == [0, 1, 2]
+}
+
+test "animals can live on detritus alone, and starve without it" {
+  var bay = chain()
+  bay.add_group(:detritus, none, 0)
+  bay.join(3, :group(1))
+  bay.remove(:group(0))
+  expect bay.web.levels() == [2.0, 3.0, 1.0]
+  bay.remove(:group(2))
+  expect bay.names() == ["Fishing fleet"]
+}

@@ -1,8 +1,10 @@
 // The things that a bay is drawn from: groups of living things, and the fleets that fish them.
+import ./diet { Percent }
 
 pub const least_amount: Amount = 0.001
 pub const most_tons: Amount = 1_000_000_000
 pub const most_rate: Amount = 10_000
+pub const usual_undigested: Percent = 20
 
 // Figures are exact decimals, so that a budget which just balances isn't tipped over by rounding.
 pub type Amount = Decimal(3)
@@ -20,6 +22,7 @@ pub type Across = Int where 0 <= it <= 10_000
 pub table Kind  | label: Str      | weight: Weight | growth: Rate | appetite: Rate {
   phytoplankton | "Phytoplankton" | 2000           | 60           | 1
   seaweed       | "Seaweed"       | 1000           | 4            | 1
+  detritus      | "Detritus"      | 1              | 1            | 1
   zooplankton   | "Zooplankton"   | 500            | 20           | 80
   krill         | "Krill"         | 200            | 5            | 20
   shellfish     | "Shellfish"     | 500            | 1.5          | 10
@@ -33,18 +36,23 @@ pub table Kind  | label: Str      | weight: Weight | growth: Rate | appetite: Ra
   whales        | "Whales"        | 30             | 0.04         | 5
 }
 
-pub fn Kind.is_plant(self) -> Bool { self is :phytoplankton | :seaweed }
+// Detritus is dead matter, but it counts as plant life in the rules of diets, arrows and starving.
+pub fn Kind.is_plant(self) -> Bool { self is :phytoplankton | :seaweed | :detritus }
 
 // Growth and appetite are the tons produced and eaten in a year, for each ton of living weight. A
-// plant has no diet, so its appetite counts for nothing.
+// plant has no diet, so its appetite and the part that's undigested count for nothing. Nor do the
+// weight and growth of detritus.
 pub data Group {
   name: Name,
   kind: Kind,
   weight: Weight,
   growth: Rate,
   appetite: Rate,
+  undigested: Percent = usual_undigested,
   across: Across,
 }
+
+pub fn Group.is_detritus(self) -> Bool { @kind == :detritus }
 
 // There's an entry for every group in the bay, with the tons a year, or none if it isn't fished.
 pub data Fleet { name: Name, catches: List<Catch?>, across: Across }

@@ -20,6 +20,7 @@ pub view Picture(kind: Kind?, ...svg) {
 fn color(kind: Kind?) -> Literal {
   match kind else return "#e6e0d4" {
     :phytoplankton | :seaweed => "#a5e3a0"
+    :detritus => "#d4bfa0"
     :zooplankton | :krill | :jellyfish => "#f7e08e"
     :shellfish | :crabs | :squid => "#f9c8a0"
     :small_fish | :large_fish => "#a4dcf5"
@@ -32,6 +33,7 @@ fn body(kind: Kind?) -> Str {
   match kind else return "M2 19h28l-5 8H6zM8 11h9v7H8zM10 13v3h5v-3zM10 7h3v3h-3z" {
     :phytoplankton => "M13 10a3 3 0 1 0 .1 0zM18 29q2-9 11-10q-2 9-11 10zM26 6a2 2 0 1 0 .1 0z"
     :seaweed => "M15 30C9 20 20 14 15 2c10 10-1 16 2 28zM12 30C4 25 9 18 4 11c9 5 4 12 8 19zM20 30c0-8 7-9 7-18c4 10-4 11-7 18z"
+    :detritus => "M2 27q4-7 9-5q5-6 10-1q6-1 9 6zM9 7a1.6 1.6 0 1 0 .1 0zM17 11a2 2 0 1 0 .1 0zM25 12a1.3 1.3 0 1 0 .1 0zM7 15a1.2 1.2 0 1 0 .1 0z"
     :zooplankton => "M16 6c7 1 6 13 1.5 16l-.5 4h-2l-.5-4C10 19 9 7 16 6zM16 9a1.3 1.3 0 1 0 .1 0z"
     :krill => "M6 12c9-6 21-4 22 6c0 4-2 6-5 8l-1 4l-5-5l5-2c3-4-2-7-6-6c-4 0-8-2-10-5zM12 11a1.2 1.2 0 1 0 .1 0z"
     :shellfish => "M12 24h8l2 4H10z"
@@ -50,6 +52,7 @@ fn lines(kind: Kind?) -> Str {
   match kind else return "M21 19V4l7 12" {
     :phytoplankton =>
       "M13 4a9 9 0 1 0 .1 0zM13 4v3M13 19v3M4 13h3M19 13h3M7 7l2 2M17 17l2 2M7 19l2-2M17 9l2-2"
+    :detritus => "M15 3l3 3M22 7l3-2M12 15l1 2"
     :zooplankton => "M15 7Q6 3 2 14M17 7q9-4 13 7M16 25l-3 6M16 25l3 6M12 16l-4 3M20 16l4 3"
     :krill => "M7 12Q-1 6 14 3M7 12q-6 2-4 9M11 16l-2 5M14 17l-1 5M18 17l-1 4"
     :shellfish => "M12 24L3 15C5 1 27 1 29 15l-9 9M16 24V5M14 24L9 7M18 24l5-17"

@@ -1,19 +1,22 @@
 // A bay as it's kept in the browser or in a file. Foods go by name, so that a person can read it.
 import json { Json }
-import ./bay { Bay, max_boxes }
+import ./bay { Bay, catches_detritus, has_second_detritus, max_boxes }
 import ./diet { Diet, Percent }
-import ./groups { Across, Catch, Fleet, Group, Kind, Name, Rate, Weight }
+import ./groups { Across, Catch, Fleet, Group, Kind, Name, Rate, Weight, usual_undigested }
 import ./web { Web, lead_to_plants, levels_are_ranks }
 
 pub data SavedBay { name: Name, groups: List<SavedGroup>, fleets: List<SavedFleet> }
 pub SavedBay is Json
 
+// A figure is left out if the group has none, or if it's the usual one for `undigested` or 0 for
+// `outside`.
 pub data SavedGroup {
   name: Name,
   kind: Kind,
-  weight: Weight,
-  growth: Rate,
+  weight: Weight? = none,
+  growth: Rate? = none,
   appetite: Rate? = none,
+  undigested: Percent? = none,
   diet: Map<Text, Percent>? = none,
   outside: Percent? = none,
   across: Across,
@@ -43,6 +46,10 @@ pub fn SavedBay.load(self) -> Bay {
   }
 
   members = @groups.map(load_group)
+  if has_second_detritus(members) {
+    fail BadFile { reason: "It has more than one detritus box." }
+  }
+
   diets = @groups.map(group => @load_diet(group))
   prove every bay: Bay {
     if @describes(bay) { diets == bay.web.diets and lead_to_plants(diets) }
@@ -52,7 +59,12 @@ pub fn SavedBay.load(self) -> Bay {
 
   web = Web.of(diets)
     else fail BadFile { reason: "Some animal's food never leads back to plant life." }
-  Bay.of(@name, members, web, @fleets.map(fleet => @load_fleet(fleet)))
+  fleets = @fleets.map(fleet => @load_fleet(fleet))
+  if fleets.any(fleet => catches_detritus(fleet, members)) {
+    fail BadFile { reason: "It has a catch of detritus, which fleets can't catch." }
+  }
+
+  Bay.of(@name, members, web, fleets)
     else fail BadFile { reason: "Two of its boxes have the same name." }
 }
 
@@ -68,9 +80,15 @@ pub spec fn is_same_bay(loaded: Bay, bay: Bay) -> Bool {
     and every at, group in bay.groups { is_same_group(loaded.groups[at], group) }
 }
 
-// A plant's appetite counts for nothing, and isn't saved.
+// The figures that count for nothing, such as a plant's appetite, aren't saved.
 pub spec fn is_same_group(loaded: Group, group: Group) -> Bool {
-  loaded == if group.kind.is_plant() { Group { ..group, appetite: loaded.appetite } } else { group }
+  if group.is_detritus() {
+    (loaded.name, loaded.kind, loaded.across) == (group.name, group.kind, group.across)
+  } else if group.kind.is_plant() {
+    loaded == Group { ..group, appetite: loaded.appetite, undigested: loaded.undigested }
+  } else {
+    loaded == group
+  }
 }
 
 pub spec fn SavedBay.describes(self, bay: Bay) -> Bool {
@@ -87,11 +105,12 @@ pub spec fn SavedGroup.describes(self, bay: Bay, at: Int) -> Bool {
   require 0 <= at < bay.groups.size
 
   group = bay.groups[at]
-  (@name, @kind, @weight, @growth, @across)
-      == (group.name, group.kind, group.weight, group.growth, group.across)
+  (@name, @kind, @across) == (group.name, group.kind, group.across)
+    and (group.is_detritus() or (@weight == group.weight and @growth == group.growth))
     and match (@diet, bay.web.diets[at]) {
       (none, none) => @appetite is none and @outside is none
       (some(named), some(diet)) => @appetite == group.appetite
+        and (@undigested else usual_undigested) == group.undigested
         and names_shares(named, bay, diet)
         and (@outside?.units else 0) == diet.shares[diet.outside()]
       else => false
@@ -132,7 +151,8 @@ fn save_group(bay: Bay, at: Size) -> SavedGroup {
   require at < bay.groups.size
   claim result.describes(bay, at)
 
-  Group { name, kind, weight, growth, appetite, across } = bay.groups[at]
+  Group { name, kind, weight, growth, appetite, undigested, across } = bay.groups[at]
+  if kind == :detritus { return SavedGroup { name, kind, across } }
   eats = bay.web.diets[at] else return SavedGroup { name, kind, weight, growth, across }
 
   var diet = Map<Text, Percent>(), outside: Percent? = none
@@ -148,7 +168,8 @@ fn save_group(bay: Bay, at: Size) -> SavedGroup {
     if food == eats.outside() { outside = percent } else { diet[bay.groups[food].name] = percent }
   }
 
-  SavedGroup { name, kind, weight, growth, appetite, diet, outside, across }
+  unusual: Percent? = if undigested == usual_undigested { none } else { undigested }
+  SavedGroup { name, kind, weight, growth, appetite, undigested: unusual, diet, outside, across }
 }
 
 fn save_fleet(bay: Bay, fleet: Fleet) -> SavedFleet {
@@ -168,16 +189,29 @@ fn save_fleet(bay: Bay, fleet: Fleet) -> SavedFleet {
 }
 
 fn load_group(group: SavedGroup) -> Group {
-  SavedGroup { name, kind, weight, growth, appetite, diet, outside, across } = group
+  SavedGroup { name, kind, weight, growth, appetite, undigested, diet, outside, across } = group
   if kind.is_plant() and (diet is not none or (outside else 0) > 0) {
-    fail BadFile { reason: "{name} is plant life, but has a diet." }
+    matter = if kind == :detritus { "dead matter" } else { "plant life" }
+    fail BadFile { reason: "{name} is {matter}, but has a diet." }
+  }
+
+  if kind != :detritus and (weight is none or growth is none) {
+    fail BadFile { reason: "{name} needs a weight and a growth rate." }
   }
 
   if not kind.is_plant() and (diet is none or appetite is none) {
     fail BadFile { reason: "{name} needs an appetite and a diet." }
   }
 
-  Group { name, kind, weight, growth, appetite: appetite else kind.appetite, across }
+  Group {
+    name,
+    kind,
+    weight: weight else kind.weight,
+    growth: growth else kind.growth,
+    appetite: appetite else kind.appetite,
+    undigested: undigested else usual_undigested,
+    across,
+  }
 }
 
 fn SavedBay.load_diet(self, group: SavedGroup) -> Diet? {

@@ -41,7 +41,7 @@ test "the fullest bay that can be drawn can be opened again" {
   while bay.nodes().size < max_boxes { bay.add_group(:krill, 0, 0) }
 
   expect bay.add_fleet(0) fails Refusal.full
-  expect bay.add_group(:seaweed, none, 0) fails Refusal.full
+  expect bay.add_group(each(Kind.seaweed, Kind.detritus), none, 0) fails Refusal.full
   expect from_text(to_text(bay)) == bay
 
   var crowded = SavedBay.of(bay)
@@ -78,4 +78,42 @@ test "a box that's called Outside the bay is saved apart from the food from outs
   bay.rename(:group(2), each("Outside the bay", "outside"))
   bay.join(bay.web.outside(), :group(3))
   expect from_text(to_text(bay)) == bay
+}
+
+test "detritus is saved with no figures, and what's undigested is saved even without it" {
+  var bay = Example.textbook_chain.load()
+  expect bay.groups[3].undigested == 20
+  bay.set_undigested(3, each(0, 20, 33.3, 100))
+  expect from_text(to_text(bay)) == bay
+
+  bay.add_group(:detritus, none, 500)
+  expect from_text(to_text(bay)) == bay
+  expect json.encode(SavedBay.of(bay))
+    .contains(`{"name":"Detritus","kind":"detritus","across":500}`)
+}
+
+test "only detritus may lack a weight or a growth rate, and it can't have a diet" {
+  expect from_text(edited(each(`"weight": 25,`, `"growth": 0.5,`), "")) fails BadFile {
+    reason: "Tuna needs a weight and a growth rate.",
+  }
+
+  expect from_text(edited("large_fish", "detritus")) fails BadFile {
+    reason: "Tuna is dead matter, but has a diet.",
+  }
+
+  expect from_text(edited(`"weight": 25,`, `"weight": 25, "undigested": 100.1,`)) fails BadFile {
+    ..,
+  }
+}
+
+test "a file with two boxes of detritus, or a catch of it, is refused with that reason" {
+  text = edited(`"groups": [`, `"groups": [{"name": "Mud", "kind": "detritus", "across": 0},`)
+  expect from_text(text).has_detritus()
+  expect from_text(text.replace("phytoplankton", "detritus")) fails BadFile {
+    reason: "It has more than one detritus box.",
+  }
+
+  expect from_text(text.replace(`"Tuna": 5`, each(`"Mud": 5`, `"Mud": 0`))) fails BadFile {
+    reason: "It has a catch of detritus, which fleets can't catch.",
+  }
 }

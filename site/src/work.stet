@@ -97,7 +97,7 @@ spec fn Work.is_fully_pinned(self, eater: Size) -> Bool {
 
 pub fn Work.join(edit self, food: Size, taker: Node) {
   require @bay.has_pair(food, taker)
-  claim succeeds == (old @bay).can_take_food(taker)
+  claim succeeds == (old @bay).can_take_food(food, taker)
   claim if fails {
     identical(@bay, old @bay)
   } else {
@@ -111,7 +111,7 @@ pub fn Work.join(edit self, food: Size, taker: Node) {
 }
 
 pub fn Work.add_group(edit self, kind: Kind, food: Size?) {
-  claim succeeds == (old @bay.has_room() and kind.is_plant() == (food is none))
+  claim succeeds == (old @bay).allows_group(kind, food)
   claim if fails { identical(self, old self) } else { @bay.has_added_group(old @bay, kind, food) }
 
   @bay.add_group(kind, food, 0)

@@ -1,6 +1,6 @@
 // These draw things to do to Herring Bay, first to the diet of its Seals and then to all of it.
 // Shares are in tenths of a percent.
-import ./diet { Diet }
+import ./diet { Diet, Percent }
 import ./examples { Example }
 import ./groups { Across, Catch, Name, Rate, Weight }
 import ./saved
@@ -142,7 +142,7 @@ type Edit =
   | slide(box: u8, Across)
   | rename(Name)
   | feed_outside
-  | set_figures(Weight, growth: Rate, appetite: Rate)
+  | set_figures(Weight, growth: Rate, appetite: Rate, undigested: Percent)
   | set_portion(food: u8, Share, Catch?)
   | toggle_pin(food: u8)
   | remove
@@ -164,10 +164,13 @@ fn make_edit(edit work: Work, change: Edit) {
     (:slide(box, across), _) => work.bay.move_to(pick(boxes, box) else return, across)
     (:rename(name), some(node)) => work.bay.rename(node, name)
     (:remove, some(node)) => work.remove(node)
-    (:set_figures(weight, growth, appetite), some(:group(at))) => {
+    (:set_figures(weight, growth, appetite, undigested), some(:group(at))) => {
+      if work.bay.groups[at].is_detritus() { return }
       work.bay.set_weight(at, weight)
       work.bay.set_growth(at, growth)
-      if not work.bay.groups[at].kind.is_plant() { work.bay.set_appetite(at, appetite) }
+      if work.bay.groups[at].kind.is_plant() { return }
+      work.bay.set_appetite(at, appetite)
+      work.bay.set_undigested(at, undigested)
     }
     (:set_portion(food, _, tons), some(:fleet(at))) =>
       work.bay.set_catch(at, pick(foods, food) else return, tons)
