@@ -72,3 +72,47 @@ test "the largest figures fit" {
 test "a catch of all the production doesn't exceed it" {
   expect Budget { production: 1_900_000, predation: 0, caught: 0 }.part_of_production(100) == 0.001
 }
+
+test "detritus is supplied with left-overs, and with droppings from food inside the bay or out" {
+  var bay = fishery(2)
+  bay.add_group(:detritus, none, 0)
+  bay.set_share(1, bay.web.outside(), 500)
+
+  // The fish now eat 20 t of plankton and 5 t of their own kind, and a fifth of 50 t is undigested.
+  given = bay.positions().map(group => Supply.given_by(bay, group))
+  expect given.map(it => (tons(it.left_overs), tons(it.droppings)))
+    == [(119_980.0, 0.0), (10.0, 10.0), (0.0, 0.0)]
+  expect tons(Budget.of(bay, 2).production) == 120_000.0
+
+  bay.set_catch(1, 1, 1000)
+  expect tons(Budget.of(bay, 2).production) == 119_990.0
+}
+
+test "a billionth of a ton overdraws detritus" {
+  var bay = Bay("Speck")
+  bay.add_group(:detritus, none, 0)
+  bay.add_group(:shellfish, 0, 0)
+  bay.set_weight(1, 0.001)
+  bay.set_appetite(1, 0.001)
+  bay.set_growth(1, 0.001)
+  bay.add_fleet(0)
+  bay.set_catch(0, 1, 1)  // Nothing is left over, so the droppings are the whole supply.
+  bay.set_undigested(1, 100)
+  expect not Budget.of(bay, 0).is_overdrawn()
+  bay.set_undigested(1, 99.9)
+  expect Budget.of(bay, 0).is_overdrawn() and Budget.of(bay, 0).spare() == -1
+}
+
+test "the largest supply fits" {
+  var bay = Bay("Glut")
+  bay.add_group(:detritus, none, 0)
+  for eater in 1..40 {
+    bay.add_group(:krill, 0, 0)
+    bay.set_weight(eater, 1_000_000_000)
+    bay.set_growth(eater, 10_000)
+    bay.set_appetite(eater, 10_000)
+    bay.set_undigested(eater, 100)
+  }
+
+  expect Budget.of(bay, 0).production == 78 * most_flow and Budget.of(bay, 0).used() == 0.5
+}

@@ -21,7 +21,7 @@ pub view BudgetPanel(at: Size) {
         <span>"{rounded(tons(account.spare()).abs())} t"</span>
       </li>
     </ul>
-    if account.is_overdrawn() { <Remedies at={at}/> }
+    if account.is_overdrawn() and not session.bay.groups[at].is_detritus() { <Remedies at={at}/> }
   </section>
 }
 
@@ -35,7 +35,8 @@ pub view Verdict(budget: Budget) {
 
 // The outline is what's produced, so an overdrawn group's bar runs out past it.
 pub view BudgetBar(budget: Budget) {
-  percent_per_ton = 100.0 / tons(max(budget.production, budget.predation + budget.caught))
+  longest = max(budget.production, budget.predation + budget.caught)
+  percent_per_ton = if longest == 0 { 0.0 } else { 100.0 / tons(longest) }
 
   <span class="budget-bar" aria-hidden="true">
     <span class="eaten" style.width="{tons(budget.predation) * percent_per_ton}%"></span>

@@ -93,6 +93,9 @@ expect [0, 1, 500, 999, 1000, 1001, 50_000].map(predation => used(Budget {
   caught: 0,
 })) == ["0%", "<1%", "50%", "<100%", "100%", ">100%", ">999%"]
 
+expect [0, 1].map(predation => used(Budget { production: 0, predation, caught: 0 }))
+  == ["0%", ">999%"]
+
 expect read_exact(" 12,000.25 ") == 12_000.25 and read_exact(".5") == 0.5
 expect read_exact("250\u{a0}") == 250
 expect read_exact(each("", ".", "0,800", "1,5", "-1", "1e3", "0.0001", "lots")) is none
