@@ -24,6 +24,10 @@ body { background: light-dark(#f3f6f5, #0a141b); }
   input { width: 100%; min-width: 0; }
   .working { padding: 8px 10px; border-radius: 8px; background: var(--muted); }
   .working span { white-space: nowrap; }
+  .ledger { gap: 2px; }
+  .ledger li { display: flex; align-items: center; gap: 8px; }
+  .ledger span { margin-left: auto; font-variant-numeric: tabular-nums; white-space: nowrap; }
+  .ledger .sum { font-weight: 600; }
   .portion { display: flex; align-items: center; gap: 2px; }
   .portion > :first-child { display: grid; flex: 1; min-width: 0; margin-right: 8px; }
   .portion .input { flex: none; width: var(--field-width, 5.2rem); }

@@ -46,14 +46,14 @@ pub view AddDialog(on.close) {
       is_barren = session.bay.groups.is_empty()
       <p class="muted">
         if is_barren {
-          "Begin with plant life, since every animal needs something to eat."
+          "Begin with plant life or detritus, since every animal needs something to eat."
         } else {
           "Each comes with rough figures, for you to rename and change."
         }
       </p>
       <div class="choices">
         for kind in Kind.all {
-          if kind == :detritus { continue }
+          if kind == :detritus and session.bay.has_detritus() { continue }
           <Choice
             kind={kind}
             label={kind.label}

@@ -1,7 +1,7 @@
 // A box on the chart. Its parts are drawn round the point (0, 0).
 import ./dragging
 import ./figures
-import ./groups { Kind, Node }
+import ./groups { Group, Kind, Node }
 import ./layout { box_height, box_width }
 import ./pictures { Picture }
 import ./session
@@ -54,7 +54,7 @@ view Knob(food: Size) {
     tabindex="0"
     aria-label="Draw an arrow from {session.bay.groups[food].name}"
     aria-pressed={dragging.source == food}
-    data-tip="Drag to whatever eats or catches this"
+    data-tip="Drag to whatever {takes(session.bay.groups[food])} this"
     on.pointerdown={dragging.press_knob(food, event)}
     on.pointermove={dragging.move(event)}
     on.keydown.enter={dragging.choose_taker(food)}
@@ -65,6 +65,9 @@ view Knob(food: Size) {
     <path d="M0 4V-4M-3.5 -0.5L0 -4L3.5 -0.5"/>
   </g>
 }
+
+// What's at the other end of this group's arrows does to it.
+pub fn takes(food: Group) -> Str { if food.is_detritus() { "eats" } else { "eats or catches" } }
 
 view GroupFace(at: Size) {
   group = session.bay.groups.get(at) else return

@@ -3,11 +3,7 @@
 .caught { background: var(--caught); }
 .produced { position: absolute; inset: -3px auto -3px 0; border: 2px solid var(--foreground); border-radius: 4px; }
 
-ul.ledger { gap: 2px; }
-.ledger li { display: flex; align-items: center; gap: 8px; }
-.ledger span { margin-left: auto; font-variant-numeric: tabular-nums; white-space: nowrap; }
 .ledger i { flex: none; width: 10px; height: 10px; border-radius: 3px; }
-.sum { font-weight: 600; }
 
 .remedies { display: grid; gap: 6px; }
 .remedies button { height: auto; white-space: normal; }

@@ -15,7 +15,7 @@ data Row {
   at: Size,
   name: Text,
   level: F64,
-  weight: Amount,
+  weight: Amount?,
   produced: F64,
   eaten: F64,
   caught: F64,
@@ -69,7 +69,7 @@ view Cell(row: Row, field: Str) {
   match field {
     "name" => <GroupLink at={row.at} name={row.name}/>
     "level" => "{figures.level(row.level)}"
-    "weight" => "{figures.exact(row.weight)}"
+    "weight" => "{row.weight.map(figures.exact) else ""}"
     "produced" => "{rounded(row.produced)}"
     "eaten" => "{rounded(row.eaten)}"
     "caught" => "{rounded(row.caught)}"
@@ -80,13 +80,13 @@ view Cell(row: Row, field: Str) {
 }
 
 fn row_of(at: Size) -> Row {
-  account = session.budgets[at]
+  (group, account) = (session.bay.groups[at], session.budgets[at])
   plankton = session.supports[at]?.plankton
   Row {
     at,
-    name: session.bay.groups[at].name,
+    name: group.name,
     level: session.levels[at],
-    weight: session.bay.groups[at].weight,
+    weight: if group.is_detritus() { none } else { group.weight },
     produced: tons(account.production),
     eaten: tons(account.predation),
     caught: tons(account.caught),
@@ -112,10 +112,11 @@ fn download() {
   ])
   for row in @rows {
     writer.write_cell(row.name)
-    for number in [row.level, to_float(row.weight), row.produced, row.eaten, row.caught, row.used] {
-      writer.write_cell(plain(number))
-    }
+    writer.write_cell(plain(row.level))
+    writer.write_cell(row.weight.map(weight => plain(to_float(weight))) else "")
+    for number in [row.produced, row.eaten, row.caught] { writer.write_cell(plain(number)) }
 
+    writer.write_cell(if row.produced > 0.0 { plain(row.used) } else { "" })
     writer.write_cell(if row.is_overdrawn { "yes" } else { "no" })
     writer.write_cell(row.plankton.map(plain_plankton) else "")
     writer.end_row()

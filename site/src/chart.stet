@@ -1,7 +1,7 @@
 // The food web, drawn as a slice through the sea.
 import extra/zoomable { Zoomable }
 import ./arrows { Arrow, place_labels, route }
-import ./boxes { NodeBox, knob_x }
+import ./boxes { NodeBox, knob_x, takes }
 import ./dragging
 import ./labels { Patch }
 import ./layout { box_height, surface }
@@ -38,8 +38,9 @@ pub view Chart() {
       </svg>
     </Zoomable>
     if dragging.source is some(food) {
+      group = session.bay.groups[food]
       <p class="prompt" role="status">
-        "Who eats or catches {session.bay.groups[food].name}? Choose a box."
+        "Who {takes(group)} {group.name}? Choose a box."
       </p>
     }
   </div>

@@ -47,6 +47,12 @@ pub fn enter(tab: BrowserTab, field: Str, text: Str) {
   tab.press("enter")
 }
 
+// Adds a box of a kind that needs no food.
+pub fn add_box(tab: BrowserTab, kind: Str) {
+  tab.click("Add")
+  tab.click(role(:button, kind))
+}
+
 pub fn add_food(tab: BrowserTab, food: Str) {
   tab.click("Add a food")
   tab.click(role(:menuitem, food))

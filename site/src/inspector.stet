@@ -2,14 +2,16 @@
 import icons { Icon }
 import ./budget_panel { BudgetPanel }
 import ./controls { AmountField, NameField, PanelButton, PanelIconButton }
+import ./diet { Percent }
 import ./diet_panel { DietPanel }
 import ./fleet_panel { FleetPanel }
-import ./groups { Amount, Kind, Node, most_rate, most_tons }
+import ./groups { Amount, Kind, Node, least_amount, most_rate, most_tons }
 import ./overview { Overview }
 import ./pictures { Picture }
 import ./pyramid { PyramidPanel }
 import ./removing
 import ./session
+import ./supply_panel { SupplyPanel }
 
 pub view Inspector() {
   <aside class="inspector" id="inspector" aria-label="Details" tabindex="-1" key={session.selected}>
@@ -37,8 +39,12 @@ view GroupPanel(at: Size) {
   group = session.bay.groups[at]
 
   <Title node={:group(at)} kind={group.kind}/>
-  <Figures at={at}/>
-  if group.kind.is_plant() {
+  if not group.is_detritus() { <Figures at={at}/> }
+  if group.is_detritus() {
+    <p class="working">
+      <b>"Level 1."</b>" Detritus is dead matter. The living groups' left-overs and droppings supply it."
+    </p>
+  } else if group.kind.is_plant() {
     <p class="working"><b>"Level 1."</b>" Plant life makes its own food."</p>
   } else {
     <small class="caution warning" class.unseen={group.growth <= group.appetite}>
@@ -47,6 +53,7 @@ view GroupPanel(at: Size) {
   }
   if session.bay.web.diets[at] is some(diet) { <DietPanel eater={at} diet={diet}/> }
   <BudgetPanel at={at}/>
+  if group.is_detritus() { <SupplyPanel/> }
   if not group.kind.is_plant() { <PyramidPanel at={at}/> }
 }
 
@@ -88,11 +95,23 @@ view Figures(at: Size) {
         most={most_rate}
         on.enter={session.change(work => work.bay.set_appetite(at, value))}
       />
+      if session.bay.has_detritus() {
+        <Figure
+          label="Undigested"
+          hint="% of what it eats"
+          amount={Amount.units(group.undigested.units * 100)}
+          least={0}
+          most={100}
+          unit={0.1}
+          is_percent={true}
+          on.enter={session.change(work => work.bay.set_undigested(at, Percent.units(value.units / 100)))}
+        />
+      }
     }
   </div>
 }
 
-view Figure(label: Str, hint: Str, amount: Amount, most: Amount, on.enter: Amount) {
+view Figure(label: Str, hint: Str, amount: Amount, least: Amount = least_amount, most: Amount, unit: Amount = least_amount, is_percent: Bool = false, on.enter: Amount) {
   var has_focus = false
 
   // As with a PanelButton, a press on the words leaves another field's entry until it's a click.
@@ -106,7 +125,7 @@ view Figure(label: Str, hint: Str, amount: Amount, most: Amount, on.enter: Amoun
     on.focusout={@has_focus = false}
   >
     {label}
-    <AmountField label={label} amount={amount} most={most} on.enter={on.enter(value)}/>
+    <AmountField label={label} amount={amount} least={least} most={most} unit={unit} is_percent={is_percent} on.enter={on.enter(value)}/>
     <small on.mousedown={press_words(event)}>{hint}</small>
   </label>
 }
