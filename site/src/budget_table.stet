@@ -10,6 +10,7 @@ import ./controls { GroupLink }
 import ./figures { most_printed, rounded }
 import ./groups { Amount, to_float }
 import ./session
+import ./support { Source, Support, sources_in }
 
 data Row {
   at: Size,
@@ -21,13 +22,16 @@ data Row {
   caught: F64,
   used: F64,
   is_overdrawn: Bool,
-  plankton: F64?,
-  plankton_order: F64,  // The table would put a none last, whichever way it's sorted.
+  // These three are only for sorting, and are named for their sources.
+  plankton: F64,
+  detritus: F64,
+  outside: F64,
 }
 
 Row is fields.Fields
 
 live rows = session.bay.positions().map(at => row_of(at))
+live sources = sources_in(session.bay)
 
 pub view BudgetTable() {
   live columns = [
@@ -39,8 +43,7 @@ pub view BudgetTable() {
     column("caught", "Caught"),
     column("used", "Used"),
     column("is_overdrawn", "Verdict"),
-    column("plankton_order", "Plankton a ton"),
-  ]
+  ] + @sources.map(source => column(source.name, "{source.title} a ton"))
   live table = data_table.table(@rows, row => row.name, @columns, default_sort: "-level")
 
   <div class="sheet">
@@ -75,13 +78,16 @@ view Cell(row: Row, field: Str) {
     "caught" => "{rounded(row.caught)}"
     "used" => "{figures.used(account)}"
     "is_overdrawn" => <Verdict budget={account}/>
-    else => "{row.plankton.map(rounded) else "No amount is enough"}"
+    else => {
+      source = Source.from_name(field) else panic("the other columns are the sources'")
+      "{session.supports[row.at].map(it => rounded(it.tons_from(source))) else "No amount is enough"}"
+    }
   }
 }
 
 fn row_of(at: Size) -> Row {
   (group, account) = (session.bay.groups[at], session.budgets[at])
-  plankton = session.supports[at]?.plankton
+  behind = session.supports[at]
   Row {
     at,
     name: group.name,
@@ -92,14 +98,20 @@ fn row_of(at: Size) -> Row {
     caught: tons(account.caught),
     used: account.used(),
     is_overdrawn: account.is_overdrawn(),
-    plankton,
-    plankton_order: plankton.map(figure => min(figure, F64.max_value())) else F64.infinity(),
+    plankton: order_of(behind, :plankton),
+    detritus: order_of(behind, :detritus),
+    outside: order_of(behind, :outside),
   }
+}
+
+// The table would put a none last, whichever way it's sorted.
+fn order_of(behind: Support?, source: Source) -> F64 {
+  behind.map(found => min(found.tons_from(source), F64.max_value())) else F64.infinity()
 }
 
 fn download() {
   var writer = csv.Writer.for_people(',')
-  writer.write_row([
+  headings: List<Text> = [
     "Group",
     "Level",
     "Living weight (t)",
@@ -108,8 +120,8 @@ fn download() {
     "Caught (t/yr)",
     "Part used",
     "Overdrawn",
-    "Plankton per ton (t)",
-  ])
+  ]
+  writer.write_row(headings + @sources.map(source => "{source.title} per ton (t)"))
   for row in @rows {
     writer.write_cell(row.name)
     writer.write_cell(plain(row.level))
@@ -118,7 +130,12 @@ fn download() {
 
     writer.write_cell(if row.produced > 0.0 { plain(row.used) } else { "" })
     writer.write_cell(if row.is_overdrawn { "yes" } else { "no" })
-    writer.write_cell(row.plankton.map(plain_plankton) else "")
+    for source in @sources {
+      writer.write_cell(
+        session.supports[row.at].map(it => plain_support(it.tons_from(source))) else ""
+      )
+    }
+
     writer.end_row()
   }
 
@@ -129,7 +146,7 @@ fn download() {
 fn plain(number: F64) -> Text { number.round_to(9).without_exponent() }
 
 // Nine places would leave a small figure too few digits.
-fn plain_plankton(number: F64) -> Text {
+fn plain_support(number: F64) -> Text {
   if number > most_printed { return rounded(number) }
   if number < 0.001 { number.without_exponent() } else { plain(number) }
 }

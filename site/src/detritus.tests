@@ -135,7 +135,7 @@ test "detritus with no supply has no weight and no part used in the CSV" {
 
   tab = open_bay(bay)
   expect box_figures(tab, "Detritus") == ["1.00", "{used} used"]
-  expect download_csv(tab)[1].starts_with("Detritus,1,,0,{eaten},0,,{verdict},0")
+  expect download_csv(tab)[1] == "Detritus,1,,0,{eaten},0,,{verdict},0,1"
   cells = tab.texts(css("tbody tr:has(button):last-of-type > *"))
   expect cells[..4] == ["Detritus", "1.00", "", "0"] and cells[6] == used
 }

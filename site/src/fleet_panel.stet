@@ -5,7 +5,7 @@ import ./controls { AmountField, JoinMenu, PanelIconButton, Slider }
 import ./figures { exact, rounded }
 import ./groups { Amount, Catch, most_tons, to_float }
 import ./session
-import ./support { mean_level, plankton_for }
+import ./support { Source, behind_catch, mean_level }
 
 pub view FleetPanel(at: Size) {
   fleet = session.bay.fleets[at]
@@ -18,16 +18,19 @@ pub view FleetPanel(at: Size) {
       }
     </ul>
     if mean_level(fleet, session.levels) is some(level) {
-      plankton = plankton_for(fleet, session.supports)
       <dl class="totals">
         <dt>"Landed"</dt>
         <dd>"{exact(fleet.total())} t"</dd>
         <dt>"Mean level of the catch"</dt>
         <dd>{figures.level(level)}</dd>
-        <dt>"Plankton behind all of it"</dt>
-        <dd>
-          if plankton is some(total) { "{rounded(total)} t" } else { "No amount is enough" }
-        </dd>
+        for source in Source.all {
+          behind = behind_catch(fleet, session.supports, source)
+          if source != :plankton and (behind else 0.0) == 0.0 { continue }
+          <dt>"{source.title} behind all of it"</dt>
+          <dd>
+            if behind is some(total) { "{rounded(total)} t" } else { "No amount is enough" }
+          </dd>
+        }
       </dl>
     } else {
       <p class="muted">"This fleet lands nothing yet."</p>

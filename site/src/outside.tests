@@ -1,6 +1,6 @@
 // Food from outside the bay, as the page shows it.
 import test_tabs { BrowserTab, css, role }
-import ./helpers { add_food, arrows_to, box_figures, enter, open_at }
+import ./helpers { add_food, arrows_to, box_figures, download_csv, enter, open_at }
 
 with test_tabs
 
@@ -95,4 +95,58 @@ test "a fleet isn't offered food from outside, and an animal isn't offered it tw
   tab.press_in("Select Trawlers", "enter")
   tab.click("Add a catch")
   expect tab.texts(role(:menuitem)).last() == "Seals"
+}
+
+fn summary_of(tab: BrowserTab, name: Str) -> Text {
+  tab.press_in("Select {name}", "enter")
+  tab.texts(css("[aria-label='Behind one ton'] p")).join("")
+}
+
+test "outside food is counted apart from plankton and seaweed" {
+  tab = open_visiting_seals()
+  expect summary_of(tab, "Seals")
+    == "A ton of Seals rests on 3,759 t of plant plankton, 64.5 t of seaweed and 90 t of outside food."
+  expect summary_of(tab, "Herring") == "A ton of Herring rests on 36.7 t of plant plankton."
+}
+
+test "outside food is given beside the plankton for a group, a catch, a fleet and in the CSV" {
+  tab = open_roaming_cod()
+  expect summary_of(tab, "Cod")
+    == "A ton of Cod rests on 220 t of plant plankton and 10 t of outside food."
+  expect summary_of(tab, "Seals")
+    == "A ton of Seals rests on 13,750 t of plant plankton and 450 t of outside food."
+
+  tab.press_in("Select Trawlers", "enter")
+  expect tab.texts(css(".totals > *"))[4..]
+    == ["Plankton behind all of it", "33,367 t", "Outside food behind all of it", "1,100 t"]
+  tab.press_in("Select Inshore boats", "enter")
+  expect tab.count(css(".totals dd")) == 3
+  tab.click("Back to the whole bay")
+  expect tab.texts(css(".cost:has(small) :is(b, small)"))
+    == ["1 t of Cod 220 t", "and 10 t of outside food"]
+
+  lines = download_csv(tab)
+  expect lines[0].ends_with(",Overdrawn,Plankton per ton (t),Outside food per ton (t)")
+  expect lines[1].ends_with(",no,1,0") and lines[8].ends_with(",yes,220,10")
+}
+
+test "a loop is judged on shares of the whole diet, and then no figure is given" {
+  tab = open_roaming_cod()
+  enter(tab, "Share of Cod", "25")
+  for name in ["Cod", "Seals"] { expect summary_of(tab, name).contains("No amount is enough") }
+  tab.press_in("Select Trawlers", "enter")
+  expect tab.texts(css(".totals dd"))[2..] == ["No amount is enough"]
+  expect download_csv(tab)[8..].all(line => line.ends_with(",,"))
+  expect tab.texts(css("tbody tr:has(button) > *"))[8..10]
+    == ["No amount is enough", "No amount is enough"]
+}
+
+test "Budgets sorts by outside food, and loses that column when the bay has none" {
+  tab = open_roaming_cod()
+  tab.click(role(:tab, "Budgets"))
+  tab.click(role(:button, "Outside food a ton"))
+  expect tab.texts(css("tbody button"))[7..] == ["Cod", "Seals"]
+  tab.click("Stop eating Outside the bay")
+  expect tab.texts(css("thead th")).last() == "Plankton a ton"
+    and tab.count(css("tbody button")) == 9
 }

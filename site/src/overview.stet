@@ -2,7 +2,7 @@
 import ./budget { Budget, tons }
 import ./budget_panel { BudgetBar }
 import ./controls { NameField, PanelButton }
-import ./figures { most_printed, rounded }
+import ./figures { most_printed, rounded, tons_of_each }
 import ./pictures { Picture }
 import ./session
 
@@ -93,6 +93,8 @@ view Cost(at: Size, tons_per_dot: F64) {
         <span class="dots">
           for dot in 0..(tons_in_dots(at) / tons_per_dot).round().to_int_clamped() { <i></i> }
         </span>
+        others = tons_of_each(behind.other_foods())
+        if not others.is_empty() { <small>"and {others.join(" and ")}"</small> }
       } else {
         <b>"1 t of {group.name} " <span class="danger">"No amount is enough"</span></b>
       }

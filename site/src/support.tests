@@ -58,20 +58,24 @@ test "a catch of nothing costs nothing, even if no plankton would be enough for 
   var bay = chain()
   bay.set_share(2, 2, 900)
   supports = Support.of_each(bay)
-  expect plankton_for(Fleet { name: "Boats", catches: [none, 2, 0], across: 0 }, supports) == 8.0
-  expect plankton_for(Fleet { name: "Boats", catches: [none, 2, 0.001], across: 0 }, supports)
-    is none
+  var fleet = Fleet { name: "Boats", catches: [none, 2, 0], across: 0 }
+  expect behind_catch(fleet, supports, :plankton) == 8.0
+  fleet.catches[2] = 0.001
+  expect behind_catch(fleet, supports, :plankton) is none
 }
 
-type Position = Int where 0 <= it < 7
+type Position = Int where 0 <= it < 8
 type SmallShare = Int where 1 <= it <= 300
 type Tenths = Int where 1 <= it <= 60
-type Links = List<(Position, Position, SmallShare)> where it.size <= 12
+type Links = List<(Position, Position?, SmallShare)> where it.size <= 16  // None is outside.
 data Rates { growth: Tenths, appetite: Tenths }
 
 // The plants are among the animals, and there are two of phytoplankton.
-const kinds: List<Kind> = [:phytoplankton, :krill, :seaweed, :crabs, :squid, :phytoplankton, :seals]
-const first_foods: List<Size?> = [none, 0, none, 2, 1, none, 5]
+const kinds: List<Kind> = [
+  :phytoplankton, :krill, :seaweed, :crabs, :squid, :phytoplankton, :detritus, :seals,
+]
+
+const first_foods: List<Size?> = [none, 0, none, 2, 1, none, none, 5]
 
 fn tangle(rates: [Rates], links: Links) -> Bay {
   var bay = Bay("Tangle")
@@ -81,7 +85,8 @@ fn tangle(rates: [Rates], links: Links) -> Bay {
     bay.set_appetite(at, Amount.units(rates[at].appetite * 100))
   }
 
-  for (eater, food, share) in links {
+  for (eater, found, share) in links {
+    food = found else bay.web.outside()
     if not kinds[eater].is_plant() and bay.web.share(eater, food) < 1000 {
       bay.set_share(eater, food, share)
     }
@@ -94,14 +99,15 @@ type Rounds = die_away(total: List<F64>) | run_away | too_close_to_call
 
 // Follows a ton back through the meals that made it, then through those that made them, and so on.
 fn follow_meals(bay: Bay, rates: [Rates], caught: Size) -> Rounds {
-  var due = List.filled(7, 0.0), total = List.filled(7, 0.0)
+  var due = List.filled(9, 0.0), total = List.filled(9, 0.0)
   due[caught] = 1.0
   for _ in 0..400 {
-    var next = List.filled(7, 0.0)
+    var next = List.filled(9, 0.0)
     for eater, tons in due {
       total[eater] += tons
+      if eater == 8 { continue }
       eaten = tons * F64(rates[eater].appetite) / F64(rates[eater].growth)
-      for food in 0..7 {
+      for food in 0..=8 {
         next[food] += eaten * F64(bay.web.share(eater, food)) / 1000.0
       }
     }
@@ -116,15 +122,16 @@ fn follow_meals(bay: Bay, rates: [Rates], caught: Size) -> Rounds {
 
 fn agree(found: F64, expected: F64) -> Bool { found.is_near(expected, max(1e-8, expected * 1e-12)) }
 
-test "it agrees with following the meals back one at a time" (rates: [Rates; 7], links: Links) {
+test "it agrees with following the meals back one at a time" (rates: [Rates; 8], links: Links) {
   bay = tangle(rates, links)
-  for caught in 0..7 {
+  for caught in 0..8 {
     match follow_meals(bay, rates, caught) {
       :die_away(total) => {
         found = Support.of_each(bay)[caught] else panic("the rounds died away")
-        for group in 0..7 { expect agree(found.tons[group], total[group]) }
+        for group in 0..8 { expect agree(found.tons[group], total[group]) }
         expect agree(found.plankton, total[0] + total[5])
         expect agree(found.seaweed, total[2])
+        expect agree(found.detritus, total[6]) and agree(found.outside, total[8])
       }
       :run_away => expect Support.of_each(bay)[caught] is none
       :too_close_to_call => {}
@@ -133,21 +140,23 @@ test "it agrees with following the meals back one at a time" (rates: [Rates; 7],
 }
 
 test "a fleet's totals count each ton that it lands, and no other" (
-  rates: [Rates; 7],
+  rates: [Rates; 8],
   links: Links,
-  catches: [Catch?; 7],
+  catches: [Catch?; 8],
 ) {
   bay = tangle(rates, links)
   fleet = Fleet { name: "Boats", catches: catches.map(tons => tons), across: 0 }
-  var landed = 0.0, levels = 0.0, plankton: F64? = 0.0
+  source = each(Source.all)
+  var landed = 0.0, levels = 0.0, traced: F64? = 0.0
   for group, found in catches {
     tons = F64(found?.units else 0) / 1000.0
     if tons == 0.0 { continue }
     landed += tons
     levels += tons * bay.web.level(group)
     match follow_meals(bay, rates, group) {
-      :die_away(total) => plankton = plankton.map(sum => sum + tons * (total[0] + total[5]))
-      :run_away => plankton = none
+      :die_away(total) => traced =
+        traced.map(sum => sum + tons * [total[0] + total[5], total[6], total[8]][Int(source)])
+      :run_away => traced = none
       :too_close_to_call => return
     }
   }
@@ -159,20 +168,25 @@ test "a fleet's totals count each ton that it lands, and no other" (
     landed == 0.0
   }
 
-  behind = plankton_for(fleet, Support.of_each(bay))
-  expect (behind is none) == (plankton is none)
-  expect agree((behind else 0.0) / max(landed, 1.0), (plankton else 0.0) / max(landed, 1.0))
+  behind = behind_catch(fleet, Support.of_each(bay), source)
+  expect (behind is none) == (traced is none)
+  expect agree((behind else 0.0) / max(landed, 1.0), (traced else 0.0) / max(landed, 1.0))
 }
 
 // Works out what a ton of one group takes of each, with the proved solver and no rounding until the
-// end. The unknowns are the living weights at which each group grows just what's taken from it.
+// end. The unknowns are the living weights at which each group grows just what's taken from it. A
+// last figure is what they eat outside the bay.
 fn balance_exactly(bay: Bay, caught: Size) -> List<F64>? {
   size = bay.groups.size
-  beneath = graph.reachable([caught], eater => bay.web.diets[eater]?.foods() else [])
-  weights = try equations.solve(List.filled_by(size, food => {
-    var terms = List.filled(size + 1, 0)
+  beneath = graph.reachable(
+    [caught],
+    eater => bay.positions().filter(food => bay.web.share(eater, food) > 0),
+  )
+  growths = bay.groups.map(group => group.growth.units * 1000) + [1]
+  weights = try equations.solve(List.filled_by(size + 1, food => {
+    var terms = List.filled(size + 2, 0)
     if food == caught { terms[0] = -1 }
-    terms[food + 1] = bay.groups[food].growth.units * 1000
+    terms[food + 1] = growths[food]
     for eater in beneath {
       terms[eater + 1] -= bay.groups[eater].appetite.units * bay.web.share(eater, food)
     }
@@ -180,8 +194,8 @@ fn balance_exactly(bay: Bay, caught: Size) -> List<F64>? {
     terms.map(Integer.from_int)
   }))
 
-  List.filled_by(size, group => {
-    grown = weights[group + 1].mul_int(bay.groups[group].growth.units * 1000)
+  List.filled_by(size + 1, group => {
+    grown = weights[group + 1].mul_int(growths[group])
     grown.divide_to_float(weights[0]) else F64.infinity()
   })
 }
@@ -198,20 +212,25 @@ fn check_exactly(bay: Bay, caught: Size) {
   expect (found is none) == (exact is none)
   (some(behind), some(tons)) = (found, exact) else return
   for group in bay.positions() { expect is_right(behind.tons[group], tons[group]) }
-  for (kind, total) in [(Kind.phytoplankton, behind.plankton), (Kind.seaweed, behind.seaweed)] {
+  expect is_right(behind.outside, tons[bay.web.outside()])
+  for (kind, total) in [
+    (Kind.phytoplankton, behind.plankton),
+    (Kind.seaweed, behind.seaweed),
+    (Kind.detritus, behind.detritus),
+  ] {
     plants = bay.positions().filter(group => bay.groups[group].kind == kind)
     expect is_right(total, plants.map(group => tons[group]).sum())
   }
 }
 
-test "every figure is right, whatever the rates" (rates: [(Rate, Rate); 7], links: Links) {
-  var bay = tangle([Rates { growth: 1, appetite: 1 }; 7], links)
+test "every figure is right, whatever the rates" (rates: [(Rate, Rate); 8], links: Links) {
+  var bay = tangle([Rates { growth: 1, appetite: 1 }; 8], links)
   for at, (growth, appetite) in rates {
     bay.set_growth(at, growth)
     bay.set_appetite(at, appetite)
   }
 
-  for caught in 0..7 { check_exactly(bay, caught) }
+  for caught in 0..8 { check_exactly(bay, caught) }
 }
 
 data Member { rank: Int, own: Int, next: Int }
@@ -244,12 +263,25 @@ fn ring(members: [Member]) -> Bay {
   bay
 }
 
+// Has an animal eat detritus and outside food in place of some plankton, and keep its other shares.
+fn swap_some_plankton(edit bay: Bay, eater: Size) {
+  bay.add_group(:detritus, none, 0)
+  for food in [bay.groups.size - 1, bay.web.outside()] {
+    others = (bay.web.diets[eater]?.foods() else []).filter(other => other != 0)
+    bay.set_share(eater, food, 30, pins: others.map(other => Pin {
+      food: other,
+      figure: bay.web.share(eater, other),
+    }))
+  }
+}
+
 test "a ring has figures just when it grows more than it eats, however little more" (seed: u64) {
   (size, extra_growth) = (each(2..6), each(-1, 0, 1))
   var bay = ring(draw_members(size, seed))
   bay.set_growth(1, Rate.of(Amount.units(bay.groups[1].growth.units + extra_growth)) else return)
   bay.add_group(:seals, 1, 0)
   bay.add_group(:shellfish, 0, 0)
+  if each(false, true) { swap_some_plankton(edit bay, 1) }
   for caught in bay.positions() {
     is_over_ring = 1 <= caught <= size + 1
     expect (Support.of_each(bay)[caught] is none) == (is_over_ring and extra_growth <= 0)
@@ -262,4 +294,13 @@ test "a figure is right though it, or one on the way to it, is too large or smal
   (low, high) = (each(Rung.all), each(Rung.all))
   bay = ladder(List.filled(33, low) + List.filled(5, high))
   for caught in [31, 34, 39] { check_exactly(bay, caught) }
+}
+
+test "outside food is right though the group that eats it has to grow more than a float holds" {
+  set_time_limit(120s)
+  var bay = ladder([Rung.frugal] + List.filled(31, Rung.cannibal))
+  bay.set_share(2, bay.web.outside(), 1)
+  behind = Support.of_each(bay)[33] else panic("every loop grows more than it eats")
+  expect behind.tons[2] == F64.infinity() and behind.outside < 1e300
+  check_exactly(bay, 33)
 }
