@@ -36,7 +36,7 @@ only in Chromium.
   knob and then the box. Drag a box sideways to tidy the chart, or press Shift and ← or → on it.
 - **An arrow's label is left out** if it has no clear place, and the arrow stays. The selected box's
   labels get their places first, and its panel always gives its own shares or catches.
-- **Add** brings in a plant, an animal or a fleet. **New** has an empty bay and three examples, whose
+- **Add** brings in a plant, an animal or a fleet. **New** has an empty bay and four examples, whose
   figures are made up.
 - **On a phone,** an example's chart starts zoomed in so that its names are at least 10 pixels high.
   "Show all" brings back the whole bay.
@@ -115,7 +115,7 @@ These are only tested too.
 - That each entry in a field sets its share, and that the page keeps the pins from one entry to the
   next. A diet that's typed in relies on both to come out as it was entered.
 - The places that a label is offered, that it's drawn at the size and place it was given, and that the
-  selected box's labels are the ones that go first. The three examples show every label.
+  selected box's labels are the ones that go first. The four examples show every label.
 - The note that gives a pin's figure, and the warning that names the groups which would starve.
 - The plankton behind a ton, whether any amount is enough, and a fleet's totals. The tests compare the
   first two with the proved solver's exact answers, on rings that just break even among other bays.

@@ -1,5 +1,6 @@
 import test_tabs { css, open_tab, role }
-import ./helpers { open_at }
+import ./examples { Example }
+import ./helpers { open_at, open_bay, open_example }
 
 with test_tabs
 
@@ -37,6 +38,7 @@ test "the page fits a phone" {
 test "no column of a table is cut off on a laptop" {
   tab = open_tab("/")
   tab.resize(1366, 768)
+  open_example(tab, each(Example.herring_bay, Example.mudflat_estuary))
   for display in ["Budgets", "Diets"] {
     tab.click(role(:tab, display))
     expect tab.bounding_box(css("table")).width < tab.bounding_box(css(".sheet")).width
@@ -46,6 +48,15 @@ test "no column of a table is cut off on a laptop" {
 test "no run of clicks and typing breaks the page, or what it saves" {
   set_time_limit(120s)
   tab = open_at(each("Cod", "Kelp", "Trawlers"))
+  tab.run_random_steps(60)
+  tab.reload()
+  expect tab.is_visible("Name of the bay") and tab.count(css(".alert")) == 0
+}
+
+test "nor does one in a bay with detritus and outside food" {
+  set_time_limit(120s)
+  tab = open_bay(Example.mudflat_estuary.load())
+  tab.press_in("Select {each("Detritus", "Seals")}", "enter")
   tab.run_random_steps(60)
   tab.reload()
   expect tab.is_visible("Name of the bay") and tab.count(css(".alert")) == 0

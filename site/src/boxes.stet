@@ -67,7 +67,9 @@ view Knob(food: Size) {
 }
 
 // What's at the other end of this group's arrows does to it.
-pub fn takes(food: Group) -> Str { if food.is_detritus() { "eats" } else { "eats or catches" } }
+pub fn takes(food: Group) -> Str {
+  if food.is_detritus() { "eats" } else { "eats or catches" }
+}
 
 view GroupFace(at: Size) {
   group = session.bay.groups.get(at) else return
@@ -75,13 +77,24 @@ view GroupFace(at: Size) {
   outside = session.bay.web.share(at, session.bay.web.outside())
 
   // The figures and the gauge close up to make room for a share from outside.
-  (figures_y, gauge_y, gauge_height) = if outside > 0 { (5, 9, 3) } else { (8, 14, 5) }
+  (figures_y, gauge_y, gauge_height) = if outside > 0 { (6, 9, 3) } else { (8, 14, 5) }
 
   <g class.overdrawn={budget.is_overdrawn()}>
     <Card name={group.name} kind={group.kind}/>
-    <text class="detail level" x={text_left} y={figures_y}>{figures.level(session.levels[at])}</text>
-    <text class="detail used" x={text_left + text_width} y={figures_y}>"{figures.used(budget)} used"</text>
-    <rect class="track" x={text_left} y={gauge_y} width={text_width} height={gauge_height} rx="2.5"/>
+    <text class="detail level" x={text_left} y={figures_y}>
+      {figures.level(session.levels[at])}
+    </text>
+    <text class="detail used" x={text_left + text_width} y={figures_y}>
+      "{figures.used(budget)} used"
+    </text>
+    <rect
+      class="track"
+      x={text_left}
+      y={gauge_y}
+      width={text_width}
+      height={gauge_height}
+      rx="2.5"
+    />
     <rect
       class="taken"
       x={text_left}

@@ -46,7 +46,7 @@ pub view BudgetTable() {
   ] + @sources.map(source => column(source.name, "{source.title} a ton"))
   live table = data_table.table(@rows, row => row.name, @columns, default_sort: "-level")
 
-  <div class="sheet">
+  <div class="sheet" class.wide={@sources.size > 1}>
     <header>
       <p class="muted">
         "Living weight is in tons. What's produced, eaten and caught is in tons a year."

@@ -39,9 +39,7 @@ pub view Chart() {
     </Zoomable>
     if dragging.source is some(food) {
       group = session.bay.groups[food]
-      <p class="prompt" role="status">
-        "Who {takes(group)} {group.name}? Choose a box."
-      </p>
+      <p class="prompt" role="status">"Who {takes(group)} {group.name}? Choose a box."</p>
     }
   </div>
 }

@@ -154,7 +154,8 @@ pub view Slider(
 
 // Offers each food that `taker` could take, and doesn't yet.
 pub view JoinMenu(title: Str, taker: Node) {
-  live unjoined = session.bay.foods_for(taker).filter(food => not session.bay.is_joined(food, taker))
+  live unjoined =
+    session.bay.foods_for(taker).filter(food => not session.bay.is_joined(food, taker))
 
   // As with a PanelButton, the press ends no entry. The menu does, by taking the focus as it opens.
   <Menu class="small" disabled={@unjoined.is_empty()} on.mousedown.prevent={}>

@@ -21,7 +21,11 @@ pub view DietPanel(eater: Size, diet: Diet) {
       <b>"Level {figures.level(session.levels[eater])}"</b>
       " = 1"
       for food in diet.foods() {
-        level = if food == diet.outside() { session.bay.web.outside_level(eater) } else { session.levels[food] }
+        level = if food == diet.outside() {
+          session.bay.web.outside_level(eater)
+        } else {
+          session.levels[food]
+        }
         " + "
         <span>"{figures.share(diet.shares[food])} × {figures.level(level)}"</span>
       }

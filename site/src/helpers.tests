@@ -1,6 +1,7 @@
 import test_tabs { BrowserTab, css, open_blank_tab, open_tab, role }
 import ./bay { Bay }
 import ./diet { Pin }
+import ./examples { Example }
 import ./groups { Rate }
 import ./saved
 
@@ -17,6 +18,11 @@ pub fn open_bay(bay: Bay) -> BrowserTab {
   tab.store(:local, "bay", saved.to_text(bay))
   tab.visit("/")
   tab
+}
+
+pub fn open_example(tab: BrowserTab, example: Example) {
+  tab.click("New")
+  tab.click("Example: {example.label}")
 }
 
 pub fn open_file(tab: BrowserTab, text: Str) {

@@ -42,7 +42,8 @@ view GroupPanel(at: Size) {
   if not group.is_detritus() { <Figures at={at}/> }
   if group.is_detritus() {
     <p class="working">
-      <b>"Level 1."</b>" Detritus is dead matter. The living groups' left-overs and droppings supply it."
+      <b>"Level 1."</b>
+      " Detritus is dead matter. The living groups' left-overs and droppings supply it."
     </p>
   } else if group.kind.is_plant() {
     <p class="working"><b>"Level 1."</b>" Plant life makes its own food."</p>
@@ -104,14 +105,25 @@ view Figures(at: Size) {
           most={100}
           unit={0.1}
           is_percent={true}
-          on.enter={session.change(work => work.bay.set_undigested(at, Percent.units(value.units / 100)))}
+          on.enter={session.change(
+            work => work.bay.set_undigested(at, Percent.units(value.units / 100))
+          )}
         />
       }
     }
   </div>
 }
 
-view Figure(label: Str, hint: Str, amount: Amount, least: Amount = least_amount, most: Amount, unit: Amount = least_amount, is_percent: Bool = false, on.enter: Amount) {
+view Figure(
+  label: Str,
+  hint: Str,
+  amount: Amount,
+  least: Amount = least_amount,
+  most: Amount,
+  unit: Amount = least_amount,
+  is_percent: Bool = false,
+  on.enter: Amount,
+) {
   var has_focus = false
 
   // As with a PanelButton, a press on the words leaves another field's entry until it's a click.
@@ -125,7 +137,15 @@ view Figure(label: Str, hint: Str, amount: Amount, least: Amount = least_amount,
     on.focusout={@has_focus = false}
   >
     {label}
-    <AmountField label={label} amount={amount} least={least} most={most} unit={unit} is_percent={is_percent} on.enter={on.enter(value)}/>
+    <AmountField
+      label={label}
+      amount={amount}
+      least={least}
+      most={most}
+      unit={unit}
+      is_percent={is_percent}
+      on.enter={on.enter(value)}
+    />
     <small on.mousedown={press_words(event)}>{hint}</small>
   </label>
 }

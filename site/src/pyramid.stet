@@ -35,7 +35,8 @@ view Pyramid(behind: Support) {
 
   <ul class="pyramid">
     for group in tiers {
-      <li class.plant={session.bay.groups[group].kind.is_plant()}>
+      kind = session.bay.groups[group].kind
+      <li class.plant={kind.is_plant()} class.detritus={kind == :detritus}>
         <span>"{session.bay.groups[group].name} "</span>
         <i style.width="{100.0 * widths[group] / widest}%"></i>
         <span>"{rounded(behind.tons[group])} t"</span>

@@ -24,4 +24,6 @@ pub view SupplyPanel() {
   </section>
 }
 
-view Entry(label: Str, flow: Flow, ...li) { <li ...>"{label} " <span>"{rounded(tons(flow))} t"</span></li> }
+view Entry(label: Str, flow: Flow, ...li) {
+  <li ...>"{label} " <span>"{rounded(tons(flow))} t"</span></li>
+}
