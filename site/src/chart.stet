@@ -1,8 +1,11 @@
 // The food web, drawn as a slice through the sea.
-import extra/zoomable { Zoomable }
+import page
+import viewport
+import extra/zoomable { Zoom, Zoomable }
 import ./arrows { Arrow, place_labels, route }
 import ./boxes { NodeBox, knob_x, takes }
 import ./dragging
+import ./examples { Example }
 import ./labels { Patch }
 import ./layout { box_height, surface }
 import ./session
@@ -13,12 +16,30 @@ const overhang = 2200
 // The widest label of a cannibal's loop reaches this far past the chart's right edge.
 const label_room = 12
 
+// A window that's narrower than this is taken for a phone's, as it is in toolbar.css.
+const phone_width = 600
+
+// How high a box's name is in boxes.css, and the pixels that it needs to be read.
+const name_size = 14.0
+const least_name_pixels = 10.0
+
 pub view Chart() {
+  var zoom = Zoom.new()
+
+  // A phone's chart starts afresh with each bay that's opened. A larger screen's keeps its zoom.
+  live phone_opening: Int? = if viewport.width < phone_width { session.openings } else { none }
   live routed = route(session.bay, session.chart)
   live placed = place_labels(@routed, session.chart, session.selected)
 
+  task set_first_zoom {
+    restart on @phone_opening
+
+    await next_draw()
+    @zoom = if @phone_opening is not none and is_example() { readable_zoom() } else { Zoom.new() }
+  }
+
   <div class="chart">
-    <Zoomable label="Chart of the food web" fills={true}>
+    <Zoomable label="Chart of the food web" fills={true} zoom={edit @zoom}>
       <svg
         id="web"
         viewBox="0 0 {session.chart.width + label_room} {session.chart.height}"
@@ -42,6 +63,22 @@ pub view Chart() {
       <p class="prompt" role="status">"Who {takes(group)} {group.name}? Choose a box."</p>
     }
   </div>
+}
+
+// An example that has been changed still counts, until it's given another name.
+fn is_example() -> Bool {
+  Example.all.any(example => example.label == session.bay.name)
+}
+
+// Returns the least zoom, in tenths, at which the names can be read.
+fn readable_zoom() -> Zoom {
+  frame = page.rect(".chart") else return Zoom.new()
+  fitted = min(
+    frame.width / F64(session.chart.width + label_room),
+    frame.height / F64(session.chart.height),
+  )
+
+  Zoom.new(scale: (10.0 * least_name_pixels / (name_size * fitted)).ceil() / 10.0)
 }
 
 view Sea() {

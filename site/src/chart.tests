@@ -1,5 +1,6 @@
-import test_tabs { css, open_tab }
-import ./helpers { crowded_column, enter, open_at, open_bay }
+import test_tabs { BrowserTab, css, open_blank_tab, open_tab, wait }
+import ./examples { Example }
+import ./helpers { crowded_column, enter, open_at, open_bay, open_example }
 
 with test_tabs
 
@@ -54,4 +55,64 @@ test "the label of a cannibal at the chart's edge isn't cut off" {
   (label, frame) =
     (tab.bounding_box(css("[aria-label^='Crabs to Crabs']")), tab.bounding_box(css(".chart")))
   expect label.x + label.width <= frame.x + frame.width
+}
+
+fn open_phone() -> BrowserTab {
+  tab = open_blank_tab()
+  tab.add_touch_screen()
+  tab.resize(390, 800)
+  tab.visit("/")
+  tab
+}
+
+// The size of the names' type on the screen. It's 14 units, on a plate that's 54 high.
+fn name_pixels(tab: BrowserTab) -> F64 {
+  tab.bounding_boxes(css("#web .plate"))[0].height * 14.0 / 54.0
+}
+
+// Counts the boxes that are wholly in the chart's frame.
+fn boxes_in_view(tab: BrowserTab) -> Int {
+  frame = tab.bounding_box(css(".chart"))
+  tab.bounding_boxes(css("#web .plate")).count(box => {
+    frame.x <= box.x <= frame.x + frame.width - box.width
+      and frame.y <= box.y <= frame.y + frame.height - box.height
+  })
+}
+
+test "on a phone an example starts with names that can be read, and a tap shows all of it" {
+  set_time_limit(120s)
+  tab = open_phone()
+  for example in Example.all {
+    if example != :herring_bay { open_example(tab, example) }
+    expect name_pixels(tab) >= 10.0 and boxes_in_view(tab) >= 1
+    expect tab.bounding_boxes(css("#web .name")).all(name => name.height >= 10.0)
+    tab.tap("Show all")
+    wait(1s)
+    expect boxes_in_view(tab) == example.load().nodes().size
+  }
+}
+
+test "a change leaves a phone's zoom alone, and the example starts zoomed again after a reload" {
+  tab = open_phone()
+  tab.tap("Show all")
+  tab.press_in("Select Seals", "enter")
+  tab.click("Remove Seals")
+  wait(1s)
+  expect boxes_in_view(tab) == 10
+  tab.reload()
+  expect name_pixels(tab) >= 10.0
+}
+
+test "a phone shows the whole of a student's own bay, and a laptop the whole of an example" {
+  tab = open_phone()
+  tab.click("New")
+  tab.click("Start an empty bay")
+  tab.click("Add")
+  tab.click("Phytoplankton")
+  expect boxes_in_view(tab) == 1 and name_pixels(tab) < 6.0
+
+  tab.resize(1366, 768)
+  open_example(tab, :polar_sound)
+  tab.click("Replace")
+  expect boxes_in_view(tab) == 11
 }

@@ -34,6 +34,9 @@ var trial: Work? = none
 // This goes up whenever a position may have come to mean another box.
 pub var lineup = 0
 
+// This goes up whenever a bay is opened.
+pub var openings = 0
+
 live shown = @trial else @kept
 
 pub live bay = @shown.bay
@@ -79,6 +82,7 @@ pub fn drop_trial() { @trial = none }
 
 pub fn open(bay: Bay) {
   change(work => work = Work { bay })
+  @openings += 1
   @lineup += 1
 }
 
