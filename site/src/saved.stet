@@ -158,6 +158,8 @@ fn save_group(bay: Bay, at: Size) -> SavedGroup {
   var diet = Map<Text, Percent>(), outside: Percent? = none
   foods = eats.foods()
   for done, food in foods {
+    invariant (outside?.units else 0)
+      == if foods[..done].has(eats.outside()) { eats.shares[eats.outside()] } else { 0 }
     invariant every key, _ in diet { bay.groups.any(group => group.name == key) }
     invariant every other, group in bay.groups {
       (diet.get(group.name)?.units else 0)
@@ -256,6 +258,8 @@ fn SavedBay.load_fleet(self, fleet: SavedFleet) -> Fleet {
       if @has_names_of(bay) and fleet.describes(bay, original) { succeeds and result == original }
     }
   }
+
+  claim if succeeds { result.catches.size == @groups.size }
 
   var catches = List<Catch?>.filled(@groups.size, none)
   for name, tons in fleet.catches {

@@ -324,6 +324,7 @@ fn inside(shares: [Int]) -> Int { whole - shares[shares.size - 1] }
 // The group's level, less 1, less each share of a food's level, is 0. Food from outside counts at
 // the average of the rest, which is the group's level less 1, and so its share cancels out.
 fn level_equation(group: Size, shares: [Int]) -> Equation {
+  require shares.size > 0
   claim is_level_equation(result, group, shares)
 
   List.filled_by(
