@@ -1,5 +1,5 @@
 import test_tabs { BrowserTab, css, open_blank_tab, open_tab, wait }
-import ./helpers { enter, open_at }
+import ./helpers { add_box, enter, open_at }
 
 with test_tabs
 
@@ -12,7 +12,7 @@ fn answer_to(tab: BrowserTab, field: Str, typed: Str) -> Text {
   tab.texts(css(".toast")).join(" ").replace("×", "").trim()
 }
 
-test "a share may have one percent sign, and no other figure may" {
+test "a share may have one percent sign, and a weight may not" {
   tab = open_at("Seals")
   for (typed, herring, cod) in [("40%", "40", "60"), ("25 %", "25", "75")] {
     expect answer_to(tab, "Share of Herring", typed) == ""
@@ -83,11 +83,14 @@ test "each field takes what it should, and gives the true reason for anything el
     ("Seals", "Living weight", 1_000_000_000),
     ("Seals", "Growth rate", 10_000),
     ("Seals", "Appetite", 10_000),
+    ("Seals", "Undigested", 100),
     ("Seals", "Share of Cod", 100),
     ("Trawlers", "Catch of Cod", 1_000_000_000),
   )
 
-  tab = open_at(box)
+  tab = open_tab("/")
+  if field == "Undigested" { add_box(tab, "Detritus") }
+  tab.press_in("Select {box}", "enter")
   for (typed, figure) in typed_figures {
     for sign in ["", "%", "\u{a0}% ", "%%"] {
       is_sign_allowed = sign == "" or (most == 100 and sign != "%%")

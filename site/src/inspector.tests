@@ -1,6 +1,6 @@
 import test_tabs { BrowserTab, css, role }
 import ./examples { Example }
-import ./helpers { arrows_to, box_figures, enter, open_at }
+import ./helpers { arrows_to, box_figures, enter, open_at, open_bay }
 
 with test_tabs
 
@@ -159,10 +159,10 @@ fn panel_controls(tab: BrowserTab) -> List<Text> {
   buttons + panel.split('<').list()[1..].map(rest => "{rest.cut(':').0}")
 }
 
-// Begins again from Herring Bay, as if another tab had opened it, and types in a box's field.
-fn type_afresh(tab: BrowserTab, box: Str, field: Str, typed: Str) {
+// Begins again from an example, as if another tab had opened it, and types in a box's field.
+fn type_afresh(tab: BrowserTab, example: Example, box: Str, field: Str, typed: Str) {
   tab.press("escape")
-  tab.store(:local, "bay", Example.herring_bay.file)
+  tab.store(:local, "bay", example.file)
   tab.press_in("Select {box}", "enter")
   tab.type(field, typed)
 }
@@ -178,22 +178,24 @@ fn outcome(tab: BrowserTab, control: Str) -> (Text?, List<Text>, Bool) {
 // A control that's gone has no name, and one whose offer has changed has another.
 test "a press after typing does what it would after Enter, or nothing if its control has gone" {
   set_time_limit(5m)
-  (box, field, typed) = each(
-    ("Cod", "Share of Krill", "0"),
-    ("Cod", "Living weight", "251"),
-    ("Crabs", "Living weight", "10"),
-    ("Trawlers", "Catch of Herring", "2,000"),
+  (example, box, field, typed) = each(
+    (Example.herring_bay, "Cod", "Share of Krill", "0"),
+    (Example.herring_bay, "Cod", "Living weight", "251"),
+    (Example.herring_bay, "Crabs", "Living weight", "10"),
+    (Example.herring_bay, "Trawlers", "Catch of Herring", "2,000"),
+    (Example.mudflat_estuary, "Seals", "Undigested", "50"),
   )
 
-  tab = open_at(box)
+  tab = open_bay(example.load())
+  tab.press_in("Select {box}", "enter")
   tab.set_reduced_motion(true)  // The drifting morsels would slow each step.
   for control in panel_controls(tab).filter(other => other != field) {
-    type_afresh(tab, box, field, typed)
+    type_afresh(tab, example, box, field, typed)
     tab.press("enter")
     if panel_controls(tab).has(control) { press_with(tab, :mouse, control) }
     expected = outcome(tab, control)
     for pointer in Pointer.all {
-      type_afresh(tab, box, field, typed)
+      type_afresh(tab, example, box, field, typed)
       press_with(tab, pointer, control)
       expect (control, pointer, outcome(tab, control)) == (control, pointer, expected)
     }
