@@ -28,7 +28,7 @@ only in Chromium.
   Undo. Passing through a field pins nothing, and nor does an entry that's refused.
 - **Write decimals with a point.** A comma only marks thousands, so "1,500" is 1500, and "0,8" is
   refused as a decimal comma. A phone whose language has no decimal point is offered its whole
-  keyboard. A share may end with one percent sign, and no other figure may.
+  keyboard. A share or "Undigested" may end with one percent sign, and no other figure may.
 - **A click or tap in the side panel** first enters what you've typed, and then acts on the control
   that you pressed, wherever the entry moves it. If the entry takes that control away, or changes the
   figure that it offers, nothing more happens.
@@ -36,10 +36,11 @@ only in Chromium.
   knob and then the box. Drag a box sideways to tidy the chart, or press Shift and ← or → on it.
 - **An arrow's label is left out** if it has no clear place, and the arrow stays. The selected box's
   labels get their places first, and its panel always gives its own shares or catches.
-- **Add** brings in a plant, an animal or a fleet. **New** has an empty bay and four examples, whose
-  figures are made up.
-- **On a phone,** an example's chart starts zoomed in so that its names are at least 10 pixels high.
-  "Show all" brings back the whole bay.
+- **Add** brings in a plant, detritus, an animal or a fleet. **New** has an empty bay and four
+  examples, whose figures are made up.
+- **On a phone,** meaning a window under 600 pixels wide, an example's chart starts zoomed in so that
+  its names are at least 10 pixels high. "Show all" brings back the whole bay. An example that you've
+  changed still starts that way until you rename the bay, and any other bay starts whole.
 - **Budgets** and **Diets** show the same bay as tables, and the budgets can be downloaded as CSV.
   "No amount is enough" sorts as larger than any figure, and is an empty cell in the CSV.
 
@@ -62,7 +63,7 @@ typed but not yet entered is lost on reload.
   average level of the rest of the diet, so the rest has to lead back to plant life.
 - **Tracing what's behind a ton stops at both,** and each is counted apart from plankton. Budgets and
   the CSV have a column for each that the bay has. "No amount is enough" covers all of a group's
-  figures.
+  figures, so a fleet's totals say it once.
 - **In a file,** detritus is a group with `"kind": "detritus"`, a `"name"` and `"across"`. An animal
   may have `"undigested"` and `"outside"`, in percent, which are 20 and 0 if they're missing. Its
   `"diet"` and `"outside"` total 100. A file with two boxes of detritus, or a catch of it, is refused.
@@ -76,35 +77,37 @@ These are proved, for every bay that the page can hold. The files are in site/sr
 | **Every bay** | |
 | Every animal has a diet, and no plant has. | bay.stet |
 | No two boxes have the same name, and there are at most 40. A name of up to 120 bytes that isn't blank is refused only if another box has it, letter for letter. | bay.stet |
-| A diet totals exactly 100%, and no share is negative. | diet.stet |
-| A plant's level is 1. An eater's is exactly one more than the weighted average of its food's, through any loops, and is never below 2. | web.stet, equations.stet |
+| There's at most one box of detritus, and no fleet has a catch of it. | bay.stet |
+| A diet, with its share from outside, totals exactly 100%, and no share is negative. | diet.stet |
+| A plant's level is 1. An eater's is exactly one more than the weighted average of its food's in the bay, through any loops, and is never below 2. | web.stet, equations.stet |
 | The levels are always found if every animal's food leads back to a plant. Any other web is refused. | web.stet, equations.stet |
 | **Budgets** | |
 | A group is overdrawn when predation and catch together exceed its production, and only then. Nothing is rounded on the way, and nothing overflows. | budget.stet |
-| The weight that's suggested is the least that balances the budget, and the catch is the most. There's no suggestion only if no figure that could be entered would do. | budget.stet |
+| Detritus's production is exactly the living groups' left-overs and the animals' droppings, so it's overdrawn just when more than that is eaten. No group gives it less than nothing, or more than it grows and eats, and it never supplies itself. | budget.stet |
+| For a living group, the weight that's suggested is the least that balances the budget, and the catch is the most. There's no suggestion only if no figure that could be entered would do. | budget.stet |
 | **Shares and pins** | |
 | Setting a share gives that food just that share, adds or drops no other, and leaves the other diets, the groups' figures and the catches alone. Or else it's refused, and the bay is unchanged. | bay.stet, work.stet |
 | An animal's share is refused only if the diet couldn't total 100% with at least 0.1% for each other food, or would no longer lead back to a plant. A pin is never the reason. | bay.stet, work.stet |
-| A new arrow is refused only if it points at a plant. It sets the food's share to 10%, or starts a catch and leaves the other catches alone. | bay.stet, work.stet |
+| A new arrow is refused only if it points at a plant, or from detritus to a fleet. It sets the food's share to 10%, or starts a catch and leaves the other catches alone. | bay.stet, work.stet |
 | Setting a share, or adding or dropping a food, puts every other pinned share at its figure if the unpinned ones can make up the difference, keeping at least 0.1% each. If they can't, pins give way from the oldest, and only until the rest fit. | diet.stet, work.stet |
 | Each of those changes leaves that diet's other pins with their figures and their order. | work.stet |
 | The shares that make up the difference keep their proportions, give or take rounding each to 0.1%, and none goes below that. A smaller one never overtakes a larger. | diet.stet, work.stet |
 | A share that's set above 0 becomes the newest pin, at that figure. So does one whose pin is clicked on. Clicking a pin moves no share, and selecting another box clears the pins. | work.stet |
 | If setting a share or dropping a food leaves every food pinned, at figures that total 100%, the diet is exactly those figures. | work.stet |
 | **Adding and removing** | |
-| Adding a box leaves every other's figures, shares and catches as they were. It's refused only if the bay is full, an animal is given no food, or a plant is given one. | bay.stet, work.stet |
+| Adding a box leaves every other's figures, shares and catches as they were. It's refused only if the bay is full, an animal is given no food, a plant is given one, or it would be a second detritus. | bay.stet, work.stet |
 | Removing a box always works, and takes with it just the groups whose food would no longer lead back to a plant. | bay.stet, web.stet |
-| Those that are left keep their figures, their catches and their remaining foods. A diet that lost no food keeps its shares, and in one that did, those that are left keep their proportions in the same way, and none falls. | bay.stet, work.stet |
+| Those that are left keep their figures, their catches and their remaining foods, including any from outside. A diet that lost no food keeps its shares, and in one that did, those that are left keep their proportions in the same way, and none falls. | bay.stet, work.stet |
 | **Saving** | |
-| The record that's made of a bay always loads again, with the same names, figures, diets, catches and places. A plant's appetite, which counts for nothing, isn't kept. | saved.stet |
+| The record that's made of a bay always loads again, with the same names, figures, diets, catches and places. That includes "Undigested" in a bay with no detritus. Figures that count for nothing, such as a plant's appetite, aren't kept. | saved.stet |
 | **The chart** | |
 | A group with a higher level is never placed lower. While no level is above 8, one that's higher by 0.01 is placed higher. Past that, close levels may share a height. | layout.stet, scale.stet |
 | No box covers another or leaves the chart. Fleets are above the surface, and groups below it. | layout.stet |
 | No arrow's label overlaps another label or a box. One is left out only if each place that's offered for it is taken, or is within 16 units of a box. A label that goes first never gives way to one that doesn't. | labels.stet |
 
 The proofs stop at the calls that the page makes, and take Stet's libraries at their word. Most say
-nothing of a call that panics. Removing a box, giving a new group its level, and working out a budget
-and its suggestions are proved not to, given enough memory and stack.
+nothing of a call that panics. Removing a box, giving a new group its level, and working out a budget,
+a supply and the suggestions are proved not to, given enough memory and stack.
 
 That a pin is on a food which the eater eats is checked at run time, whenever a diet changes. That
 the page never holds any other pin is only tested.
@@ -117,8 +120,11 @@ These are only tested too.
 - The places that a label is offered, that it's drawn at the size and place it was given, and that the
   selected box's labels are the ones that go first. The four examples show every label.
 - The note that gives a pin's figure, and the warning that names the groups which would starve.
-- The plankton behind a ton, whether any amount is enough, and a fleet's totals. The tests compare the
-  first two with the proved solver's exact answers, on rings that just break even among other bays.
+- The plankton, detritus and outside food behind a ton, whether any amount is enough, and a fleet's
+  totals. The tests compare the first two with the proved solver's exact answers, on rings that just
+  break even among other bays.
+- The outside term of a level's working, the lists in detritus's panel, and that it gets no remedy.
+- That a file from before detritus gives the same CSV, and is saved the same. That's tried on Herring Bay.
 - Turning an exact level or budget into a printed figure, and the chart's lines of whole levels.
 - Writing a bay's record as JSON, reading it back, and the reasons that a file is refused.
 - That a press which ends an entry keeps it, and acts on no other control. That's tried on each control
@@ -162,9 +168,11 @@ These are only tested too.
 | Views | app, and the rest |
 
 The page uses Stet's look, data table, zoomable frame, undo history, file button, icons, dialogs,
-toasts, tabs, menus, tooltips and shortcuts. It leaves out three parts that might have fitted:
+toasts, tabs, menus, tooltips and shortcuts. It leaves out four parts that might have fitted:
 
 - **panes,** since the inspector needs only one width, and goes under the chart on a phone.
 - **combobox,** since a bay's foods fit in a menu, where typing already finds one.
+- **The data table, for detritus's supply,** since that's two short ledgers like the budget's above
+  them, with nothing to sort or page.
 - **The data table's grid,** since a change to one share changes others, which the inspector's pins
   control.
