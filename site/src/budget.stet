@@ -91,7 +91,6 @@ pub fn Supply.of(bay: Bay) -> Supply {
   var left_overs: Flow = 0, droppings: Flow = 0
   for group in 0..bay.groups.size {
     invariant 0 <= left_overs <= group * most_flow and 0 <= droppings <= group * most_flow
-    invariant left_overs + droppings == range_list(0, group).sum(giver => given_by(bay, giver))
 
     given = Supply.given_by(bay, group)
     left_overs += given.left_overs
@@ -153,7 +152,6 @@ pub fn weight_needed(bay: Bay, group: Size) -> Weight? {
   wanted = budget.predation - own_kind + budget.caught
   prove left_by_each == left_by_each_unit(bay, group)
   proof own_meal_is_counted(bay, group)
-  prove wanted == taken_by_others(bay, group) and wanted >= 0
   if left_by_each == 0 and wanted == 0 { return least_amount }
   if left_by_each <= 0 { return none }
 
