@@ -68,6 +68,19 @@ typed but not yet entered is lost on reload.
   may have `"undigested"` and `"outside"`, in percent, which are 20 and 0 if they're missing. Its
   `"diet"` and `"outside"` total 100. A file with two boxes of detritus, or a catch of it, is refused.
 
+## Rounding a diet
+
+- **"Round to whole percents"** is under an animal's diet, and is greyed out while every share is whole.
+  It takes each share up or down to a whole percent, including the animal's own kind and "Outside the
+  bay". A food that ends at 0% leaves the diet. No food is added, and nothing else in the bay is edited.
+- **The total stays 100%,** so the shares with the largest fractions go up, and the rest go down. A tie
+  goes to the food that's listed first, so 33.4%, 33.3% and 33.3% become 34%, 33% and 33%, and 12.5% and
+  87.5% become 13% and 87%.
+- **The diet still leads back to plant life.** If each food that leads there is under 1%, the largest
+  of them goes up to 1%. So Seals that eat 0.3% Flounder and 99.7% outside get 1% and 99%. The ticket
+  was silent on this, and it's the nearest that they can get and still have a level.
+- **Pins have no say,** and are cleared. It's one step of Undo, which brings back the shares and the pins.
+
 ## The rules
 
 These are proved, for every bay that the page can hold. The files are in site/src.
