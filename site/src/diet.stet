@@ -323,3 +323,27 @@ fn next_due(parts: [Int], weights: [Int]) -> Size {
 
   best
 }
+
+pub fn Diet.is_in_whole_percents(self) -> Bool { @shares.all(share => share % 10 == 0) }
+
+// Takes each share up or down to a whole percent, and keeps at least 1% of the `vital` food. The
+// shares with the largest fractions are the ones that go up, and a tie goes to the earliest.
+pub fn Diet.rounded(self, vital: Size) -> Diet {
+  require vital < @shares.size and @eats(vital)
+
+  var percents = @shares.map(share => share / 10)
+  percents[vital] = max(percents[vital], 1)
+  for _ in percents.sum()..100 { percents[furthest_short(percents, @shares)] += 1 }
+
+  Diet { shares: percents.map(percent => percent * 10) }
+}
+
+// Returns the position of the percent that's furthest below its share.
+fn furthest_short(percents: [Int], shares: [Int]) -> Size {
+  var best = 0
+  for at, share in shares {
+    if share - percents[at] * 10 > shares[best] - percents[best] * 10 { best = at }
+  }
+
+  best
+}

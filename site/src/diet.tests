@@ -42,3 +42,31 @@ test "setting a share to what it is changes nothing" (weights: List<Share>) {
   before = Diet.in_proportion(weights.map(weight => Int(weight))) else return
   for food, share in before.shares { expect before.with_share(food, share) == before }
 }
+
+test "rounding takes up the shares with the largest fractions, as far as 100% allows" {
+  expect diet([263, 526, 0, 211]).rounded(1).shares == [260, 530, 0, 210]
+  expect diet([333, 334, 333]).rounded(0).shares == [330, 340, 330]
+  expect diet([327, 336, 337]).rounded(0).shares == [330, 330, 340]
+}
+
+test "a tie in rounding goes to the earliest food" {
+  expect diet([125, 875]).rounded(each(0, 1)).shares == [130, 870]
+  expect diet([875, 125]).rounded(each(0, 1)).shares == [880, 120]
+}
+
+test "rounding drops a trace, unless it's vital" {
+  expect diet([3, 997]).rounded(1).shares == [0, 1000]
+  expect diet([3, 997]).rounded(0).shares == [10, 990]
+  expect diet([1, 494, 505]).rounded(0).shares == [10, 490, 500]
+}
+
+test "a large share doesn't gain all that the traces lose" {
+  expect diet([960] + List.filled(10, 4)).rounded(0).shares
+    == [960] + List.filled(4, 10) + List.filled(6, 0)
+}
+
+test "a diet in whole percents rounds to itself" {
+  expect not diet([1, 499, 500]).is_in_whole_percents()
+  expect diet([10, 0, 990]).is_in_whole_percents()
+  expect diet([10, 0, 990]).rounded(each(0, 2)).shares == [10, 0, 990]
+}
