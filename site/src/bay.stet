@@ -432,6 +432,12 @@ fn reshared(before: Diet, food: Size, share: Share, pins: [Pin]) -> Diet? {
   none
 }
 
+pub fn Bay.round_diet(edit self, eater: Size) {
+  require eater < @groups.size and not @groups[eater].kind.is_plant()
+
+  @web = @web.with_rounded_diet(eater)
+}
+
 // Whether the bay has this taker and this food. Only a group can look outside the bay for one.
 pub fn Bay.has_pair(self, food: Size, taker: Node) -> Bool {
   @has(taker) and (food < @groups.size or (food == @web.outside() and taker is :group(_)))

@@ -161,6 +161,22 @@ pub fn Web.with_diet(self, eater: Size, diet: Diet, food: Size) -> Web? {
   Web.of(diets)
 }
 
+// Returns the web in which one animal's diet is in whole percents. That can drop its smallest
+// foods, but never the last that leads back to a plant.
+pub fn Web.with_rounded_diet(self, eater: Size) -> Web {
+  require eater < @diets.size and @diets[eater] is not none
+
+  diet = @diets[eater] else panic("only an animal's diet is rounded")
+  var diets = copy @diets
+  diets[eater] = diet.rounded(@lifeline(eater))
+  Web.of(diets) else panic("the lifeline leads back to a plant")
+}
+
+// Returns the animal's largest food of those that lead back to a plant without its help.
+fn Web.lifeline(self, eater: Size) -> Size {
+  @survivors(eater).max_by(food => @share(eater, food)) else panic("every animal has a lifeline")
+}
+
 // Adds a group at the end, which eats only `food`, or is a plant if that's none.
 pub fn Web.extended(self, food: Size?) -> Web {
   require (food else -1) < @diets.size

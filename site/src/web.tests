@@ -81,3 +81,73 @@ test "a web has levels just when all its food leads back to plants" (
     expect web.keeping(web.survivors(group)) is not none
   }
 }
+
+// The first group is a plant, and the last of the `rows` is the diet that's rounded.
+fn round_last(rows: [List<Int>]) -> List<Int>? {
+  web = try web_of([List.filled(rows.size + 1, 0)] + rows)
+  web.with_rounded_diet(rows.size).diets[rows.size]?.shares
+}
+
+test "rounding never leaves an animal with just its own kind, or food from outside" {
+  expect round_last([[3, 997]]) == [10, 990, 0]
+  expect round_last([[3, 0, 997]]) == [10, 0, 990]
+  expect round_last([[1, 494, 505]]) == [10, 490, 500]
+}
+
+test "nor with just a food that lives on it in turn" {
+  expect round_last([[0, 0, 1], [3, 997, 0]]) == [10, 990, 0, 0]
+}
+
+test "rounding keeps only the largest of the traces that lead to a plant" {
+  expect round_last([[1, 0, 0], [1, 2, 997]]) == [0, 10, 990, 0]
+}
+
+test "a trace is dropped if another food leads to a plant, even one that's at a higher level" {
+  expect round_last([[1, 0, 999], [3, 997, 0]]) == [0, 1000, 0, 0]
+}
+
+// Tries each way of taking the shares up or down, and returns the webs of those that have levels.
+fn every_rounding(web: Web, eater: Size) -> List<Web> {
+  var choices: List<List<Int>> = [[]]
+  for food in 0..=web.outside() {
+    share = web.share(eater, food)
+    nearby =
+      List.filled_by(101, percent => percent * 10).filter(other => (other - share).abs() < 10)
+    choices = choices.flat_map(start => nearby.map(other => start + [other]))
+  }
+
+  choices.filter_map(shares => {
+    var diets = copy web.diets
+    diets[eater] = try Diet.of(shares)
+    Web.of(diets)
+  })
+}
+
+fn distance(from: Web, to: Web, eater: Size) -> Int {
+  List
+    .filled_by(from.outside() + 1, food => from.share(eater, food) - to.share(eater, food))
+    .sum(moved => moved.abs())
+}
+
+// Traces are common here, since they're what rounding can drop.
+table Helping | weight: Int {
+  nothing     | 0
+  speck       | 1
+  crumb       | 3
+  bite        | 7
+  plate       | 333
+  feast       | 1000
+}
+
+test "a rounded diet is the nearest in whole percents that has a level" (
+  animals: [[Helping; 6]; 4],
+) {
+  rows = animals.map(row => row.map(helping => helping.weight))
+  web = web_of([List.filled(5, 0)] + rows) else return
+  for eater, diet in web.diets {
+    if diet is none { continue }
+    (rounded, choices) = (web.with_rounded_diet(eater), every_rounding(web, eater))
+    expect choices.has(rounded)
+    expect distance(web, rounded, eater) == choices.map(other => distance(web, other, eater)).min()
+  }
+}

@@ -95,6 +95,16 @@ spec fn Work.is_fully_pinned(self, eater: Size) -> Bool {
   }) and range_list(0, @bay.groups.size + 1).sum(food => figure_of(food, @pins) else 0) == 1000
 }
 
+// The pins have no say in the rounding. They're cleared, or the next change would bring their
+// fractions back.
+pub fn Work.round_diet(edit self, eater: Size) {
+  require eater < @bay.groups.size and not @bay.groups[eater].kind.is_plant()
+
+  @select(:group(eater))
+  @bay.round_diet(eater)
+  @pins.clear()
+}
+
 pub fn Work.join(edit self, food: Size, taker: Node) {
   require @bay.has_pair(food, taker)
   claim succeeds == (old @bay).can_take_food(food, taker)

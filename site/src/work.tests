@@ -145,6 +145,7 @@ type Edit =
   | set_figures(Weight, growth: Rate, appetite: Rate, undigested: Percent)
   | set_portion(food: u8, Share, Catch?)
   | toggle_pin(food: u8)
+  | round_diet
   | remove
 
 type Edits = List<Edit> where it.size <= 40
@@ -178,6 +179,8 @@ fn make_edit(edit work: Work, change: Edit) {
       work.set_share(at, pick_eaten(work, at, food) else return, share)
     (:toggle_pin(food), some(:group(at))) =>
       work.toggle_pin(at, pick_eaten(work, at, food) else return)
+    (:round_diet, some(:group(at))) if not work.bay.groups[at].kind.is_plant() =>
+      work.round_diet(at)
     else => {}
   }
 }
