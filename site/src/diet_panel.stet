@@ -1,6 +1,6 @@
 // An eater's diet, and the working that leads from it to the eater's level.
 import icons
-import ./controls { AmountField, JoinMenu, PanelIconButton, Slider }
+import ./controls { AmountField, JoinMenu, PanelButton, PanelIconButton, Slider }
 import ./diet { Diet, figure_of, whole }
 import ./figures
 import ./groups { Amount }
@@ -17,6 +17,7 @@ pub view DietPanel(eater: Size, diet: Diet) {
     <small class="muted">
       "The total is always 100%. A share that you set is pinned, and the others make up the difference."
     </small>
+    <RoundButton eater={eater}/>
     <p class="working">
       <b>"Level {figures.level(session.levels[eater])}"</b>
       " = 1"
@@ -31,6 +32,20 @@ pub view DietPanel(eater: Size, diet: Diet) {
       }
     </p>
   </section>
+}
+
+// This is greyed out, but not `disabled`. So a press still ends an entry, which may give it
+// something to round, and it keeps the focus once it has rounded.
+view RoundButton(eater: Size) {
+  live is_needed = session.bay.web.diets[eater] is some(diet) and not diet.is_in_whole_percents()
+
+  <PanelButton
+    class="small"
+    aria-disabled={not @is_needed}
+    on.click={if @is_needed { session.change(work => work.round_diet(eater)) }}
+  >
+    "Round to whole percents"
+  </PanelButton>
 }
 
 view Portion(eater: Size, food: Size, share: Int) {

@@ -2,20 +2,12 @@ import random
 import test_tabs { BrowserTab, css, role }
 import ./diet { Pin }
 import ./examples { Example }
-import ./helpers { add_food, arrows_to, box_figures, enter, open_at }
+import ./helpers { add_food, arrows_to, box_figures, enter, open_at, pinned, shares }
 import ./work { Work }
 
 with test_tabs
 
 const cod_foods: List<Text> = ["Krill", "Herring", "Crabs", "Cod"]
-
-fn shares(tab: BrowserTab, foods: [Text]) -> List<Text> {
-  foods.map(food => tab.value("Share of {food}"))
-}
-
-fn pinned(tab: BrowserTab) -> List<Text> {
-  tab.texts(css(".portion:has([aria-pressed=true]) > :first-child"))
-}
 
 // Returns the note in each food's row, or "" where there's none.
 fn notes(tab: BrowserTab, foods: [Text]) -> List<Text> {

@@ -48,6 +48,16 @@ pub fn arrows_to(tab: BrowserTab, name: Str) -> List<Text> {
   tab.texts(css("#web [aria-label*=' to {name}:']"))
 }
 
+pub fn shares(tab: BrowserTab, foods: [Text]) -> List<Text> {
+  foods.map(food => tab.value("Share of {food}"))
+}
+
+pub fn pinned(tab: BrowserTab) -> List<Text> {
+  tab.texts(css(".portion:has([aria-pressed=true]) > :first-child"))
+}
+
+pub fn working(tab: BrowserTab) -> Text { tab.texts(css("[aria-label=Diet] .working")).join("") }
+
 pub fn enter(tab: BrowserTab, field: Str, text: Str) {
   tab.type(field, text)
   tab.press("enter")

@@ -1,6 +1,6 @@
 import test_tabs { BrowserTab, css, role }
 import ./examples { Example }
-import ./helpers { arrows_to, box_figures, enter, open_at, open_bay }
+import ./helpers { arrows_to, box_figures, enter, open_at, open_bay, pinned }
 
 with test_tabs
 
@@ -148,6 +148,24 @@ test "a press on a remedy does nothing more if the entry that it ends changes th
   press_with(tab, each(Pointer.all), "Cut the catch of Trawlers to 70 t")
   expect tab.value("Living weight") == "251" and arrows_to(tab, "Trawlers") == ["250 t", "110 t"]
   expect tab.is_visible("Cut the catch of Trawlers to 70.64 t")
+}
+
+test "a press on Round rounds the entry that it ends, though it was greyed out until then" {
+  tab = open_at("Seals")
+  tab.type("Share of Cod", "16.6")
+  expect tab.is_disabled("Round to whole percents")
+  press_with(tab, each(Pointer.all), "Round to whole percents")
+  expect arrows_to(tab, "Seals") == ["83%", "17%"]
+  tab.click("Undo")
+  expect arrows_to(tab, "Seals") == ["83.4%", "16.6%"]
+}
+
+test "a press on Round leaves the pins alone if the entry that it ends makes every share whole" {
+  tab = open_at("Seals")
+  enter(tab, "Share of Cod", "16.6")
+  tab.type("Share of Cod", "20")
+  press_with(tab, each(Pointer.all), "Round to whole percents")
+  expect arrows_to(tab, "Seals") == ["80%", "20%"] and pinned(tab) == ["Cod"]
 }
 
 // Returns a target for each button and field in the panel, so that one that's added is tried too.

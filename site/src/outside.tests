@@ -1,12 +1,10 @@
 // Food from outside the bay, as the page shows it.
 import test_tabs { BrowserTab, css, role }
-import ./helpers { add_food, arrows_to, box_figures, download_csv, enter, open_at }
+import ./helpers { add_food, arrows_to, box_figures, download_csv, enter, open_at, working }
 
 with test_tabs
 
 const outside_field = "Share of Outside the bay"
-
-fn working(tab: BrowserTab) -> Text { tab.texts(css("[aria-label=Diet] .working")).join("") }
 
 // Herring Bay, whose Seals find 60% of their food outside it.
 fn open_visiting_seals() -> BrowserTab {
