@@ -15,6 +15,10 @@ pub view HelpDialog(on.close) {
       "Arrows run from food to eater, and show that food's share of the diet. Dashed ones are catches, in tons a year. "
       "To draw one, drag a box's green knob to another box, or back onto its own. Drag a box sideways to tidy up."
     </p>
+    <p>
+      "“Round to whole percents”, under an animal's diet, takes each share up or down, as near as a total of 100% allows, and clears the pins. "
+      "A food that ends at 0% leaves the diet, but the animal's last way back to plant life is kept at 1%."
+    </p>
     <h3>"Trophic level"</h3>
     <p class="formula">"level = 1 + the sum of (diet share × that food's level)"</p>
     <p>

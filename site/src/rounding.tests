@@ -162,3 +162,9 @@ test "the button fits a phone's panel, and takes a tap" {
   expect shares(tab, cod_foods) == ["26", "53", "21"]
   for part in [round, css("aside"), css("html")] { expect not tab.overflows_horizontally(part) }
 }
+
+test "How it works mentions the button" {
+  tab = open_tab("/")
+  tab.click("How it works")
+  expect tab.has_text(role(:dialog), round)
+}
