@@ -434,8 +434,18 @@ fn reshared(before: Diet, food: Size, share: Share, pins: [Pin]) -> Diet? {
 
 pub fn Bay.round_diet(edit self, eater: Size) {
   require eater < @groups.size and not @groups[eater].kind.is_plant()
+  claim never panics except ["deep recursion"]
+  claim @has_rounded(old self, eater)
 
   @web = @web.with_rounded_diet(eater)
+}
+
+// Whether this is the `earlier` bay, but for one diet that has been rounded.
+pub spec fn Bay.has_rounded(self, earlier: Bay, eater: Size) -> Bool {
+  @name == earlier.name
+    and @groups == earlier.groups
+    and @fleets == earlier.fleets
+    and @web.has_rounded(earlier.web, eater)
 }
 
 // Whether the bay has this taker and this food. Only a group can look outside the bay for one.

@@ -326,20 +326,56 @@ fn next_due(parts: [Int], weights: [Int]) -> Size {
 
 pub fn Diet.is_in_whole_percents(self) -> Bool { @shares.all(share => share % 10 == 0) }
 
+// Whether this is the diet `before` in whole percents, each less than one from its share. No
+// percent could pass from one food to another and bring them nearer, unless it's the `vital` food's
+// last.
+pub spec fn Diet.is_rounded_from(self, before: Diet, vital: Int) -> Bool {
+  @shares.size == before.shares.size and every giver, share in @shares {
+    moved = share - before.shares[giver]
+    share % 10 == 0 and -10 < moved < 10 and every taker, other in @shares {
+      moved - (other - before.shares[taker]) <= 10 or (giver == vital and before.shares[vital] < 10)
+    }
+  }
+}
+
 // Takes each share up or down to a whole percent, and keeps at least 1% of the `vital` food. The
 // shares with the largest fractions are the ones that go up, and a tie goes to the earliest.
 pub fn Diet.rounded(self, vital: Size) -> Diet {
-  require vital < @shares.size and @eats(vital)
+  proved require vital < @shares.size and @eats(vital)
+  claim never panics
+  claim result.is_rounded_from(self, vital) and result.eats(vital)
 
   var percents = @shares.map(share => share / 10)
+  proof sums_of_percents(percents, @shares, @shares.size)
   percents[vital] = max(percents[vital], 1)
-  for _ in percents.sum()..100 { percents[furthest_short(percents, @shares)] += 1 }
+  for given in percents.sum()..100 {
+    invariant percents.size == @shares.size and percents.sum() == given and percents[vital] > 0
+    invariant every at, percent in percents { -10 < percent * 10 - @shares[at] < 10 }
+    invariant every giver, percent in percents {
+      every taker, other in percents {
+        (percent * 10 - @shares[giver]) - (other * 10 - @shares[taker]) <= 10
+          or (giver == vital and @shares[vital] < 10)
+      }
+    }
 
+    proof sums_of_percents(percents, @shares, @shares.size)
+    percents[furthest_short(percents, @shares)] += 1
+  }
+
+  proof sums_of_percents(percents, percents.map(percent => percent * 10), @shares.size)
   Diet { shares: percents.map(percent => percent * 10) }
 }
 
 // Returns the position of the percent that's furthest below its share.
 fn furthest_short(percents: [Int], shares: [Int]) -> Size {
+  proved require 0 < percents.size == shares.size,
+    percents.all(percent => 0 <= percent <= 100),
+    shares.all(share => 0 <= share <= whole)
+  claim never panics
+  claim result < shares.size and every at, share in shares {
+    share - percents[at] * 10 <= shares[result] - percents[result] * 10
+  }
+
   var best = 0
   for at, share in shares {
     if share - percents[at] * 10 > shares[best] - percents[best] * 10 { best = at }

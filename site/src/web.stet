@@ -164,17 +164,37 @@ pub fn Web.with_diet(self, eater: Size, diet: Diet, food: Size) -> Web? {
 // Returns the web in which one animal's diet is in whole percents. That can drop its smallest
 // foods, but never the last that leads back to a plant.
 pub fn Web.with_rounded_diet(self, eater: Size) -> Web {
-  require eater < @diets.size and @diets[eater] is not none
+  proved require eater < @diets.size and @diets[eater] is not none
+  claim never panics except ["deep recursion"]
+  claim result.has_rounded(self, eater)
 
   diet = @diets[eater] else panic("only an animal's diet is rounded")
+  lifeline = @lifeline(eater)
   var diets = copy @diets
-  diets[eater] = diet.rounded(@lifeline(eater))
+  diets[eater] = diet.rounded(lifeline)
+  proof fed_by_survivor_leads_to_plants(self, diets, eater, lifeline)
   Web.of(diets) else panic("the lifeline leads back to a plant")
+}
+
+// Whether this is the `earlier` web, but for one diet that has been rounded.
+pub spec fn Web.has_rounded(self, earlier: Web, eater: Size) -> Bool {
+  eater < @diets.size == earlier.diets.size
+    and (every other, diet in earlier.diets { other == eater or @diets[other] == diet })
+    and earlier.diets[eater] is some(before)
+    and @diets[eater] is some(after)
+    and after.is_rounded_from(before, earlier.lifeline(eater))
 }
 
 // Returns the animal's largest food of those that lead back to a plant without its help.
 fn Web.lifeline(self, eater: Size) -> Size {
-  @survivors(eater).max_by(food => @share(eater, food)) else panic("every animal has a lifeline")
+  proved require eater < @diets.size and @diets[eater] is not none
+  claim never panics
+  claim result < @diets.size and @share(eater, result) > 0 and @survivors(eater).has(result)
+  claim every food in @survivors(eater) { @share(eater, food) <= @share(eater, result) }
+
+  kept = @survivors(eater)
+  proof eats_a_survivor(self, eater, kept)
+  kept.max_by(food => @share(eater, food)) else panic("every animal has a lifeline")
 }
 
 // Adds a group at the end, which eats only `food`, or is a plant if that's none.

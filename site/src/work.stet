@@ -99,6 +99,15 @@ spec fn Work.is_fully_pinned(self, eater: Size) -> Bool {
 // fractions back.
 pub fn Work.round_diet(edit self, eater: Size) {
   require eater < @bay.groups.size and not @bay.groups[eater].kind.is_plant()
+  claim never panics except ["deep recursion"]
+  claim @bay.has_rounded(old @bay, eater)
+  claim @selected == Node.group(eater) and @pins.is_empty()
+
+  // No food is added, none is lost that was 1% or more, and a share that was whole stays as it was.
+  claim every food in 0..=@bay.web.outside() {
+    (was, share) = (old @bay.web.share(eater, food), @bay.web.share(eater, food))
+    (was % 10 != 0 or share == was) and (was < 10 or share > 0)
+  }
 
   @select(:group(eater))
   @bay.round_diet(eater)

@@ -55,3 +55,17 @@ pub proof fn only_food_has_no_room(diet: Diet, food: Size, share: Int) {
   require food < diet.shares.size
   claim if diet.shares[food] == whole and share < whole { not diet.has_room(food, share) }
 }
+
+// Percents that are all below their shares total less, and those that are all above total more.
+proof fn sums_of_percents(percents: [Int], shares: [Int], count: Int) {
+  require 0 <= count <= percents.size == shares.size
+  decreases count
+
+  spec excess = percents[..count].sum() * 10 - shares[..count].sum()
+  claim if every at in 0..count { percents[at] * 10 >= shares[at] } { excess >= 0 }
+  claim if every at in 0..count { percents[at] * 10 <= shares[at] } {
+    excess <= 0 and every at in 0..count { excess <= percents[at] * 10 - shares[at] }
+  }
+
+  if count > 0 { sums_of_percents(percents, shares, count - 1) }
+}

@@ -138,3 +138,92 @@ proof fn changed_leads_to_plants(web: Web, diets: [Diet?], eater: Size, food: Si
     prove if web.can_do_without(eater, food) { lead_to_plants(diets) }
   }
 }
+
+// Every animal eats something below its own level, so it can do without any that's above it.
+proof fn lower_survives(web: Web, gone: Size, group: Size) {
+  require gone < web.diets.size, group < web.diets.size
+  require web.numerators[group].value() < web.numerators[gone].value()
+  decreases web.numerators[group].value()
+  claim web.survivors(gone).has(group)
+
+  if web.diets[group] is not none {
+    eaters_are_above_plants(web, group)
+    eats_below_its_level(web, group)
+    prove every food in 0..web.diets.size {
+      web.ranks().of[food] >= web.ranks().of[group] or web.survivors(gone).has(food)
+    } by {
+      if web.diets[food] is not none { eaters_are_above_plants(web, food) }
+      if web.ranks().of[food] < web.ranks().of[group] { lower_survives(web, gone, food) }
+    }
+  }
+}
+
+proof fn eats_a_survivor(web: Web, eater: Size, kept: [Size]) {
+  require eater < web.diets.size, web.diets[eater] is not none, kept == web.survivors(eater)
+  claim any food in kept { web.share(eater, food) > 0 }
+
+  eats_below_its_level(web, eater)
+  prove every food in 0..web.diets.size {
+    web.ranks().of[food] >= web.ranks().of[eater] or kept.has(food)
+  } by {
+    if web.ranks().of[food] < web.ranks().of[eater] { lower_survives(web, eater, food) }
+  }
+}
+
+// Those that can live without an animal keep their own ranks. It comes just above them, and the
+// rest come above it, in the order of their old levels.
+spec fn Web.ranks_around(self, eater: Size, kept: [Size], alone: Ranks) -> Ranks {
+  require alone.of.size == kept.size
+
+  Ranks {
+    of: range_list(0, @diets.size).map(group => if first_place(kept, group) < kept.size {
+      alone.of[first_place(kept, group)]
+    } else {
+      highest(alone.of) + 1 + if group == eater { 0 } else { @numerators[group].value() }
+    }),
+  }
+}
+
+proof fn ranked_around(
+  web: Web,
+  diets: [Diet?],
+  eater: Size,
+  food: Size,
+  kept: [Size],
+  alone: Ranks,
+) {
+  require diets.size == web.diets.size, eater < diets.size, food < diets.size
+  require every other, found in diets { other == eater or found == web.diets[other] }
+  require diets[eater] is some(diet)
+    and diet.shares.size == diets.size + 1
+    and diet.shares[food] > 0
+  require web.are_ranked_alone(kept, alone), kept.has(food), not kept.has(eater)
+  claim are_ranked(diets, web.ranks_around(eater, kept, alone))
+
+  ranks = web.ranks_around(eater, kept, alone)
+  prove every at, group in kept { ranks.of[group] == alone.of[at] }
+  prove every group in 0..diets.size {
+    if diets[group] is some(diet) { eats_below(diet, ranks.of[group], ranks) }
+  } by {
+    eats_below_its_level(web, group)
+    if web.diets[group] is not none { eaters_are_above_plants(web, group) }
+  }
+}
+
+// An animal may have any diet that includes a food which can live without it.
+proof fn fed_by_survivor_leads_to_plants(web: Web, diets: [Diet?], eater: Size, food: Size) {
+  require diets.size == web.diets.size, eater < diets.size, food < diets.size
+  require every other, found in diets { other == eater or found == web.diets[other] }
+  require diets[eater] is some(diet)
+    and diet.shares.size == diets.size + 1
+    and diet.shares[food] > 0
+  require web.survivors(eater).has(food)
+  claim lead_to_plants(diets)
+
+  kept = web.survivors(eater)
+  prove every alone: Ranks {
+    if web.are_ranked_alone(kept, alone) { lead_to_plants(diets) }
+  } by {
+    if web.are_ranked_alone(kept, alone) { ranked_around(web, diets, eater, food, kept, alone) }
+  }
+}
