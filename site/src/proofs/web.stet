@@ -152,7 +152,6 @@ proof fn lower_survives(web: Web, gone: Size, group: Size) {
     prove every food in 0..web.diets.size {
       web.ranks().of[food] >= web.ranks().of[group] or web.survivors(gone).has(food)
     } by {
-      if web.diets[food] is not none { eaters_are_above_plants(web, food) }
       if web.ranks().of[food] < web.ranks().of[group] { lower_survives(web, gone, food) }
     }
   }
