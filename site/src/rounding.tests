@@ -1,10 +1,12 @@
 // Rounding a diet to whole percents, as the page does it.
 import test_tabs { BrowserTab, css, open_blank_tab, open_tab, role }
+import ./bay { Bay }
 import ./examples { Example }
 import ./helpers {
   arrows_to, box_figures, download_csv, enter, open_at, open_bay, open_file, pinned, shares,
   working,
 }
+import ./saved
 
 with test_tabs
 
@@ -135,6 +137,29 @@ test "after rounding, a slider starts from the new shares, and a tenth can still
   expect arrows_to(tab, "Cod") == ["50%", "25%", "25%"]
   enter(tab, "Share of Krill", "49.8")
   expect arrows_to(tab, "Cod") == ["49.8%", "25.1%", "25.1%"]
+}
+
+test "a diet of 41 foods in a full bay is rounded, though a box there is named Outside the bay" {
+  var bay = Bay("Full")
+  bay.add_group(:phytoplankton, none, 0)
+  for eater in 1..40 { bay.add_group(:krill, eater - 1, 0) }
+
+  bay.rename(:group(1), "Outside the bay")
+  bay.rename(:group(39), "Glutton")
+  for food in 0..=40 {
+    if food != 38 { bay.set_share(39, food, 24) }
+  }
+
+  tab = open_bay(bay)
+  select(tab, "Glutton")
+  expect tab.count(css(".portion")) == 41
+  tab.click(round)
+  after = saved.from_text(tab.stored(:local, "bay") else panic("it was just saved"))
+  expect tab.is_disabled(round) and after.web.diets[..39] == bay.web.diets[..39]
+  for food in 0..=40 {
+    share = after.web.share(39, food)
+    expect share % 10 == 0 and (share - bay.web.share(39, food)).abs() < 10
+  }
 }
 
 test "a key rounds, and leaves the focus on the button, where another press does nothing" {
