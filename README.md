@@ -80,6 +80,8 @@ typed but not yet entered is lost on reload.
   of them goes up to 1%. So Seals that eat 0.3% Flounder and 99.7% outside get 1% and 99%. The ticket
   was silent on this, and it's the nearest that they can get and still have a level.
 - **Pins have no say,** and are cleared. It's one step of Undo, which brings back the shares and the pins.
+- **A press first enters what you've typed,** even while the button is greyed out, and then rounds if
+  any share isn't whole. Otherwise it does nothing more, and the pins stay.
 
 ## The rules
 
@@ -107,6 +109,10 @@ These are proved, for every bay that the page can hold. The files are in site/sr
 | The shares that make up the difference keep their proportions, give or take rounding each to 0.1%, and none goes below that. A smaller one never overtakes a larger. | diet.stet, work.stet |
 | A share that's set above 0 becomes the newest pin, at that figure. So does one whose pin is clicked on. Clicking a pin moves no share, and selecting another box clears the pins. | work.stet |
 | If setting a share or dropping a food leaves every food pinned, at figures that total 100%, the diet is exactly those figures. | work.stet |
+| **Rounding** | |
+| Rounding an animal's diet always works. Every share is then a whole percent, and has moved by less than one point. So no food is added, none of 1% or more is lost, and a share that was whole stays as it was. | diet.stet, web.stet, work.stet |
+| No share goes up while one with a larger fraction goes down. The one exception is the animal's largest food of those that lead back to a plant without it, if that's under 1%. | diet.stet, web.stet |
+| Rounding leaves the other diets, the groups' figures and the catches alone. The animal stays selected, with no pins. | bay.stet, work.stet |
 | **Adding and removing** | |
 | Adding a box leaves every other's figures, shares and catches as they were. It's refused only if the bay is full, an animal is given no food, a plant is given one, or it would be a second detritus. | bay.stet, work.stet |
 | Removing a box always works, and takes with it just the groups whose food would no longer lead back to a plant. | bay.stet, web.stet |
@@ -119,8 +125,8 @@ These are proved, for every bay that the page can hold. The files are in site/sr
 | No arrow's label overlaps another label or a box. One is left out only if each place that's offered for it is taken, or is within 16 units of a box. A label that goes first never gives way to one that doesn't. | labels.stet |
 
 The proofs stop at the calls that the page makes, and take Stet's libraries at their word. Most say
-nothing of a call that panics. Removing a box, giving a new group its level, and working out a budget,
-a supply and the suggestions are proved not to, given enough memory and stack.
+nothing of a call that panics. Removing a box, rounding a diet, giving a new group its level, and
+working out a budget, a supply and the suggestions are proved not to, given enough memory and stack.
 
 That a pin is on a food which the eater eats is checked at run time, whenever a diet changes. That
 the page never holds any other pin is only tested.
@@ -130,6 +136,8 @@ These are only tested too.
 - That a slider works each position out from where it began.
 - That each entry in a field sets its share, and that the page keeps the pins from one entry to the
   next. A diet that's typed in relies on both to come out as it was entered.
+- That no other rounding with a level is nearer, which the tests check by trying them all. Also which
+  way a tie goes, and when the button is greyed out.
 - The places that a label is offered, that it's drawn at the size and place it was given, and that the
   selected box's labels are the ones that go first. The four examples show every label.
 - The note that gives a pin's figure, and the warning that names the groups which would starve.
@@ -149,8 +157,8 @@ These are only tested too.
 - **No eater is ever without a level.** An animal is added with its first food, and a diet that would
   no longer lead back to plant life is refused. Removing a group also removes those that would starve,
   once you've agreed.
-- **Pins last while you work on one diet.** Selecting another box clears them, and dropping a food
-  clears its own. Undo brings back the pins that there were before the step, with their figures.
+- **Pins last while you work on one diet.** Selecting another box or rounding clears them, and dropping
+  a food clears its own. Undo brings back the pins that there were before the step, with their figures.
 - **A new food starts at 10%, unpinned,** even if a smaller share would have let the pins fit. It
   helps to make up the difference from the next change on.
 - **"Plankton" means phytoplankton,** since zooplankton are themselves traced back to it. Seaweed is
