@@ -22,7 +22,8 @@ only in Chromium.
   drop a food. Unpinning forgets the figure, and moves no share. Levels, budgets and saved files use
   the shares shown.
 - **Slide a share** with the pointer or the keys. Until you do something else, each position is worked
-  out from the diet as it was before the slider first moved, so sliding back undoes the rounding.
+  out from the diet as it was before the slider first moved. It stops only at whole percents, so sliding
+  back restores the diet if that share began whole. Otherwise use Undo.
 - **Enter a share** by pressing Enter in its field, or by typing there and then leaving. It becomes
   the newest pin, even if it's the figure that was shown. If no share moves, that adds no step to
   Undo. Passing through a field pins nothing, and nor does an entry that's refused.
@@ -85,7 +86,9 @@ typed but not yet entered is lost on reload.
 
 ## The rules
 
-These are proved, for every bay that the page can hold. The files are in site/src.
+These are proved, for every bay that the page can hold. The proofs cover the sums, and what each change
+does to a bay. They don't cover which change a key, click or touch asks for, or how the answers are
+printed and drawn. That's only tested, and REVIEWS.md lists the bugs found there. The files are in site/src.
 
 | Rule | Where |
 |-|-|
@@ -94,52 +97,52 @@ These are proved, for every bay that the page can hold. The files are in site/sr
 | No two boxes have the same name, and there are at most 40. A name of up to 120 bytes that isn't blank is refused only if another box has it, letter for letter. | bay.stet |
 | There's at most one box of detritus, and no fleet has a catch of it. | bay.stet |
 | A diet, with its share from outside, totals exactly 100%, and no share is negative. | diet.stet |
-| A plant's level is 1. An eater's is exactly one more than the weighted average of its food's in the bay, through any loops, and is never below 2. | web.stet, equations.stet |
+| A plant's level is 1. An animal's is exactly one more than the weighted average level of its foods in the bay, even through loops, and is never below 2. | web.stet, equations.stet |
 | The levels are always found if every animal's food leads back to a plant. Any other web is refused. | web.stet, equations.stet |
 | **Budgets** | |
 | A group is overdrawn when predation and catch together exceed its production, and only then. Nothing is rounded on the way, and nothing overflows. | budget.stet |
 | Detritus's production is exactly the living groups' left-overs and the animals' droppings, so it's overdrawn just when more than that is eaten. No group gives it less than nothing, or more than it grows and eats, and it never supplies itself. | budget.stet |
-| For a living group, the weight that's suggested is the least that balances the budget, and the catch is the most. There's no suggestion only if no figure that could be entered would do. | budget.stet |
+| For a living group, the suggested weight is the least that balances the budget, and the suggested catch is the most that does. There's no suggestion only if no figure that could be entered would do. | budget.stet |
 | **Shares and pins** | |
 | Setting a share gives that food just that share, adds or drops no other, and leaves the other diets, the groups' figures and the catches alone. Or else it's refused, and the bay is unchanged. | bay.stet, work.stet |
 | An animal's share is refused only if the diet couldn't total 100% with at least 0.1% for each other food, or would no longer lead back to a plant. A pin is never the reason. | bay.stet, work.stet |
 | A new arrow is refused only if it points at a plant, or from detritus to a fleet. It sets the food's share to 10%, or starts a catch and leaves the other catches alone. | bay.stet, work.stet |
 | Setting a share, or adding or dropping a food, puts every other pinned share at its figure if the unpinned ones can make up the difference, keeping at least 0.1% each. If they can't, pins give way from the oldest, and only until the rest fit. | diet.stet, work.stet |
-| Each of those changes leaves that diet's other pins with their figures and their order. | work.stet |
+| Through those changes, the diet's other pins keep their figures and their order, even if they give way. | work.stet |
 | The shares that make up the difference keep their proportions, give or take rounding each to 0.1%, and none goes below that. A smaller one never overtakes a larger. | diet.stet, work.stet |
 | A share that's set above 0 becomes the newest pin, at that figure. So does one whose pin is clicked on. Clicking a pin moves no share, and selecting another box clears the pins. | work.stet |
 | If setting a share or dropping a food leaves every food pinned, at figures that total 100%, the diet is exactly those figures. | work.stet |
 | **Rounding** | |
 | Rounding an animal's diet always works. Every share is then a whole percent, and has moved by less than one point. So no food is added, none of 1% or more is lost, and a share that was whole stays as it was. | diet.stet, web.stet, work.stet |
-| No share goes up while one with a larger fraction goes down. The one exception is the animal's largest food of those that lead back to a plant without it, if that's under 1%. | diet.stet, web.stet |
+| No share goes up while one with a larger fraction goes down. There's one exception: if each of the animal's ways back to plant life is under 1%, the largest may go up first. | diet.stet, web.stet |
 | Rounding leaves the other diets, the groups' figures and the catches alone. The animal stays selected, with no pins. | bay.stet, work.stet |
 | **Adding and removing** | |
 | Adding a box leaves every other's figures, shares and catches as they were. It's refused only if the bay is full, an animal is given no food, a plant is given one, or it would be a second detritus. | bay.stet, work.stet |
 | Removing a box always works, and takes with it just the groups whose food would no longer lead back to a plant. | bay.stet, web.stet |
-| Those that are left keep their figures, their catches and their remaining foods, including any from outside. A diet that lost no food keeps its shares, and in one that did, those that are left keep their proportions in the same way, and none falls. | bay.stet, work.stet |
+| The boxes that are left keep their figures, catches and remaining foods, including any from outside. A diet that lost no food keeps its shares. In one that did, no other share falls, and they keep their proportions, give or take rounding to 0.1%. | bay.stet, work.stet |
 | **Saving** | |
-| The record that's made of a bay always loads again, with the same names, figures, diets, catches and places. That includes "Undigested" in a bay with no detritus. Figures that count for nothing, such as a plant's appetite, aren't kept. | saved.stet |
+| What's gathered to save a bay always rebuilds it, with the same names, figures, diets, catches and places. That includes "Undigested" in a bay with no detritus, but not figures that count for nothing, such as a plant's appetite. Writing it to a file or to the browser, and reading it back, are only tested. | saved.stet |
 | **The chart** | |
 | A group with a higher level is never placed lower. While no level is above 8, one that's higher by 0.01 is placed higher. Past that, close levels may share a height. | layout.stet, scale.stet |
 | No box covers another or leaves the chart. Fleets are above the surface, and groups below it. | layout.stet |
-| No arrow's label overlaps another label or a box. One is left out only if each place that's offered for it is taken, or is within 16 units of a box. A label that goes first never gives way to one that doesn't. | labels.stet |
+| The space that's given to an arrow's label overlaps no other label's, and no box. A label is left out only if each place that's tried for it touches another label or is close to a box. A label with priority never gives way to one without. | labels.stet |
 
-The proofs stop at the calls that the page makes, and take Stet's libraries at their word. Most say
-nothing of a call that panics. Removing a box, rounding a diet, giving a new group its level, and
-working out a budget, a supply and the suggestions are proved not to, given enough memory and stack.
+The proofs take Stet's libraries at their word, and most don't rule out a step stopping with an
+internal error. These steps are proved not to, given enough memory and stack: removing a box, rounding
+a diet, giving a new group its level, and working out a budget, a supply and the suggestions.
 
-That a pin is on a food which the eater eats is checked at run time, whenever a diet changes. That
-the page never holds any other pin is only tested.
+A pin has to be on a food that the animal eats. That's checked whenever a share is set, or a food is
+added or dropped. That the check never fails is only tested.
 
 These are only tested too.
 
 - That a slider works each position out from where it began.
 - That each entry in a field sets its share, and that the page keeps the pins from one entry to the
   next. A diet that's typed in relies on both to come out as it was entered.
-- That no other rounding with a level is nearer, which the tests check by trying them all. Also which
-  way a tie goes, and when the button is greyed out.
-- The places that a label is offered, that it's drawn at the size and place it was given, and that the
-  selected box's labels are the ones that go first. The four examples show every label.
+- That a rounded diet is the nearest one in whole percents that still leads back to plant life, which
+  the tests check by trying them all. Also which way a tie goes, and when the button is greyed out.
+- Which places are tried for a label, that it's drawn in the space it was given, and that the selected
+  box's labels are the ones with priority. The four examples show every label.
 - The note that gives a pin's figure, and the warning that names the groups which would starve.
 - The plankton, detritus and outside food behind a ton, whether any amount is enough, and a fleet's
   totals. The tests compare the first two with the proved solver's exact answers, on rings that just
@@ -147,7 +150,7 @@ These are only tested too.
 - The outside term of a level's working, the lists in detritus's panel, and that it gets no remedy.
 - That a file from before detritus gives the same CSV, and is saved the same. That's tried on Herring Bay.
 - Turning an exact level or budget into a printed figure, and the chart's lines of whole levels.
-- Writing a bay's record as JSON, reading it back, and the reasons that a file is refused.
+- Which files are refused, and the reasons that are given.
 - That a press which ends an entry keeps it, and acts on no other control. That's tried on each control
   of a group's and a fleet's panel, with a mouse and with a finger.
 - Reading what's typed, Undo, the browser's storage, and all that the page draws and does.
