@@ -1,6 +1,6 @@
-import test_tabs { BrowserTab, css, open_blank_tab, open_tab, wait }
+import test_tabs { BrowserTab, css, open_tab, wait }
 import ./examples { Example }
-import ./helpers { crowded_column, enter, open_at, open_bay, open_example }
+import ./helpers { crowded_column, enter, open_at, open_bay, open_example, open_phone }
 
 with test_tabs
 
@@ -55,14 +55,6 @@ test "the label of a cannibal at the chart's edge isn't cut off" {
   (label, frame) =
     (tab.bounding_box(css("[aria-label^='Crabs to Crabs']")), tab.bounding_box(css(".chart")))
   expect label.x + label.width <= frame.x + frame.width
-}
-
-fn open_phone() -> BrowserTab {
-  tab = open_blank_tab()
-  tab.add_touch_screen()
-  tab.resize(390, 800)
-  tab.visit("/")
-  tab
 }
 
 // The size of the names' type on the screen. It's 14 units, on a plate that's 54 high.

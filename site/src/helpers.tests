@@ -20,6 +20,14 @@ pub fn open_bay(bay: Bay) -> BrowserTab {
   tab
 }
 
+pub fn open_phone() -> BrowserTab {
+  tab = open_blank_tab()
+  tab.add_touch_screen()
+  tab.resize(390, 800)
+  tab.visit("/")
+  tab
+}
+
 pub fn open_example(tab: BrowserTab, example: Example) {
   tab.click("New")
   tab.click("Example: {example.label}")
@@ -50,6 +58,10 @@ pub fn arrows_to(tab: BrowserTab, name: Str) -> List<Text> {
 
 pub fn shares(tab: BrowserTab, foods: [Text]) -> List<Text> {
   foods.map(food => tab.value("Share of {food}"))
+}
+
+pub fn cod_shares(tab: BrowserTab) -> List<Text> {
+  shares(tab, ["Krill", "Herring", "Crabs", "Cod"])
 }
 
 pub fn pinned(tab: BrowserTab) -> List<Text> {
