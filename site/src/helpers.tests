@@ -70,6 +70,27 @@ pub fn pinned(tab: BrowserTab) -> List<Text> {
 
 pub fn working(tab: BrowserTab) -> Text { tab.texts(css("[aria-label=Diet] .working")).join("") }
 
+// Returns a target for each button and field in the panel, so that one that's added is tried too.
+pub fn panel_controls(tab: BrowserTab) -> List<Text> {
+  screen = tab.screen()
+  panel = screen.cut_text("[Show all]").1 else panic("the panel comes after the chart")
+  buttons =
+    panel.split('[').list()[1..].map(rest => role(:button, rest.cut(']').0.cut_text(", ").0))
+  buttons + panel.split('<').list()[1..].map(rest => "{rest.cut(':').0}")
+}
+
+// All that a student could hand in or take back, and the panel that they're looking at.
+pub data Standing { saved: Text?, arrows: List<Text>, pins: List<Text>, controls: Text }
+
+pub fn standing(tab: BrowserTab) -> Standing {
+  Standing {
+    saved: tab.stored(:local, "bay"),
+    arrows: tab.texts(css("#web .label")),
+    pins: pinned(tab),
+    controls: tab.screen(),
+  }
+}
+
 pub fn enter(tab: BrowserTab, field: Str, text: Str) {
   tab.type(field, text)
   tab.press("enter")

@@ -1,6 +1,6 @@
 import test_tabs { BrowserTab, css, role }
 import ./examples { Example }
-import ./helpers { arrows_to, box_figures, enter, open_at, open_bay, pinned }
+import ./helpers { arrows_to, box_figures, enter, open_at, open_bay, panel_controls, pinned }
 
 with test_tabs
 
@@ -166,15 +166,6 @@ test "a press on Round leaves the pins alone if the entry that it ends makes eve
   tab.type("Share of Cod", "20")
   press_with(tab, each(Pointer.all), "Round to whole percents")
   expect arrows_to(tab, "Seals") == ["80%", "20%"] and pinned(tab) == ["Cod"]
-}
-
-// Returns a target for each button and field in the panel, so that one that's added is tried too.
-fn panel_controls(tab: BrowserTab) -> List<Text> {
-  screen = tab.screen()
-  panel = screen.cut_text("[Show all]").1 else panic("the panel comes after the chart")
-  buttons =
-    panel.split('[').list()[1..].map(rest => role(:button, rest.cut(']').0.cut_text(", ").0))
-  buttons + panel.split('<').list()[1..].map(rest => "{rest.cut(':').0}")
 }
 
 // Begins again from an example, as if another tab had opened it, and types in a box's field.

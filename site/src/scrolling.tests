@@ -1,26 +1,26 @@
 // A touch that scrolls the page changes nothing, wherever it starts.
 import test_tabs { BrowserTab, css }
-import ./helpers { cod_shares, open_phone, pinned }
+import ./helpers { cod_shares, enter, open_phone, panel_controls, pinned, standing }
 
 with test_tabs
 
 const krill_slider = "Slide the share of Krill"
 
-// Swipes 150 pixels up from this part of the way along a target, and expects the page to follow.
-fn swipe_up(tab: BrowserTab, target: Str, part: F64, drift: F64 = 0.0) {
+// Swipes from this part of the way along a target, and expects the page to follow.
+fn scroll_from(tab: BrowserTab, target: Str, part: F64, across: F64 = 0.0, down: F64 = -150.0) {
   box = tab.bounding_box(target)
   (x, y) = (box.width * part, box.height / 2.0)
   tab.finger_down(target, x, y)
   top = tab.bounding_box(css(".app")).y
-  tab.finger_move(target, x + drift, y - 150.0)
+  tab.finger_move(target, x + across, y + down)
   tab.finger_up()
-  expect tab.bounding_box(css(".app")).y < top
+  expect tab.bounding_box(css(".app")).y != top
 }
 
 test "a swipe up from a share's slider, or from its knob, only scrolls" {
   tab = open_phone()
   tab.tap("Select Cod")
-  swipe_up(tab, krill_slider, each(0.95, 0.26))
+  scroll_from(tab, krill_slider, each(0.95, 0.26))
   expect cod_shares(tab) == ["25", "50", "20", "5"] and tab.value(krill_slider) == "25"
   expect pinned(tab).is_empty() and tab.is_disabled("Undo")
 }
@@ -28,7 +28,7 @@ test "a swipe up from a share's slider, or from its knob, only scrolls" {
 test "a swipe up from a catch's slider only scrolls" {
   tab = open_phone()
   tab.press_in("Select Trawlers", "enter")
-  swipe_up(tab, "Slide the catch of Herring", 0.95)
+  scroll_from(tab, "Slide the catch of Herring", 0.95)
   expect tab.value("Catch of Herring") == "250"
   tab.reload()
   tab.press_in("Select Trawlers", "enter")
@@ -50,4 +50,76 @@ test "a sideways drag or a tap sets a slider, as one step of Undo" {
   expect cod_shares(tab) == ["60", "26.6", "10.7", "2.7"] and pinned(tab) == ["Krill"]
   tab.tap("Undo")
   expect cod_shares(tab) == ["25", "50", "20", "5"] and tab.is_disabled("Undo")
+}
+
+// The ways to move the page. A second finger lands in the margin.
+type Swipe = straight | slanting | with_two_fingers | spreading | joining_a_scroll
+
+fn swipe(tab: BrowserTab, how: Swipe, target: Str) {
+  box = tab.bounding_box(target)
+  (x, y) = (box.width * 0.8, box.height / 2.0)
+  match how {
+    :straight => scroll_from(tab, target, 0.8, down: 36.0)
+    :slanting => scroll_from(tab, target, 0.8, across: -20.0, down: 36.0)
+    :with_two_fingers | :spreading => {
+      tab.finger_down(target, x, y)
+      tab.finger_down(css(".app"), 8.0, margin_height(tab, 400.0), finger: 2)
+      if how == :spreading {
+        tab.finger_move(target, x + 20.0, y)
+      } else {
+        tab.finger_move(target, x, y - 40.0)
+      }
+
+      tab.finger_up(finger: 2)
+      tab.finger_up()
+    }
+    :joining_a_scroll => {
+      tab.finger_down(css(".app"), 8.0, margin_height(tab, 400.0), finger: 2)
+      tab.finger_move(css(".app"), 8.0, margin_height(tab, 430.0), finger: 2)
+      tab.finger_down(target, x, y)
+      tab.finger_up()
+      tab.finger_up(finger: 2)
+    }
+  }
+}
+
+// How far down the page a height in the window is.
+fn margin_height(tab: BrowserTab, in_window: F64) -> F64 {
+  in_window - tab.bounding_box(css(".app")).y
+}
+
+test "no way of moving the page changes anything, whichever control it starts on" {
+  set_time_limit(5m)
+  tab = open_phone()
+  tab.set_reduced_motion(true)  // The drifting morsels would slow each step.
+  (box, field) = each(("Seals", "Share of Cod"), ("Trawlers", "Catch of Cod"))
+  tab.press_in("Select {box}", "enter")
+
+  // Now there's something to undo, something to redo, and for the Seals a pin.
+  for figure in ["40", "45"] { enter(tab, field, figure) }
+  tab.tap("Undo")
+  before = standing(tab)
+  for control in panel_controls(tab) {
+    for how in Swipe.all {
+      // This puts the control in the middle of the window, or as near as the page can go.
+      tab.scroll_by(css("aside"), 0.0, tab.bounding_box(control).y - 400.0)
+      swipe(tab, how, control)
+      expect (control, how, standing(tab)) == (control, how, before)
+    }
+  }
+}
+
+test "a finger that rests on a slider shows no change yet, and one that's interrupted keeps none" {
+  tab = open_phone()
+  tab.tap("Select Cod")
+  before = standing(tab)
+  tab.finger_down(krill_slider, 120.0, 12.0)
+  expect cod_shares(tab) == ["25", "50", "20", "5"]
+  tab.finger_move(krill_slider, 80.0, 12.0)
+  tab.cancel_touch()
+  expect standing(tab) == before
+
+  // The keys still work afterward.
+  tab.press_in(krill_slider, "right")
+  expect tab.value("Share of Krill") == "26"
 }
