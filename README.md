@@ -24,6 +24,9 @@ only in Chromium.
 - **Slide a share** with the pointer or the keys. Until you do something else, each position is worked
   out from the diet as it was before the slider first moved. It stops only at whole percents, so sliding
   back restores the diet if that share began whole. Otherwise use Undo.
+- **A finger sets a slider** by a tap or a sideways drag, as one step of Undo. It sets nothing if it
+  scrolls the page, lands to stop the page gliding, is interrupted, or has a second finger beside it
+  anywhere on the screen.
 - **Enter a share** by pressing Enter in its field, or by typing there and then leaving. It becomes
   the newest pin, even if it's the figure that was shown. If no share moves, that adds no step to
   Undo. Passing through a field pins nothing, and nor does an entry that's refused.

@@ -7,6 +7,7 @@ import ./chart { Chart }
 import ./diet_table { DietTable }
 import ./inspector { Inspector }
 import ./keys
+import ./presses
 import ./toolbar { Toolbar }
 
 table Display | label: Str {
@@ -18,7 +19,7 @@ table Display | label: Str {
 view Page() {
   var display = Display.chart
 
-  <div class="app" on.keydown={keys.press(event)}>
+  <div class="app" on.mount={presses.listen()} on.keydown={keys.press(event)}>
     <Toolbar>
       <Tabs
         id="display"

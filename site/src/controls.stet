@@ -7,6 +7,7 @@ import widgets/menus { Menu, MenuItem }
 import widgets/toasts
 import ./figures { exact, has_stray_comma, read_exact }
 import ./groups { Amount, Name, Node, least_amount }
+import ./presses
 import ./session
 
 // A phone's keypad has only its own language's decimal mark. Unless that's a point, fields ask for
@@ -119,7 +120,10 @@ pub view NameField(label: Str, name: Text, on.enter: Name) {
   <input class="title" aria-label={label} value={name} on.change={enter(unicode.trim(value))}/>
 }
 
-// `on.slide` should call `session.try_out`. However the drag ends, it's kept as one step of Undo.
+// What a finger is doing on a slider. One that's `braking` has landed to stop the page gliding.
+type Finger = away | landed | braking | moved
+
+// `on.slide` should call `session.try_out`. A drag or a tap is kept as one step of Undo.
 pub view Slider(
   label: Str,
   position: Int,
@@ -130,6 +134,26 @@ pub view Slider(
   ...input,
 ) {
   var id = page.uuid()
+  var finger = Finger.away
+
+  // The browser moves the thumb as soon as a finger lands, though it may have come to scroll. So
+  // that position waits here until the finger lifts, or slides to another.
+  var landing: Int? = none
+
+  fn land(touch: Event?) {
+    @finger = if touch?.cancelable == false { :braking } else { :landed }
+  }
+
+  fn slide(to: Int) {
+    @landing = if @finger == :landed { to } else { none }
+    if @finger == :away or (@finger == :moved and not presses.is_stray) { on.slide(to) }
+  }
+
+  fn lift() {
+    if @landing.take() is some(tapped) and not presses.is_stray { on.slide(tapped) }
+    @finger = :away
+    session.keep_trial()
+  }
 
   // A finger that drags doesn't move the focus, so the press does, to end any entry in a field.
   // If that disables the slider, the browser would go on to tap whatever is now under the finger.
@@ -142,11 +166,16 @@ pub view Slider(
     max={most}
     value={position.clamp(least, most)}
     on.pointerdown={Window.focus("slider-{@id}")}
-    on.touchend={if disabled { event.prevent_default() }}
-    on.input={on.slide(value)}
+    on.touchstart={land(browser.event_of(event.handle))}
+    on.touchmove={@finger = :moved}
+    on.touchend={
+      if disabled { event.prevent_default() }
+      lift()
+    }
+    on.touchcancel={lift()}
+    on.input={slide(value)}
     on.change={session.keep_trial()}
     on.pointerup={session.keep_trial()}
-    on.pointercancel={session.keep_trial()}
     on.blur={session.keep_trial()}
     ...
   />
