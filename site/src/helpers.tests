@@ -70,13 +70,23 @@ pub fn pinned(tab: BrowserTab) -> List<Text> {
 
 pub fn working(tab: BrowserTab) -> Text { tab.texts(css("[aria-label=Diet] .working")).join("") }
 
-// Returns a target for each button and field in the panel, so that one that's added is tried too.
-pub fn panel_controls(tab: BrowserTab) -> List<Text> {
+fn panel_screen(tab: BrowserTab) -> Text {
   screen = tab.screen()
-  panel = screen.cut_text("[Show all]").1 else panic("the panel comes after the chart")
+  "{screen.cut_text("[Show all]").1 else panic("the panel comes after the chart")}"
+}
+
+// These return a target for each field in the panel, and for each button too, so that one that's
+// added is also tried.
+pub fn panel_fields(tab: BrowserTab) -> List<Text> {
+  panel = panel_screen(tab)
+  panel.split('<').list()[1..].map(rest => "{rest.cut(':').0}")
+}
+
+pub fn panel_controls(tab: BrowserTab) -> List<Text> {
+  panel = panel_screen(tab)
   buttons =
     panel.split('[').list()[1..].map(rest => role(:button, rest.cut(']').0.cut_text(", ").0))
-  buttons + panel.split('<').list()[1..].map(rest => "{rest.cut(':').0}")
+  buttons + panel_fields(tab)
 }
 
 // All that a student could hand in or take back, and the panel that they're looking at.

@@ -1,14 +1,20 @@
 // Ctrl+Z and Ctrl+Shift+Z in the side panel's fields.
-import test_tabs { BrowserTab, css, open_tab }
-import ./helpers { arrows_to, cod_shares, enter, pinned }
+import random
+import test_tabs { BrowserTab, css, open_tab, role }
+import ./helpers { arrows_to, box_figures, cod_shares, enter, panel_fields, pinned, standing }
 
 with test_tabs
 
 // Measuring something moves a test to Chromium, whose fields have an undo of their own.
-fn open_cod(browser: Str = "tab") -> BrowserTab {
+fn open_in_chromium(browser: Str = "tab") -> BrowserTab {
   tab = open_tab("/", browser: browser)
   _ = tab.bounding_box(css("aside"))
   tab.set_reduced_motion(true)  // The drifting morsels would slow each step.
+  tab
+}
+
+fn open_cod() -> BrowserTab {
+  tab = open_in_chromium()
   tab.press_in("Select Cod", "enter")
   tab
 }
@@ -46,4 +52,75 @@ test "Ctrl+Z takes back typing first, and leaves the other fields alone" {
   tab.click("Back to the whole bay")
   tab.click("Select Cod")
   expect cod_shares(tab) == ["25", "50", "20", "5"] and tab.value("Living weight") == "300"
+}
+
+fn press_if_enabled(tab: BrowserTab, button: Str) {
+  if tab.is_enabled(role(:button, button)) { tab.press_in(role(:button, button), "enter") }
+}
+
+// One tab has keys pressed in its fields. The other gets only the entries that should come of
+// them, and uses the buttons. Few figures are typed, so that they often match earlier ones.
+test "whatever is typed, entered and taken back, the keys in a field do what the buttons do" {
+  set_time_limit(5m)
+  (seed, box): (Int, Text?) = each((1, "Seals"), (2, "Seals"), (3, "Trawlers"), (4, none))
+  (keyed, model) = (open_in_chromium("keyed"), open_in_chromium("model"))
+  if box is some(name) {
+    for tab in [keyed, model] { tab.press_in("Select {name}", "enter") }
+  }
+
+  fields = panel_fields(model).filter(field => model.attribute(field, "type") != "range")
+  var rng = random.new(seed)
+  for turn in 0..14 {
+    // The shares and catches come last, and are the likeliest.
+    field = fields[fields.size - 1 - min(rng.below(fields.size), rng.below(fields.size))]
+    keyed.focus(field)
+    var typing: Text? = none
+    for step in 0..6 {
+      match if step == 5 { 5 } else { rng.below(5) } {
+        0 | 1 => {
+          typed = ["30", "70", "12.5", " "][rng.below(4)]
+          keyed.type(field, typed)
+          typing = "{typed}"
+          if rng.below(2) == 0 {
+            keyed.press("enter")
+            enter(model, field, typed)
+            typing = none
+          }
+        }
+        2 | 3 => {
+          keyed.press("ctrl+z")
+          if typing.take() is none { press_if_enabled(model, "Undo") }
+        }
+        4 => {
+          keyed.press("ctrl+shift+z")
+          if typing is none { press_if_enabled(model, "Redo") }
+        }
+        else => {
+          if typing.take() is some(typed) { enter(model, field, typed) }
+          for tab in [keyed, model] { tab.focus(css("aside")) }
+        }
+      }
+
+      for other in fields {
+        shown = if other == field and typing is some(typed) { typed } else { model.value(other) }
+        expect (turn, step, other, keyed.value(other)) == (turn, step, other, shown)
+      }
+    }
+
+    expect (turn, standing(keyed)) == (turn, standing(model))
+  }
+}
+
+test "the keys go on working after an entry or an undo takes their field away" {
+  tab = open_cod()
+  enter(tab, "Share of Krill", "0")
+  tab.press("ctrl+z")
+  expect cod_shares(tab) == ["25", "50", "20", "5"]
+
+  enter(tab, "Living weight", "300")
+  tab.press_in("Select Seals", "enter")
+  tab.press_in("Name", "ctrl+z")
+  expect tab.value("Name") == "Cod" and tab.value("Living weight") == "250"
+  tab.press("ctrl+shift+z")
+  expect tab.value("Name") == "Seals" and box_figures(tab, "Cod")[1] == "103% used"
 }
