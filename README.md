@@ -30,6 +30,10 @@ only in Chromium.
 - **Enter a share** by pressing Enter in its field, or by typing there and then leaving. It becomes
   the newest pin, even if it's the figure that was shown. If no share moves, that adds no step to
   Undo. Passing through a field pins nothing, and nor does an entry that's refused.
+- **Ctrl+Z and Ctrl+Shift+Z in a field** do what Undo and Redo do, unless it holds typing that you
+  haven't entered. Then Ctrl+Z puts back the bay's figure or name and enters nothing, and Ctrl+Shift+Z
+  does nothing. The Undo in the browser's own menus only takes back such typing. A field always shows
+  the bay's figure or name, unless you're typing in it.
 - **Write decimals with a point.** A comma only marks thousands, so "1,500" is 1500, and "0,8" is
   refused as a decimal comma. A phone whose language has no decimal point is offered its whole
   keyboard. A share or "Undigested" may end with one percent sign, and no other figure may.

@@ -4,6 +4,7 @@ import icons { Icon }
 import page
 import unicode
 import widgets/menus { Menu, MenuItem }
+import widgets/shortcuts
 import widgets/toasts
 import ./figures { exact, has_stray_comma, read_exact }
 import ./groups { Amount, Name, Node, least_amount }
@@ -57,9 +58,60 @@ pub view PanelIconButton(icon: icons.Drawing, label: Str, on.click, ...button) {
   </PanelButton>
 }
 
-// A field for an exact figure, which is entered by pressing Enter, or by typing and then leaving.
-// That counts even if it's the figure that was shown, for which the browser sends no `change`.
-// An entry that's out of range is turned down, and never rounded.
+// Every text field in the side panel is one of these. It shows `text` unless it's being typed in.
+// An entry is made by pressing Enter, or by typing and then leaving, even if it's the text that was
+// shown. The browser's `change` can't say when that is, since it doesn't know of Undo.
+view Field(label: Str, text: Text, on.enter: Text, ...input) {
+  var drawn: HTMLInputElement? = none
+
+  // `on.beforeinput` sets this, since a field with an `on.input` isn't left until after a press
+  // on the chart.
+  var is_typing = false
+
+  fn drop_typing() {
+    @is_typing = false
+    if @drawn is some(own) { own.value = text }
+  }
+
+  fn enter(typed: Str) {
+    drop_typing()
+    on.enter(typed)
+  }
+
+  // The browser's own undo, as from a menu, goes on into the other fields. So it's never run.
+  fn note_edit(change: Event?) {
+    if change?.as<InputEvent>() is some(input) and input.input_type.starts_with("history") {
+      input.prevent_default()
+      drop_typing()
+    } else {
+      @is_typing = true
+    }
+  }
+
+  fn press(event: KeyEvent, typed: Str) {
+    match shortcuts.keys_of(event) else return {
+      "mod+z" => if @is_typing { drop_typing() } else { session.undo() }
+      "mod+shift+z" => if not @is_typing { session.redo() }
+      _ if event.key == "Enter" => enter(typed)
+      else => return
+    }
+
+    event.prevent_default()
+  }
+
+  <input
+    aria-label={label}
+    value={text}
+    on.mount={@drawn = element}
+    on.beforeinput={note_edit(browser.event_of(event.handle))}
+    on.change={if value != text { enter(value) }}
+    on.blur={if @is_typing { enter(value) }}
+    on.keydown={press(event, value)}
+    ...
+  />
+}
+
+// A field for an exact figure. An entry that's out of range is turned down, and never rounded.
 pub view AmountField(
   label: Str,
   amount: Amount,
@@ -69,12 +121,7 @@ pub view AmountField(
   is_percent: Bool = false,
   on.enter: Amount,
 ) {
-  // `on.beforeinput` sets this, since a field with an `on.input` isn't left until after a press
-  // on the chart.
-  var is_typing = false
-
   fn enter(typed: Str) {
-    @is_typing = false
     figure = if is_percent { unicode.trim(typed).strip_suffix("%") else typed } else { typed }
     if read_exact(figure) is some(entered)
         and least <= entered <= most
@@ -90,20 +137,12 @@ pub view AmountField(
     }
   }
 
-  <input
-    aria-label={label}
+  <Field
+    label={label}
+    text={exact(amount)}
     inputmode={if @has_point_on_keypad { "decimal" } else { "text" }}
     autocomplete="off"
-    value={exact(amount)}
-    on.beforeinput={@is_typing = true}
-    on.change={enter(value)}
-    on.blur={if @is_typing { enter(value) }}
-    on.keydown={
-      if event.key == "Enter" and value == exact(amount) {
-        event.prevent_default()  // Otherwise the key itself would count as typing.
-        enter(value)
-      }
-    }
+    on.enter={enter(value)}
   />
 }
 
@@ -117,7 +156,7 @@ pub view NameField(label: Str, name: Text, on.enter: Name) {
     )
   }
 
-  <input class="title" aria-label={label} value={name} on.change={enter(unicode.trim(value))}/>
+  <Field class="title" label={label} text={name} on.enter={enter(unicode.trim(value))}/>
 }
 
 // What a finger is doing on a slider. One that's `braking` has landed to stop the page gliding.
