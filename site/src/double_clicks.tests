@@ -1,6 +1,11 @@
 // A double click or tap that opens a panel does just what one click does.
-import test_tabs { BrowserTab, css, open_tab, wait }
-import ./helpers { cod_shares }
+import test_tabs { BrowserTab, css, open_tab, role, wait }
+import ./examples { Example }
+import ./geometry { Point }
+import ./helpers {
+  Pointer, Standing, cod_shares, enter, finger_down_at, mouse_move_to, open_phone, point_in,
+  standing,
+}
 
 with test_tabs
 
@@ -23,4 +28,120 @@ test "a double click on a catch only opens its panel, and a later click there se
   tab.pointer_down()
   tab.pointer_up()
   expect tab.value("Share of Krill") == "53"
+}
+
+fn press_at(tab: BrowserTab, pointer: Pointer, at: Point) {
+  if pointer == :finger {
+    finger_down_at(tab, at)
+    tab.finger_up()
+  } else {
+    mouse_move_to(tab, at)
+    tab.pointer_down()
+    tab.pointer_up()
+  }
+}
+
+test "a press at the same spot waits only half a second, and keys and other presses don't wait" {
+  set_time_limit(120s)
+  tab = open_laptop()
+  pointer = each(Pointer.all)
+  spot = point_in(tab, cod_catch, 0.15, 0.15)
+  press_at(tab, pointer, spot)
+  match each("same spot", "key", "elsewhere") {
+    "same spot" => {
+      wait(400ms)
+      press_at(tab, pointer, spot)
+      expect tab.is_disabled("Undo")
+      wait(100ms)
+      press_at(tab, pointer, spot)
+    }
+    "key" => tab.press_in("Stop eating Krill", "enter")
+    else => press_at(tab, pointer, point_in(tab, "Slide the share of Herring", 0.2))
+  }
+
+  expect tab.is_enabled("Undo")
+}
+
+test "both halves of a double click on Undo count, though the first opens a panel" {
+  tab = open_laptop()
+  for box in ["Cod", "Seals"] {
+    tab.press_in("Select {box}", "enter")
+    enter(tab, "Living weight", "300")
+  }
+
+  tab.press("escape")
+  tab.double_click("Undo")
+  expect tab.value("Living weight") == "250" and tab.is_disabled("Undo")
+}
+
+data Outcome { standing: Standing, chart_width: F64, focused_fields: Int }
+
+// Follows a press on a spot with another, if it's to be double, where a finger slips a little.
+fn finish_press(tab: BrowserTab, pointer: Pointer, spot: Point, is_double: Bool) -> Outcome {
+  if is_double {
+    press_at(tab, pointer, if pointer == :finger { spot.moved(4.0, 6.0) } else { spot })
+  }
+
+  mouse_move_to(tab, Point { x: 8.0, y: 8.0 })  // Here it brings up no tooltip.
+  wait(1s)
+  Outcome {
+    standing: standing(tab),
+    chart_width: tab.bounding_box(css("#extent")).width,
+    focused_fields: tab.count(css("input:focus")),
+  }
+}
+
+// Goes back to a fresh overview, and scrolls until the target is in the middle of the window.
+fn go_back_to(tab: BrowserTab, target: Str) {
+  tab.store(:local, "bay", Example.herring_bay.file)
+  if tab.is_visible("Back to the whole bay") { tab.press_in("Back to the whole bay", "enter") }
+  tab.scroll_by(css("aside"), 0.0, tab.bounding_box(target).y - 400.0)
+}
+
+// Presses a target, these parts of the way across it and down it.
+fn open_from(
+  tab: BrowserTab,
+  pointer: Pointer,
+  target: Str,
+  part: (F64, F64),
+  is_double: Bool,
+) -> Outcome {
+  go_back_to(tab, target)
+  spot = point_in(tab, target, part.0, part.1)
+  press_at(tab, pointer, spot)
+  finish_press(tab, pointer, spot, is_double)
+}
+
+test "wherever a press opens a panel, two do just what one does" {
+  set_time_limit(5m)
+  (width, pointer) = each((1366, Pointer.mouse), (700, Pointer.mouse), (390, Pointer.finger))
+  tab = if pointer == :finger { open_phone() } else { open_tab("/") }
+  tab.resize(width, 800)
+  tab.set_reduced_motion(true)  // The drifting morsels would slow each step.
+  tab.set_frame_rate(4)
+  catches = [1, 2, 3, 4].map(row => css(".cost:nth-child({row})"))
+  for target in catches + [css(".overdraft"), css("[aria-label^='Krill to Cod']"), "Select Krill"] {
+    once = open_from(tab, pointer, target, (0.5, 0.5), false)
+    expect tab.is_visible("Back to the whole bay")
+    for part in [(0.18, 0.2), (0.4, 0.85), (0.65, 0.4), (0.9, 0.6)] {
+      expect (target, part, open_from(tab, pointer, target, part, true)) == (target, part, once)
+    }
+  }
+}
+
+test "two presses on a choice in Add do just what one does, whatever the dialog covered" {
+  set_time_limit(120s)
+  tab = open_phone()
+  choice = role(:button, each("Phytoplankton", "Detritus", "Fishing fleet"))
+  outcomes = [false, true].map(is_double => {
+    go_back_to(tab, "Add")
+    tab.tap("Add")
+    tab.focus(choice)  // This scrolls to it.
+    wait(1s)
+    spot = point_in(tab, choice)
+    tab.tap(choice)
+    finish_press(tab, :finger, spot, is_double)
+  })
+
+  expect tab.count(css(".box")) == 12 and outcomes[1] == outcomes[0]
 }

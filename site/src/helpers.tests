@@ -2,6 +2,7 @@ import test_tabs { BrowserTab, css, open_blank_tab, open_tab, role }
 import ./bay { Bay }
 import ./diet { Pin }
 import ./examples { Example }
+import ./geometry { Point }
 import ./groups { Rate }
 import ./saved
 
@@ -99,6 +100,27 @@ pub fn standing(tab: BrowserTab) -> Standing {
     pins: pinned(tab),
     controls: tab.screen(),
   }
+}
+
+pub type Pointer = mouse | finger
+
+// These take a point in the window, whatever is there.
+pub fn finger_down_at(tab: BrowserTab, at: Point, finger: Int = 1) {
+  tab.finger_down(css("html"), at.x, at.y - tab.bounding_box(css("html")).y, finger: finger)
+}
+
+pub fn finger_move_to(tab: BrowserTab, to: Point, finger: Int = 1) {
+  tab.finger_move(css("html"), to.x, to.y - tab.bounding_box(css("html")).y, finger: finger)
+}
+
+pub fn mouse_move_to(tab: BrowserTab, to: Point) {
+  tab.point_at(css("html"), to.x, to.y - tab.bounding_box(css("html")).y)
+}
+
+// Returns the point in the window that's these parts of the way across a target, and down it.
+pub fn point_in(tab: BrowserTab, target: Str, across: F64 = 0.5, down: F64 = 0.5) -> Point {
+  box = tab.bounding_box(target)
+  Point { x: box.x + box.width * across, y: box.y + box.height * down }
 }
 
 pub fn enter(tab: BrowserTab, field: Str, text: Str) {

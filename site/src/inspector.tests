@@ -1,6 +1,6 @@
 import test_tabs { BrowserTab, css, role }
 import ./examples { Example }
-import ./helpers { arrows_to, box_figures, enter, open_at, open_bay, panel_controls, pinned }
+import ./helpers { Pointer, arrows_to, box_figures, enter, open_at, open_bay, panel_controls, pinned }
 
 with test_tabs
 
@@ -106,8 +106,6 @@ test "no figure that's entered moves the diet's controls" {
     }
   }
 }
-
-type Pointer = mouse | finger
 
 // Presses a control, and lets go at the same place, whatever is there by then. That's toward its
 // right, since a press on a slider's thumb only takes hold of it.

@@ -1,6 +1,7 @@
 // A touch that scrolls the page changes nothing, wherever it starts.
 import test_tabs { BrowserTab, css }
-import ./helpers { cod_shares, enter, open_phone, panel_controls, pinned, standing }
+import ./geometry { Point }
+import ./helpers { cod_shares, enter, finger_down_at, finger_move_to, open_phone, panel_controls, pinned, standing }
 
 with test_tabs
 
@@ -55,6 +56,8 @@ test "a sideways drag or a tap sets a slider, as one step of Undo" {
 // The ways to move the page. A second finger lands in the margin.
 type Swipe = straight | slanting | with_two_fingers | spreading | joining_a_scroll
 
+const margin = Point { x: 8.0, y: 400.0 }
+
 fn swipe(tab: BrowserTab, how: Swipe, target: Str) {
   box = tab.bounding_box(target)
   (x, y) = (box.width * 0.8, box.height / 2.0)
@@ -63,7 +66,7 @@ fn swipe(tab: BrowserTab, how: Swipe, target: Str) {
     :slanting => scroll_from(tab, target, 0.8, across: -20.0, down: 36.0)
     :with_two_fingers | :spreading => {
       tab.finger_down(target, x, y)
-      tab.finger_down(css(".app"), 8.0, margin_height(tab, 400.0), finger: 2)
+      finger_down_at(tab, margin, finger: 2)
       if how == :spreading {
         tab.finger_move(target, x + 20.0, y)
       } else {
@@ -74,18 +77,13 @@ fn swipe(tab: BrowserTab, how: Swipe, target: Str) {
       tab.finger_up()
     }
     :joining_a_scroll => {
-      tab.finger_down(css(".app"), 8.0, margin_height(tab, 400.0), finger: 2)
-      tab.finger_move(css(".app"), 8.0, margin_height(tab, 430.0), finger: 2)
+      finger_down_at(tab, margin, finger: 2)
+      finger_move_to(tab, margin.moved(0.0, 30.0), finger: 2)
       tab.finger_down(target, x, y)
       tab.finger_up()
       tab.finger_up(finger: 2)
     }
   }
-}
-
-// How far down the page a height in the window is.
-fn margin_height(tab: BrowserTab, in_window: F64) -> F64 {
-  in_window - tab.bounding_box(css(".app")).y
 }
 
 test "no way of moving the page changes anything, whichever control it starts on" {
