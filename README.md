@@ -40,6 +40,9 @@ only in Chromium.
 - **A click or tap in the side panel** first enters what you've typed, and then acts on the control
   that you pressed, wherever the entry moves it. If the entry takes that control away, or changes the
   figure that it offers, nothing more happens.
+- **A double click or tap that opens a box's panel** does what one does. For half a second after the
+  first press, another is ignored if it's within 8 pixels, or 30 for a finger. Keys and presses
+  elsewhere work at once, and so does a second press on the same button or box, such as Undo.
 - **Drag a box's green knob** to whatever eats or catches it, which may be its own kind. Or click the
   knob and then the box. Drag a box sideways to tidy the chart, or press Shift and ← or → on it.
 - **An arrow's label is left out** if it has no clear place, and the arrow stays. The selected box's
