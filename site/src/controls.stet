@@ -159,7 +159,8 @@ pub view NameField(label: Str, name: Text, on.enter: Name) {
   <Field class="title" label={label} text={name} on.enter={enter(unicode.trim(value))}/>
 }
 
-// What a finger is doing on a slider. One that's `braking` has landed to stop the page gliding.
+// What a finger is doing on a slider. One that's `braking` has landed to stop the page gliding,
+// which the browser shows by not letting its touch be cancelled.
 type Finger = away | landed | braking | moved
 
 // `on.slide` should call `session.try_out`. A drag or a tap is kept as one step of Undo.

@@ -1,7 +1,10 @@
 // A touch that scrolls the page changes nothing, wherever it starts.
 import test_tabs { BrowserTab, css }
 import ./geometry { Point }
-import ./helpers { cod_shares, enter, finger_down_at, finger_move_to, open_phone, panel_controls, pinned, standing }
+import ./helpers {
+  cod_shares, enter, finger_down_at, finger_move_to, open_phone, panel_controls, pinned, point_in,
+  standing,
+}
 
 with test_tabs
 
@@ -120,4 +123,12 @@ test "a finger that rests on a slider shows no change yet, and one that's interr
   // The keys still work afterward.
   tab.press_in(krill_slider, "right")
   expect tab.value("Share of Krill") == "26"
+}
+
+test "a tap that just misses a slider sets it, as the browser means it to" {
+  tab = open_phone()
+  tab.tap("Select Cod")
+  finger_down_at(tab, point_in(tab, krill_slider, 0.59, 0.0).moved(0.0, -3.0))
+  tab.finger_up()
+  expect tab.value("Share of Krill") == "60"
 }
