@@ -45,6 +45,9 @@ only in Chromium.
   elsewhere work at once, and so does a second press on the same button or box, such as Undo.
 - **Drag a box's green knob** to whatever eats or catches it, which may be its own kind. Or click the
   knob and then the box. Drag a box sideways to tidy the chart, or press Shift and ← or → on it.
+- **A dragged arrow joins only a box that you can see where you let go.** Outside the chart's frame,
+  or over something that covers the chart, such as its zoom buttons or the green prompt, no box is lit
+  and letting go cancels the arrow. A drag may leave and come back.
 - **An arrow's label is left out** if it has no clear place, and the arrow stays. The selected box's
   labels get their places first, and its panel always gives its own shares or catches.
 - **Add** brings in a plant, detritus, an animal or a fleet. **New** has an empty bay and four

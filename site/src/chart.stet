@@ -46,7 +46,7 @@ pub view Chart() {
         role="group"
         tabindex="-1"
         aria-label="Groups by trophic level"
-        on.pointerup={dragging.release()}
+        on.pointerup={dragging.release(event)}
         on.pointercancel={dragging.cancel()}
       >
         <g role="presentation" on.click={dragging.back_out()}><Sea/></g>

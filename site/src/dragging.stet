@@ -1,4 +1,5 @@
 // What the pointer is doing on the chart: sliding a box sideways, or drawing an arrow from a food.
+import browser
 import page
 import ./geometry { Point }
 import ./groups { Node }
@@ -13,11 +14,14 @@ const key_step = 30
 
 type Gesture =
   | sliding(Slide)
-  | drawing(food: Size, pressed: Point, tip: Point?)
+  | drawing(food: Size, pressed: Point, tip: Tip?)
   | choosing(food: Size)  // A knob was clicked, so the next box that's clicked takes the food.
 
 // The chart may be rescaled as a box moves, so the slide keeps the scale that it began with.
 type Slide { node: Node, pressed_x: F64, start_x: Int, scale: F64, has_moved: Bool = false }
+
+// The place on the chart that an arrow has reached, and the box that it would join there.
+type Tip { at: Point, taker: Node? }
 
 var begun: Gesture? = none
 var begun_in = 0
@@ -32,8 +36,8 @@ pub live source: Size? = match @gesture {
   else => none
 }
 
-pub live reached: Point? = if @gesture is some(:drawing(_, _, tip)) { tip } else { none }
-pub live target = if @reached is some(tip) { box_at(tip) } else { none }
+pub live reached: Point? = if @gesture is some(:drawing(_, _, tip)) { tip?.at } else { none }
+pub live target: Node? = if @gesture is some(:drawing(_, _, tip)) { tip?.taker } else { none }
 
 pub fn press_box(node: Node, event: PointerEvent) {
   take_press(event)
@@ -77,20 +81,23 @@ pub fn move(event: PointerEvent) {
     some(:sliding(slide)) => slide_to(slide, event.client_x)
     some(:drawing(food, pressed, tip)) => if tip is not none
         or pressed.distance(on_screen(event)) > knob_slack {
-      @begun = Gesture.drawing(food, pressed, on_chart(event))
+      @begun = Gesture.drawing(food, pressed, tip_at(event))
     }
     else => {}
   }
 }
 
-pub fn release() {
+pub fn release(event: PointerEvent) {
   match copy @gesture {
     some(:sliding(_)) => {
       @begun = none
       session.keep_trial()
     }
+    some(:drawing(_, _, _)) if not is_on_chart(on_screen(event)) => cancel()
     some(:drawing(food, _, none)) => choose_taker(food)
-    some(:drawing(food, _, _)) => if copy @target is some(taker) {
+
+    // The chart may have been zoomed since the pointer last moved.
+    some(:drawing(food, _, _)) => if tip_at(event)?.taker is some(taker) {
       join(food, taker)
     } else {
       cancel()
@@ -134,9 +141,30 @@ fn slide_to(slide: Slide, pointer_x: F64) {
   session.try_out(:box(slide.node), work => work.bay.move_to(slide.node, across))
 }
 
-fn box_at(point: Point) -> Node? {
-  session.bay.nodes()
-    .first_where(node => point.is_in_box(Point.of(session.chart.spot(node)), margin: 6.0))
+fn tip_at(event: PointerEvent) -> Tip? {
+  (at, scale, pointer) = (try on_chart(event), try chart_scale(), on_screen(event))
+
+  // A near miss counts, if the part of the box that it missed is in view too.
+  taker = session.bay.nodes().first_where(node => {
+    middle = Point.of(session.chart.spot(node))
+    nearest = at.nearest_in_box(middle)
+    at.is_in_box(middle, margin: 6.0)
+      and is_in_view(pointer)
+      and is_in_view(pointer.moved((nearest.x - at.x) / scale, (nearest.y - at.y) / scale))
+  })
+
+  Tip { at, taker }
+}
+
+// Whether a press at this point of the window would reach the chart.
+fn is_on_chart(point: Point) -> Bool {
+  document.element_from_point(point.x, point.y)?.closest("#web") is not none
+}
+
+// The prompt lets presses through, but hides what's under it.
+fn is_in_view(point: Point) -> Bool {
+  pixel = page.Rect { x: point.x, y: point.y, width: 1.0, height: 1.0 }
+  is_on_chart(point) and not (page.rect(".prompt") is some(prompt) and prompt.overlaps(pixel))
 }
 
 fn on_screen(event: PointerEvent) -> Point { Point { x: event.client_x, y: event.client_y } }

@@ -25,6 +25,11 @@ pub fn Point.is_in_box(self, middle: Point, margin: F64 = 0.0) -> Bool {
     and (@y - middle.y).abs() <= F64(box_height / 2) + margin
 }
 
+pub fn Point.nearest_in_box(self, middle: Point) -> Point {
+  (across, down) = (F64(box_width / 2), F64(box_height / 2))
+  middle.moved((@x - middle.x).clamp(-across, across), (@y - middle.y).clamp(-down, down))
+}
+
 pub fn Point.svg(self) -> Text { "{@x.to_fixed(1)} {@y.to_fixed(1)}" }
 
 // A quadratic Bézier curve.
