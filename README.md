@@ -48,6 +48,10 @@ only in Chromium.
 - **A dragged arrow joins only a box that you can see where you let go.** Outside the chart's frame,
   or over something that covers the chart, such as its zoom buttons or the green prompt, no box is lit
   and letting go cancels the arrow. A drag may leave and come back.
+- **A pinch zooms wherever on the chart the fingers land,** including boxes and knobs. A second finger,
+  even one that's off the chart, cancels whatever the first began. Nothing more is moved, joined or
+  selected until every finger has lifted. A knob that was tapped before the pinch still waits for its
+  box, unless the first finger lands on a knob.
 - **An arrow's label is left out** if it has no clear place, and the arrow stays. The selected box's
   labels get their places first, and its panel always gives its own shares or catches.
 - **Add** brings in a plant, detritus, an animal or a fleet. **New** has an empty bay and four

@@ -1,4 +1,5 @@
 // The food web, drawn as a slice through the sea.
+import browser
 import page
 import viewport
 import extra/zoomable { Zoom, Zoomable }
@@ -8,6 +9,7 @@ import ./dragging
 import ./examples { Example }
 import ./labels { Patch }
 import ./layout { box_height, surface }
+import ./pinching
 import ./session
 
 // The sea runs on this far past the chart's edges, to fill a frame of any shape.
@@ -38,8 +40,20 @@ pub view Chart() {
     @zoom = if @phone_opening is not none and is_example() { readable_zoom() } else { Zoom.new() }
   }
 
-  <div class="chart">
-    <Zoomable label="Chart of the food web" fills={true} zoom={edit @zoom}>
+  fn listen_for_pinches() {
+    window.on_pointerdown(event => pinching.press(event), capture: true)
+    window.on_pointermove(event => pinching.move(event, edit @zoom), capture: true)
+    window.on_pointerup(event => pinching.lift(event), capture: true)
+    window.on_pointercancel(event => pinching.lift(event), capture: true)
+  }
+
+  <div class="chart" on.mount={listen_for_pinches()}>
+    <Zoomable
+      label="Chart of the food web"
+      fills={true}
+      most={pinching.most_zoom}
+      zoom={edit @zoom}
+    >
       <svg
         id="web"
         viewBox="0 0 {session.chart.width + label_room} {session.chart.height}"

@@ -111,6 +111,11 @@ pub fn cancel() {
   session.drop_trial()
 }
 
+// Cancels whatever a pointer is holding. A knob that was clicked earlier still waits for its box.
+pub fn drop_held() {
+  if @gesture is some(:sliding(_) | :drawing(_, _, _)) { cancel() }
+}
+
 // Cancels the gesture if there is one, and otherwise clears the selection.
 pub fn back_out() {
   if @gesture is none { session.select(none) } else { cancel() }

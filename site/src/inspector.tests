@@ -1,6 +1,8 @@
 import test_tabs { BrowserTab, css, role }
 import ./examples { Example }
-import ./helpers { Pointer, arrows_to, box_figures, enter, open_at, open_bay, panel_controls, pinned }
+import ./helpers {
+  Pointer, arrows_to, box_figures, enter, open_at, open_bay, panel_controls, pinned,
+}
 
 with test_tabs
 

@@ -1,6 +1,7 @@
 // Tells which presses aren't meant for the control that they land on. A control can't see that for
 // itself, so this listens to the whole window, and hears each event before any control does.
 import browser
+import ./dragging
 import ./groups { Node }
 import ./session
 
@@ -29,9 +30,7 @@ pub fn listen() {
 }
 
 fn begin(event: browser.PointerEvent) {
-  if not event.is_primary {
-    disregard()
-  } else if repeats_an_opening(event) {
+  if not event.is_primary or repeats_an_opening(event) {
     disregard()
     event.stop_propagation()
   } else {
@@ -49,6 +48,7 @@ action await_second_press() {
 fn disregard() {
   @is_stray = true
   session.drop_trial()
+  dragging.drop_held()
 }
 
 // A click that a key made has no count.
