@@ -170,6 +170,13 @@ These are only tested too.
 - Which files are refused, and the reasons that are given.
 - That a press which ends an entry keeps it, and acts on no other control. That's tried on each control
   of a group's and a fleet's panel, with a mouse and with a finger.
+- That scrolling, zooming and opening a panel never change the bay, except to enter what you've typed.
+  Swipes are tried from each control of a group's and a fleet's panel, pinches from each pair of
+  places on the chart, and double presses on the overview, the chart and Add. The fingers are emulated.
+  One that stops the page gliding was tried only by hand.
+- That a field shows the bay's own figure or name unless you're typing in it, and that its Ctrl+Z and
+  Ctrl+Shift+Z do what the buttons do. The browser's own Undo menu was tried only by hand.
+- That a dragged arrow joins only a box that you can see where you let go.
 - Reading what's typed, Undo, the browser's storage, and all that the page draws and does.
 
 ## Where the brief was silent
@@ -205,11 +212,11 @@ These are only tested too.
 | Rules, with no vars or views | diet, equations, web, groups, bay, budget, meals, support, work, saved, examples |
 | Geometry and numbers, likewise | layout, scale, geometry, arrows, labels, figures |
 | The longer lemmas behind the claims | proofs/ |
-| State and what changes it | session, dragging, removing, keys |
+| State and what changes it | session, presses, dragging, pinching, removing, keys |
 | Views | app, and the rest |
 
-The page uses Stet's look, data table, zoomable frame, undo history, file button, icons, dialogs,
-toasts, tabs, menus, tooltips and shortcuts. It leaves out four parts that might have fitted:
+The page uses Stet's look, data table, zoomable frame, gestures, undo history, file button, icons,
+dialogs, toasts, tabs, menus, tooltips and shortcuts. It leaves out four parts that might have fitted:
 
 - **panes,** since the inspector needs only one width, and goes under the chart on a phone.
 - **combobox,** since a bay's foods fit in a menu, where typing already finds one.

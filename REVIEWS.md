@@ -1,5 +1,7 @@
 # Reviews
 
+Of the bugs below, only the → key on a small catch is still open. The rest were fixed on 2027-01-08.
+
 ## 2027-01-08, at 48fef93
 
 Two bugs, both in how the side panel takes input. No wrong level, budget or rounding turned up.
