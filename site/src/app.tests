@@ -1,6 +1,6 @@
 import test_tabs { css, open_tab, role }
 import ./examples { Example }
-import ./helpers { open_at, open_bay, open_example }
+import ./helpers { open_at, open_bay, open_example, select_box }
 
 with test_tabs
 
@@ -56,7 +56,7 @@ test "no run of clicks and typing breaks the page, or what it saves" {
 test "nor does one in a bay with detritus and outside food" {
   set_time_limit(120s)
   tab = open_bay(Example.mudflat_estuary.load())
-  tab.press_in("Select {each("Detritus", "Seals")}", "enter")
+  select_box(tab, each("Detritus", "Seals"))
   tab.run_random_steps(60)
   tab.reload()
   expect tab.is_visible("Name of the bay") and tab.count(css(".alert")) == 0

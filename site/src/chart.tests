@@ -1,6 +1,6 @@
 import test_tabs { BrowserTab, css, open_tab, wait }
 import ./examples { Example }
-import ./helpers { crowded_column, enter, open_at, open_bay, open_example, open_phone }
+import ./helpers { crowded_column, enter, open_at, open_bay, open_example, open_on, select_box }
 
 with test_tabs
 
@@ -36,7 +36,7 @@ test "boxes are drawn at their levels, and their gauges to scale" {
 test "in a crowded bay every arrow is drawn, and no label overlaps another or a box" {
   tab = open_bay(crowded_column())
   if each(false, true) {
-    tab.press_in("Select A12", "enter")
+    select_box(tab, "A12")
     expect [8, 9, 10, 11].map(food => tab.value("Share of A{food}")) == ["25", "25", "25", "25"]
   }
 
@@ -73,7 +73,7 @@ fn boxes_in_view(tab: BrowserTab) -> Int {
 
 test "on a phone an example starts with names that can be read, and a tap shows all of it" {
   set_time_limit(120s)
-  tab = open_phone()
+  tab = open_on(:phone)
   for example in Example.all {
     if example != :herring_bay { open_example(tab, example) }
     expect name_pixels(tab) >= 10.0 and boxes_in_view(tab) >= 1
@@ -85,9 +85,9 @@ test "on a phone an example starts with names that can be read, and a tap shows 
 }
 
 test "a change leaves a phone's zoom alone, and the example starts zoomed again after a reload" {
-  tab = open_phone()
+  tab = open_on(:phone)
   tab.tap("Show all")
-  tab.press_in("Select Seals", "enter")
+  select_box(tab, "Seals")
   tab.click("Remove Seals")
   wait(1s)
   expect boxes_in_view(tab) == 10
@@ -96,7 +96,7 @@ test "a change leaves a phone's zoom alone, and the example starts zoomed again 
 }
 
 test "a phone shows the whole of a student's own bay, and a laptop the whole of an example" {
-  tab = open_phone()
+  tab = open_on(:phone)
   tab.click("New")
   tab.click("Start an empty bay")
   tab.click("Add")

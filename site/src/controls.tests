@@ -1,5 +1,5 @@
 import test_tabs { BrowserTab, css, open_blank_tab, open_tab, wait }
-import ./helpers { add_box, enter, open_at }
+import ./helpers { add_box, enter, open_at, select_box }
 
 with test_tabs
 
@@ -54,7 +54,7 @@ test "a phone's keyboard has a point, whatever its language" {
   tab.set_language(language)
   tab.visit("/")
   for (box, fields) in [("Seals", 5), ("Trawlers", 2)] {
-    tab.press_in("Select {box}", "enter")
+    select_box(tab, box)
     expect tab.count(css("aside input[inputmode={keyboard}]")) == fields
   }
 }
@@ -90,7 +90,7 @@ test "each field takes what it should, and gives the true reason for anything el
 
   tab = open_tab("/")
   if field == "Undigested" { add_box(tab, "Detritus") }
-  tab.press_in("Select {box}", "enter")
+  select_box(tab, box)
   for (typed, figure) in typed_figures {
     for sign in ["", "%", "\u{a0}% ", "%%"] {
       is_sign_allowed = sign == "" or (most == 100 and sign != "%%")
@@ -109,7 +109,7 @@ test "each field takes what it should, and gives the true reason for anything el
 test "either name field takes up to 120 bytes, and gives the true reason for anything else" {
   tab = open_tab("/")
   field = each("Name", "Name of the bay")
-  if field == "Name" { tab.press_in("Select Seals", "enter") }
+  if field == "Name" { select_box(tab, "Seals") }
   for space in ["", " ", "\u{a0}", "\u{3000} "] {
     for (letter, most) in [("x", 120), ("ж", 60)] {
       name = letter.repeat(most)

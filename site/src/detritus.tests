@@ -1,13 +1,13 @@
 // Detritus, as the page shows it.
 import test_tabs { BrowserTab, css, open_tab, role }
 import ./bay { Bay }
-import ./helpers { add_box, add_food, box_figures, download_csv, enter, open_at, open_bay }
+import ./helpers {
+  add_box, add_food, box_figures, download_csv, enter, open_at, open_bay, select_box,
+}
 
 with test_tabs
 
 fn ledger(tab: BrowserTab) -> List<Text> { tab.texts(css("[aria-label='Yearly budget'] li")) }
-
-fn select(tab: BrowserTab, name: Str) { tab.press_in("Select {name}", "enter") }
 
 test "detritus lists each group's left-overs and droppings, and changes no other box" {
   tab = open_tab("/")
@@ -42,17 +42,17 @@ test "no fleet can catch detritus, and no arrow can point at it" {
   tab = open_tab("/")
   add_box(tab, "Detritus")
   saved = tab.stored(:local, "bay")
-  select(tab, "Trawlers")
+  select_box(tab, "Trawlers")
   tab.click("Add a catch")
   expect tab.texts(role(:menuitem)).last() == "Seals"
   tab.press("escape")
 
   tab.press_in("Draw an arrow from Detritus", "enter")
   expect tab.is_visible("Who eats Detritus? Choose a box.")
-  select(tab, "Trawlers")
+  select_box(tab, "Trawlers")
   expect tab.is_visible("Detritus is dead matter, which fleets can't catch.")
   tab.press_in("Draw an arrow from Cod", "enter")
-  select(tab, "Detritus")
+  select_box(tab, "Detritus")
   expect tab.is_visible("Detritus is dead matter, which doesn't eat. Its supply has no arrows.")
   expect tab.stored(:local, "bay") == saved
 }
@@ -60,10 +60,10 @@ test "no fleet can catch detritus, and no arrow can point at it" {
 test "what seals leave of their prey by feeding outside goes to detritus" {
   tab = open_tab("/")
   add_box(tab, "Detritus")
-  select(tab, "Seals")
+  select_box(tab, "Seals")
   add_food(tab, "Outside the bay")
   enter(tab, "Share of Outside the bay", "60")
-  select(tab, "Detritus")
+  select_box(tab, "Detritus")
   expect ledger(tab)[0] == "Produced 68,082 t"
 }
 
@@ -90,7 +90,7 @@ test "detritus is overdrawn just when more is eaten than is supplied, and has no
   tab.click("See why Detritus is overdrawn")
   expect ledger(tab) == ["Produced 900 t", "Eaten by Clams 1,000 t", "Short by 100 t"]
 
-  select(tab, "Clams")
+  select_box(tab, "Clams")
   enter(tab, "Undigested", "30")
   expect box_figures(tab, "Detritus")[1] == "100% used" and tab.count(css("#web .overdrawn")) == 0
 
@@ -98,7 +98,7 @@ test "detritus is overdrawn just when more is eaten than is supplied, and has no
   tab.click("Add a catch")
   tab.click(role(:menuitem, "Clams"))
   enter(tab, "Catch of Clams", "0.001")
-  select(tab, "Detritus")
+  select_box(tab, "Detritus")
   expect box_figures(tab, "Detritus")[1] == ">100% used" and tab.is_visible("Overdrawn")
   expect tab.count(css(".remedies")) == 0
 }
@@ -107,9 +107,9 @@ test "Undigested takes 0 to 100%, to a tenth, and only an animal in a bay with d
   tab = open_at("Cod")
   expect tab.count(css(".figures input")) == 3
   add_box(tab, "Detritus")
-  select(tab, "Kelp")
+  select_box(tab, "Kelp")
   expect tab.count(css(".figures input")) == 2
-  select(tab, "Cod")
+  select_box(tab, "Cod")
   enter(tab, "Undigested", each("100.1", "-1", "20.05"))
   expect tab.is_visible("Undigested has to be from 0 to 100, in steps of 0.1.")
   expect tab.value("Undigested") == "20"

@@ -2,7 +2,9 @@ import random
 import test_tabs { BrowserTab, css, role }
 import ./diet { Pin }
 import ./examples { Example }
-import ./helpers { add_food, arrows_to, box_figures, enter, open_at, pinned, shares }
+import ./helpers {
+  add_food, arrows_to, box_figures, enter, open_at, pinned, select_box, shares, use_chromium,
+}
 import ./work { Work }
 
 with test_tabs
@@ -82,7 +84,7 @@ test "one eater's pins aren't carried to the next" {
   tab = open_at("Seals")
   tab.click("Pin Herring")
   expect tab.attribute("Pin Herring", "aria-pressed") == "true"
-  tab.press_in("Select Cod", "enter")
+  select_box(tab, "Cod")
   expect tab.attribute("Pin Herring", "aria-pressed") == "false"
 }
 
@@ -205,8 +207,8 @@ test "unpinning forgets the figure, and moves no share" {
 
 test "selecting another box or reloading forgets the figures, and keeps the shares shown" {
   tab = open_overfull()
-  if each(true, false) { tab.press_in("Select Seals", "enter") } else { tab.reload() }
-  tab.press_in("Select Cod", "enter")
+  if each(true, false) { select_box(tab, "Seals") } else { tab.reload() }
+  select_box(tab, "Cod")
   expect shares(tab, cod_foods) == ["13.3", "26.7", "20", "40"]
   expect pinned(tab).is_empty() and notes(tab, cod_foods) == ["", "", "", ""]
 }
@@ -231,7 +233,7 @@ test "a click on a pin straight after typing toggles it, since notes don't move 
 test "a click on a pin straight after typing in any other field pins the share that's then shown" {
   set_time_limit(120s)
   tab = open_at("Cod")
-  _ = tab.bounding_box("Pin Herring")  // A click can only miss in a browser that has a layout.
+  use_chromium(tab)
   (field, typed, figure) = each(
     ("Name", "Cod ", "50"),
     ("Living weight", "500", "50"),

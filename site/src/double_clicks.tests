@@ -3,22 +3,16 @@ import test_tabs { BrowserTab, css, open_tab, role, wait }
 import ./examples { Example }
 import ./geometry { Point }
 import ./helpers {
-  Pointer, Standing, cod_shares, enter, finger_down_at, mouse_move_to, open_phone, point_in,
-  standing,
+  Pointer, Standing, cod_shares, enter, finger_down_at, mouse_move_to, open_on, point_in,
+  select_box, standing, stop_morsels,
 }
 
 with test_tabs
 
 const cod_catch = css(".cost b", showing: "1 t of Cod")
 
-fn open_laptop() -> BrowserTab {
-  tab = open_tab("/")
-  tab.resize(1366, 800)
-  tab
-}
-
 test "a double click on a catch only opens its panel, and a later click there sets the slider" {
-  tab = open_laptop()
+  tab = open_on(:laptop)
   tab.point_at(cod_catch, 40.0, 3.0)
   tab.double_click(cod_catch)
   expect tab.value("Name") == "Cod" and cod_shares(tab) == ["25", "50", "20", "5"]
@@ -43,7 +37,7 @@ fn press_at(tab: BrowserTab, pointer: Pointer, at: Point) {
 
 test "a press at the same spot waits only half a second, and keys and other presses don't wait" {
   set_time_limit(120s)
-  tab = open_laptop()
+  tab = open_on(:laptop)
   pointer = each(Pointer.all)
   spot = point_in(tab, cod_catch, 0.15, 0.15)
   press_at(tab, pointer, spot)
@@ -63,9 +57,9 @@ test "a press at the same spot waits only half a second, and keys and other pres
 }
 
 test "both halves of a double click on Undo count, though the first opens a panel" {
-  tab = open_laptop()
+  tab = open_on(:laptop)
   for box in ["Cod", "Seals"] {
-    tab.press_in("Select {box}", "enter")
+    select_box(tab, box)
     enter(tab, "Living weight", "300")
   }
 
@@ -115,9 +109,9 @@ fn open_from(
 test "wherever a press opens a panel, two do just what one does" {
   set_time_limit(5m)
   (width, pointer) = each((1366, Pointer.mouse), (700, Pointer.mouse), (390, Pointer.finger))
-  tab = if pointer == :finger { open_phone() } else { open_tab("/") }
+  tab = if pointer == :finger { open_on(:phone) } else { open_tab("/") }
   tab.resize(width, 800)
-  tab.set_reduced_motion(true)  // The drifting morsels would slow each step.
+  stop_morsels(tab)
   tab.set_frame_rate(4)
   catches = [1, 2, 3, 4].map(row => css(".cost:nth-child({row})"))
   for target in catches + [css(".overdraft"), css("[aria-label^='Krill to Cod']"), "Select Krill"] {
@@ -131,7 +125,7 @@ test "wherever a press opens a panel, two do just what one does" {
 
 test "two presses on a choice in Add do just what one does, whatever the dialog covered" {
   set_time_limit(120s)
-  tab = open_phone()
+  tab = open_on(:phone)
   choice = role(:button, each("Phytoplankton", "Detritus", "Fishing fleet"))
   outcomes = [false, true].map(is_double => {
     go_back_to(tab, "Add")

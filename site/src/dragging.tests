@@ -1,6 +1,6 @@
-import test_tabs { BrowserTab, css, open_blank_tab, open_tab, role }
+import test_tabs { BrowserTab, css, open_tab, role }
 import ./examples { Example }
-import ./helpers { arrows_to, open_at }
+import ./helpers { arrows_to, open_at, open_on, select_box }
 import ./layout { Layout }
 
 with test_tabs
@@ -30,7 +30,7 @@ test "an arrow can be drawn with two clicks, or with the keyboard" {
   expect tab.has_text(css(".prompt"), "Who eats or catches Crabs?")
   tab.click("Select Seals")
   tab.press_in("Draw an arrow from Krill", "enter")
-  tab.press_in("Select Seals", "enter")
+  select_box(tab, "Seals")
   expect arrows_to(tab, "Seals") == ["10%", "56.7%", "9%", "24.3%"]
 }
 
@@ -38,7 +38,7 @@ test "an arrow is dropped if its food is removed" {
   tab = open_at("Seals")
   tab.press_in("Draw an arrow from Seals", "enter")
   tab.click("Remove Seals")
-  tab.press_in("Select Cod", "enter")
+  select_box(tab, "Cod")
   expect arrows_to(tab, "Cod").size == 4 and tab.value("Name") == "Cod"
 }
 
@@ -110,15 +110,8 @@ test "Escape puts a box back, and letting go then does nothing" {
   expect tab.bounding_box("Select Seals").x == before and tab.is_disabled("Undo")
 }
 
-fn open_touch_screen() -> BrowserTab {
-  tab = open_blank_tab()
-  tab.add_touch_screen()
-  tab.visit("/")
-  tab
-}
-
 test "a finger can draw an arrow, and a touch that's cancelled draws none" {
-  tab = open_touch_screen()
+  tab = open_on(:tablet)
   for is_cancelled in [true, false] {
     tab.finger_down("Draw an arrow from Crabs", 12.0, 12.0)
     tab.finger_move("Select Seals", 60.0, 30.0)
@@ -133,7 +126,7 @@ test "a finger can draw an arrow, and a touch that's cancelled draws none" {
 }
 
 test "a figure that's typed is kept when a finger then draws an arrow to another box" {
-  tab = open_touch_screen()
+  tab = open_on(:tablet)
   tab.tap("Select Seals")
   tab.type("Appetite", "5")
   tab.finger_down("Draw an arrow from Crabs", 12.0, 12.0)
@@ -165,7 +158,7 @@ fn touch(tab: BrowserTab, how: Touch) {
 
 test "whatever a finger does after typing, the bay is the same as if Enter had come first" {
   set_time_limit(120s)
-  tab = open_touch_screen()
+  tab = open_on(:tablet)
   how = each(Touch.all)
   tab.tap("Select Cod")
   for field in ["Name", "Appetite", "Share of Krill"] {

@@ -1,5 +1,5 @@
 import test_tabs { BrowserTab, css, open_tab, role }
-import ./helpers { add_box, arrows_to, download_csv, open_example, open_file }
+import ./helpers { add_box, arrows_to, download_csv, open_example, open_file, select_box }
 
 with test_tabs
 
@@ -8,8 +8,6 @@ fn open_mudflat() -> BrowserTab {
   open_example(tab, :mudflat_estuary)
   tab
 }
-
-fn select(tab: BrowserTab, name: Str) { tab.press_in("Select {name}", "enter") }
 
 // These figures were worked out by hand, from the example's weights, rates and diets.
 fn check_mudflat(tab: BrowserTab) {
@@ -24,11 +22,11 @@ fn check_mudflat(tab: BrowserTab) {
     "and 3 t of detritus",
   ]
 
-  select(tab, "Seals")
+  select_box(tab, "Seals")
   expect tab.texts(css(".summary")) == [
     "A ton of Seals rests on 396 t of plant plankton, 1,074 t of detritus and 90 t of outside food.",
   ]
-  select(tab, "Netters")
+  select_box(tab, "Netters")
   expect tab.texts(css(".totals > *"))[4..]
     == ["Plankton behind all of it", "1,396 t", "Detritus behind all of it", "2,574 t"]
 
@@ -79,23 +77,23 @@ test "that file is refused if it breaks a rule, and the open bay is left alone" 
 
 test "food from outside saves no one from starving, and what's undigested outlasts the detritus" {
   tab = open_mudflat()
-  select(tab, "Flounder")
+  select_box(tab, "Flounder")
   tab.click("Remove Flounder")
   expect tab.is_visible("No food would lead back to plant life for: Seals.")
   tab.click("Cancel")
-  select(tab, "Detritus")
+  select_box(tab, "Detritus")
   tab.click("Remove Detritus")
   expect tab.is_visible("No food would lead back to plant life for: Shrimp.")
   tab.click("Remove them")
   expect arrows_to(tab, "Clams") == ["100%"] and arrows_to(tab, "Flounder") == ["16.7%", "83.3%"]
   for name in ["Zooplankton", "Clams", "Flounder", "Seals"] {
-    select(tab, name)
+    select_box(tab, name)
     expect tab.count(css("[aria-label=Undigested]")) == 0
   }
 
   tab.reload()
   add_box(tab, "Detritus")
-  select(tab, "Zooplankton")
+  select_box(tab, "Zooplankton")
   expect tab.count(css("[aria-label=Undigested]")) == 1 and tab.value("Undigested") == "40"
 }
 

@@ -6,11 +6,13 @@ import ./geometry { Point }
 import ./groups { Rate }
 import ./saved
 
-// Opens the page, and selects a box of the first example. A key does that without measuring
-// the chart, so the test needs no real browser.
+// A key selects a box without measuring the chart, so the test needs no real browser.
+pub fn select_box(tab: BrowserTab, name: Str) { tab.press_in("Select {name}", "enter") }
+
+// Opens Herring Bay, and selects one of its boxes.
 pub fn open_at(name: Str) -> BrowserTab {
   tab = open_tab("/")
-  tab.press_in("Select {name}", "enter")
+  select_box(tab, name)
   tab
 }
 
@@ -21,13 +23,30 @@ pub fn open_bay(bay: Bay) -> BrowserTab {
   tab
 }
 
-pub fn open_phone() -> BrowserTab {
-  tab = open_blank_tab()
-  tab.add_touch_screen()
-  tab.resize(390, 800)
+pub table Screen | width: Int | height: Int | has_touch: Bool {
+  desktop        | 1280       | 800         | false
+  laptop         | 1366       | 800         | false
+  tablet         | 1280       | 800         | true
+  phone          | 390        | 800         | true
+  small_phone    | 320        | 640         | true
+}
+
+// Opens Herring Bay in Chromium.
+pub fn open_on(screen: Screen, browser: Str = "tab") -> BrowserTab {
+  tab = open_blank_tab(browser: browser)
+  if screen.has_touch { tab.add_touch_screen() }
+  tab.resize(screen.width, screen.height)
   tab.visit("/")
+  use_chromium(tab)
   tab
 }
+
+// Measuring something moves a test to Chromium. Only there can a click miss, and only its fields
+// have an undo of their own.
+pub fn use_chromium(tab: BrowserTab) { _ = tab.bounding_box(css("aside")) }
+
+// The morsels that drift along the selected box's arrows would slow each step of a long test.
+pub fn stop_morsels(tab: BrowserTab) { tab.set_reduced_motion(true) }
 
 pub fn open_example(tab: BrowserTab, example: Example) {
   tab.click("New")

@@ -1,7 +1,8 @@
 import test_tabs { BrowserTab, css, role }
 import ./examples { Example }
 import ./helpers {
-  Pointer, arrows_to, box_figures, enter, open_at, open_bay, panel_controls, pinned,
+  Pointer, arrows_to, box_figures, enter, open_at, open_bay, panel_controls, pinned, select_box,
+  stop_morsels, use_chromium,
 }
 
 with test_tabs
@@ -89,7 +90,7 @@ test "an animal that grows more than it eats gets a warning" {
 
 test "a click straight after typing lands, though the entry brings up that warning" {
   tab = open_at("Cod")
-  _ = tab.bounding_box("Add a food")  // A click can only miss in a browser that has a layout.
+  use_chromium(tab)
   tab.type("Growth rate", "4")
   tab.click("Stop eating Krill")
   expect arrows_to(tab, "Cod").size == 3
@@ -172,7 +173,7 @@ test "a press on Round leaves the pins alone if the entry that it ends makes eve
 fn type_afresh(tab: BrowserTab, example: Example, box: Str, field: Str, typed: Str) {
   tab.press("escape")
   tab.store(:local, "bay", example.file)
-  tab.press_in("Select {box}", "enter")
+  select_box(tab, box)
   tab.type(field, typed)
 }
 
@@ -196,8 +197,8 @@ test "a press after typing does what it would after Enter, or nothing if its con
   )
 
   tab = open_bay(example.load())
-  tab.press_in("Select {box}", "enter")
-  tab.set_reduced_motion(true)  // The drifting morsels would slow each step.
+  select_box(tab, box)
+  stop_morsels(tab)
   for control in panel_controls(tab).filter(other => other != field) {
     type_afresh(tab, example, box, field, typed)
     tab.press("enter")

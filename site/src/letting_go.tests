@@ -1,24 +1,24 @@
 // A dragged arrow joins only a box that can be seen where it's let go.
 import test_tabs { BoundingBox, BrowserTab, css, open_tab, wait }
 import ./geometry { Point }
-import ./helpers { arrows_to, finger_down_at, finger_move_to, mouse_move_to, open_phone, point_in }
+import ./helpers {
+  arrows_to, finger_down_at, finger_move_to, mouse_move_to, open_on, point_in, stop_morsels,
+}
 
 with test_tabs
 
 const krill_knob = "Draw an arrow from Krill"
 
-fn open_zoomed_laptop() -> BrowserTab {
-  tab = open_tab("/")
-  tab.resize(1366, 800)
+fn zoom_in(tab: BrowserTab) {
   tab.click("Zoom in")
   wait(1s)
-  tab
 }
 
 fn lit(tab: BrowserTab) -> List<Text> { tab.texts(css(".target .name")) }
 
 test "an arrow that's let go over the side panel is cancelled, and one that comes back joins" {
-  tab = open_zoomed_laptop()
+  tab = open_on(:laptop)
+  zoom_in(tab)
   for comes_back in [false, true] {
     tab.hover(krill_knob)
     tab.pointer_down()
@@ -34,7 +34,7 @@ test "an arrow that's let go over the side panel is cancelled, and one that come
 }
 
 test "an arrow that a finger lets go over the toolbar is cancelled" {
-  tab = open_phone()
+  tab = open_on(:phone)
   finger_down_at(tab, point_in(tab, krill_knob))
   finger_move_to(tab, point_in(tab, css("[data-tip='Open a file']")))
   tab.finger_up()
@@ -57,7 +57,7 @@ test "however the chart is zoomed and panned, a box is lit where it shows, and n
 
   tab = open_tab("/")
   tab.resize(width, 800)
-  tab.set_reduced_motion(true)  // The drifting morsels would slow each step.
+  stop_morsels(tab)
   for key in keys { tab.press_in("Chart of the food web", key) }
   wait(1s)
 
@@ -97,7 +97,8 @@ fn pan(tab: BrowserTab, across: F64, down: F64) {
 }
 
 test "a near miss joins a box that shows, but not one that's just out of view" {
-  tab = open_zoomed_laptop()
+  tab = open_on(:laptop)
+  zoom_in(tab)
   frame = tab.bounding_box(css(".chart"))
   edge = frame.x + frame.width
   mussels = css("[aria-label='Select Mussels'] .plate")
@@ -113,7 +114,8 @@ test "a near miss joins a box that shows, but not one that's just out of view" {
 }
 
 test "an arrow doesn't join a box that a key has zoomed away from under it" {
-  tab = open_zoomed_laptop()
+  tab = open_on(:laptop)
+  zoom_in(tab)
   tab.hover(krill_knob)
   tab.pointer_down()
   mouse_move_to(tab, point_in(tab, "Select Mussels", 0.2, 0.2))
@@ -125,7 +127,8 @@ test "an arrow doesn't join a box that a key has zoomed away from under it" {
 }
 
 test "a knob can be clicked where its own prompt comes up" {
-  tab = open_zoomed_laptop()
+  tab = open_on(:laptop)
+  zoom_in(tab)
   pan(tab, -200.0, 195.0)
   tab.click(krill_knob)
   expect holds(tab.bounding_box(css(".prompt")), point_in(tab, krill_knob))

@@ -1,6 +1,8 @@
 // Food from outside the bay, as the page shows it.
 import test_tabs { BrowserTab, css, role }
-import ./helpers { add_food, arrows_to, box_figures, download_csv, enter, open_at, working }
+import ./helpers {
+  add_food, arrows_to, box_figures, download_csv, enter, open_at, select_box, working,
+}
 
 with test_tabs
 
@@ -48,9 +50,9 @@ test "the rest of a diet has to lead back to plant life" {
   expect tab.value("Share of Cod") == "40"
 
   tab.click("Undo")
-  tab.press_in("Select Cod", "enter")
+  select_box(tab, "Cod")
   tab.click("Remove Cod")
-  tab.press_in("Select Seals", "enter")
+  select_box(tab, "Seals")
   expect working(tab) == "Level 4.11 = 1 + 31.8% × 3.11 + 68.2% × 3.11"
 }
 
@@ -79,7 +81,7 @@ test "the share from outside slides, pins, outlasts a reload and drops" {
   tab.click("Pin Outside the bay")
   enter(tab, "Share of Herring", "40")
   tab.reload()
-  tab.press_in("Select Seals", "enter")
+  select_box(tab, "Seals")
   expect arrows_to(tab, "Seals") == ["40%", "30%"] and tab.value(outside_field) == "30"
   tab.click("Stop eating Outside the bay")
   expect arrows_to(tab, "Seals") == ["57.1%", "42.9%"] and tab.count(css("#web .outside")) == 0
@@ -90,13 +92,13 @@ test "a fleet isn't offered food from outside, and an animal isn't offered it tw
   tab.click("Add a food")
   expect tab.texts(role(:menuitem)).last() == "Its own kind"
   tab.press("escape")
-  tab.press_in("Select Trawlers", "enter")
+  select_box(tab, "Trawlers")
   tab.click("Add a catch")
   expect tab.texts(role(:menuitem)).last() == "Seals"
 }
 
 fn summary_of(tab: BrowserTab, name: Str) -> Text {
-  tab.press_in("Select {name}", "enter")
+  select_box(tab, name)
   tab.texts(css("[aria-label='Behind one ton'] p")).join("")
 }
 
@@ -114,10 +116,10 @@ test "outside food is given beside the plankton for a group, a catch, a fleet an
   expect summary_of(tab, "Seals")
     == "A ton of Seals rests on 13,750 t of plant plankton and 450 t of outside food."
 
-  tab.press_in("Select Trawlers", "enter")
+  select_box(tab, "Trawlers")
   expect tab.texts(css(".totals > *"))[4..]
     == ["Plankton behind all of it", "33,367 t", "Outside food behind all of it", "1,100 t"]
-  tab.press_in("Select Inshore boats", "enter")
+  select_box(tab, "Inshore boats")
   expect tab.count(css(".totals dd")) == 3
   tab.click("Back to the whole bay")
   expect tab.texts(css(".cost:has(small) :is(b, small)"))
@@ -132,7 +134,7 @@ test "a loop is judged on shares of the whole diet, and then no figure is given"
   tab = open_roaming_cod()
   enter(tab, "Share of Cod", "25")
   for name in ["Cod", "Seals"] { expect summary_of(tab, name).contains("No amount is enough") }
-  tab.press_in("Select Trawlers", "enter")
+  select_box(tab, "Trawlers")
   expect tab.texts(css(".totals dd"))[2..] == ["No amount is enough"]
   expect download_csv(tab)[8..].all(line => line.ends_with(",,"))
   expect tab.texts(css("tbody tr:has(button) > *"))[8..10]

@@ -1,7 +1,9 @@
 // A second finger on the chart cancels what the first began, and the two only zoom.
 import test_tabs { BrowserTab, css }
 import ./geometry { Point }
-import ./helpers { arrows_to, finger_down_at, finger_move_to, open_phone, point_in, standing }
+import ./helpers {
+  arrows_to, finger_down_at, finger_move_to, open_on, point_in, select_box, standing, stop_morsels,
+}
 
 with test_tabs
 
@@ -24,7 +26,7 @@ fn pinch(tab: BrowserTab, first: Point, second: Point) {
 
 test "a pinch from a box adds no food, moves no box and selects none" {
   set_time_limit(120s)
-  tab = open_phone()
+  tab = open_on(:phone)
   before = places(tab)
   first = point_in(tab, "Select Krill", 0.8)
   second = match each("knob", "box", "water") {
@@ -76,12 +78,12 @@ fn charted(tab: BrowserTab, point: Point) -> Point {
 
 test "wherever two fingers land, they zoom about themselves, and change nothing until both lift" {
   set_time_limit(5m)
-  tab = open_phone()
-  tab.set_reduced_motion(true)  // The drifting morsels would slow each step.
+  tab = open_on(:phone)
+  stop_morsels(tab)
   (first_on, has_head_start) = (each(Landing.all), each(false, true))
   for second_on in Landing.all {
     tab.reload()
-    tab.press_in("Select Seals", "enter")
+    select_box(tab, "Seals")
     before = (standing(tab), places(tab))
     var first = landing_point(tab, first_on, true)
     finger_down_at(tab, first)
@@ -116,7 +118,7 @@ test "wherever two fingers land, they zoom about themselves, and change nothing 
 }
 
 test "a pinch with one finger off the chart moves no box either" {
-  tab = open_phone()
+  tab = open_on(:phone)
   before = places(tab)
   (box, panel) =
     (point_in(tab, "Select Krill"), point_in(tab, css("aside h2", showing: "overdrawn")))
@@ -132,7 +134,7 @@ test "a pinch with one finger off the chart moves no box either" {
 }
 
 test "a knob that was tapped before a pinch still waits for its box" {
-  tab = open_phone()
+  tab = open_on(:phone)
   tab.tap(cod_knob)
   (first, second) = (point_in(tab, "Select Krill"), water(tab))
   finger_down_at(tab, first)

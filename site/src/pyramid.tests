@@ -1,5 +1,5 @@
 import test_tabs { BrowserTab, css, open_tab, role }
-import ./helpers { Rung, enter, ladder, open_at, open_bay }
+import ./helpers { Rung, enter, ladder, open_at, open_bay, select_box }
 import ./saved
 
 with test_tabs
@@ -80,9 +80,9 @@ fn are_near(shown: [Text], expected: [F64]) -> Bool {
 test "a loop that just breaks even gets no figure anywhere" {
   tab = open_close_call(each("6.25", "6.251"))
   expect tab.texts(css(".cost b")) == ["1 t of Larvae No amount is enough"]
-  tab.press_in("Select Larvae", "enter")
+  select_box(tab, "Larvae")
   expect tab.has_text(css(".alert"), "No amount of plankton is enough.")
-  tab.press_in("Select Boats", "enter")
+  select_box(tab, "Boats")
   expect tab.texts(css(".totals dd"))[2] == "No amount is enough"
   (in_table, in_csv) = plankton_columns(tab)
   expect in_table == ["No amount is enough", "No amount is enough", "1"]
@@ -91,7 +91,7 @@ test "a loop that just breaks even gets no figure anywhere" {
 
 test "a loop that falls just short of that gets the right figure" {
   tab = open_close_call("6.249")
-  tab.press_in("Select Boats", "enter")
+  select_box(tab, "Boats")
   expect tab.texts(css(".totals dd"))[2] == "5,031,968 t"
   (in_table, in_csv) = plankton_columns(tab)
   expect are_near(in_table, [805_242_751.0, 5_031_968.0, 1.0])
@@ -114,10 +114,10 @@ test "a figure of any size is printed, or else is said to be over 1e300" {
   bay.set_catch(0, count + 1, 0.001)
   tab = open_bay(bay)
   expect tab.texts(css(".cost b")) == ["1 t of Top {a_ton} t"]
-  tab.press_in("Select Top", "enter")
+  select_box(tab, "Top")
   expect tab.texts(css(".summary b")) == ["{a_ton} t of plant plankton"]
   expect tab.texts(css(".pyramid li")).has("Phytoplankton {a_ton} t")
-  tab.press_in("Select Fishing fleet", "enter")
+  select_box(tab, "Fishing fleet")
   expect tab.texts(css(".totals dd"))[2] == "{a_catch} t"
   (in_table, in_csv) = plankton_columns(tab)
   expect in_table.has(a_ton)

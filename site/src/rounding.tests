@@ -1,10 +1,10 @@
 // Rounding a diet to whole percents, as the page does it.
-import test_tabs { BrowserTab, css, open_blank_tab, open_tab, role }
+import test_tabs { BrowserTab, css, open_tab, role }
 import ./bay { Bay }
 import ./examples { Example }
 import ./helpers {
-  arrows_to, box_figures, download_csv, enter, open_at, open_bay, open_file, pinned, shares,
-  working,
+  arrows_to, box_figures, download_csv, enter, open_at, open_bay, open_file, open_on, pinned,
+  select_box, shares, working,
 }
 import ./saved
 
@@ -13,11 +13,9 @@ with test_tabs
 const round = "Round to whole percents"
 const cod_foods: List<Text> = ["Krill", "Herring", "Crabs"]
 
-fn select(tab: BrowserTab, name: Str) { tab.press_in("Select {name}", "enter") }
-
 fn open_estuary_at(name: Str) -> BrowserTab {
   tab = open_bay(Example.mudflat_estuary.load())
-  select(tab, name)
+  select_box(tab, name)
   tab
 }
 
@@ -68,7 +66,7 @@ test "rounding can overdraw a food" {
   tab.click(round)
   expect shares(tab, ["Herring", "Cod"]) == ["83", "17"] and box_figures(tab, "Seals")[0] == "4.24"
   expect tons_eaten(tab, "Cod") == "91" and tab.texts(css("#web .overdrawn .name")) == ["Cod"]
-  select(tab, "Cod")
+  select_box(tab, "Cod")
   expect tab.texts(css(".ledger .danger")) == ["Short by 1 t"]
 }
 
@@ -106,7 +104,7 @@ test "the share from outside is rounded too" {
 test "only an animal has the button" {
   tab = open_estuary_at("Seals")
   expect tab.is_visible(round)
-  select(tab, each("Eelgrass", "Detritus", "Netters"))
+  select_box(tab, each("Eelgrass", "Detritus", "Netters"))
   expect not tab.is_visible(round)
 }
 
@@ -151,7 +149,7 @@ test "a diet of 41 foods in a full bay is rounded, though a box there is named O
   }
 
   tab = open_bay(bay)
-  select(tab, "Glutton")
+  select_box(tab, "Glutton")
   expect tab.count(css(".portion")) == 41
   tab.click(round)
   after = saved.from_text(tab.stored(:local, "bay") else panic("it was just saved"))
@@ -177,11 +175,8 @@ test "a key rounds, and leaves the focus on the button, where another press does
 }
 
 test "the button fits a phone's panel, and takes a tap" {
-  tab = open_blank_tab()
-  tab.add_touch_screen()
-  tab.resize(320, 640)
-  tab.visit("/")
-  select(tab, "Cod")
+  tab = open_on(:small_phone)
+  select_box(tab, "Cod")
   tab.tap("Stop eating Cod")
   tab.tap(round)
   expect shares(tab, cod_foods) == ["26", "53", "21"]

@@ -2,8 +2,8 @@
 import test_tabs { BrowserTab, css }
 import ./geometry { Point }
 import ./helpers {
-  cod_shares, enter, finger_down_at, finger_move_to, open_phone, panel_controls, pinned, point_in,
-  standing,
+  cod_shares, enter, finger_down_at, finger_move_to, open_on, panel_controls, pinned, point_in,
+  select_box, standing, stop_morsels,
 }
 
 with test_tabs
@@ -22,7 +22,7 @@ fn scroll_from(tab: BrowserTab, target: Str, part: F64, across: F64 = 0.0, down:
 }
 
 test "a swipe up from a share's slider, or from its knob, only scrolls" {
-  tab = open_phone()
+  tab = open_on(:phone)
   tab.tap("Select Cod")
   scroll_from(tab, krill_slider, each(0.95, 0.26))
   expect cod_shares(tab) == ["25", "50", "20", "5"] and tab.value(krill_slider) == "25"
@@ -30,17 +30,17 @@ test "a swipe up from a share's slider, or from its knob, only scrolls" {
 }
 
 test "a swipe up from a catch's slider only scrolls" {
-  tab = open_phone()
-  tab.press_in("Select Trawlers", "enter")
+  tab = open_on(:phone)
+  select_box(tab, "Trawlers")
   scroll_from(tab, "Slide the catch of Herring", 0.95)
   expect tab.value("Catch of Herring") == "250"
   tab.reload()
-  tab.press_in("Select Trawlers", "enter")
+  select_box(tab, "Trawlers")
   expect tab.value("Catch of Herring") == "250"
 }
 
 test "a sideways drag or a tap sets a slider, as one step of Undo" {
-  tab = open_phone()
+  tab = open_on(:phone)
   tab.tap("Select Cod")
   width = tab.bounding_box(krill_slider).width
   is_dragged = each(true, false)
@@ -91,10 +91,10 @@ fn swipe(tab: BrowserTab, how: Swipe, target: Str) {
 
 test "no way of moving the page changes anything, whichever control it starts on" {
   set_time_limit(5m)
-  tab = open_phone()
-  tab.set_reduced_motion(true)  // The drifting morsels would slow each step.
+  tab = open_on(:phone)
+  stop_morsels(tab)
   (box, field) = each(("Seals", "Share of Cod"), ("Trawlers", "Catch of Cod"))
-  tab.press_in("Select {box}", "enter")
+  select_box(tab, box)
 
   // Now there's something to undo, something to redo, and for the Seals a pin.
   for figure in ["40", "45"] { enter(tab, field, figure) }
@@ -111,7 +111,7 @@ test "no way of moving the page changes anything, whichever control it starts on
 }
 
 test "a finger that rests on a slider shows no change yet, and one that's interrupted keeps none" {
-  tab = open_phone()
+  tab = open_on(:phone)
   tab.tap("Select Cod")
   before = standing(tab)
   tab.finger_down(krill_slider, 120.0, 12.0)
@@ -126,7 +126,7 @@ test "a finger that rests on a slider shows no change yet, and one that's interr
 }
 
 test "a tap that just misses a slider sets it, as the browser means it to" {
-  tab = open_phone()
+  tab = open_on(:phone)
   tab.tap("Select Cod")
   finger_down_at(tab, point_in(tab, krill_slider, 0.59, 0.0).moved(0.0, -3.0))
   tab.finger_up()

@@ -1,5 +1,5 @@
 import test_tabs { css, open_tab }
-import ./helpers { box_figures, enter, open_at }
+import ./helpers { box_figures, enter, open_at, select_box }
 
 with test_tabs
 
@@ -18,7 +18,7 @@ test "two tabs share the bay, and neither can undo the other's work" {
   enter(first, "Appetite", "5")
   expect box_figures(second, "Cod")[1] == "90% used"
 
-  second.press_in("Select Seals", "enter")
+  select_box(second, "Seals")
   second.click("Remove Seals")
   expect box_figures(first, "Cod")[1] == "75% used" and first.is_disabled("Undo")
 }
@@ -31,7 +31,7 @@ test "sliding again never takes back what Undo or another tab did in between" {
     for _ in 0..2 { tab.click("Undo") }
   } else {
     enter(open_at("Cod"), "Growth rate", "0.8")
-    tab.press_in("Select Cod", "enter")
+    select_box(tab, "Cod")
   }
 
   tab.type("Slide the share of Krill", "50")

@@ -1,21 +1,18 @@
-// Ctrl+Z and Ctrl+Shift+Z in the side panel's fields.
+// Ctrl+Z and Ctrl+Shift+Z in the side panel's fields. These run in Chromium, whose fields have an
+// undo of their own.
 import random
-import test_tabs { BrowserTab, css, open_tab, role }
-import ./helpers { arrows_to, box_figures, cod_shares, enter, panel_fields, pinned, standing }
+import test_tabs { BrowserTab, css, role }
+import ./helpers {
+  arrows_to, box_figures, cod_shares, enter, open_on, panel_fields, pinned, select_box, standing,
+  stop_morsels,
+}
 
 with test_tabs
 
-// Measuring something moves a test to Chromium, whose fields have an undo of their own.
-fn open_in_chromium(browser: Str = "tab") -> BrowserTab {
-  tab = open_tab("/", browser: browser)
-  _ = tab.bounding_box(css("aside"))
-  tab.set_reduced_motion(true)  // The drifting morsels would slow each step.
-  tab
-}
-
 fn open_cod() -> BrowserTab {
-  tab = open_in_chromium()
-  tab.press_in("Select Cod", "enter")
+  tab = open_on(:desktop)
+  stop_morsels(tab)
+  select_box(tab, "Cod")
   tab
 }
 
@@ -63,9 +60,10 @@ fn press_if_enabled(tab: BrowserTab, button: Str) {
 test "whatever is typed, entered and taken back, the keys in a field do what the buttons do" {
   set_time_limit(5m)
   (seed, box): (Int, Text?) = each((1, "Seals"), (2, "Seals"), (3, "Trawlers"), (4, none))
-  (keyed, model) = (open_in_chromium("keyed"), open_in_chromium("model"))
-  if box is some(name) {
-    for tab in [keyed, model] { tab.press_in("Select {name}", "enter") }
+  (keyed, model) = (open_on(:desktop, browser: "keyed"), open_on(:desktop, browser: "model"))
+  for tab in [keyed, model] {
+    stop_morsels(tab)
+    if box is some(name) { select_box(tab, name) }
   }
 
   fields = panel_fields(model).filter(field => model.attribute(field, "type") != "range")
@@ -118,7 +116,7 @@ test "the keys go on working after an entry or an undo takes their field away" {
   expect cod_shares(tab) == ["25", "50", "20", "5"]
 
   enter(tab, "Living weight", "300")
-  tab.press_in("Select Seals", "enter")
+  select_box(tab, "Seals")
   tab.press_in("Name", "ctrl+z")
   expect tab.value("Name") == "Cod" and tab.value("Living weight") == "250"
   tab.press("ctrl+shift+z")
