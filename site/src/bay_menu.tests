@@ -1,5 +1,5 @@
 import test_tabs { css, open_tab, role }
-import ./helpers { box_figures, download_csv, enter, open_at, open_file }
+import ./helpers { box_figures, download_csv, enter, hand_in, open_at, open_file }
 
 with test_tabs
 
@@ -46,20 +46,13 @@ test "an example replaces someone's work only if they agree, and Undo brings it 
 test "a saved file opens in another browser" {
   tab = open_at("Cod")
   enter(tab, "Growth rate", "1.2")
-  tab.click("Save to a file")
-  file = tab.downloads()[0]
-  expect file.name == "Herring Bay.json"
-
-  other = open_tab("/", browser: "teacher")
-  other.add_file(file.name, "application/json", file.body)
-  other.type(css("input[type=file]"), file.name)
-  expect box_figures(other, "Cod")[1] == "80% used"
+  expect box_figures(hand_in(tab), "Cod")[1] == "80% used"
+  expect tab.downloads()[0].name == "Herring Bay.json"
 }
 
 test "a file that isn't a bay changes nothing" {
   tab = open_tab("/")
-  tab.add_file("notes.json", "application/json", "[1, 2]")
-  tab.type(css("input[type=file]"), "notes.json")
+  open_file(tab, "[1, 2]")
   expect tab.has_text(css(".toast"), "It isn't a saved bay") and tab.is_disabled("Undo")
 }
 

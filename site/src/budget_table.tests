@@ -1,5 +1,5 @@
 import test_tabs { BrowserTab, css, open_tab, role }
-import ./helpers { enter, ladder, open_at, open_bay }
+import ./helpers { download_csv, enter, ladder, open_at, open_bay }
 
 with test_tabs
 
@@ -18,12 +18,9 @@ test "the table lists each budget from the top level down, and follows an edit" 
 }
 
 test "the CSV has the same figures, to more places" {
-  tab = open_tab("/")
-  tab.click(role(:tab, "Budgets"))
-  tab.click("Download CSV")
-  text = tab.downloads()[0].text().replace("\"", "")
-  expect text.lines().size == 10
-  expect text.lines()[8] == "Cod,3.88365651,250,200,130,110,1.2,yes,123.291666667"
+  lines = download_csv(open_tab("/"))
+  expect lines.size == 10
+  expect lines[8] == "Cod,3.88365651,250,200,130,110,1.2,yes,123.291666667"
 }
 
 // Returns each row's group and its plankton a ton, from the top.

@@ -3,13 +3,12 @@ import test_tabs { BrowserTab, css, role }
 import ./diet { Pin }
 import ./examples { Example }
 import ./helpers {
-  add_food, arrows_to, box_figures, enter, open_at, pinned, select_box, shares, use_chromium,
+  add_food, arrows_to, box_figures, cod_foods, cod_shares, enter, open_at, pinned, select_box,
+  shares, use_chromium,
 }
 import ./work { Work }
 
 with test_tabs
-
-const cod_foods: List<Text> = ["Krill", "Herring", "Crabs", "Cod"]
 
 // Returns the note in each food's row, or "" where there's none.
 fn notes(tab: BrowserTab, foods: [Text]) -> List<Text> {
@@ -77,7 +76,7 @@ test "a slider that's moved up and back with the keys leaves the diet as it was"
     for _ in 0..60 { tab.press_in("Slide the share of Krill", key) }
   }
 
-  expect shares(tab, cod_foods) == ["25", "50", "20", "5"]
+  expect cod_shares(tab) == ["25", "50", "20", "5"]
 }
 
 test "one eater's pins aren't carried to the next" {
@@ -105,7 +104,7 @@ test "a diet that's typed over another is kept, though its first share is the sa
   tab = open_at("Cod")
   for at, share in ["25", "25", "30", "20"] { enter(tab, "Share of {cod_foods[at]}", share) }
 
-  expect shares(tab, cod_foods) == ["25", "25", "30", "20"]
+  expect cod_shares(tab) == ["25", "25", "30", "20"]
   expect box_figures(tab, "Cod")[0] == "3.99"
 }
 
@@ -116,7 +115,7 @@ test "entering the share that's shown pins it, and adds no step to Undo" {
   tab.press_in("Share of Krill", key)
   expect pinned(tab) == ["Krill"] and tab.is_disabled("Undo")
   enter(tab, "Share of Herring", "25")
-  expect shares(tab, cod_foods) == ["25", "25", "40", "10"]
+  expect cod_shares(tab) == ["25", "25", "40", "10"]
 }
 
 test "passing through a field pins nothing, and nor does an entry that's refused" {
@@ -126,7 +125,7 @@ test "passing through a field pins nothing, and nor does an entry that's refused
   expect tab.is_visible("Share of Crabs has to be from 0 to 100, in steps of 0.1.")
   expect pinned(tab).is_empty()
   enter(tab, "Share of Herring", "25")
-  expect shares(tab, cod_foods) == ["37.5", "25", "30", "7.5"]
+  expect cod_shares(tab) == ["37.5", "25", "30", "7.5"]
 }
 
 test "a pinned share that's entered again has the newest pin" {
@@ -136,7 +135,7 @@ test "a pinned share that's entered again has the newest pin" {
   enter(tab, "Share of Krill", "25")
   expect pinned(tab) == cod_foods
   enter(tab, "Share of Cod", "15")
-  expect shares(tab, cod_foods) == ["25", "40", "20", "15"]
+  expect cod_shares(tab) == ["25", "40", "20", "15"]
 }
 
 test "a share that's left by dragging a knob is entered first, and the arrow is still drawn" {
@@ -189,9 +188,9 @@ fn open_overfull() -> BrowserTab {
 
 test "a pin that gives way keeps its figure and its age" {
   tab = open_overfull()
-  expect shares(tab, cod_foods) == ["13.3", "26.7", "20", "40"] and pinned(tab) == cod_foods
+  expect cod_shares(tab) == ["13.3", "26.7", "20", "40"] and pinned(tab) == cod_foods
   enter(tab, "Share of Cod", "15")
-  expect shares(tab, cod_foods) == ["15", "50", "20", "15"]
+  expect cod_shares(tab) == ["15", "50", "20", "15"]
   expect notes(tab, cod_foods) == ["Pinned at 25%", "", "", ""]
   expect box_figures(tab, "Cod")[0] == "4.07"
 }
@@ -199,24 +198,24 @@ test "a pin that gives way keeps its figure and its age" {
 test "unpinning forgets the figure, and moves no share" {
   tab = open_overfull()
   tab.click("Pin Herring")
-  expect shares(tab, cod_foods) == ["13.3", "26.7", "20", "40"]
+  expect cod_shares(tab) == ["13.3", "26.7", "20", "40"]
   expect notes(tab, cod_foods) == ["Pinned at 25%", "", "", ""]
   enter(tab, "Share of Cod", "15")
-  expect shares(tab, cod_foods) == ["25", "40", "20", "15"]
+  expect cod_shares(tab) == ["25", "40", "20", "15"]
 }
 
 test "selecting another box or reloading forgets the figures, and keeps the shares shown" {
   tab = open_overfull()
   if each(true, false) { select_box(tab, "Seals") } else { tab.reload() }
   select_box(tab, "Cod")
-  expect shares(tab, cod_foods) == ["13.3", "26.7", "20", "40"]
+  expect cod_shares(tab) == ["13.3", "26.7", "20", "40"]
   expect pinned(tab).is_empty() and notes(tab, cod_foods) == ["", "", "", ""]
 }
 
 test "a slide tries the pins afresh as it goes" {
   tab = open_overfull()
   tab.type("Slide the share of Cod", "5")
-  expect shares(tab, cod_foods) == ["25", "50", "20", "5"]
+  expect cod_shares(tab) == ["25", "50", "20", "5"]
   expect notes(tab, cod_foods) == ["", "", "", ""]
 }
 
@@ -226,7 +225,7 @@ test "a click on a pin straight after typing toggles it, since notes don't move 
   height = tab.bounding_box(css(".portions")).height
   tab.type("Share of Cod", "5")
   tab.click("Pin Cod")
-  expect shares(tab, cod_foods) == ["25", "50", "20", "5"] and pinned(tab) == cod_foods[..3]
+  expect cod_shares(tab) == ["25", "50", "20", "5"] and pinned(tab) == cod_foods[..3]
   expect tab.bounding_box(css(".portions")).height == height
 }
 

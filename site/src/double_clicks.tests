@@ -3,8 +3,8 @@ import test_tabs { BrowserTab, css, open_tab, role, wait }
 import ./examples { Example }
 import ./geometry { Point }
 import ./helpers {
-  Pointer, Standing, cod_shares, enter, finger_down_at, mouse_move_to, open_on, point_in,
-  select_box, standing, stop_morsels,
+  Pointer, Standing, cod_shares, enter, mouse_move_to, open_on, point_in, press_with, select_box,
+  standing, stop_morsels,
 }
 
 with test_tabs
@@ -24,33 +24,22 @@ test "a double click on a catch only opens its panel, and a later click there se
   expect tab.value("Share of Krill") == "53"
 }
 
-fn press_at(tab: BrowserTab, pointer: Pointer, at: Point) {
-  if pointer == :finger {
-    finger_down_at(tab, at)
-    tab.finger_up()
-  } else {
-    mouse_move_to(tab, at)
-    tab.pointer_down()
-    tab.pointer_up()
-  }
-}
-
 test "a press at the same spot waits only half a second, and keys and other presses don't wait" {
   set_time_limit(120s)
   tab = open_on(:laptop)
   pointer = each(Pointer.all)
   spot = point_in(tab, cod_catch, 0.15, 0.15)
-  press_at(tab, pointer, spot)
+  press_with(tab, pointer, :spot(spot))
   match each("same spot", "key", "elsewhere") {
     "same spot" => {
       wait(400ms)
-      press_at(tab, pointer, spot)
+      press_with(tab, pointer, :spot(spot))
       expect tab.is_disabled("Undo")
       wait(100ms)
-      press_at(tab, pointer, spot)
+      press_with(tab, pointer, :spot(spot))
     }
     "key" => tab.press_in("Stop eating Krill", "enter")
-    else => press_at(tab, pointer, point_in(tab, "Slide the share of Herring", 0.2))
+    else => press_with(tab, pointer, :spot(point_in(tab, "Slide the share of Herring", 0.2)))
   }
 
   expect tab.is_enabled("Undo")
@@ -73,7 +62,7 @@ data Outcome { standing: Standing, chart_width: F64, focused_fields: Int }
 // Follows a press on a spot with another, if it's to be double, where a finger slips a little.
 fn finish_press(tab: BrowserTab, pointer: Pointer, spot: Point, is_double: Bool) -> Outcome {
   if is_double {
-    press_at(tab, pointer, if pointer == :finger { spot.moved(4.0, 6.0) } else { spot })
+    press_with(tab, pointer, :spot(if pointer == :finger { spot.moved(4.0, 6.0) } else { spot }))
   }
 
   mouse_move_to(tab, Point { x: 8.0, y: 8.0 })  // Here it brings up no tooltip.
@@ -102,7 +91,7 @@ fn open_from(
 ) -> Outcome {
   go_back_to(tab, target)
   spot = point_in(tab, target, part.0, part.1)
-  press_at(tab, pointer, spot)
+  press_with(tab, pointer, :spot(spot))
   finish_press(tab, pointer, spot, is_double)
 }
 

@@ -1,5 +1,5 @@
 import test_tabs { BrowserTab, css, open_tab, role }
-import ./helpers { add_box, arrows_to, download_csv, open_example, open_file, select_box }
+import ./helpers { add_box, arrows_to, download_csv, hand_in, open_example, open_file, select_box }
 
 with test_tabs
 
@@ -48,13 +48,7 @@ fn check_mudflat(tab: BrowserTab) {
 
 test "Mudflat Estuary has the figures that it should" { check_mudflat(open_mudflat()) }
 
-test "so does its file, in another browser" {
-  tab = open_mudflat()
-  tab.click("Save to a file")
-  other = open_tab("/", browser: "teacher")
-  open_file(other, tab.downloads()[0].text())
-  check_mudflat(other)
-}
+test "so does its file, in another browser" { check_mudflat(hand_in(open_mudflat())) }
 
 test "that file is refused if it breaks a rule, and the open bay is left alone" {
   (from, to, reason) = each(

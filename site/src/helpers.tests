@@ -58,6 +58,14 @@ pub fn open_file(tab: BrowserTab, text: Str) {
   tab.type(css("input[type=file]"), "bay.json")
 }
 
+// Saves the bay to a file, and returns a tab of another browser in which that has been opened.
+pub fn hand_in(tab: BrowserTab) -> BrowserTab {
+  tab.click("Save to a file")
+  other = open_tab("/", browser: "teacher")
+  open_file(other, tab.downloads().last()?.text() else panic("it was just downloaded"))
+  other
+}
+
 // Goes to Budgets, and returns the lines of its CSV.
 pub fn download_csv(tab: BrowserTab) -> List<Text> {
   tab.click(role(:tab, "Budgets"))
@@ -80,9 +88,10 @@ pub fn shares(tab: BrowserTab, foods: [Text]) -> List<Text> {
   foods.map(food => tab.value("Share of {food}"))
 }
 
-pub fn cod_shares(tab: BrowserTab) -> List<Text> {
-  shares(tab, ["Krill", "Herring", "Crabs", "Cod"])
-}
+// What Herring Bay's Cod eat.
+pub const cod_foods: List<Text> = ["Krill", "Herring", "Crabs", "Cod"]
+
+pub fn cod_shares(tab: BrowserTab) -> List<Text> { shares(tab, cod_foods) }
 
 pub fn pinned(tab: BrowserTab) -> List<Text> {
   tab.texts(css(".portion:has([aria-pressed=true]) > :first-child"))
@@ -123,18 +132,44 @@ pub fn standing(tab: BrowserTab) -> Standing {
 
 pub type Pointer = mouse | finger
 
+// A control is pressed toward its right, since a press on a slider's thumb only takes hold of it.
+// A spot is a point in the window.
+pub type Aim = control(Text) | spot(Point)
+
+// Presses, and lets go at the same place, whatever is there by then.
+pub fn press_with(tab: BrowserTab, pointer: Pointer, aim: Aim) {
+  (target, x, y) = match aim {
+    :control(control) => {
+      box = tab.bounding_box(control)
+      (copy control, box.width * 0.85, box.height / 2.0)
+    }
+    :spot(spot) => (css("html"), spot.x, down_the_page(tab, spot))
+  }
+
+  if pointer == :mouse {
+    tab.point_at(target, x, y)
+    tab.pointer_down()
+    tab.pointer_up()
+  } else {
+    tab.finger_down(target, x, y)
+    tab.finger_up()
+  }
+}
+
 // These take a point in the window, whatever is there.
 pub fn finger_down_at(tab: BrowserTab, at: Point, finger: Int = 1) {
-  tab.finger_down(css("html"), at.x, at.y - tab.bounding_box(css("html")).y, finger: finger)
+  tab.finger_down(css("html"), at.x, down_the_page(tab, at), finger: finger)
 }
 
 pub fn finger_move_to(tab: BrowserTab, to: Point, finger: Int = 1) {
-  tab.finger_move(css("html"), to.x, to.y - tab.bounding_box(css("html")).y, finger: finger)
+  tab.finger_move(css("html"), to.x, down_the_page(tab, to), finger: finger)
 }
 
 pub fn mouse_move_to(tab: BrowserTab, to: Point) {
-  tab.point_at(css("html"), to.x, to.y - tab.bounding_box(css("html")).y)
+  tab.point_at(css("html"), to.x, down_the_page(tab, to))
 }
+
+fn down_the_page(tab: BrowserTab, point: Point) -> F64 { point.y - tab.bounding_box(css("html")).y }
 
 // Returns the point in the window that's these parts of the way across a target, and down it.
 pub fn point_in(tab: BrowserTab, target: Str, across: F64 = 0.5, down: F64 = 0.5) -> Point {

@@ -1,8 +1,8 @@
 import test_tabs { BrowserTab, css, role }
 import ./examples { Example }
 import ./helpers {
-  Pointer, arrows_to, box_figures, enter, open_at, open_bay, panel_controls, pinned, select_box,
-  stop_morsels, use_chromium,
+  Pointer, arrows_to, box_figures, enter, open_at, open_bay, panel_controls, pinned, press_with,
+  select_box, stop_morsels, use_chromium,
 }
 
 with test_tabs
@@ -110,24 +110,10 @@ test "no figure that's entered moves the diet's controls" {
   }
 }
 
-// Presses a control, and lets go at the same place, whatever is there by then. That's toward its
-// right, since a press on a slider's thumb only takes hold of it.
-fn press_with(tab: BrowserTab, pointer: Pointer, target: Str) {
-  box = tab.bounding_box(target)
-  if pointer == :mouse {
-    tab.point_at(target, box.width * 0.85, box.height / 2.0)
-    tab.pointer_down()
-    tab.pointer_up()
-  } else {
-    tab.finger_down(target, box.width * 0.85, box.height / 2.0)
-    tab.finger_up()
-  }
-}
-
 test "a press on a food's cross lands, though the entry that it ends drops the row above" {
   tab = open_at("Cod")
   tab.type("Share of Krill", "0")
-  press_with(tab, each(Pointer.all), "Stop eating Crabs")
+  press_with(tab, each(Pointer.all), :control("Stop eating Crabs"))
   expect tab.texts(css("[aria-label=Diet] .working"))
     == ["Level 4.21 = 1 + 90.9% × 3.11 + 9.1% × 4.21"]
 }
@@ -135,7 +121,7 @@ test "a press on a food's cross lands, though the entry that it ends drops the r
 test "a press on Remove lands, though the entry that it ends changes the verdict" {
   tab = open_at("Crabs")
   tab.type("Living weight", "10")
-  press_with(tab, each(Pointer.all), "Remove Crabs")
+  press_with(tab, each(Pointer.all), :control("Remove Crabs"))
   expect tab.count(css("[aria-label='Select Crabs']")) == 0
   for weight in ["10", "200"] {
     tab.click("Undo")
@@ -146,7 +132,7 @@ test "a press on Remove lands, though the entry that it ends changes the verdict
 test "a press on a remedy does nothing more if the entry that it ends changes the offer" {
   tab = open_at("Cod")
   tab.type("Living weight", "251")
-  press_with(tab, each(Pointer.all), "Cut the catch of Trawlers to 70 t")
+  press_with(tab, each(Pointer.all), :control("Cut the catch of Trawlers to 70 t"))
   expect tab.value("Living weight") == "251" and arrows_to(tab, "Trawlers") == ["250 t", "110 t"]
   expect tab.is_visible("Cut the catch of Trawlers to 70.64 t")
 }
@@ -155,7 +141,7 @@ test "a press on Round rounds the entry that it ends, though it was greyed out u
   tab = open_at("Seals")
   tab.type("Share of Cod", "16.6")
   expect tab.is_disabled("Round to whole percents")
-  press_with(tab, each(Pointer.all), "Round to whole percents")
+  press_with(tab, each(Pointer.all), :control("Round to whole percents"))
   expect arrows_to(tab, "Seals") == ["83%", "17%"]
   tab.click("Undo")
   expect arrows_to(tab, "Seals") == ["83.4%", "16.6%"]
@@ -165,7 +151,7 @@ test "a press on Round leaves the pins alone if the entry that it ends makes eve
   tab = open_at("Seals")
   enter(tab, "Share of Cod", "16.6")
   tab.type("Share of Cod", "20")
-  press_with(tab, each(Pointer.all), "Round to whole percents")
+  press_with(tab, each(Pointer.all), :control("Round to whole percents"))
   expect arrows_to(tab, "Seals") == ["80%", "20%"] and pinned(tab) == ["Cod"]
 }
 
@@ -202,11 +188,11 @@ test "a press after typing does what it would after Enter, or nothing if its con
   for control in panel_controls(tab).filter(other => other != field) {
     type_afresh(tab, example, box, field, typed)
     tab.press("enter")
-    if panel_controls(tab).has(control) { press_with(tab, :mouse, control) }
+    if panel_controls(tab).has(control) { press_with(tab, :mouse, :control(control)) }
     expected = outcome(tab, control)
     for pointer in Pointer.all {
       type_afresh(tab, example, box, field, typed)
-      press_with(tab, pointer, control)
+      press_with(tab, pointer, :control(control))
       expect (control, pointer, outcome(tab, control)) == (control, pointer, expected)
     }
   }
@@ -220,7 +206,7 @@ test "a press lands though the entry that it ends makes the panel shorter, and s
   (target, focused) =
     each(("Add a food", role(:menu)), (css("label:has([aria-label=Appetite]) small"), "Appetite"))
 
-  press_with(tab, each(Pointer.all), target)
+  press_with(tab, each(Pointer.all), :control(target))
   expect tab.is_visible("Within budget") and tab.is_focused(focused)
 }
 

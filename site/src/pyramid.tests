@@ -1,5 +1,5 @@
-import test_tabs { BrowserTab, css, open_tab, role }
-import ./helpers { Rung, enter, ladder, open_at, open_bay, select_box }
+import test_tabs { BrowserTab, css, open_tab }
+import ./helpers { Rung, download_csv, enter, ladder, open_at, open_bay, select_box }
 import ./saved
 
 with test_tabs
@@ -60,10 +60,8 @@ fn open_close_call(appetite: Str) -> BrowserTab {
 
 // Returns the plankton behind a ton of each group, on Budgets' first page and then in the CSV.
 fn plankton_columns(tab: BrowserTab) -> (List<Text>, List<Text>) {
-  tab.click(role(:tab, "Budgets"))
-  tab.click("Download CSV")
+  lines = download_csv(tab)
   cells = tab.texts(css("tbody :is(th, td):not(:empty)"))
-  lines = tab.downloads()[0].text().replace("\"", "").lines()
   (
     cells.chunks(9).map(row => copy row[8]),
     lines[1..].map(line => "{line.cut_last(',').1 else panic("a row has several cells")}"),

@@ -3,7 +3,7 @@ import test_tabs { BrowserTab, css, open_tab, role }
 import ./bay { Bay }
 import ./examples { Example }
 import ./helpers {
-  arrows_to, box_figures, download_csv, enter, open_at, open_bay, open_file, open_on, pinned,
+  arrows_to, box_figures, download_csv, enter, hand_in, open_at, open_bay, open_on, pinned,
   select_box, shares, working,
 }
 import ./saved
@@ -11,7 +11,9 @@ import ./saved
 with test_tabs
 
 const round = "Round to whole percents"
-const cod_foods: List<Text> = ["Krill", "Herring", "Crabs"]
+
+// What the Cod are left with when they stop eating their own kind.
+const other_foods: List<Text> = ["Krill", "Herring", "Crabs"]
 
 fn open_estuary_at(name: Str) -> BrowserTab {
   tab = open_bay(Example.mudflat_estuary.load())
@@ -31,7 +33,7 @@ test "rounding a diet changes its level and its foods' budgets, and no other die
   tab = open_at("Cod")
   expect tab.is_disabled(round)
   tab.click("Stop eating Cod")
-  expect shares(tab, cod_foods) == ["26.3", "52.6", "21.1"] and not tab.is_disabled(round)
+  expect shares(tab, other_foods) == ["26.3", "52.6", "21.1"] and not tab.is_disabled(round)
   expect tons_eaten(tab, "Herring") == "630.8"
   tab.click(round)
   expect working(tab) == "Level 3.83 = 1 + 26% × 2.32 + 53% × 3.11 + 21% × 2.79"
@@ -44,19 +46,15 @@ test "rounding is one step of Undo, and its shares are in storage, in Diets and 
   tab.click("Stop eating Cod")
   tab.click(round)
   tab.click("Undo")
-  expect shares(tab, cod_foods) == ["26.3", "52.6", "21.1"]
+  expect shares(tab, other_foods) == ["26.3", "52.6", "21.1"]
   tab.click("Redo")
-  expect shares(tab, cod_foods) == ["26", "53", "21"]
+  expect shares(tab, other_foods) == ["26", "53", "21"]
   tab.reload()
   expect arrows_to(tab, "Cod") == ["26%", "53%", "21%"]
   tab.click(role(:tab, "Diets"))
   expect tab.texts(css("tbody tr:has(button) > *"))[50..60]
     == ["Cod", "", "", "", "26%", "", "53%", "21%", "", "100%"]
-
-  tab.click("Save to a file")
-  other = open_tab("/", browser: "teacher")
-  open_file(other, tab.downloads()[0].text())
-  expect arrows_to(other, "Cod") == ["26%", "53%", "21%"]
+  expect arrows_to(hand_in(tab), "Cod") == ["26%", "53%", "21%"]
 }
 
 test "rounding can overdraw a food" {
@@ -167,11 +165,11 @@ test "a key rounds, and leaves the focus on the button, where another press does
   key = each("enter", "space")
   for _ in 0..2 {
     tab.press(key)
-    expect shares(tab, cod_foods) == ["26", "53", "21"] and tab.is_focused(round)
+    expect shares(tab, other_foods) == ["26", "53", "21"] and tab.is_focused(round)
   }
 
   tab.press("ctrl+z")
-  expect shares(tab, cod_foods) == ["26.3", "52.6", "21.1"]
+  expect shares(tab, other_foods) == ["26.3", "52.6", "21.1"]
 }
 
 test "the button fits a phone's panel, and takes a tap" {
@@ -179,7 +177,7 @@ test "the button fits a phone's panel, and takes a tap" {
   select_box(tab, "Cod")
   tab.tap("Stop eating Cod")
   tab.tap(round)
-  expect shares(tab, cod_foods) == ["26", "53", "21"]
+  expect shares(tab, other_foods) == ["26", "53", "21"]
   for part in [round, css("aside"), css("html")] { expect not tab.overflows_horizontally(part) }
 }
 
