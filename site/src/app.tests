@@ -53,7 +53,7 @@ test "no run of clicks and typing breaks the page, or what it saves" {
   expect tab.is_visible("Name of the bay") and tab.count(css(".alert")) == 0
 }
 
-test "nor does one in a bay with detritus and outside food" {
+test "no run of clicks and typing breaks a bay with detritus and outside food" {
   set_time_limit(120s)
   tab = open_bay(Example.mudflat_estuary.load())
   select_box(tab, each("Detritus", "Seals"))

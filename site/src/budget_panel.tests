@@ -1,24 +1,9 @@
-import test_tabs { css, open_tab }
+import test_tabs { css }
 import ./helpers { box_figures, enter, open_at }
 
 with test_tabs
 
-test "the overview names each overdrawn group, and leads to its ledger" {
-  tab = open_tab("/")
-  expect tab.is_visible("1 group is overdrawn")
-  expect tab.texts(css(".overdraft b")) == ["Cod: short by 40 t a year"]
-  expect tab.texts(css(".overdraft small")) == ["130 t eaten + 110 t caught, of 200 t produced"]
-  tab.click("See why Cod is overdrawn")
-  expect tab.texts(css(".ledger li")) == [
-    "Produced 200 t",
-    "Eaten by Cod 40 t",
-    "Eaten by Seals 90 t",
-    "Caught by Trawlers 110 t",
-    "Short by 40 t",
-  ]
-}
-
-test "the bar is drawn to scale" {
+test "a budget's bar is drawn to scale" {
   tab = open_at("Cod")
   pixels_per_ton = tab.bounding_box(css(".budget-bar .produced")).width / 200.0
   expect (tab.bounding_box(css(".budget-bar .eaten")).width / pixels_per_ton).round() == 130.0

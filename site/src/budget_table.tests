@@ -17,7 +17,7 @@ test "the table lists each budget from the top level down, and follows an edit" 
   expect tab.texts(cells)[13..17] == ["85", "110", "98%", "Within budget"]
 }
 
-test "the CSV has the same figures, to more places" {
+test "the CSV has the table's figures, to more places" {
   lines = download_csv(open_tab("/"))
   expect lines.size == 10
   expect lines[8] == "Cod,3.88365651,250,200,130,110,1.2,yes,123.291666667"

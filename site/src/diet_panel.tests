@@ -229,7 +229,7 @@ test "a click on a pin straight after typing toggles it, since notes don't move 
   expect tab.bounding_box(css(".portions")).height == height
 }
 
-test "a click on a pin straight after typing in any other field pins the share that's then shown" {
+test "a click on a pin straight after typing outside its row pins the share that's then shown" {
   set_time_limit(120s)
   tab = open_at("Cod")
   use_chromium(tab)

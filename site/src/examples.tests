@@ -48,9 +48,11 @@ fn check_mudflat(tab: BrowserTab) {
 
 test "Mudflat Estuary has the figures that it should" { check_mudflat(open_mudflat()) }
 
-test "so does its file, in another browser" { check_mudflat(hand_in(open_mudflat())) }
+test "Mudflat Estuary's file has the figures that it should, in another browser" {
+  check_mudflat(hand_in(open_mudflat()))
+}
 
-test "that file is refused if it breaks a rule, and the open bay is left alone" {
+test "Mudflat Estuary's file is refused if it breaks a rule, and the open bay is left alone" {
   (from, to, reason) = each(
     (
       `"groups":[`,

@@ -88,7 +88,7 @@ test "an animal that grows more than it eats gets a warning" {
   expect tab.is_visible(warning)
 }
 
-test "a click straight after typing lands, though the entry brings up that warning" {
+test "a click straight after typing lands, though the entry brings up the warning about growth" {
   tab = open_at("Cod")
   use_chromium(tab)
   tab.type("Growth rate", "4")

@@ -25,14 +25,14 @@ test "the chart widens to hold a crowded level" {
   expect chart.spots.all(spot => box_width / 2 < spot.x < chart.width - box_width / 2)
 }
 
-test "a level of a thousand still fits" {
+test "a level of a thousand fits on the chart" {
   var bay = Example.textbook_chain.load()
   bay.set_share(3, 3, 999)
   chart = Layout.of(bay)
   expect chart.marks.size == 10 and chart.height == 1224
 }
 
-test "so does a level that's too large for an Int" {
+test "a level that's too large for an Int fits on the chart" {
   // Each animal takes 0.1% from the one before it, and the rest from the last of them all.
   var bay = Bay("Ladder")
   bay.add_group(:phytoplankton, none, 0)

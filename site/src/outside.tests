@@ -38,7 +38,7 @@ test "the share from outside is on its eater's box and in Diets, and has no box 
     == ["Seals", "", "", "", "", "", "28%", "", "12%", "60%", "100%"]
 }
 
-test "the rest of a diet has to lead back to plant life" {
+test "a diet with food from outside still has to lead back to plant life" {
   tab = open_visiting_seals()
   enter(tab, outside_field, "100")
   expect tab.has_text(css(".toast"), "That leaves nothing for the other foods.")

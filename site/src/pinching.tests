@@ -117,7 +117,7 @@ test "wherever two fingers land, they zoom about themselves, and change nothing 
   }
 }
 
-test "a pinch with one finger off the chart moves no box either" {
+test "a pinch with one finger off the chart moves no box" {
   tab = open_on(:phone)
   before = places(tab)
   (box, panel) =

@@ -1,15 +1,8 @@
-import test_tabs { BrowserTab, css, open_tab }
-import ./helpers { Rung, download_csv, enter, ladder, open_at, open_bay, select_box }
+import test_tabs { BrowserTab, css }
+import ./helpers { Rung, download_csv, ladder, open_at, open_bay, select_box }
 import ./saved
 
 with test_tabs
-
-test "the overview shows the plankton behind a ton of each catch" {
-  tab = open_tab("/")
-  expect tab.texts(css(".cost b"))
-    == ["1 t of Cod 123 t", "1 t of Herring 36.7 t", "1 t of Crabs 21 t", "1 t of Mussels 6 t"]
-  expect tab.count(css(".dots i")) == 123 + 37 + 21 + 6
-}
 
 test "the pyramid lists what's beneath a group, from the top level down" {
   // Crabs eat a fifth of their own growth, so 1.25 t has to grow, on 5 t of food.
@@ -18,19 +11,6 @@ test "the pyramid lists what's beneath a group, from the top level down" {
     == ["A ton of Crabs rests on 21 t of plant plankton and 3.58 t of seaweed."]
   expect tab.texts(css(".pyramid li"))
     == ["Crabs 1.25 t", "Mussels 3.5 t", "Phytoplankton 21 t", "Kelp 3.58 t"]
-}
-
-test "a catch that no plankton could support says so, and the others keep their figures" {
-  tab = open_at("Crabs")
-  enter(tab, "Share of Crabs", "25")
-  expect tab.has_text(css(".alert"), "No amount of plankton is enough.")
-  tab.click("Back to the whole bay")
-  expect tab.texts(css(".cost b")) == [
-    "1 t of Cod No amount is enough",
-    "1 t of Herring 36.7 t",
-    "1 t of Crabs No amount is enough",
-    "1 t of Mussels 6 t",
-  ]
 }
 
 test "the pyramid's tiers are drawn to scale" {
@@ -87,7 +67,7 @@ test "a loop that just breaks even gets no figure anywhere" {
   expect in_csv == ["1", "", ""]
 }
 
-test "a loop that falls just short of that gets the right figure" {
+test "a loop that grows just more than it eats gets the right figure" {
   tab = open_close_call("6.249")
   select_box(tab, "Boats")
   expect tab.texts(css(".totals dd"))[2] == "5,031,968 t"

@@ -88,7 +88,7 @@ test "rounding clears the pins, and Undo brings them back" {
   expect shares(tab, foods) == ["45.2", "43.8", "11"] and pinned(tab) == ["Clams"]
 }
 
-test "the share from outside is rounded too" {
+test "rounding a diet rounds its share from outside" {
   tab = open_estuary_at("Seals")
   enter(tab, "Share of Outside the bay", "68.2")
   tab.click(round)
@@ -99,7 +99,7 @@ test "the share from outside is rounded too" {
   ]
 }
 
-test "only an animal has the button" {
+test "only an animal has the Round button" {
   tab = open_estuary_at("Seals")
   expect tab.is_visible(round)
   select_box(tab, each("Eelgrass", "Detritus", "Netters"))
@@ -158,7 +158,7 @@ test "a diet of 41 foods in a full bay is rounded, though a box there is named O
   }
 }
 
-test "a key rounds, and leaves the focus on the button, where another press does nothing" {
+test "a key on Round rounds, and leaves the focus there, where another press does nothing" {
   tab = open_at("Cod")
   tab.click("Stop eating Cod")
   tab.press_in("Stop eating Crabs", "tab")
@@ -172,7 +172,7 @@ test "a key rounds, and leaves the focus on the button, where another press does
   expect shares(tab, other_foods) == ["26.3", "52.6", "21.1"]
 }
 
-test "the button fits a phone's panel, and takes a tap" {
+test "the Round button fits a phone's panel, and takes a tap" {
   tab = open_on(:small_phone)
   select_box(tab, "Cod")
   tab.tap("Stop eating Cod")
@@ -181,7 +181,7 @@ test "the button fits a phone's panel, and takes a tap" {
   for part in [round, css("aside"), css("html")] { expect not tab.overflows_horizontally(part) }
 }
 
-test "How it works mentions the button" {
+test "How it works mentions the Round button" {
   tab = open_tab("/")
   tab.click("How it works")
   expect tab.has_text(role(:dialog), round)

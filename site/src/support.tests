@@ -122,7 +122,10 @@ fn follow_meals(bay: Bay, rates: [Rates], caught: Size) -> Rounds {
 
 fn agree(found: F64, expected: F64) -> Bool { found.is_near(expected, max(1e-8, expected * 1e-12)) }
 
-test "it agrees with following the meals back one at a time" (rates: [Rates; 8], links: Links) {
+test "what's behind a ton agrees with following the meals back one at a time" (
+  rates: [Rates; 8],
+  links: Links,
+) {
   bay = tangle(rates, links)
   for caught in 0..8 {
     match follow_meals(bay, rates, caught) {
@@ -223,7 +226,10 @@ fn check_exactly(bay: Bay, caught: Size) {
   }
 }
 
-test "every figure is right, whatever the rates" (rates: [(Rate, Rate); 8], links: Links) {
+test "every figure behind a ton is right, whatever the rates" (
+  rates: [(Rate, Rate); 8],
+  links: Links,
+) {
   var bay = tangle([Rates { growth: 1, appetite: 1 }; 8], links)
   for at, (growth, appetite) in rates {
     bay.set_growth(at, growth)

@@ -109,7 +109,7 @@ test "whatever is typed, entered and taken back, the keys in a field do what the
   }
 }
 
-test "the keys go on working after an entry or an undo takes their field away" {
+test "Ctrl+Z and Ctrl+Shift+Z go on working after an entry or an undo takes their field away" {
   tab = open_cod()
   enter(tab, "Share of Krill", "0")
   tab.press("ctrl+z")

@@ -94,7 +94,7 @@ test "rounding never leaves an animal with just its own kind, or food from outsi
   expect round_last([[1, 494, 505]]) == [10, 490, 500]
 }
 
-test "nor with just a food that lives on it in turn" {
+test "rounding never leaves an animal with just a food that lives on it in turn" {
   expect round_last([[0, 0, 1], [3, 997, 0]]) == [10, 990, 0, 0]
 }
 
