@@ -1,5 +1,5 @@
-import test_tabs { open_tab, role }
-import ./helpers { arrows_to, box_figures }
+import test_tabs { css, open_tab, role }
+import ./helpers { add_box, arrows_to, box_figures, open_on }
 
 with test_tabs
 
@@ -22,4 +22,22 @@ test "an animal that's given no food isn't added, and the dialog starts afresh" 
   tab.click("Add")
   tab.click("Fishing fleet")
   expect box_figures(tab, "Fishing fleet") == ["0 t a year"]
+}
+
+test "a bay of 40 boxes has no room for another" {
+  set_time_limit(120s)
+  tab = open_tab("/")
+  for _ in 0..29 { add_box(tab, "Seaweed") }
+  expect tab.value("Name") == "Seaweed 29"
+  add_box(tab, "Fishing fleet")
+  expect tab.count(role(:dialog)) == 0 and tab.count(css(".box")) == 40
+  expect tab.is_visible("A bay has room for 40 boxes. Remove one first.")
+}
+
+test "a double click on an animal in Add doesn't choose its food" {
+  tab = open_on(:laptop)
+  tab.click("Add")
+  tab.double_click("Squid")
+  expect tab.has_text(role(:dialog), "What will the squid eat?")
+  expect tab.count(css(".box")) == 11 and tab.is_disabled("Undo")
 }

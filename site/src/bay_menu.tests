@@ -56,6 +56,16 @@ test "a file that isn't a bay changes nothing" {
   expect tab.has_text(css(".toast"), "It isn't a saved bay") and tab.is_disabled("Undo")
 }
 
+test "a file of 1,000,000 bytes opens, and one of a byte more doesn't" {
+  tab = open_tab("/")
+  file = Example.textbook_chain.file
+  open_file(tab, file + " ".repeat(1_000_001 - file.size))
+  expect tab.is_visible("That file couldn't be opened. It isn't a saved bay.")
+  expect tab.value("Name of the bay") == "Herring Bay"
+  open_file(tab, file + " ".repeat(1_000_000 - file.size))
+  expect tab.value("Name of the bay") == "Textbook chain"
+}
+
 // The page wrote this file, and the CSV below, before it had detritus or outside food.
 const earlier_file: Str = embed "golden/herring_bay.json"
 

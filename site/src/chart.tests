@@ -95,6 +95,16 @@ test "a change leaves a phone's zoom alone, and the example starts zoomed again 
   expect name_pixels(tab) >= 10.0
 }
 
+test "renaming an example leaves a phone's zoom alone, and it starts whole after a reload" {
+  tab = open_on(:phone)
+  before = name_pixels(tab)
+  enter(tab, "Name of the bay", "My bay")
+  wait(1s)
+  expect name_pixels(tab).is_near(before, 0.01) and name_pixels(tab) >= 10.0
+  tab.reload()
+  expect boxes_in_view(tab) == 11 and name_pixels(tab) < 6.0
+}
+
 test "a phone shows the whole of a student's own bay, and a laptop the whole of an example" {
   tab = open_on(:phone)
   tab.click("New")

@@ -1,6 +1,6 @@
 import test_tabs { BrowserTab, css, open_tab, role }
 import ./examples { Example }
-import ./helpers { arrows_to, open_at, open_on, select_box }
+import ./helpers { arrows_to, mouse_move_to, open_at, open_on, point_in, select_box, shares }
 import ./layout { Layout }
 
 with test_tabs
@@ -32,6 +32,29 @@ test "an arrow can be drawn with two clicks, or with the keyboard" {
   tab.press_in("Draw an arrow from Krill", "enter")
   select_box(tab, "Seals")
   expect arrows_to(tab, "Seals") == ["10%", "56.7%", "9%", "24.3%"]
+}
+
+// Presses the middle of Krill's knob, and lets go this many pixels below it.
+fn slip_from_knob(pixels: F64) -> BrowserTab {
+  tab = open_on(:laptop)
+  middle = point_in(tab, "Draw an arrow from Krill")
+  mouse_move_to(tab, middle)
+  tab.pointer_down()
+  mouse_move_to(tab, middle.moved(0.0, pixels))
+  tab.pointer_up()
+  tab
+}
+
+test "a slip of 12 pixels from a knob onto its own box is only a click" {
+  tab = slip_from_knob(12.0)
+  expect tab.is_visible("Who eats or catches Krill? Choose a box.")
+  tab.press("escape")
+  expect tab.count(css(".prompt")) == 0 and arrows_to(tab, "Krill") == ["70%", "30%"]
+}
+
+test "a drag of 25 pixels from a knob onto its own box makes a cannibal" {
+  tab = slip_from_knob(25.0)
+  expect shares(tab, ["Phytoplankton", "Zooplankton", "Krill"]) == ["63", "27", "10"]
 }
 
 test "an arrow is dropped if its food is removed" {

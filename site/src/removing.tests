@@ -1,5 +1,5 @@
 import test_tabs { css }
-import ./helpers { arrows_to, open_at }
+import ./helpers { arrows_to, box_figures, enter, open_at }
 
 with test_tabs
 
@@ -22,4 +22,13 @@ test "removing a group that others need asks first, and can be undone" {
     == ["Kelp", "Mussels", "Crabs", "Cod", "Seals", "Trawlers", "Inshore boats"]
   tab.click("Undo")
   expect tab.count(css(".box")) == 11 and tab.value("Name") == "Phytoplankton"
+}
+
+test "nothing is removed if another tab changes the bay while the question is open" {
+  tab = open_at("Phytoplankton")
+  tab.click("Remove Phytoplankton")
+  enter(open_at("Cod"), "Living weight", "500")
+  tab.click("Remove them")
+  expect tab.count(css(".box")) == 11 and box_figures(tab, "Cod")[1] == "70% used"
+  expect tab.is_disabled("Undo")
 }

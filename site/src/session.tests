@@ -47,3 +47,21 @@ test "a damaged save is reported and set aside" {
   enter(tab, "Name of the bay", "Fresh start")
   expect tab.stored(:local, "bay.unread") == damaged and tab.count(css(".alert")) == 0
 }
+
+test "Undo holds 200 steps" {
+  set_time_limit(120s)
+  tab = open_at("Seals")
+  for weight in 101..=301 { enter(tab, "Living weight", "{weight}") }
+  for _ in 0..200 { tab.press("ctrl+z") }
+  expect tab.value("Living weight") == "101" and tab.is_disabled("Undo")
+}
+
+test "names may differ only in case, and a reload loses a figure that wasn't entered" {
+  tab = open_at("Cod")
+  enter(tab, "Name", "herring")
+  tab.type("Living weight", "500")
+  tab.reload()
+  expect tab.is_visible("Select Herring") and tab.is_visible("Select herring")
+  select_box(tab, "herring")
+  expect tab.value("Living weight") == "250"
+}
