@@ -2,7 +2,10 @@
 import test_tabs { BrowserTab, css, open_tab, role, wait }
 import ./examples { Example }
 import ./geometry { Point }
-import ./helpers { Pointer, Standing, cod_shares, enter, mouse_move_to, open_on, point_in, press_with, select_box, standing, stop_morsels }
+import ./helpers {
+  Pointer, Standing, cod_shares, enter, finger_down_at, finger_move_to, mouse_move_to, open_on,
+  point_in, press_with, select_box, standing, stop_morsels,
+}
 
 with test_tabs
 
@@ -52,6 +55,18 @@ test "both halves of a double click on Undo count, though the first opens a pane
   tab.press("escape")
   tab.double_click("Undo")
   expect tab.value("Living weight") == "250" and tab.is_disabled("Undo")
+}
+
+test "the second tap of a double tap on the chart can still drag the chart" {
+  tab = open_on(:phone)
+  spot = point_in(tab, css("[aria-label^='Krill to Cod']"))
+  left = tab.bounding_box(css("#extent")).x
+  press_with(tab, :finger, :spot(spot))
+  finger_down_at(tab, spot)
+  finger_move_to(tab, spot.moved(40.0, 0.0))
+  tab.finger_up()
+  expect (tab.bounding_box(css("#extent")).x - left).round() == 40.0
+  expect tab.value("Name") == "Cod" and tab.is_disabled("Undo")
 }
 
 data Outcome { standing: Standing, chart_width: F64, focused_fields: Int }

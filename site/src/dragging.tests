@@ -124,6 +124,23 @@ test "the keys take any box as far as a drag would, past any that are in its way
   }
 }
 
+test "a mouse that ends an entry drags a box as it would after Enter, though the chart is rescaled" {
+  places = ["entered", "typed"].map(how => {
+    tab = open_on(:laptop, browser: how)
+    select_box(tab, "Cod")
+    tab.type("Share of Cod", "90")
+    if how == "entered" { tab.press("enter") }
+    held = point_in(tab, "Select Krill")
+    mouse_move_to(tab, held)
+    tab.pointer_down()
+    mouse_move_to(tab, held.moved(100.0, 0.0))
+    tab.pointer_up()
+    across(tab, "Krill")
+  })
+
+  expect places[0] > 470 and places[1] == places[0]
+}
+
 test "Escape puts a box back, and letting go then does nothing" {
   tab = open_tab("/")
   before = tab.bounding_box("Select Seals").x

@@ -1,6 +1,9 @@
 import test_tabs { BrowserTab, css, role }
 import ./examples { Example }
-import ./helpers { Pointer, arrows_to, box_figures, enter, open_at, open_bay, panel_controls, pinned, press_with, select_box, stop_morsels, use_chromium }
+import ./helpers {
+  Pointer, arrows_to, box_figures, enter, open_at, open_bay, panel_controls, pinned, press_with,
+  select_box, stop_morsels, use_chromium,
+}
 
 with test_tabs
 

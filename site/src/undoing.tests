@@ -2,7 +2,10 @@
 // undo of their own.
 import random
 import test_tabs { BrowserTab, css, role }
-import ./helpers { arrows_to, box_figures, cod_shares, enter, open_on, panel_fields, pinned, select_box, standing, stop_morsels }
+import ./helpers {
+  arrows_to, box_figures, cod_shares, enter, open_on, panel_fields, pinned, select_box, standing,
+  stop_morsels,
+}
 
 with test_tabs
 
@@ -118,4 +121,14 @@ test "Ctrl+Z and Ctrl+Shift+Z go on working after an entry or an undo takes thei
   expect tab.value("Name") == "Cod" and tab.value("Living weight") == "250"
   tab.press("ctrl+shift+z")
   expect tab.value("Name") == "Seals" and box_figures(tab, "Cod")[1] == "103% used"
+}
+
+test "a field keeps the focus when Ctrl+Z puts a plant in an animal's place" {
+  tab = open_on(:desktop)
+  select_box(tab, "Kelp")
+  tab.click("Remove Kelp")
+  select_box(tab, "Zooplankton")
+  field = each("Name", "Living weight")
+  tab.press_in(field, "ctrl+z")
+  expect tab.value("Name") == "Kelp" and tab.is_focused(field)
 }
