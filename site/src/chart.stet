@@ -1,15 +1,14 @@
 // The food web, drawn as a slice through the sea.
-import browser
 import page
 import viewport
-import extra/zoomable { Zoom, Zoomable }
+import extra/zoomable { Zoom }
 import ./arrows { Arrow, place_labels, route }
 import ./boxes { NodeBox, knob_x, takes }
 import ./dragging
 import ./examples { Example }
 import ./labels { Patch }
 import ./layout { box_height, surface }
-import ./pinching
+import ./presses { ChartFrame }
 import ./session
 
 // The sea runs on this far past the chart's edges, to fill a frame of any shape.
@@ -40,20 +39,8 @@ pub view Chart() {
     @zoom = if @phone_opening is not none and is_example() { readable_zoom() } else { Zoom.new() }
   }
 
-  fn listen_for_pinches() {
-    window.on_pointerdown(event => pinching.press(event), capture: true)
-    window.on_pointermove(event => pinching.move(event, edit @zoom), capture: true)
-    window.on_pointerup(event => pinching.lift(event), capture: true)
-    window.on_pointercancel(event => pinching.lift(event), capture: true)
-  }
-
-  <div class="chart" on.mount={listen_for_pinches()}>
-    <Zoomable
-      label="Chart of the food web"
-      fills={true}
-      most={pinching.most_zoom}
-      zoom={edit @zoom}
-    >
+  <div class="chart">
+    <ChartFrame zoom={edit @zoom}>
       <svg
         id="web"
         viewBox="0 0 {session.chart.width + label_room} {session.chart.height}"
@@ -71,7 +58,7 @@ pub view Chart() {
         for node in session.bay.nodes() key node { <NodeBox node={node}/> }
         <Thread/>
       </svg>
-    </Zoomable>
+    </ChartFrame>
     if dragging.source is some(food) {
       group = session.bay.groups[food]
       <p class="prompt" role="status">"Who {takes(group)} {group.name}? Choose a box."</p>

@@ -1,14 +1,12 @@
 // Small controls that several panels share.
 import browser
 import icons { Icon }
-import page
 import unicode
 import widgets/menus { Menu, MenuItem }
 import widgets/shortcuts
 import widgets/toasts
 import ./figures { exact, has_stray_comma, read_exact }
 import ./groups { Amount, Name, Node, least_amount }
-import ./presses
 import ./session
 
 // A phone's keypad has only its own language's decimal mark. Unless that's a point, fields ask for
@@ -157,68 +155,6 @@ pub view NameField(label: Str, name: Text, on.enter: Name) {
   }
 
   <Field class="title" label={label} text={name} on.enter={enter(unicode.trim(value))}/>
-}
-
-// What a finger is doing on a slider. One that's `braking` has landed to stop the page gliding,
-// which the browser shows by not letting its touch be cancelled.
-type Finger = away | landed | braking | moved
-
-// `on.slide` should call `session.try_out`. A drag or a tap is kept as one step of Undo.
-pub view Slider(
-  label: Str,
-  position: Int,
-  least: Int,
-  most: Int,
-  disabled: Bool = false,
-  on.slide: Int,
-  ...input,
-) {
-  var id = page.uuid()
-  var finger = Finger.away
-
-  // The browser moves the thumb as soon as a finger lands, though it may have come to scroll. So
-  // that position waits here until the finger lifts, or slides to another.
-  var landing: Int? = none
-
-  fn land(touch: Event?) {
-    @finger = if touch?.cancelable == false { :braking } else { :landed }
-  }
-
-  fn slide(to: Int) {
-    @landing = if @finger == :landed { to } else { none }
-    if @finger == :away or (@finger == :moved and not presses.is_stray) { on.slide(to) }
-  }
-
-  fn lift() {
-    if @landing.take() is some(tapped) and not presses.is_stray { on.slide(tapped) }
-    @finger = :away
-    session.keep_trial()
-  }
-
-  // A finger that drags doesn't move the focus, so the press does, to end any entry in a field.
-  // If that disables the slider, the browser would go on to tap whatever is now under the finger.
-  <input
-    id="slider-{@id}"
-    type="range"
-    aria-label={label}
-    disabled={disabled}
-    min={least}
-    max={most}
-    value={position.clamp(least, most)}
-    on.pointerdown={Window.focus("slider-{@id}")}
-    on.touchstart={land(browser.event_of(event.handle))}
-    on.touchmove={@finger = :moved}
-    on.touchend={
-      if disabled { event.prevent_default() }
-      lift()
-    }
-    on.touchcancel={lift()}
-    on.input={slide(value)}
-    on.change={session.keep_trial()}
-    on.pointerup={session.keep_trial()}
-    on.blur={session.keep_trial()}
-    ...
-  />
 }
 
 // Offers each food that `taker` could take, and doesn't yet.

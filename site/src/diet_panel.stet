@@ -1,10 +1,11 @@
 // An eater's diet, and the working that leads from it to the eater's level.
 import icons
-import ./controls { AmountField, JoinMenu, PanelButton, PanelIconButton, Slider }
+import ./controls { AmountField, JoinMenu, PanelButton, PanelIconButton }
 import ./diet { Diet, figure_of, whole }
 import ./figures
 import ./groups { Amount }
 import ./session
+import ./slider { Slider }
 
 pub view DietPanel(eater: Size, diet: Diet) {
   <section aria-label="Diet">

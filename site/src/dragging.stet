@@ -1,4 +1,4 @@
-// What the pointer is doing on the chart: sliding a box sideways, or drawing an arrow from a food.
+// What a plain press does on the chart: slide a box sideways, or draw an arrow from a food.
 import browser
 import page
 import ./geometry { Point }
@@ -53,7 +53,7 @@ pub fn press_box(node: Node, event: PointerEvent) {
 
 pub fn press_knob(food: Size, event: PointerEvent) {
   take_press(event)
-  if event.button == 0 { begin(:drawing(food, on_screen(event), none)) }
+  if event.button == 0 { begin(:drawing(food, window_point(event), none)) }
 }
 
 pub fn choose_taker(food: Size) { begin(:choosing(food)) }
@@ -80,7 +80,7 @@ pub fn move(event: PointerEvent) {
   match copy @gesture {
     some(:sliding(slide)) => slide_to(slide, event.client_x)
     some(:drawing(food, pressed, tip)) => if tip is not none
-        or pressed.distance(on_screen(event)) > knob_slack {
+        or pressed.distance(window_point(event)) > knob_slack {
       @begun = Gesture.drawing(food, pressed, tip_at(event))
     }
     else => {}
@@ -93,7 +93,7 @@ pub fn release(event: PointerEvent) {
       @begun = none
       session.keep_trial()
     }
-    some(:drawing(_, _, _)) if not is_on_chart(on_screen(event)) => cancel()
+    some(:drawing(_, _, _)) if not would_press_chart(window_point(event)) => cancel()
     some(:drawing(food, _, none)) => choose_taker(food)
 
     // The chart may have been zoomed since the pointer last moved.
@@ -147,7 +147,7 @@ fn slide_to(slide: Slide, pointer_x: F64) {
 }
 
 fn tip_at(event: PointerEvent) -> Tip? {
-  (at, scale, pointer) = (try on_chart(event), try chart_scale(), on_screen(event))
+  (at, scale, pointer) = (try chart_point(event), try chart_scale(), window_point(event))
 
   // A near miss counts, if the part of the box that it missed is in view too.
   taker = session.bay.nodes().first_where(node => {
@@ -162,23 +162,23 @@ fn tip_at(event: PointerEvent) -> Tip? {
 }
 
 // Whether a press at this point of the window would reach the chart.
-fn is_on_chart(point: Point) -> Bool {
+fn would_press_chart(point: Point) -> Bool {
   document.element_from_point(point.x, point.y)?.closest("#web") is not none
 }
 
 // The prompt lets presses through, but hides what's under it.
 fn is_in_view(point: Point) -> Bool {
   pixel = page.Rect { x: point.x, y: point.y, width: 1.0, height: 1.0 }
-  is_on_chart(point) and not (page.rect(".prompt") is some(prompt) and prompt.overlaps(pixel))
+  would_press_chart(point) and not (page.rect(".prompt") is some(prompt) and prompt.overlaps(pixel))
 }
 
-fn on_screen(event: PointerEvent) -> Point { Point { x: event.client_x, y: event.client_y } }
+fn window_point(event: PointerEvent) -> Point { Point { x: event.client_x, y: event.client_y } }
 
 // The chart is fitted to its frame and may be zoomed, so these measure a rectangle that's drawn on
 // it.
 fn chart_scale() -> F64? { F64(session.chart.width) / (try page.rect("#extent")).width }
 
-fn on_chart(event: PointerEvent) -> Point? {
+fn chart_point(event: PointerEvent) -> Point? {
   (extent, scale) = (try page.rect("#extent"), try chart_scale())
   Point { x: (event.client_x - extent.x) * scale, y: (event.client_y - extent.y) * scale }
 }

@@ -1,10 +1,11 @@
 // What a fleet catches, and what that costs the bay.
 import icons
 import ./budget { tons }
-import ./controls { AmountField, JoinMenu, PanelIconButton, Slider }
+import ./controls { AmountField, JoinMenu, PanelIconButton }
 import ./figures { exact, rounded }
 import ./groups { Amount, Catch, most_tons, to_float }
 import ./session
+import ./slider { Slider }
 import ./support { Source, behind_catch, mean_level }
 
 pub view FleetPanel(at: Size) {

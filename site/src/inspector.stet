@@ -14,16 +14,7 @@ import ./session
 import ./supply_panel { SupplyPanel }
 
 pub view Inspector() {
-  // A slider takes a touch that can't be cancelled for one that stops the page gliding. Without a
-  // handler here, a tap that lands just beside it couldn't be cancelled either.
-  <aside
-    class="inspector"
-    id="inspector"
-    aria-label="Details"
-    tabindex="-1"
-    key={session.selected}
-    on.touchstart={}
-  >
+  <aside class="inspector" id="inspector" aria-label="Details" tabindex="-1" key={session.selected}>
     match session.selected {
       some(:group(at)) => <GroupPanel at={at}/>
       some(:fleet(at)) => {
