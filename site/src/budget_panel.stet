@@ -1,6 +1,6 @@
 // Where one group's production goes, and what would stop it from being overdrawn.
 import ./budget { Budget, catch_allowed, eaten, tons, weight_needed }
-import ./controls { PanelButton }
+import ./entering { PanelButton }
 import ./figures { exact, rounded }
 import ./groups { Node }
 import ./session

@@ -1,11 +1,13 @@
 // An eater's diet, and the working that leads from it to the eater's level.
 import icons
-import ./controls { AmountField, JoinMenu, PanelButton, PanelIconButton }
+import ./controls { JoinMenu, PanelIconButton }
 import ./diet { Diet, figure_of, whole }
+import ./entering { PanelButton }
 import ./figures
 import ./groups { Amount }
 import ./session
 import ./slider { Slider }
+import ./text_fields { AmountField }
 
 pub view DietPanel(eater: Size, diet: Diet) {
   <section aria-label="Diet">

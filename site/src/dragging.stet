@@ -1,6 +1,7 @@
 // What a plain press does on the chart: slide a box sideways, or draw an arrow from a food.
 import browser
 import page
+import ./entering
 import ./geometry { Point }
 import ./groups { Node }
 import ./session
@@ -121,10 +122,10 @@ pub fn back_out() {
   if @gesture is none { session.select(none) } else { cancel() }
 }
 
-// A finger that drags doesn't move the focus, so what's typed in a field would never be entered.
+// Keeps the press from panning the chart. A mouse has already entered what was typed.
 fn take_press(event: PointerEvent) {
   event.stop_propagation()
-  if event.touch or event.pen { Window.focus("web") }
+  if event.touch or event.pen { entering.enter_now("web") }
 }
 
 fn begin(gesture: Gesture) {

@@ -1,12 +1,13 @@
 // What a fleet catches, and what that costs the bay.
 import icons
 import ./budget { tons }
-import ./controls { AmountField, JoinMenu, PanelIconButton }
+import ./controls { JoinMenu, PanelIconButton }
 import ./figures { exact, rounded }
 import ./groups { Amount, Catch, most_tons, to_float }
 import ./session
 import ./slider { Slider }
 import ./support { Source, behind_catch, mean_level }
+import ./text_fields { AmountField }
 
 pub view FleetPanel(at: Size) {
   fleet = session.bay.fleets[at]

@@ -14,7 +14,7 @@ aside {
 
 header { display: flex; align-items: center; gap: 6px; }
 .figures { display: grid; grid-template-columns: repeat(3, minmax(0, 1fr)); gap: 8px; }
-.figures label { margin: 0; gap: 3px; }
+.figures :global(label) { margin: 0; gap: 3px; }
 
 /* This keeps its room while it's unseen. Otherwise the diet would jump as a rate is entered. */
 .caution { margin-block: -10px -8px; font-weight: 600; }

@@ -1,17 +1,19 @@
 // The panel beside the chart, which is about the selected box, or else the whole bay.
 import icons { Icon }
 import ./budget_panel { BudgetPanel }
-import ./controls { AmountField, NameField, PanelButton, PanelIconButton }
+import ./controls { PanelIconButton }
 import ./diet { Percent }
 import ./diet_panel { DietPanel }
+import ./entering { PanelButton, PanelLabel }
 import ./fleet_panel { FleetPanel }
-import ./groups { Amount, Kind, Node, least_amount, most_rate, most_tons }
+import ./groups { Amount, Kind, Node, most_rate, most_tons }
 import ./overview { Overview }
 import ./pictures { Picture }
 import ./pyramid { PyramidPanel }
 import ./removing
 import ./session
 import ./supply_panel { SupplyPanel }
+import ./text_fields { AmountField, NameField }
 
 pub view Inspector() {
   <aside class="inspector" id="inspector" aria-label="Details" tabindex="-1" key={session.selected}>
@@ -74,78 +76,46 @@ view Figures(at: Size) {
   group = session.bay.groups[at]
 
   <div class="figures">
-    <Figure
-      label="Living weight"
-      hint="tons"
-      amount={group.weight}
-      most={most_tons}
-      on.enter={session.change(work => work.bay.set_weight(at, value))}
-    />
-    <Figure
-      label="Growth rate"
-      hint="× weight a year"
-      amount={group.growth}
-      most={most_rate}
-      on.enter={session.change(work => work.bay.set_growth(at, value))}
-    />
-    if not group.kind.is_plant() {
-      <Figure
-        label="Appetite"
-        hint="× weight a year"
-        amount={group.appetite}
-        most={most_rate}
-        on.enter={session.change(work => work.bay.set_appetite(at, value))}
+    <PanelLabel label="Living weight" hint="tons">
+      <AmountField
+        label="Living weight"
+        amount={group.weight}
+        most={most_tons}
+        on.enter={session.change(work => work.bay.set_weight(at, value))}
       />
-      if session.bay.has_detritus() {
-        <Figure
-          label="Undigested"
-          hint="% of what it eats"
-          amount={Amount.units(group.undigested.units * 100)}
-          least={0}
-          most={100}
-          unit={0.1}
-          is_percent={true}
-          on.enter={session.change(
-            work => work.bay.set_undigested(at, Percent.units(value.units / 100))
-          )}
+    </PanelLabel>
+    <PanelLabel label="Growth rate" hint="× weight a year">
+      <AmountField
+        label="Growth rate"
+        amount={group.growth}
+        most={most_rate}
+        on.enter={session.change(work => work.bay.set_growth(at, value))}
+      />
+    </PanelLabel>
+    if not group.kind.is_plant() {
+      <PanelLabel label="Appetite" hint="× weight a year">
+        <AmountField
+          label="Appetite"
+          amount={group.appetite}
+          most={most_rate}
+          on.enter={session.change(work => work.bay.set_appetite(at, value))}
         />
+      </PanelLabel>
+      if session.bay.has_detritus() {
+        <PanelLabel label="Undigested" hint="% of what it eats">
+          <AmountField
+            label="Undigested"
+            amount={Amount.units(group.undigested.units * 100)}
+            least={0}
+            most={100}
+            unit={0.1}
+            is_percent={true}
+            on.enter={session.change(
+              work => work.bay.set_undigested(at, Percent.units(value.units / 100))
+            )}
+          />
+        </PanelLabel>
       }
     }
   </div>
-}
-
-view Figure(
-  label: Str,
-  hint: Str,
-  amount: Amount,
-  least: Amount = least_amount,
-  most: Amount,
-  unit: Amount = least_amount,
-  is_percent: Bool = false,
-  on.enter: Amount,
-) {
-  var has_focus = false
-
-  // As with a PanelButton, a press on the words leaves another field's entry until it's a click.
-  fn press_words(event: PointerEvent) {
-    if event.target_is_self and not @has_focus { event.prevent_default() }
-  }
-
-  <label
-    on.mousedown={press_words(event)}
-    on.focusin={@has_focus = true}
-    on.focusout={@has_focus = false}
-  >
-    {label}
-    <AmountField
-      label={label}
-      amount={amount}
-      least={least}
-      most={most}
-      unit={unit}
-      is_percent={is_percent}
-      on.enter={on.enter(value)}
-    />
-    <small on.mousedown={press_words(event)}>{hint}</small>
-  </label>
 }

@@ -1,10 +1,11 @@
 // What the inspector says about the whole bay, while no box is selected.
 import ./budget { Budget, tons }
 import ./budget_panel { BudgetBar }
-import ./controls { NameField, PanelButton }
+import ./entering { PanelButton }
 import ./figures { most_printed, rounded, tons_of_each }
 import ./pictures { Picture }
 import ./session
+import ./text_fields { NameField }
 
 const most_dots = 260.0
 

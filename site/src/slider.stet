@@ -2,6 +2,7 @@
 // presses.stet finds the press to be a plain one.
 import browser
 import page
+import ./entering
 import ./presses
 import ./session
 
@@ -49,8 +50,8 @@ pub view Slider(
     session.keep_trial()
   }
 
-  // A finger that drags doesn't move the focus, so the press does, to end any entry in a field.
-  // If that disables the slider, the browser would go on to tap whatever is now under the finger.
+  // If the entry that a finger ends disables the slider, the browser would go on to tap whatever is
+  // now under the finger. So `on.touchend` prevents that.
   <input
     id="slider-{@id}"
     type="range"
@@ -60,7 +61,7 @@ pub view Slider(
     max={most}
     value={position.clamp(least, most)}
     on.mount={listen_round(element)}
-    on.pointerdown={Window.focus("slider-{@id}")}
+    on.pointerdown={entering.enter_now("slider-{@id}")}
     on.touchstart={land(browser.event_of(event.handle))}
     on.touchmove={@finger = :moved}
     on.touchend={
