@@ -2,10 +2,7 @@ import random
 import test_tabs { BrowserTab, css, role }
 import ./diet { Pin }
 import ./examples { Example }
-import ./helpers {
-  add_food, arrows_to, box_figures, cod_foods, cod_shares, enter, open_at, pinned, select_box,
-  shares, use_chromium,
-}
+import ./helpers { add_food, arrows_to, box_figures, cod_foods, cod_shares, enter, open_at, pinned, select_box, shares, use_chromium }
 import ./work { Work }
 
 with test_tabs
