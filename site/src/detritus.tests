@@ -1,7 +1,9 @@
 // Detritus, as the page shows it.
 import test_tabs { BrowserTab, css, open_tab, role }
 import ./bay { Bay }
-import ./helpers { add_box, add_food, box_figures, download_csv, enter, open_at, open_bay, select_box }
+import ./helpers {
+  add_box, add_food, box_figures, download_csv, enter, open_at, open_bay, select_box,
+}
 
 with test_tabs
 

@@ -6,7 +6,8 @@ pub const whole = 1000
 
 pub type Share = Int where 0 <= it <= whole
 
-// A share as a person writes it. Its units are a Share.
+// A share as a person writes it, in a field or a file. Its units are a Share, so `percent.units`
+// and `Percent.units(share)` convert between the two.
 pub type Percent = Decimal(1) where 0 <= it <= 100, "Enter from 0 to 100%."
 
 // There's a share for every group in the bay, in the bay's order, and then a last one for the food

@@ -1,13 +1,15 @@
 // An eater's diet, and the working that leads from it to the eater's level.
 import icons
 import ./controls { JoinMenu, PanelIconButton }
-import ./diet { Diet, figure_of, whole }
+import ./diet { Diet, Percent, figure_of, whole }
 import ./entering { PanelButton }
 import ./figures
-import ./groups { Amount }
 import ./session
 import ./slider { Slider }
-import ./text_fields { AmountField }
+import ./text_fields { PercentField }
+
+// A slider stops at whole percents.
+const slider_step = whole / 100
 
 pub view DietPanel(eater: Size, diet: Diet) {
   <section aria-label="Diet">
@@ -60,22 +62,21 @@ view Portion(eater: Size, food: Size, share: Int) {
       {name}
       <Slider
         label="Slide the share of {name}"
-        position={(share + 5) / 10}
+        position={(share + slider_step / 2) / slider_step}
         least={1}
         most={99}
         disabled={share == whole}
-        on.slide={session.try_out(:portion(food), work => work.set_share(eater, food, value * 10))}
+        on.slide={session.try_out(
+          :portion(food),
+          work => work.set_share(eater, food, value * slider_step),
+        )}
       />
     </span>
     <span class="input">
-      <AmountField
+      <PercentField
         label="Share of {name}"
-        amount={Amount.units(share * 100)}
-        least={0}
-        most={100}
-        unit={0.1}
-        is_percent={true}
-        on.enter={session.change(work => work.set_share(eater, food, value.units / 100))}
+        percent={Percent.units(share)}
+        on.enter={session.change(work => work.set_share(eater, food, value.units))}
       />
       <span>"%"</span>
       if pinned_at is some(figure) and figure != share {

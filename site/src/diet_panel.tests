@@ -2,7 +2,10 @@ import random
 import test_tabs { BrowserTab, css, role }
 import ./diet { Pin }
 import ./examples { Example }
-import ./helpers { add_food, arrows_to, box_figures, cod_foods, cod_shares, enter, open_at, pinned, select_box, shares, use_chromium }
+import ./helpers {
+  add_food, arrows_to, box_figures, cod_foods, cod_shares, enter, open_at, pinned, select_box,
+  shares, use_chromium,
+}
 import ./work { Work }
 
 with test_tabs
@@ -245,7 +248,7 @@ test "a click on a pin straight after typing outside its row pins the share that
 }
 
 // The rest of this file draws things to do to the Cod's diet. Shares are in tenths of a percent.
-type Percent = Decimal(1)
+type Written = Decimal(1)
 type Food = Int where 0 <= it < 4
 type Tenths = Int where 1 <= it <= 1000
 type Figure = shown | other(Tenths)
@@ -262,7 +265,7 @@ type Steps = List<Step> where it.size <= 8
 
 fn cod_diet(tab: BrowserTab) -> List<Int> {
   tab.texts(css(".working span"))
-    .map(term => (Percent.read(term.cut('%').0) else panic("it's a share")).units)
+    .map(term => (Written.read(term.cut('%').0) else panic("it's a share")).units)
 }
 
 fn type_in(tab: BrowserTab, food: Food, text: Str, ending: Ending) {
@@ -303,7 +306,7 @@ fn take_steps(tab: BrowserTab, steps: [Step]) {
     match step {
       :type_share(entry) => {
         share = if entry.figure is :other(tenths) { tenths } else { before[entry.food] }
-        type_in(tab, entry.food, Percent.units(share).text(), entry.ending)
+        type_in(tab, entry.food, Written.units(share).text(), entry.ending)
         pins = check_entry(before, cod_diet(tab), pins, entry.food, share)
       }
       :type_nonsense(food, ending) => type_in(tab, food, "lots", ending)
@@ -357,7 +360,7 @@ test "entries are pinned, and a whole diet in any order is kept" (
       :other(tenths) => 1 + (tenths - 1) % most
     }
 
-    type_in(tab, food, Percent.units(entered[food]).text(), book[food].ending)
+    type_in(tab, food, Written.units(entered[food]).text(), book[food].ending)
   }
 
   expect cod_diet(tab) == entered

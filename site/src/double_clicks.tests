@@ -2,7 +2,10 @@
 import test_tabs { BrowserTab, css, open_tab, role, wait }
 import ./examples { Example }
 import ./geometry { Point }
-import ./helpers { Pointer, Standing, cod_shares, enter, finger_down_at, finger_move_to, mouse_move_to, open_on, point_in, press_with, select_box, standing, stop_morsels }
+import ./helpers {
+  Pointer, Standing, cod_shares, enter, finger_down_at, finger_move_to, mouse_move_to, open_on,
+  point_in, press_with, select_box, standing, stop_morsels,
+}
 
 with test_tabs
 

@@ -13,6 +13,10 @@ const nudge = 1.000_000_000_000_001
 pub const most_printed = 1.001e300
 const least_printed = 1e-300
 
+// The largest Percent and the step between two, as figures that are typed.
+pub const most_percent: Amount = 100
+pub const percent_step: Amount = 0.1
+
 // Writes a worked-out figure to three significant digits, or to the nearest whole if that's finer.
 pub fn rounded(number: F64) -> Text {
   if number < 0.0 { return "−{rounded(-number)}" }
@@ -44,6 +48,16 @@ pub fn read_exact(typed: Str) -> Amount? {
   Amount.read("{whole}.{fraction else "0"}")
 }
 
+// Writes a percent with no sign.
+pub fn exact_percent(percent: Percent) -> Text { tidy(percent.text()) }
+
+// A percent may end with one percent sign.
+pub fn read_percent(typed: Str) -> Percent? {
+  figure = try read_exact(unicode.trim(typed).strip_suffix("%") else typed)
+  if figure > most_percent or figure.units % percent_step.units != 0 { return none }
+  Percent.units(figure.units / percent_step.units)
+}
+
 // Whether a figure has a comma that doesn't mark thousands, whatever else may be wrong with it.
 pub fn has_stray_comma(typed: Str) -> Bool {
   kept = typed.bytes.filter(byte => byte.is_digit() or byte is ',' | '.')
@@ -58,7 +72,7 @@ pub fn level(number: F64) -> Text {
   if number < 1000.0 { (number * nudge).to_fixed(2) } else { rounded(number) }
 }
 
-pub fn share(tenths: Int) -> Text { "{tidy(Percent.units(tenths).text())}%" }
+pub fn share(tenths: Int) -> Text { "{exact_percent(Percent.units(tenths))}%" }
 
 // Writes the part of production that's taken. Only a budget that balances exactly reads "100%".
 pub fn used(budget: Budget) -> Text {
@@ -104,4 +118,6 @@ expect [0, 1].map(predation => used(Budget { production: 0, predation, caught: 0
 expect read_exact(" 12,000.25 ") == 12_000.25 and read_exact(".5") == 0.5
 expect read_exact("250\u{a0}") == 250
 expect read_exact(each("", ".", "0,800", "1,5", "-1", "1e3", "0.0001", "lots")) is none
+expect read_percent(" 12.500 % ") == 12.5 and read_percent("0") == 0 and read_percent("100") == 100
+expect read_percent(each("%", "12.05", "100.1", "-1", "5%%")) is none
 expect [2.0, 3.045, 1001.0].map(level) == ["2.00", "3.05", "1,001"] and rounded(1.005) == "1.01"

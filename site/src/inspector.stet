@@ -2,18 +2,17 @@
 import icons { Icon }
 import ./budget_panel { BudgetPanel }
 import ./controls { PanelIconButton }
-import ./diet { Percent }
 import ./diet_panel { DietPanel }
 import ./entering { PanelButton, PanelLabel }
 import ./fleet_panel { FleetPanel }
-import ./groups { Amount, Kind, Node, most_rate, most_tons }
+import ./groups { Kind, Node, most_rate, most_tons }
 import ./overview { Overview }
 import ./pictures { Picture }
 import ./pyramid { PyramidPanel }
 import ./removing
 import ./session
 import ./supply_panel { SupplyPanel }
-import ./text_fields { AmountField, NameField }
+import ./text_fields { AmountField, NameField, PercentField }
 
 pub view Inspector() {
   <aside class="inspector" id="inspector" aria-label="Details" tabindex="-1" key={session.selected}>
@@ -103,16 +102,10 @@ view Figures(at: Size) {
       </PanelLabel>
       if session.bay.has_detritus() {
         <PanelLabel label="Undigested" hint="% of what it eats">
-          <AmountField
+          <PercentField
             label="Undigested"
-            amount={Amount.units(group.undigested.units * 100)}
-            least={0}
-            most={100}
-            unit={0.1}
-            is_percent={true}
-            on.enter={session.change(
-              work => work.bay.set_undigested(at, Percent.units(value.units / 100))
-            )}
+            percent={group.undigested}
+            on.enter={session.change(work => work.bay.set_undigested(at, value))}
           />
         </PanelLabel>
       }

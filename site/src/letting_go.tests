@@ -1,7 +1,9 @@
 // A dragged arrow joins only a box that can be seen where it's let go.
 import test_tabs { BoundingBox, BrowserTab, css, open_tab, wait }
 import ./geometry { Point }
-import ./helpers { arrows_to, finger_down_at, finger_move_to, mouse_move_to, open_on, point_in, stop_morsels }
+import ./helpers {
+  arrows_to, finger_down_at, finger_move_to, mouse_move_to, open_on, point_in, stop_morsels,
+}
 
 with test_tabs
 

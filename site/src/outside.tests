@@ -1,6 +1,8 @@
 // Food from outside the bay, as the page shows it.
 import test_tabs { BrowserTab, css, role }
-import ./helpers { add_food, arrows_to, box_figures, download_csv, enter, open_at, select_box, working }
+import ./helpers {
+  add_food, arrows_to, box_figures, download_csv, enter, open_at, select_box, working,
+}
 
 with test_tabs
 

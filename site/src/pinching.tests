@@ -1,7 +1,9 @@
 // A second finger on the chart cancels what the first began, and the two only zoom.
 import test_tabs { BrowserTab, css }
 import ./geometry { Point }
-import ./helpers { arrows_to, finger_down_at, finger_move_to, open_on, point_in, select_box, standing, stop_morsels }
+import ./helpers {
+  arrows_to, finger_down_at, finger_move_to, open_on, point_in, select_box, standing, stop_morsels,
+}
 
 with test_tabs
 

@@ -2,7 +2,10 @@
 import test_tabs { BrowserTab, css, open_tab, role }
 import ./bay { Bay }
 import ./examples { Example }
-import ./helpers { arrows_to, box_figures, download_csv, enter, hand_in, open_at, open_bay, open_on, pinned, select_box, shares, working }
+import ./helpers {
+  arrows_to, box_figures, download_csv, enter, hand_in, open_at, open_bay, open_on, pinned,
+  select_box, shares, working,
+}
 import ./saved
 
 with test_tabs

@@ -1,7 +1,10 @@
 // A touch that scrolls the page changes nothing, wherever it starts.
 import test_tabs { BrowserTab, css }
 import ./geometry { Point }
-import ./helpers { cod_shares, enter, finger_down_at, finger_move_to, open_on, panel_controls, pinned, point_in, select_box, standing, stop_morsels }
+import ./helpers {
+  cod_shares, enter, finger_down_at, finger_move_to, open_on, panel_controls, pinned, point_in,
+  select_box, standing, stop_morsels,
+}
 
 with test_tabs
 

@@ -3,7 +3,10 @@ import browser
 import unicode
 import widgets/shortcuts
 import widgets/toasts
-import ./figures { exact, has_stray_comma, read_exact }
+import ./diet { Percent }
+import ./figures {
+  exact, exact_percent, has_stray_comma, most_percent, percent_step, read_exact, read_percent,
+}
 import ./groups { Amount, Name, least_amount }
 import ./session
 
@@ -73,39 +76,55 @@ view Field(label: Str, text: Text, on.enter: Text, ...input) {
   />
 }
 
-// A field for an exact figure. An entry that's out of range is turned down, and never rounded.
 pub view AmountField(
   label: Str,
   amount: Amount,
   least: Amount = least_amount,
   most: Amount,
-  unit: Amount = least_amount,
-  is_percent: Bool = false,
   on.enter: Amount,
 ) {
   fn enter(typed: Str) {
-    figure = if is_percent { unicode.trim(typed).strip_suffix("%") else typed } else { typed }
-    if read_exact(figure) is some(entered)
-        and least <= entered <= most
-        and entered.units % unit.units == 0 {
+    if read_exact(typed) is some(entered) and least <= entered <= most {
       on.enter(entered)
-    } else if has_stray_comma(figure) {
-      toasts.show("Use a point for decimals, as in 0.8.", kind: :warning)
     } else {
-      toasts.show(
-        "{label} has to be from {exact(least)} to {exact(most)}, in steps of {exact(unit)}.",
-        kind: :warning,
-      )
+      refuse(label, typed, least, most, least_amount)
     }
   }
 
+  <FigureField label={label} text={exact(amount)} on.enter={enter(value)}/>
+}
+
+pub view PercentField(label: Str, percent: Percent, on.enter: Percent) {
+  fn enter(typed: Str) {
+    if read_percent(typed) is some(entered) {
+      on.enter(entered)
+    } else {
+      refuse(label, typed, 0, most_percent, percent_step)
+    }
+  }
+
+  <FigureField label={label} text={exact_percent(percent)} on.enter={enter(value)}/>
+}
+
+view FigureField(label: Str, text: Text, on.enter: Text) {
   <Field
     label={label}
-    text={exact(amount)}
+    text={text}
     inputmode={if @has_point_on_keypad { "decimal" } else { "text" }}
     autocomplete="off"
-    on.enter={enter(value)}
+    on.enter={on.enter(value)}
   />
+}
+
+// Says why a figure is turned down. One that's out of range or too fine is never rounded.
+fn refuse(label: Str, typed: Str, least: Amount, most: Amount, step: Amount) {
+  reason = if has_stray_comma(typed) {
+    "Use a point for decimals, as in 0.8."
+  } else {
+    "{label} has to be from {exact(least)} to {exact(most)}, in steps of {exact(step)}."
+  }
+
+  toasts.show(reason, kind: :warning)
 }
 
 // `name` is plain text, so that an entry which isn't a Name comes here to be explained.

@@ -2,7 +2,10 @@
 // undo of their own.
 import random
 import test_tabs { BrowserTab, css, role }
-import ./helpers { arrows_to, box_figures, cod_shares, enter, open_on, panel_fields, pinned, select_box, standing, stop_morsels }
+import ./helpers {
+  arrows_to, box_figures, cod_shares, enter, open_on, panel_fields, pinned, select_box, standing,
+  stop_morsels,
+}
 
 with test_tabs
 
