@@ -53,13 +53,13 @@ pub view AddDialog(on.close) {
       </p>
       <div class="choices">
         for kind in Kind.all {
-          if kind == :detritus and session.bay.has_detritus() { continue }
+          if kind.is_detritus() and session.bay.has_detritus() { continue }
           <Choice
             kind={kind}
             label={kind.label}
             autofocus={kind == :phytoplankton}
-            disabled={is_barren and not kind.is_plant()}
-            on.choose={if kind.is_plant() { add_group(kind, none) } else { @animal = kind }}
+            disabled={is_barren and kind.is_animal()}
+            on.choose={if kind.is_animal() { @animal = kind } else { add_group(kind, none) }}
           />
         }
         <Choice kind={none} label="Fishing fleet" on.choose={add_fleet()}/>

@@ -40,8 +40,8 @@ pub type Bay {
   pub readonly fleets: List<Fleet>,
 }
   claim @web.diets.size == @groups.size
-  // Every animal has a diet, and no plant has.
-  claim every at, group in @groups { group.kind.is_plant() == (@web.diets[at] is none) }
+  // Every animal has a diet, and nothing else has.
+  claim every at, group in @groups { group.kind.is_animal() == (@web.diets[at] is not none) }
   claim every fleet in @fleets { fleet.catches.size == @groups.size }
   // There's at most one box of detritus, and no fleet catches it.
   claim not has_second_detritus(@groups)
@@ -61,7 +61,7 @@ pub spec fn have_own_names(members: [Group], fleets: [Fleet]) -> Bool {
 
 pub fn has_second_detritus(members: [Group]) -> Bool {
   any later, group in members {
-    group.is_detritus() and any earlier in 0..later { members[earlier].is_detritus() }
+    group.kind.is_detritus() and any earlier in 0..later { members[earlier].kind.is_detritus() }
   }
 }
 
@@ -69,7 +69,7 @@ pub fn has_second_detritus(members: [Group]) -> Bool {
 pub fn catches_detritus(fleet: Fleet, members: [Group]) -> Bool {
   require fleet.catches.size == members.size
 
-  any at, group in members { group.is_detritus() and fleet.catches[at] is not none }
+  any at, group in members { group.kind.is_detritus() and fleet.catches[at] is not none }
 }
 
 pub fn Bay.new(name: Name) -> Bay { Bay { name, groups: [], web: Web.empty(), fleets: [] } }
@@ -80,7 +80,7 @@ pub fn Bay.of(name: Name, members: [Group], web: Web, fleets: [Fleet]) -> Bay? {
     == (members.size + fleets.size <= 40
       and have_own_names(members, fleets)
       and web.diets.size == members.size
-      and (every at, group in members { group.kind.is_plant() == (web.diets[at] is none) })
+      and (every at, group in members { group.kind.is_animal() == (web.diets[at] is not none) })
       and not has_second_detritus(members)
       and every fleet in fleets {
         fleet.catches.size == members.size and not catches_detritus(fleet, members)
@@ -101,7 +101,7 @@ pub fn Bay.of(name: Name, members: [Group], web: Web, fleets: [Fleet]) -> Bay? {
   }
 
   for at, group in members {
-    if group.kind.is_plant() != (web.diets[at] is none) { return none }
+    if group.kind.is_animal() != (web.diets[at] is not none) { return none }
   }
 
   Bay { name, groups: members, web, fleets }
@@ -121,7 +121,7 @@ pub fn Bay.positions(self) -> List<Size> { List<Size>.filled_by(@groups.size, at
 pub fn Bay.foods_for(self, taker: Node) -> List<Size> {
   match taker {
     :group(_) => @positions() + [@web.outside()]
-    :fleet(_) => @positions().filter(at => not @groups[at].is_detritus())
+    :fleet(_) => @positions().filter(at => not @groups[at].kind.is_detritus())
   }
 }
 
@@ -129,7 +129,7 @@ pub fn Bay.name_of_food(self, food: Size) -> Name {
   if food == @web.outside() { "Outside the bay" } else { @groups[food].name }
 }
 
-pub fn Bay.has_detritus(self) -> Bool { @groups.any(group => group.is_detritus()) }
+pub fn Bay.has_detritus(self) -> Bool { @groups.any(group => group.kind.is_detritus()) }
 
 // Whether any animal feeds outside the bay.
 pub fn Bay.has_outside_food(self) -> Bool {
@@ -180,10 +180,10 @@ pub fn Bay.add_group(edit self, kind: Kind, food: Size?, across: Across) {
   claim if fails { identical(self, old self) } else { @has_added_group(old self, kind, food) }
 
   if @nodes().size >= max_boxes { fail Refusal.full }
-  if kind == :detritus and @has_detritus() { fail Refusal.second_detritus }
+  if kind.is_detritus() and @has_detritus() { fail Refusal.second_detritus }
   name = @unused_name(kind.label)
-  if kind.is_plant() and food is not none { fail Refusal.plant_eats(name) }
-  if not kind.is_plant() and food is none { fail Refusal.needs_food(name) }
+  if not kind.is_animal() and food is not none { fail Refusal.plant_eats(name) }
+  if kind.is_animal() and food is none { fail Refusal.needs_food(name) }
 
   @web = @web.extended(food)
   @groups.push(Group {
@@ -201,7 +201,9 @@ pub fn Bay.add_group(edit self, kind: Kind, food: Size?, across: Across) {
 pub spec fn Bay.has_room(self) -> Bool { @groups.size + @fleets.size < 40 }
 
 pub spec fn Bay.allows_group(self, kind: Kind, food: Size?) -> Bool {
-  @has_room() and kind.is_plant() == (food is none) and not (kind == :detritus and @has_detritus())
+  @has_room()
+    and kind.is_animal() == (food is not none)
+    and not (kind == :detritus and @has_detritus())
 }
 
 // Whether this is the `earlier` bay with a last group, which nothing eats or catches. The others
@@ -321,14 +323,14 @@ pub fn Bay.set_undigested(edit self, group: Size, undigested: Percent) {
 }
 
 pub fn Bay.set_catch(edit self, fleet: Size, group: Size, tons: Catch?) {
-  claim fails == (tons is not none and @groups[group].is_detritus())
+  claim fails == (tons is not none and @groups[group].kind.is_detritus())
   claim if fails {
     identical(self, old self)
   } else {
     @has_set_catch(old self, fleet, group) and @fleets[fleet].catches[group] == tons
   }
 
-  if tons is not none and @groups[group].is_detritus() {
+  if tons is not none and @groups[group].kind.is_detritus() {
     fail Refusal.detritus_caught(@groups[group].name)
   }
 
@@ -374,7 +376,7 @@ pub fn Bay.set_share(edit self, eater: Size, food: Size, share: Share, pins: [Pi
   }
 
   name = @groups[eater].name
-  if @groups[eater].is_detritus() { fail Refusal.detritus_eats(name) }
+  if @groups[eater].kind.is_detritus() { fail Refusal.detritus_eats(name) }
   before = @web.diets[eater] else fail Refusal.plant_eats(name)
   proof only_food_has_no_room(before, food, share)
   if before.shares[food] == whole and share < whole { fail Refusal.needs_food(name) }
@@ -433,7 +435,7 @@ fn reshared(before: Diet, food: Size, share: Share, pins: [Pin]) -> Diet? {
 }
 
 pub fn Bay.round_diet(edit self, eater: Size) {
-  require eater < @groups.size and not @groups[eater].kind.is_plant()
+  require eater < @groups.size and @groups[eater].kind.is_animal()
   claim never panics except ["deep recursion"]
   claim @has_rounded(old self, eater)
 
@@ -484,8 +486,8 @@ pub fn Bay.join(edit self, food: Size, taker: Node, pins: [Pin] = []) {
 // An animal can take any food, and a fleet any but detritus.
 pub spec fn Bay.can_take_food(self, food: Size, taker: Node) -> Bool {
   @has_pair(food, taker) and match taker {
-    :group(eater) => not @groups[eater].kind.is_plant()
-    :fleet(_) => not @groups[food].is_detritus()
+    :group(eater) => @groups[eater].kind.is_animal()
+    :fleet(_) => not @groups[food].kind.is_detritus()
   }
 }
 

@@ -68,7 +68,7 @@ view Knob(food: Size) {
 
 // What's at the other end of this group's arrows does to it.
 pub fn takes(food: Group) -> Str {
-  if food.is_detritus() { "eats" } else { "eats or catches" }
+  if food.kind.is_detritus() { "eats" } else { "eats or catches" }
 }
 
 view GroupFace(at: Size) {

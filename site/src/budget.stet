@@ -40,7 +40,7 @@ pub fn Budget.of(bay: Bay, group: Size) -> Budget {
     == (predation_on(bay, group) + catch_of(bay, group) > production_of(bay, group))
 
   Budget.against(
-    if bay.groups[group].is_detritus() { Supply.of(bay).total() } else { grown(bay, group) },
+    if bay.groups[group].kind.is_detritus() { Supply.of(bay).total() } else { grown(bay, group) },
     bay,
     group,
   )
@@ -107,8 +107,8 @@ pub fn Supply.given_by(bay: Bay, group: Size) -> Supply {
   claim result.droppings == dropped_by(bay, group) and 0 <= result.droppings <= most_flow
 
   giver = bay.groups[group]
-  if giver.is_detritus() { return Supply { left_overs: 0, droppings: 0 } }
-  undigested = if giver.kind.is_plant() { 0 } else { giver.undigested.units }
+  if giver.kind.is_detritus() { return Supply { left_overs: 0, droppings: 0 } }
+  undigested = if giver.kind.is_animal() { giver.undigested.units } else { 0 }
   Supply {
     left_overs: max(Budget.against(grown(bay, group), bay, group).spare(), 0),
     droppings: i128(giver.weight.units) * giver.appetite.units * undigested,
@@ -139,7 +139,7 @@ pub fn Budget.part_of_production(self, percent: Int) -> Catch {
 // Returns the least living weight at which the group isn't overdrawn, if there is one. More weight
 // also means more cannibals, so only the growth that they leave counts.
 pub fn weight_needed(bay: Bay, group: Size) -> Weight? {
-  require group < bay.groups.size, not bay.groups[group].is_detritus()
+  require group < bay.groups.size, not bay.groups[group].kind.is_detritus()
   claim never panics
   claim if result is some(weight) { spare_at_weight(bay, group, weight.units) >= 0 }
   claim every units in 1..(result?.units else most_tons.units + 1) {
@@ -162,7 +162,7 @@ pub fn weight_needed(bay: Bay, group: Size) -> Weight? {
 // Returns the most that one fleet could catch without overdrawing the group. That's none if the
 // group would be overdrawn even without this fleet.
 pub fn catch_allowed(bay: Bay, fleet: Size, group: Size) -> Catch? {
-  require fleet < bay.fleets.size, group < bay.groups.size, not bay.groups[group].is_detritus()
+  require fleet < bay.fleets.size, group < bay.groups.size, not bay.groups[group].kind.is_detritus()
   claim never panics
   claim (result is none) == (spare_at_catch(bay, fleet, group, 0) < 0)
   claim if result is some(allowed) {
@@ -289,7 +289,7 @@ pub proof fn detritus_is_not_made_from_nothing(bay: Bay, group: Size) {
 // Whoever takes the weight that's suggested finds the budget balanced, and no less would do.
 pub proof fn the_weight_needed_is_just_enough(bay: Bay, after: Bay, group: Size) {
   require group < bay.groups.size,
-    not bay.groups[group].is_detritus(),
+    not bay.groups[group].kind.is_detritus(),
     after.has_set_weight(bay, group)
   claim Budget.of(after, group).is_overdrawn()
     != (weight_needed(bay, group) is some(needed) and after.groups[group].weight >= needed)
@@ -307,7 +307,7 @@ pub proof fn the_weight_needed_is_just_enough(bay: Bay, after: Bay, group: Size)
 
 // Likewise for the catch that's suggested, and no more would do.
 pub proof fn the_catch_allowed_is_just_safe(bay: Bay, after: Bay, fleet: Size, group: Size) {
-  require group < bay.groups.size, not bay.groups[group].is_detritus()
+  require group < bay.groups.size, not bay.groups[group].kind.is_detritus()
   require after.has_set_catch(bay, fleet, group)
   claim Budget.of(after, group).is_overdrawn()
     != (catch_allowed(bay, fleet, group) is some(allowed)

@@ -21,7 +21,9 @@ pub view BudgetPanel(at: Size) {
         <span>"{rounded(tons(account.spare()).abs())} t"</span>
       </li>
     </ul>
-    if account.is_overdrawn() and not session.bay.groups[at].is_detritus() { <Remedies at={at}/> }
+    if account.is_overdrawn() and not session.bay.groups[at].kind.is_detritus() {
+      <Remedies at={at}/>
+    }
   </section>
 }
 

@@ -92,7 +92,7 @@ fn row_of(at: Size) -> Row {
     at,
     name: group.name,
     level: session.levels[at],
-    weight: if group.is_detritus() { none } else { group.weight },
+    weight: if group.kind.is_detritus() { none } else { group.weight },
     produced: tons(account.production),
     eaten: tons(account.predation),
     caught: tons(account.caught),

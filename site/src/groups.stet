@@ -18,26 +18,31 @@ pub fn to_float(amount: Amount) -> F64 { F64(amount.units) / 1000.0 }
 // How far from the chart's left edge a box would like its middle to be. Its level sets its height.
 pub type Across = Int where 0 <= it <= 10_000
 
+// Only an animal has a diet. Plants and detritus are both at level 1, and where the rules of diets,
+// arrows and starving speak of plant life, they mean either.
+pub type Nature = plant | detritus | animal
+
 // The figures are only a starting point for a new group.
-pub table Kind  | label: Str      | weight: Weight | growth: Rate | appetite: Rate {
-  phytoplankton | "Phytoplankton" | 2000           | 60           | 1
-  seaweed       | "Seaweed"       | 1000           | 4            | 1
-  detritus      | "Detritus"      | 1              | 1            | 1
-  zooplankton   | "Zooplankton"   | 500            | 20           | 80
-  krill         | "Krill"         | 200            | 5            | 20
-  shellfish     | "Shellfish"     | 500            | 1.5          | 10
-  jellyfish     | "Jellyfish"     | 50             | 3            | 12
-  crabs         | "Crabs"         | 50             | 1.5          | 6
-  small_fish    | "Small fish"    | 200            | 1.2          | 8
-  squid         | "Squid"         | 10             | 3            | 12
-  large_fish    | "Large fish"    | 30             | 0.8          | 3.2
-  birds         | "Seabirds"      | 0.5            | 0.1          | 60
-  seals         | "Seals"         | 1              | 0.1          | 15
-  whales        | "Whales"        | 30             | 0.04         | 5
+pub table Kind  | label: Str      | nature: Nature | weight: Weight | growth: Rate | appetite: Rate {
+  phytoplankton | "Phytoplankton" | :plant         | 2000           | 60           | 1
+  seaweed       | "Seaweed"       | :plant         | 1000           | 4            | 1
+  detritus      | "Detritus"      | :detritus      | 1              | 1            | 1
+  zooplankton   | "Zooplankton"   | :animal        | 500            | 20           | 80
+  krill         | "Krill"         | :animal        | 200            | 5            | 20
+  shellfish     | "Shellfish"     | :animal        | 500            | 1.5          | 10
+  jellyfish     | "Jellyfish"     | :animal        | 50             | 3            | 12
+  crabs         | "Crabs"         | :animal        | 50             | 1.5          | 6
+  small_fish    | "Small fish"    | :animal        | 200            | 1.2          | 8
+  squid         | "Squid"         | :animal        | 10             | 3            | 12
+  large_fish    | "Large fish"    | :animal        | 30             | 0.8          | 3.2
+  birds         | "Seabirds"      | :animal        | 0.5            | 0.1          | 60
+  seals         | "Seals"         | :animal        | 1              | 0.1          | 15
+  whales        | "Whales"        | :animal        | 30             | 0.04         | 5
 }
 
-// Detritus is dead matter, but it counts as plant life in the rules of diets, arrows and starving.
-pub fn Kind.is_plant(self) -> Bool { self is :phytoplankton | :seaweed | :detritus }
+pub fn Kind.is_animal(self) -> Bool { @nature == :animal }
+
+pub fn Kind.is_detritus(self) -> Bool { @nature == :detritus }
 
 // Growth and appetite are the tons produced and eaten in a year, for each ton of living weight. A
 // plant has no diet, so its appetite and the part that's undigested count for nothing. Nor do the
@@ -51,8 +56,6 @@ pub data Group {
   undigested: Percent = usual_undigested,
   across: Across,
 }
-
-pub fn Group.is_detritus(self) -> Bool { @kind == :detritus }
 
 // There's an entry for every group in the bay, with the tons a year, or none if it isn't fished.
 pub data Fleet { name: Name, catches: List<Catch?>, across: Across }

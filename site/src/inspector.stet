@@ -40,23 +40,31 @@ view GroupPanel(at: Size) {
   group = session.bay.groups[at]
 
   <Title node={:group(at)} kind={group.kind}/>
-  if not group.is_detritus() { <Figures at={at}/> }
-  if group.is_detritus() {
-    <p class="working">
-      <b>"Level 1."</b>
-      " Detritus is dead matter. The living groups' left-overs and droppings supply it."
-    </p>
-  } else if group.kind.is_plant() {
-    <p class="working"><b>"Level 1."</b>" Plant life makes its own food."</p>
-  } else {
-    <small class="caution warning" class.unseen={group.growth <= group.appetite}>
-      "This grows more than it eats, which no animal can."
-    </small>
+
+  // Plants and animals share these fields, so that one keeps the focus if Undo swaps the two.
+  if not group.kind.is_detritus() { <Figures at={at}/> }
+  match group.kind.nature {
+    :plant => {
+      <p class="working"><b>"Level 1."</b>" Plant life makes its own food."</p>
+      <BudgetPanel at={at}/>
+    }
+    :detritus => {
+      <p class="working">
+        <b>"Level 1."</b>
+        " Detritus is dead matter. The living groups' left-overs and droppings supply it."
+      </p>
+      <BudgetPanel at={at}/>
+      <SupplyPanel/>
+    }
+    :animal => {
+      <small class="caution warning" class.unseen={group.growth <= group.appetite}>
+        "This grows more than it eats, which no animal can."
+      </small>
+      if session.bay.web.diets[at] is some(diet) { <DietPanel eater={at} diet={diet}/> }
+      <BudgetPanel at={at}/>
+      <PyramidPanel at={at}/>
+    }
   }
-  if session.bay.web.diets[at] is some(diet) { <DietPanel eater={at} diet={diet}/> }
-  <BudgetPanel at={at}/>
-  if group.is_detritus() { <SupplyPanel/> }
-  if not group.kind.is_plant() { <PyramidPanel at={at}/> }
 }
 
 view Title(node: Node, kind: Kind?) {
@@ -91,7 +99,7 @@ view Figures(at: Size) {
         on.enter={session.change(work => work.bay.set_growth(at, value))}
       />
     </PanelLabel>
-    if not group.kind.is_plant() {
+    if group.kind.is_animal() {
       <PanelLabel label="Appetite" hint="× weight a year">
         <AmountField
           label="Appetite"

@@ -35,8 +35,7 @@ view Pyramid(behind: Support) {
 
   <ul class="pyramid">
     for group in tiers {
-      kind = session.bay.groups[group].kind
-      <li class.plant={kind.is_plant()} class.detritus={kind == :detritus}>
+      <li class={session.bay.groups[group].kind.nature.name}>
         <span>"{session.bay.groups[group].name} "</span>
         <i style.width="{100.0 * widths[group] / widest}%"></i>
         <span>"{rounded(behind.tons[group])} t"</span>

@@ -82,12 +82,10 @@ pub spec fn is_same_bay(loaded: Bay, bay: Bay) -> Bool {
 
 // The figures that count for nothing, such as a plant's appetite, aren't saved.
 pub spec fn is_same_group(loaded: Group, group: Group) -> Bool {
-  if group.is_detritus() {
-    (loaded.name, loaded.kind, loaded.across) == (group.name, group.kind, group.across)
-  } else if group.kind.is_plant() {
-    loaded == Group { ..group, appetite: loaded.appetite, undigested: loaded.undigested }
-  } else {
-    loaded == group
+  match group.kind.nature {
+    :detritus => (loaded.name, loaded.kind, loaded.across) == (group.name, group.kind, group.across)
+    :plant => loaded == Group { ..group, appetite: loaded.appetite, undigested: loaded.undigested }
+    :animal => loaded == group
   }
 }
 
@@ -106,7 +104,7 @@ pub spec fn SavedGroup.describes(self, bay: Bay, at: Int) -> Bool {
 
   group = bay.groups[at]
   (@name, @kind, @across) == (group.name, group.kind, group.across)
-    and (group.is_detritus() or (@weight == group.weight and @growth == group.growth))
+    and (group.kind.is_detritus() or (@weight == group.weight and @growth == group.growth))
     and match (@diet, bay.web.diets[at]) {
       (none, none) => @appetite is none and @outside is none
       (some(named), some(diet)) => @appetite == group.appetite
@@ -152,7 +150,7 @@ fn save_group(bay: Bay, at: Size) -> SavedGroup {
   claim result.describes(bay, at)
 
   Group { name, kind, weight, growth, appetite, undigested, across } = bay.groups[at]
-  if kind == :detritus { return SavedGroup { name, kind, across } }
+  if kind.is_detritus() { return SavedGroup { name, kind, across } }
   eats = bay.web.diets[at] else return SavedGroup { name, kind, weight, growth, across }
 
   var diet = Map<Text, Percent>(), outside: Percent? = none
@@ -192,16 +190,16 @@ fn save_fleet(bay: Bay, fleet: Fleet) -> SavedFleet {
 
 fn load_group(group: SavedGroup) -> Group {
   SavedGroup { name, kind, weight, growth, appetite, undigested, diet, outside, across } = group
-  if kind.is_plant() and (diet is not none or (outside else 0) > 0) {
-    matter = if kind == :detritus { "dead matter" } else { "plant life" }
+  if not kind.is_animal() and (diet is not none or (outside else 0) > 0) {
+    matter = if kind.is_detritus() { "dead matter" } else { "plant life" }
     fail BadFile { reason: "{name} is {matter}, but has a diet." }
   }
 
-  if kind != :detritus and (weight is none or growth is none) {
+  if not kind.is_detritus() and (weight is none or growth is none) {
     fail BadFile { reason: "{name} needs a weight and a growth rate." }
   }
 
-  if not kind.is_plant() and (diet is none or appetite is none) {
+  if kind.is_animal() and (diet is none or appetite is none) {
     fail BadFile { reason: "{name} needs an appetite and a diet." }
   }
 

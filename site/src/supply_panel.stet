@@ -12,13 +12,13 @@ pub view SupplyPanel() {
     <ul class="ledger left-overs">
       <Entry class="sum" label="Left-overs" flow={@supply.left_overs}/>
       for at, group in session.bay.groups key at {
-        if not group.is_detritus() { <Entry label={group.name} flow={@given[at].left_overs}/> }
+        if not group.kind.is_detritus() { <Entry label={group.name} flow={@given[at].left_overs}/> }
       }
     </ul>
     <ul class="ledger droppings">
       <Entry class="sum" label="Droppings" flow={@supply.droppings}/>
       for at, group in session.bay.groups key at {
-        if not group.kind.is_plant() { <Entry label={group.name} flow={@given[at].droppings}/> }
+        if group.kind.is_animal() { <Entry label={group.name} flow={@given[at].droppings}/> }
       }
     </ul>
   </section>

@@ -87,7 +87,7 @@ fn tangle(rates: [Rates], links: Links) -> Bay {
 
   for (eater, found, share) in links {
     food = found else bay.web.outside()
-    if not kinds[eater].is_plant() and bay.web.share(eater, food) < 1000 {
+    if kinds[eater].is_animal() and bay.web.share(eater, food) < 1000 {
       bay.set_share(eater, food, share)
     }
   }

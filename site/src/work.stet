@@ -98,7 +98,7 @@ spec fn Work.is_fully_pinned(self, eater: Size) -> Bool {
 // The pins have no say in the rounding. They're cleared, or the next change would bring their
 // fractions back.
 pub fn Work.round_diet(edit self, eater: Size) {
-  require eater < @bay.groups.size and not @bay.groups[eater].kind.is_plant()
+  require eater < @bay.groups.size and @bay.groups[eater].kind.is_animal()
   claim never panics except ["deep recursion"]
   claim @bay.has_rounded(old @bay, eater)
   claim @selected == Node.group(eater) and @pins.is_empty()

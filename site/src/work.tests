@@ -157,7 +157,7 @@ fn make_edit(edit work: Work, change: Edit) {
   (boxes, foods) = (work.bay.nodes(), work.bay.positions())
   match (change, copy work.selected) {
     (:add_group(kind, food), _) =>
-      work.add_group(kind, if kind.is_plant() { none } else { pick(foods, food) })
+      work.add_group(kind, if kind.is_animal() { pick(foods, food) } else { none })
     (:add_fleet, _) => work.add_fleet()
     (:select(box), _) => work.select(pick(boxes, box))
     (:join(food, box), _) => work.join(pick(foods, food) else return, pick(boxes, box) else return)
@@ -166,10 +166,10 @@ fn make_edit(edit work: Work, change: Edit) {
     (:rename(name), some(node)) => work.bay.rename(node, name)
     (:remove, some(node)) => work.remove(node)
     (:set_figures(weight, growth, appetite, undigested), some(:group(at))) => {
-      if work.bay.groups[at].is_detritus() { return }
+      if work.bay.groups[at].kind.is_detritus() { return }
       work.bay.set_weight(at, weight)
       work.bay.set_growth(at, growth)
-      if work.bay.groups[at].kind.is_plant() { return }
+      if not work.bay.groups[at].kind.is_animal() { return }
       work.bay.set_appetite(at, appetite)
       work.bay.set_undigested(at, undigested)
     }
@@ -179,8 +179,7 @@ fn make_edit(edit work: Work, change: Edit) {
       work.set_share(at, pick_eaten(work, at, food) else return, share)
     (:toggle_pin(food), some(:group(at))) =>
       work.toggle_pin(at, pick_eaten(work, at, food) else return)
-    (:round_diet, some(:group(at))) if not work.bay.groups[at].kind.is_plant() =>
-      work.round_diet(at)
+    (:round_diet, some(:group(at))) if work.bay.groups[at].kind.is_animal() => work.round_diet(at)
     else => {}
   }
 }
