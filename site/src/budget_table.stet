@@ -10,7 +10,7 @@ import ./controls { GroupLink }
 import ./figures { most_printed, rounded }
 import ./groups { Amount, to_float }
 import ./session
-import ./support { Source, Support, sources_in }
+import ./support { Source, Support, never_enough }
 
 data Row {
   at: Size,
@@ -31,7 +31,6 @@ data Row {
 Row is fields.Fields
 
 live rows = session.bay.positions().map(at => row_of(at))
-live sources = sources_in(session.bay)
 
 pub view BudgetTable() {
   live columns = [
@@ -43,10 +42,10 @@ pub view BudgetTable() {
     column("caught", "Caught"),
     column("used", "Used"),
     column("is_overdrawn", "Verdict"),
-  ] + @sources.map(source => column(source.name, "{source.title} a ton"))
+  ] + session.sources.map(source => column(source.name, "{source.title} a ton"))
   live table = data_table.table(@rows, row => row.name, @columns, default_sort: "-level")
 
-  <div class="sheet" class.wide={@sources.size > 1}>
+  <div class="sheet" class.wide={session.sources.size > 1}>
     <header>
       <p class="muted">
         "Living weight is in tons. What's produced, eaten and caught is in tons a year."
@@ -80,7 +79,7 @@ view Cell(row: Row, field: Str) {
     "is_overdrawn" => <Verdict budget={account}/>
     else => {
       source = Source.from_name(field) else panic("the other columns are the sources'")
-      "{session.supports[row.at].map(it => rounded(it.tons_from(source))) else "No amount is enough"}"
+      "{session.supports[row.at].map(it => rounded(it.tons_from(source))) else never_enough}"
     }
   }
 }
@@ -121,7 +120,7 @@ fn download() {
     "Part used",
     "Overdrawn",
   ]
-  writer.write_row(headings + @sources.map(source => "{source.title} per ton (t)"))
+  writer.write_row(headings + session.sources.map(source => "{source.title} per ton (t)"))
   for row in @rows {
     writer.write_cell(row.name)
     writer.write_cell(plain(row.level))
@@ -130,7 +129,7 @@ fn download() {
 
     writer.write_cell(if row.produced > 0.0 { plain(row.used) } else { "" })
     writer.write_cell(if row.is_overdrawn { "yes" } else { "no" })
-    for source in @sources {
+    for source in session.sources {
       writer.write_cell(
         session.supports[row.at].map(it => plain_support(it.tons_from(source))) else ""
       )

@@ -85,11 +85,6 @@ pub fn used(budget: Budget) -> Text {
   if percent > 999.0 { ">999%" } else { "{rounded(percent)}%" }
 }
 
-// Writes those of the amounts that are above 0, as in "3 t of seaweed".
-pub fn tons_of_each(amounts: [(F64, Text)]) -> List<Text> {
-  amounts.filter(((tons, _)) => tons > 0.0).map(((tons, food)) => "{rounded(tons)} t of {food}")
-}
-
 // Adds commas, and drops the zeros that end a fraction.
 fn tidy(decimal: Str) -> Text {
   (digits, fraction) = decimal.cut('.')

@@ -6,7 +6,7 @@ import ./figures { exact, rounded }
 import ./groups { Amount, Catch, most_tons, to_float }
 import ./session
 import ./slider { Slider }
-import ./support { Source, behind_catch, mean_level }
+import ./support { behind_catch, mean_level, never_enough }
 import ./text_fields { AmountField }
 
 pub view FleetPanel(at: Size) {
@@ -25,12 +25,12 @@ pub view FleetPanel(at: Size) {
         <dd>"{exact(fleet.total())} t"</dd>
         <dt>"Mean level of the catch"</dt>
         <dd>{figures.level(level)}</dd>
-        for source in Source.all {
+        for source in session.sources {
           behind = behind_catch(fleet, session.supports, source)
           if source != :plankton and (behind else 0.0) == 0.0 { continue }
           <dt>"{source.title} behind all of it"</dt>
           <dd>
-            if behind is some(total) { "{rounded(total)} t" } else { "No amount is enough" }
+            if behind is some(total) { "{rounded(total)} t" } else { {never_enough} }
           </dd>
         }
       </dl>

@@ -2,9 +2,10 @@
 import ./budget { Budget, tons }
 import ./budget_panel { BudgetBar }
 import ./entering { PanelButton }
-import ./figures { most_printed, rounded, tons_of_each }
+import ./figures { most_printed, rounded }
 import ./pictures { Picture }
 import ./session
+import ./support { never_enough }
 import ./text_fields { NameField }
 
 const most_dots = 260.0
@@ -90,14 +91,14 @@ view Cost(at: Size, tons_per_dot: F64) {
     <Picture kind={group.kind}/>
     <span>
       if session.supports[at] is some(behind) {
-        <b>"1 t of {group.name} " <em>"{rounded(behind.plankton)} t"</em></b>
+        <b>"1 t of {group.name} " <em>"{rounded(behind.tons_from(:plankton))} t"</em></b>
         <span class="dots">
           for dot in 0..(tons_in_dots(at) / tons_per_dot).round().to_int_clamped() { <i></i> }
         </span>
-        others = tons_of_each(behind.other_foods())
+        others = behind.describe_others(session.sources)
         if not others.is_empty() { <small>"and {others.join(" and ")}"</small> }
       } else {
-        <b>"1 t of {group.name} " <span class="danger">"No amount is enough"</span></b>
+        <b>"1 t of {group.name} " <span class="danger">{never_enough}</span></b>
       }
     </span>
   </PanelButton>
@@ -105,11 +106,8 @@ view Cost(at: Size, tons_per_dot: F64) {
 
 // Only a figure that's printed is drawn.
 fn tons_in_dots(group: Size) -> F64 {
-  if session.supports[group]?.plankton is some(plankton) and plankton <= most_printed {
-    plankton
-  } else {
-    0.0
-  }
+  plankton = session.supports[group]?.tons_from(:plankton) else return 0.0
+  if plankton <= most_printed { plankton } else { 0.0 }
 }
 
 // Returns the power of ten that keeps the longest run of dots to a few lines.

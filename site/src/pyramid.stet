@@ -1,16 +1,16 @@
 // The production that lies behind one ton of an animal, stacked by level.
-import ./figures { most_printed, rounded, tons_of_each }
+import ./figures { most_printed, rounded }
 import ./session
-import ./support { Support, sources_in }
+import ./support { Source, Support }
 
 pub view PyramidPanel(at: Size) {
   <section aria-label="Behind one ton">
     <h2>"Behind one ton"</h2>
     if session.supports[at] is some(behind) {
-      others = tons_of_each([(behind.seaweed, "seaweed")] + behind.other_foods())
+      others = behind.describe_others(Source.all)
       <p class="summary">
         "A ton of {session.bay.groups[at].name} rests on "
-        <b>"{rounded(behind.plankton)} t of plant plankton"</b>
+        <b>{behind.describe(:plankton)}</b>
         for number, other in others key number {
           if number == others.size - 1 { " and {other}" } else { ", {other}" }
         }
@@ -20,7 +20,7 @@ pub view PyramidPanel(at: Size) {
     } else {
       <p class="alert warning">
         "No amount of plankton is enough. In this group or beneath it, animals eat as much of their own kind, or of each other, as they grow."
-        if sources_in(session.bay).size > 1 { " No amount is enough of any other food, either." }
+        if session.sources.size > 1 { " No amount is enough of any other food, either." }
       </p>
     }
   </section>

@@ -8,7 +8,7 @@ import ./examples { Example }
 import ./groups { Node }
 import ./layout { Layout }
 import ./saved { SavedBay }
-import ./support { Support }
+import ./support { Support, sources_in }
 import ./work { Work }
 
 live stored = storage.slot(
@@ -45,6 +45,7 @@ pub live pins = @shown.pins
 pub live levels = @bay.web.levels()
 pub live budgets = List.filled_by(@bay.groups.size, group => Budget.of(@bay, group))
 pub live supports = Support.of_each(@bay)
+pub live sources = sources_in(@bay)
 pub live chart = Layout.of(@bay)
 pub live is_save_unreadable = @stored.is_unreadable
 pub live can_undo = @history.can_undo()

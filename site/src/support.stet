@@ -2,41 +2,63 @@
 // plants' part of this the primary production required.
 import ./bay { Bay }
 import ./diet { whole }
+import ./figures { rounded }
 import ./groups { Fleet, Kind, to_float }
 import ./meals { Meals }
 
-// What lies behind one ton. `tons` has each group's production, and the others add up each kind of
-// food at which tracing stops. A figure that's too large for a float is infinite.
-pub data Support { tons: List<F64>, plankton: F64, seaweed: F64, detritus: F64, outside: F64 }
-
-// The figures that are given for a catch.
-pub table Source | title: Str {
-  plankton       | "Plankton"
-  detritus       | "Detritus"
-  outside        | "Outside food"
+// The foods at which tracing stops. Each is the production of one kind of group, but for the food
+// from outside. A group's own panel gives them all, and only some are given for catches.
+pub table Source | title: Str     | words: Str       | kind: Kind?    | is_given_for_catches: Bool {
+  plankton       | "Plankton"     | "plant plankton" | :phytoplankton | true
+  seaweed        | "Seaweed"      | "seaweed"        | :seaweed       | false
+  detritus       | "Detritus"     | "detritus"       | :detritus      | true
+  outside        | "Outside food" | "outside food"   | none           | true
 }
 
-// Plankton is given even where there's none.
+// The sources that are given for this bay's catches, and in its budgets. Plankton is given even
+// where there's none.
 pub fn sources_in(bay: Bay) -> List<Source> {
-  Source.all.filter(source => match source {
-    :plankton => true
-    :detritus => bay.has_detritus()
-    :outside => bay.has_outside_food()
+  Source.all.filter(source => {
+    source.is_given_for_catches and (source == :plankton or source.is_in(bay))
   })
 }
 
-pub fn Support.tons_from(self, source: Source) -> F64 {
-  match source {
-    :plankton => @plankton
-    :detritus => @detritus
-    :outside => @outside
-  }
+fn Source.is_in(self, bay: Bay) -> Bool {
+  kind = @kind else return bay.has_outside_food()
+  bay.groups.any(group => group.kind == kind)
 }
 
-// The detritus and the outside food, each with what it's called.
-pub fn Support.other_foods(self) -> List<(F64, Text)> {
-  [(@detritus, "detritus"), (@outside, "outside food")]
+// Adds up this source's part of `tons`, which has each group's and then any from outside.
+fn Source.part_of(self, bay: Bay, tons: [F64]) -> F64 {
+  kind = @kind else return tons[bay.groups.size..].sum()
+  var total = 0.0
+  for at, group in bay.groups {
+    if group.kind == kind { total += tons[at] }
+  }
+
+  total
 }
+
+// What lies behind one ton. `tons` has each group's production, and `totals` has each source's. A
+// figure that's too large for a float is infinite.
+pub type Support { pub readonly tons: List<F64>, totals: List<F64> }
+
+pub fn Support.tons_from(self, source: Source) -> F64 { @totals[Int(source)] }
+
+// Writes one source's part, as in "3 t of seaweed".
+pub fn Support.describe(self, source: Source) -> Text {
+  "{rounded(@tons_from(source))} t of {source.words}"
+}
+
+// Writes the part of each of these sources that has one, apart from plankton.
+pub fn Support.describe_others(self, sources: [Source]) -> List<Text> {
+  sources
+    .filter(source => source != :plankton and @tons_from(source) > 0.0)
+    .map(source => @describe(source))
+}
+
+// What's written where there's no support.
+pub const never_enough = "No amount is enough"
 
 // Returns each group's support. That's none if a loop beneath the group eats at least as much as it
 // grows, since then no amount of any food would be enough.
@@ -46,13 +68,7 @@ pub fn Support.of_each(bay: Bay) -> List<Support?> {
   foods = if bay.has_outside_food() { size + 1 } else { size }
   meals.follow(List.filled_by(foods, at => meals_of(bay, at, foods)))[..size].map(found => {
     tons = try found
-    Support {
-      tons: tons[..size],
-      plankton: tons_of(bay, tons, :phytoplankton),
-      seaweed: tons_of(bay, tons, :seaweed),
-      detritus: tons_of(bay, tons, :detritus),
-      outside: tons[size..].sum(),
-    }
+    Support { tons: tons[..size], totals: Source.all.map(source => source.part_of(bay, tons)) }
   })
 }
 
@@ -73,16 +89,6 @@ pub fn mean_level(fleet: Fleet, levels: [F64]) -> F64? {
   if fleet.total() == 0 { return none }
   List.filled_by(levels.size, group => to_float(fleet.tons(group)) * levels[group]).sum()
     / to_float(fleet.total())
-}
-
-// Adds up the tons that belong to one kind of group.
-fn tons_of(bay: Bay, tons: [F64], kind: Kind) -> F64 {
-  var total = 0.0
-  for at, group in bay.groups {
-    if group.kind == kind { total += tons[at] }
-  }
-
-  total
 }
 
 fn meals_of(bay: Bay, eater: Size, foods: Size) -> Meals {

@@ -32,7 +32,7 @@ test "seaweed isn't counted as plankton" {
   bay.add_group(:seaweed, none, 0)
   bay.set_share(2, 3, 250)
   found = Support.of_each(bay)[2] else panic("there's no loop")
-  expect (found.plankton, found.seaweed) == (12.0, 1.0)
+  expect (found.tons_from(:plankton), found.tons_from(:seaweed)) == (12.0, 1.0)
 }
 
 test "cannibals have to grow what they eat of each other" {
@@ -132,9 +132,10 @@ test "what's behind a ton agrees with following the meals back one at a time" (
       :die_away(total) => {
         found = Support.of_each(bay)[caught] else panic("the rounds died away")
         for group in 0..8 { expect agree(found.tons[group], total[group]) }
-        expect agree(found.plankton, total[0] + total[5])
-        expect agree(found.seaweed, total[2])
-        expect agree(found.detritus, total[6]) and agree(found.outside, total[8])
+        expect agree(found.tons_from(:plankton), total[0] + total[5])
+        expect agree(found.tons_from(:seaweed), total[2])
+        expect agree(found.tons_from(:detritus), total[6])
+          and agree(found.tons_from(:outside), total[8])
       }
       :run_away => expect Support.of_each(bay)[caught] is none
       :too_close_to_call => {}
@@ -157,8 +158,10 @@ test "a fleet's totals count each ton that it lands, and no other" (
     landed += tons
     levels += tons * bay.web.level(group)
     match follow_meals(bay, rates, group) {
-      :die_away(total) => traced =
-        traced.map(sum => sum + tons * [total[0] + total[5], total[6], total[8]][Int(source)])
+      :die_away(total) => {
+        by_source = [total[0] + total[5], total[2], total[6], total[8]]
+        traced = traced.map(sum => sum + tons * by_source[Int(source)])
+      }
       :run_away => traced = none
       :too_close_to_call => return
     }
@@ -215,11 +218,11 @@ fn check_exactly(bay: Bay, caught: Size) {
   expect (found is none) == (exact is none)
   (some(behind), some(tons)) = (found, exact) else return
   for group in bay.positions() { expect is_right(behind.tons[group], tons[group]) }
-  expect is_right(behind.outside, tons[bay.web.outside()])
+  expect is_right(behind.tons_from(:outside), tons[bay.web.outside()])
   for (kind, total) in [
-    (Kind.phytoplankton, behind.plankton),
-    (Kind.seaweed, behind.seaweed),
-    (Kind.detritus, behind.detritus),
+    (Kind.phytoplankton, behind.tons_from(:plankton)),
+    (Kind.seaweed, behind.tons_from(:seaweed)),
+    (Kind.detritus, behind.tons_from(:detritus)),
   ] {
     plants = bay.positions().filter(group => bay.groups[group].kind == kind)
     expect is_right(total, plants.map(group => tons[group]).sum())
@@ -307,6 +310,6 @@ test "outside food is right though the group that eats it has to grow more than 
   var bay = ladder([Rung.frugal] + List.filled(31, Rung.cannibal))
   bay.set_share(2, bay.web.outside(), 1)
   behind = Support.of_each(bay)[33] else panic("every loop grows more than it eats")
-  expect behind.tons[2] == F64.infinity() and behind.outside < 1e300
+  expect behind.tons[2] == F64.infinity() and behind.tons_from(:outside) < 1e300
   check_exactly(bay, 33)
 }
