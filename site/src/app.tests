@@ -1,8 +1,21 @@
 import test_tabs { css, open_tab, role }
 import ./examples { Example }
-import ./helpers { open_at, open_bay, open_example, select_box }
+import ./helpers { box_figures, open_at, open_bay, open_example, select_box }
 
 with test_tabs
+
+test "README.md's example balances Herring Bay's Cod" {
+  tab = open_tab("/")
+  expect tab.is_visible("1 group is overdrawn")
+  tab.click(css("b", text: "Cod: short by 40 t a year"))
+  expect tab.texts(css("[aria-label='Yearly budget'] li"))[..4]
+    == ["Produced 200 t", "Eaten by Cod 40 t", "Eaten by Seals 90 t", "Caught by Trawlers 110 t"]
+  tab.click("Cut the catch of Trawlers to 70 t")
+  expect tab.is_visible("Within budget") and box_figures(tab, "Cod")[1] == "100% used"
+  tab.click("Back to the whole bay")
+  expect tab.is_visible("No group is overdrawn")
+  expect tab.texts(css(".cost b"))[0] == "1 t of Cod 123 t"
+}
 
 test "the keys do what the help says" {
   tab = open_at("Seals")
